@@ -1,0 +1,28 @@
+// Parses a line into a request. README.md describes the commands.
+import ./directory
+import ./names { Equipment, Name }
+import ./refusal { Refusal }
+
+pub type Request = | directory(directory.Edit)
+
+const usages: List<Text> = ["DESK desk [equipment]"]
+
+pub fn parse(line: [u8]) -> Request {
+  text = line.utf8() else fail Refusal(:command)
+  words = text.words().list()
+  verb = (words.first() else fail Refusal(:command)).upper_ascii()
+  match (verb[..], words[1..]) {
+    ("DESK", [desk]) => :directory(:put_desk(name(desk), []))
+    ("DESK", [desk, items]) => :directory(:put_desk(name(desk), equipment(items)))
+    else => {
+      usage = usages.first_where(each => each.cut(' ').0 == verb) else fail Refusal(:command)
+      fail Refusal(:usage, usage)
+    }
+  }
+}
+
+fn name(word: Str) -> Name { names.parse_name(word) else fail Refusal(:bad, "name") }
+
+fn equipment(word: Str) -> Equipment {
+  names.parse_equipment(word) else fail Refusal(:bad, "equipment")
+}

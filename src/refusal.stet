@@ -1,0 +1,12 @@
+// Why a request was refused. The client gets "ERR", the reason's name, and what it's about.
+pub data Refusal { reason: Reason, about: Text = "" }
+
+pub type Reason =
+  | command  // There's no such command.
+  | usage    // The command has the wrong arguments.
+  | bad      // An argument is malformed or out of range.
+  | full     // A quota is used up.
+
+pub fn Refusal.new(reason: Reason, about: Str = "") -> Refusal { Refusal { reason, about } }
+
+pub fn Refusal.reply(self) -> Text { "ERR {@reason.name} {@about}".trim_end() }
