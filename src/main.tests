@@ -1,10 +1,12 @@
 // These tests run the real main on a simulated network, disk and clock.
-import server/scenarios { checkpoint, send_sigterm, write_bytes }
+import server/scenarios { checkpoint, send_sigterm, wait, write_bytes }
 
 with scenarios
 
+const token = "0123456789abcdef"
+
 fn with_server(scenario: fn()) {
-  scenarios.run(main, settings: ["--listen", "127.0.0.1:8090"], scenario)
+  scenarios.run(main, settings: ["--listen", "127.0.0.1:8090", "PLANNERS=pat:{token}"], scenario)
 }
 
 // Sends lines on the named connection, which stays open. Returns the replies, if there are any.
@@ -12,8 +14,31 @@ fn send(connection: Str, lines: Str) -> Text {
   write_bytes(connection, "{lines}\n", 10s).bytes().utf8_lossy().trim_end()
 }
 
+fn sign_in(connection: Str) { expect send(connection, "LOGIN {token}") == "OK" }
+
+test "a client that doesn't begin by signing in is shut out" {
+  with_server(() => {
+    for i, first in ["DESK d1", "LOGIN", "LOGIN wrong", "LOGIN {token}0", "HELLO {token}", ""] {
+      reply = write_bytes("stranger-{i}", "{first}\nLOGIN {token}\nDESK d1\n", 1s)
+      expect reply.bytes() == "ERR login\n" and reply.is_closed()
+    }
+  })
+}
+
+test "a planner may be silent for longer than a stranger" {
+  with_server(() => {
+    sign_in("planner")
+    expect not write_bytes("stranger", "", 1s).is_closed()
+    wait(2m)
+    expect write_bytes("stranger", "", 1s).is_closed()
+    expect send("planner", "DESK d1") == "OK"
+  })
+}
+
 test "a mistake in a command is explained, and the connection stays open" {
   with_server(() => {
+    sign_in("a")
+    expect send("a", "HELLO") == "ERR command"
     expect send("a", "DESK") == "ERR usage DESK desk [equipment]"
     expect send("a", "DESK d/1") == "ERR bad name"
     expect send("a", "DESK d1 phone,") == "ERR bad equipment"
@@ -21,19 +46,19 @@ test "a mistake in a command is explained, and the connection stays open" {
   })
 }
 
-test "a line that isn't a command closes the connection, and the lines after it aren't run" {
+test "QUIT or a long line closes the connection, and the lines after it aren't run" {
   with_server(() => {
-    reply = write_bytes("a", "HELLO\nDESK d1\n", 1s)
-    expect reply.bytes() == "ERR command\n" and reply.is_closed()
-
-    long = write_bytes("b", "DESK {"d".repeat(5_000)}\nDESK d1\n", 1s)
-    expect long.bytes() == "ERR bad line\n" and long.is_closed()
+    for (line, reply) in [("QUIT", "OK\n"), ("DESK {"d".repeat(5_000)}", "ERR bad line\n")] {
+      sign_in(line[..4])
+      last = write_bytes(line[..4], "{line}\nDESK d1\n", 1s)
+      expect last.bytes() == reply and last.is_closed()
+    }
   })
 }
 
 test "a shutdown doesn't wait for an idle client" {
   with_server(() => {
-    expect send("a", "DESK d1") == "OK"
+    sign_in("a")
     since = checkpoint()
     send_sigterm()
     expect since.exit_codes() == [0]

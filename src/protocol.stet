@@ -3,15 +3,22 @@ import ./directory
 import ./names { Equipment, Name }
 import ./refusal { Refusal }
 
-pub type Request = | directory(directory.Edit)
+pub type Request = quit | directory(directory.Edit)
 
-const usages: List<Text> = ["DESK desk [equipment]"]
+const usages: List<Text> = ["QUIT", "DESK desk [equipment]"]
+
+// Returns the token in a connection's first line.
+pub fn parse_login(line: [u8]) -> Text? {
+  [verb, token] = (try line.utf8()).words().list() else return none
+  if verb.equals_no_case_ascii("LOGIN") { token } else { none }
+}
 
 pub fn parse(line: [u8]) -> Request {
   text = line.utf8() else fail Refusal(:command)
   words = text.words().list()
   verb = (words.first() else fail Refusal(:command)).upper_ascii()
   match (verb[..], words[1..]) {
+    ("QUIT", []) => :quit
     ("DESK", [desk]) => :directory(:put_desk(name(desk), []))
     ("DESK", [desk, items]) => :directory(:put_desk(name(desk), equipment(items)))
     else => {

@@ -2,6 +2,8 @@
 // only what's on disk.
 import error
 import net
+import server/auth_throttle
+import server/config
 import server/listener
 import server/rules
 import ./directory
@@ -11,22 +13,31 @@ import ./state { database, State }
 
 const max_line_size = 4_096
 
+// A planner may think for a long time in the middle of a transaction, but a stranger may not.
+const planner_idle_timeout = 1h
+
 pub const options: listener.Options = listener.Options {
+  idle_timeout: 30s,
   request_read_timeout: 30s,
   shutdown_timeout: 10s,
 }
 
-pub fn handle_connection(edit connection: listener.Connection) {
+pub fn handle_connection(edit connection: listener.Connection, planners: config.Tokens) {
+  // A stranger may be speaking another protocol, so it gets no second try.
+  if not sign_in(edit connection, planners) { return connection.send("ERR login\n") }
+  connection.idle_timeout = planner_idle_timeout
+  connection.send("OK\n")
+
   loop {
-    connection.mark_idle()  // A shutdown doesn't wait for a connection that is between requests.
-    line = connection.read_line(max_line_size)
-    reply = respond(protocol.parse(line)) catch e {
+    line = next_line(edit connection)
+    request = protocol.parse(line) catch refusal {
+      connection.send("{refusal.reply()}\n")
+      continue
+    }
+
+    reply = respond(request) catch e {
       match e {
-        Refusal(refusal) => {
-          // The client may be speaking another protocol, so its later lines mustn't run.
-          if refusal.reason is :command { return connection.send("{refusal.reply()}\n") }
-          refusal.reply()
-        }
+        Refusal(refusal) => refusal.reply()
         error.Error(failure) => {
           Log.line("can't save a change: {failure}")
           return connection.send("ERR down\n")
@@ -35,7 +46,18 @@ pub fn handle_connection(edit connection: listener.Connection) {
     }
 
     connection.send("{reply}\n")
+    if request is :quit { return }
   }
+}
+
+fn next_line(edit connection: listener.Connection) -> List<u8> {
+  connection.mark_idle()  // A shutdown doesn't wait for a connection that is between requests.
+  connection.read_line(max_line_size)
+}
+
+fn sign_in(edit connection: listener.Connection, planners: config.Tokens) -> Bool {
+  token = protocol.parse_login(next_line(edit connection)) else return false
+  auth_throttle.verify_token_text(connection.socket, token, planners) is :valid(_)
 }
 
 pub fn send_goodbye(socket: net.Conn, reason: listener.EndReason) {
@@ -48,6 +70,7 @@ pub fn send_goodbye(socket: net.Conn, reason: listener.EndReason) {
 
 fn respond(request: protocol.Request) -> Text {
   match request {
+    :quit => "OK"
     :directory(each) => {
       change(state => directory.apply(edit state, each))
       "OK"
