@@ -2,13 +2,24 @@
 // if the change is refused.
 import ./names { Equipment, Name }
 import ./refusal { Refusal }
+import ./seating { Seat }
 import ./state { Desk, max_desks, State }
 
-pub type Edit = | put_desk(desk: Name, equipment: Equipment)
+pub type Edit =
+  | put_desk(desk: Name, equipment: Equipment)
+  | retire(desk: Name)
+  | hire(person: Name, seat: Seat)
+  | leave(person: Name)
 
 pub fn apply(edit state: State, change: Edit) {
   match change {
     :put_desk(desk, equipment) => put_desk(edit state, desk, equipment)
+    :retire(desk) => {
+      check_unused(state, desk)
+      state.desks.remove(desk)
+    }
+    :hire(person, seat) => hire(edit state, person, seat)
+    :leave(person) => leave(edit state, person)
   }
 }
 
@@ -16,4 +27,23 @@ pub fn apply(edit state: State, change: Edit) {
 fn put_desk(edit state: State, desk: Name, equipment: Equipment) {
   if not state.desks.has(desk) and state.desks.size() >= max_desks { fail Refusal(:full, "desks") }
   state.desks.put(desk, Desk { equipment })
+  if state.occupant(desk) is some((person, seat)) { state.check_suitable(person, seat) }
+}
+
+fn hire(edit state: State, person: Name, seat: Seat) {
+  if state.seats.has(person) { fail Refusal(:exists, "person {person}") }
+  check_unused(state, seat.desk)
+  state.check_suitable(person, seat)
+  state.seats.insert(person, seat)
+}
+
+fn leave(edit state: State, person: Name) {
+  _ = state.seat(person)
+  state.seats.remove(person)
+}
+
+// Fails unless the desk exists and nobody has it.
+fn check_unused(state: State, desk: Name) {
+  _ = state.equipment(desk)
+  if state.occupant(desk) is some((person, _)) { fail Refusal(:occupied, "{desk} {person}") }
 }

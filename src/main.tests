@@ -1,4 +1,5 @@
 // These tests run the real main on a simulated network, disk and clock.
+import tasks
 import server/scenarios { checkpoint, send_sigterm, wait, write_bytes }
 
 with scenarios
@@ -15,6 +16,30 @@ fn send(connection: Str, lines: Str) -> Text {
 }
 
 fn sign_in(connection: Str) { expect send(connection, "LOGIN {token}") == "OK" }
+
+// Sends each request in turn, and checks its reply. A reply's lines are separated by "; ".
+fn converse(connection: Str, exchanges: [(Str, Str)]) {
+  for (request, reply) in exchanges {
+    expect (request, send(connection, request).replace("\n", "; ")) == (request, reply)
+  }
+}
+
+// Sends requests that have to succeed.
+fn run(connection: Str, requests: [Str]) {
+  converse(connection, requests.map(line => (line, "OK")))
+}
+
+// Starts the server, with connection "a" signed in. Ann, Bob and Cy are at d1, d2 and d3, and there
+// are no other desks.
+fn with_office(scenario: fn()) {
+  with_server(() => {
+    sign_in("a")
+    run("a", ["DESK d1", "DESK d2", "DESK d3", "HIRE ann d1", "HIRE bob d2", "HIRE cy d3"])
+    scenario()
+  })
+}
+
+// ## Connections
 
 test "a client that doesn't begin by signing in is shut out" {
   with_server(() => {
@@ -63,5 +88,43 @@ test "a shutdown doesn't wait for an idle client" {
     send_sigterm()
     expect since.exit_codes() == [0]
     expect checkpoint().at - since.at < 1000
+  })
+}
+
+// ## The directory
+
+test "a new employee needs an empty, suitable desk" {
+  with_office(() => converse("a", [
+    ("DESK d4 phone", "OK"),
+    ("HIRE Ann d4", "ERR exists person ann"),
+    ("HIRE dee d9", "ERR unknown desk d9"),
+    ("HIRE dee d1", "ERR occupied d1 ann"),
+    ("HIRE dee d4 standing", "ERR unsuitable d4 dee"),
+    ("WHERE dee", "ERR unknown person dee"),
+    ("HIRE dee d4 phone", "OK"),
+    ("WHERE dee", "OK d4 phone"),
+  ]))
+}
+
+test "a desk and its equipment stay until its occupant leaves" {
+  with_office(() => converse("a", [
+    ("DESK d4 phone,standing", "OK"),
+    ("HIRE dee d4 phone", "OK"),
+    ("DESK d4 standing", "ERR unsuitable d4 dee"),
+    ("DESK d4 phone", "OK"),
+    ("RETIRE d4", "ERR occupied d4 dee"),
+    ("LEAVE dee", "OK"),
+    ("LEAVE dee", "ERR unknown person dee"),
+    ("RETIRE d4", "OK"),
+    ("RETIRE d4", "ERR unknown desk d4"),
+  ]))
+}
+
+test "when two planners fill the same desk at once, only one succeeds" {
+  with_office(() => {
+    sign_in("b")
+    run("a", ["DESK d4"])
+    replies = simulate(only: [], () => tasks.map(["a", "b"], name => send(name, "HIRE {name} d4")))
+    expect replies == ["OK", "ERR occupied d4 a"] or replies == ["ERR occupied d4 b", "OK"]
   })
 }

@@ -2,10 +2,18 @@
 import ./directory
 import ./names { Equipment, Name }
 import ./refusal { Refusal }
+import ./seating { Seat }
 
-pub type Request = quit | directory(directory.Edit)
+pub type Request = quit | directory(directory.Edit) | locate(person: Name)
 
-const usages: List<Text> = ["QUIT", "DESK desk [equipment]"]
+const usages: List<Text> = [
+  "QUIT",
+  "DESK desk [equipment]",
+  "RETIRE desk",
+  "HIRE person desk [needs]",
+  "LEAVE person",
+  "WHERE person",
+]
 
 // Returns the token in a connection's first line.
 pub fn parse_login(line: [u8]) -> Text? {
@@ -21,6 +29,13 @@ pub fn parse(line: [u8]) -> Request {
     ("QUIT", []) => :quit
     ("DESK", [desk]) => :directory(:put_desk(name(desk), []))
     ("DESK", [desk, items]) => :directory(:put_desk(name(desk), equipment(items)))
+    ("RETIRE", [desk]) => :directory(:retire(name(desk)))
+    ("HIRE", [person, desk]) =>
+      :directory(:hire(name(person), Seat { desk: name(desk), needs: [] }))
+    ("HIRE", [person, desk, needs]) =>
+      :directory(:hire(name(person), Seat { desk: name(desk), needs: equipment(needs) }))
+    ("LEAVE", [person]) => :directory(:leave(name(person)))
+    ("WHERE", [person]) => :locate(name(person))
     else => {
       usage = usages.first_where(each => each.cut(' ').0 == verb) else fail Refusal(:command)
       fail Refusal(:usage, usage)

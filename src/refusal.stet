@@ -2,10 +2,14 @@
 pub data Refusal { reason: Reason, about: Text = "" }
 
 pub type Reason =
-  | command  // There's no such command.
-  | usage    // The command has the wrong arguments.
-  | bad      // An argument is malformed or out of range.
-  | full     // A quota is used up.
+  | command     // There's no such command.
+  | usage       // The command has the wrong arguments.
+  | bad         // An argument is malformed or out of range.
+  | unknown     // There's no such person or desk.
+  | exists      // The name is in use.
+  | occupied    // Someone else has the desk.
+  | unsuitable  // The desk lacks equipment that the person needs.
+  | full        // A quota is used up.
 
 pub fn Refusal.new(reason: Reason, about: Str = "") -> Refusal { Refusal { reason, about } }
 

@@ -7,6 +7,8 @@ import ./names { Equipment, Name }
 // A person's desk, and what they need while they sit there.
 pub data Seat { desk: Name, needs: Equipment }
 
+pub fn Seat.text(self) -> Text { "{@desk} {names.format_equipment(@needs)}" }
+
 pub data Move { person: Name, from: Seat, to: Seat }
 
 pub fn suits(equipment: Equipment, needs: Equipment) -> Bool {
