@@ -1,0 +1,99 @@
+// Books one project's moves on nights when the movers have room.
+
+// A night has the day number of the date on which it begins.
+pub type Night = Int
+
+pub type MoveCount = Int where 0 <= it <= 1_000_000
+pub type UsualCapacity = MoveCount where it >= 1
+
+// How many moves the movers can make on each night, as one project's planner gave it.
+pub data Capacity { usual: UsualCapacity, exceptions: Map<Night, MoveCount> = Map() }
+
+pub fn Capacity.on(self, night: Night) -> MoveCount {
+  claim result == if @exceptions.has(night) { @exceptions[night] } else { @usual }
+
+  @exceptions.get(night) else @usual
+}
+
+// The moves that other projects have on one night, and the lowest capacity among those projects.
+pub data Load { moves: MoveCount, capacity: MoveCount }
+
+pub type Calendar {
+  pub readonly capacity: Capacity,
+  pub readonly committed: Map<Night, Load>,
+  pub readonly booked: Map<Night, Size> = Map(),
+
+  // Leads from a full night to a later one, past only full nights, so that a search doesn't visit
+  // them all again.
+  shortcuts: Map<Night, Night> = Map(),
+}
+  // **Capacity.** On a night when this project works, its moves and the committed ones together are
+  // within its own capacity, and within the committed projects'.
+  claim every night, moves in @booked {
+    if @committed.get(night) is some(load) {
+      moves + load.moves <= min(@capacity.on(night), load.capacity)
+    } else {
+      moves <= @capacity.on(night)
+    }
+  }
+  claim every from, to in @shortcuts {
+    from < to and every night in from..to { room(@capacity, @committed, @booked, night) <= 0 }
+  }
+
+pub fn Calendar.new(take capacity: Capacity, take committed: Map<Night, Load>) -> Calendar {
+  Calendar { capacity, committed }
+}
+
+fn room(
+  capacity: Capacity,
+  committed: Map<Night, Load>,
+  booked: Map<Night, Size>,
+  night: Night,
+) -> Int {
+  free = match committed.get(night) {
+    some(load) => min(capacity.on(night), load.capacity) - load.moves
+    none => capacity.on(night)
+  }
+
+  free - (booked.get(night) else 0)
+}
+
+// Returns how many more moves fit on a night.
+fn Calendar.room_on(self, night: Night) -> Int { room(@capacity, @committed, @booked, night) }
+
+// Returns the first night with room, from `earliest` on.
+fn Calendar.first_open(edit self, earliest: Night) -> Night {
+  claim result >= earliest and @room_on(result) > 0
+  claim every night in earliest..result { @room_on(night) <= 0 }
+  claim identical(self, Calendar { ..old self, shortcuts: @shortcuts })
+
+  var open = earliest, passed = List<Night>()
+  while @room_on(open) <= 0 {
+    invariant open >= earliest and every night in passed { earliest <= night < open }
+    invariant every night in earliest..open { @room_on(night) <= 0 }
+
+    passed.push(open)
+    open = @shortcuts.get(open) else (open + 1)
+  }
+
+  for night in passed { @shortcuts[night] = open }
+
+  open
+}
+
+// Books one move, and returns its night.
+pub fn Calendar.book(edit self, earliest: Night) -> Night {
+  // **No waiting.** It's the first night with room, from `earliest` on.
+  claim result >= earliest and (old self).room_on(result) > 0
+  claim every night in earliest..result { (old self).room_on(night) <= 0 }
+
+  // The move is counted, on that night alone.
+  claim @booked.get(result) == ((old @booked).get(result) else 0) + 1
+  claim every other: Night {
+    other == result or @booked.get(other) == (old @booked).get(other)
+  }
+
+  night = @first_open(earliest)
+  @booked[night] = (@booked.get(night) else 0) + 1
+  night
+}

@@ -1,0 +1,29 @@
+fn book_many(edit calendar: Calendar, earliest: Night, count: Size) -> List<Night> {
+  var nights = List<Night>()
+  for _ in 0..count { nights.push(calendar.book(earliest)) }
+
+  nights
+}
+
+test "nights fill in order, each to its own capacity" {
+  var calendar =
+    Calendar(Capacity { usual: 2, exceptions: Map.of_pairs([(11, 0), (12, 3)]) }, Map())
+  expect book_many(edit calendar, 10, 6) == [10, 10, 12, 12, 12, 13]
+  expect book_many(edit calendar, 9, 4) == [9, 9, 13, 14]
+}
+
+test "a shared night keeps to the lowest capacity" {
+  committed = Map.of_pairs([
+    (1, Load { moves: 1, capacity: 2 }),
+    (2, Load { moves: 1, capacity: 9 }),
+    (3, Load { moves: 5, capacity: 9 }),
+  ])
+
+  var calendar = Calendar(Capacity { usual: 3 }, committed)
+  expect book_many(edit calendar, 1, 4) == [1, 2, 2, 4]
+}
+
+test "a long run of full nights is passed quickly" {
+  var calendar = Calendar(Capacity { usual: 1 }, Map())
+  expect book_many(edit calendar, 0, 50_000).last() == 49_999
+}
