@@ -1,0 +1,146 @@
+// Turns a project's moves into nightly bookings, around the ones that are committed already.
+//
+// All of the work is done in runs. A run begins at an empty desk and follows the vacancy: each move
+// fills the desk that the last one emptied, unless a cycle borrows that desk first. Runs share
+// nothing but the movers.
+import ./calendar { Calendar, Capacity, Load, MoveCount, Night }
+import ./chains { Chain }
+import ./loans { Loan, Spare }
+import ./names { Name }
+import ./seating { Floor, Move }
+
+// `capacity` is what the move's project allows on that night.
+pub data Booking { night: Night, move: Move, capacity: MoveCount }
+
+// The moves have to lead from the floor's seating to another that keeps the rules.
+pub data Project { moves: List<Move>, start: Night, capacity: Capacity }
+
+// The bookings are in order. On a shared night they come after the committed ones.
+pub data Plan { bookings: List<Booking>, chains: Size, cycles: Size }
+
+// The members of each cycle that can't be broken.
+pub data NoSpare { cycles: List<List<Name>> }
+
+// A cycle's moves, beginning with the one to its spare and ending with the one back.
+type BrokenCycle = List<Move>
+
+type Schedule {
+  start: Night,
+  last_used: Map<Name, Night>,  // The last night on which a committed move uses each desk.
+  calendar: Calendar,
+  bookings: List<Booking> = [],
+}
+
+// `committed` is the moves that are still to be made, in order, and `floor` is the seating after
+// them.
+pub fn plan(project: Project, floor: Floor, committed: [Booking]) -> Plan fails NoSpare {
+  var schedule = Schedule(project, committed)
+  tangle = chains.untangle(project.moves)
+
+  // Cycles take turns at a spare, so one that has to wait mustn't hold up one that's ready.
+  cycles = tangle.cycles.sorted_by(cycle => schedule.ready_for_all(cycle))
+  arranged = loans.arrange(floor.desks, cycles, schedule.spares(floor, tangle.chains))
+
+  var borrowers = Map<Name, List<BrokenCycle>>(), stuck = List<List<Name>>()
+  for i, cycle in cycles {
+    match arranged[i] {
+      some(Loan { spare, member }) =>
+        borrowers.get_or_insert(spare.desk, []).push(loans.break_cycle(cycle, member, spare.desk))
+      none => stuck.push(cycle.map(move => move.person).sorted())
+    }
+  }
+
+  if not stuck.is_empty() { fail NoSpare { cycles: stuck.sorted() } }
+
+  heads = Map.of(tangle.chains, chain => (chain[0].to.desk, chain))
+  for desk in empty_desks(floor) { schedule.run(desk, heads.get(desk) else [], edit borrowers) }
+
+  Plan {
+    bookings: schedule.bookings.sorted_by(booking => booking.night),
+    chains: tangle.chains.size,
+    cycles: cycles.size,
+  }
+}
+
+fn empty_desks(floor: Floor) -> List<Name> {
+  floor.desks.keys().filter(desk => not floor.occupants.has(desk))
+}
+
+fn Schedule.new(project: Project, committed: [Booking]) -> Schedule {
+  var last_used = Map<Name, Night>(), loads = Map<Night, Load>()
+  for Booking { night, move, capacity } in committed {
+    last_used[move.from.desk] = night
+    last_used[move.to.desk] = night
+
+    edit load = loads.get_or_insert(night, Load { moves: 0, capacity })
+    load.moves += 1
+    load.capacity = min(load.capacity, capacity)
+  }
+
+  Schedule { start: project.start, last_used, calendar: Calendar(project.capacity, loads) }
+}
+
+// Returns the first night on which this project may empty or fill a desk. By then its occupant has
+// no committed moves left either, since the last of those ends at this desk.
+fn Schedule.ready(self, desk: Name) -> Night { max(@start, @last_used.get(desk) else @start) }
+
+fn Schedule.ready_for_all(self, moves: [Move]) -> Night {
+  var night = @start
+  for move in moves {
+    night = max(night, max(@ready(move.from.desk), @ready(move.to.desk)))
+  }
+
+  night
+}
+
+// Returns the desks that are empty or that a chain will empty, the earliest first. In a tie, a desk
+// that nobody is waiting for comes first.
+fn Schedule.spares(self, floor: Floor, chains: [Chain]) -> List<Spare> {
+  heads = Set.of(chains.map(chain => chain[0].to.desk))
+  unwanted = empty_desks(floor).filter(desk => not heads.has(desk))
+  var spares = unwanted.map(desk => Spare { desk, ready: @ready(desk) })
+  for chain in chains {
+    var ready = @ready(chain[0].to.desk)
+    spares.push(Spare { desk: chain[0].to.desk, ready })
+    for move in chain {
+      ready = max(ready, @ready(move.from.desk))
+      spares.push(Spare { desk: move.from.desk, ready })
+    }
+  }
+
+  spares.sort_by(spare => spare.ready)
+  spares
+}
+
+// A move, and the first night that would suit it.
+data Step { move: Move, ready: Night }
+
+// Books the chain that begins at an empty desk, if there is one. Whenever a desk is empty, the
+// cycles that borrow it go first.
+fn Schedule.run(
+  edit self,
+  desk: Name,
+  chain: [Move],
+  edit borrowers: Map<Name, List<BrokenCycle>>,
+) {
+  // The next step is the last.
+  var steps = chain.reversed().map(move => Step { move, ready: @ready(move.from.desk) })
+  var emptied = copy desk, night = @ready(desk)
+  loop {
+    for cycle in reverse (borrowers.swap_remove(emptied) else []) {
+      // Nobody steps aside until the whole cycle can follow.
+      ready = @ready_for_all(cycle)
+      for move in reverse cycle { steps.push(Step { move, ready }) }
+    }
+
+    step = steps.pop() else return
+    night = @book(step.move, max(night, step.ready))
+    emptied = step.move.from.desk
+  }
+}
+
+fn Schedule.book(edit self, move: Move, earliest: Night) -> Night {
+  night = @calendar.book(earliest)
+  @bookings.push(Booking { night, move, capacity: @calendar.capacity.on(night) })
+  night
+}

@@ -1,0 +1,92 @@
+import ./names { Equipment }
+import ./seating { Seat }
+
+fn equipment(word: Str) -> Equipment { names.parse_equipment(word) else panic("bad equipment") }
+
+type Office { floor: Floor, committed: List<Booking> = [] }
+
+// Each desk is written as "name equipment occupant", or without the occupant if it's empty.
+fn Office.new(desks: [Str]) -> Office {
+  rows = desks.map(desk => desk.words().list())
+  var floor = Floor(Map.of(rows, row => (Name(row[0]), equipment(row[1]))))
+  for row in rows {
+    if row is [desk, _, person] { expect floor.add(person, Seat { desk, needs: [] }) }
+  }
+
+  Office { floor }
+}
+
+// Plans assignments such as "ann d2 phone", and commits the result, which it returns as lines of
+// "night person from to".
+fn Office.commit(edit self, assignments: [Str], capacity: Int = 9, start: Night = 1) -> List<Text> {
+  moves = assignments.map(assignment => {
+    words = assignment.words().list()
+    to = Seat { desk: words[1], needs: equipment(words.get(2) else "-") }
+    Move { person: words[0], from: @floor.seats[words[0]], to }
+  })
+
+  project = Project { moves, start, capacity: Capacity { usual: capacity } }
+  bookings = plan(project, @floor, @committed).bookings
+  for booking in bookings { expect @floor.apply(booking.move) }
+
+  @committed.extend(bookings)
+  @committed.sort_by(booking => booking.night)
+  bookings.map(each => "{each.night} {each.move.person} {each.move.from.desk} {each.move.to.desk}")
+}
+
+test "a chain begins at its empty desk, and is split by the capacity" {
+  var office = Office(["d1 - ann", "d2 - bob", "d3 - cy", "d4 -"])
+  expect office.commit(["ann d2", "bob d3", "cy d4"], capacity: 2)
+    == ["1 cy d3 d4", "1 bob d2 d3", "2 ann d1 d2"]
+}
+
+test "a swap parks whoever the spare desk suits" {
+  var office = Office(["d1 - ann", "d2 phone bob", "s -"])
+  expect office.commit(["ann d2 phone", "bob d1"], capacity: 1)
+    == ["1 bob d2 s", "2 ann d1 d2", "3 bob s d1"]
+}
+
+test "cycles take turns at one spare" {
+  var office = Office(["d1 - ann", "d2 - bob", "d3 - cy", "d4 - dee", "s -"])
+  expect office.commit(["ann d2", "bob d1", "cy d4", "dee d3"], capacity: 4)
+    == ["1 ann d1 s", "1 bob d2 d1", "1 ann s d2", "1 cy d3 s", "2 dee d4 d3", "2 cy s d4"]
+}
+
+test "a cycle borrows a desk in the middle of a chain, if nothing else will do" {
+  var office = Office(["p1 phone ann", "p2 phone bob", "p3 phone cy", "d1 - dee", "d2 -"])
+  expect office.commit(["ann p2 phone", "bob p1 phone", "cy d2", "dee p3"])
+    == ["1 cy p3 d2", "1 ann p1 p3", "1 bob p2 p1", "1 ann p3 p2", "1 dee d1 p3"]
+}
+
+test "a cycle borrows a desk in the middle of another cycle" {
+  var office = Office(["p1 phone ann", "p2 phone bob", "p3 phone cy", "d1 - dee", "s -"])
+  expect office.commit(["ann p2 phone", "bob p1 phone", "cy d1", "dee p3"])
+    == ["1 cy p3 s", "1 ann p1 p3", "1 bob p2 p1", "1 ann p3 p2", "1 dee d1 p3", "1 cy s d1"]
+}
+
+test "just the cycles with no usable spare are named" {
+  var office = Office(["p1 phone bob", "p2 phone ann", "d1 - cy", "d2 - dee", "s -"])
+  expect office.commit(["bob p2 phone", "ann p1 phone", "cy d2", "dee d1"]) fails NoSpare {
+    cycles: [["ann", "bob"]],
+  }
+}
+
+test "a project uses the room that committed ones leave" {
+  var office = Office(["d1 - ann", "d2 - bob", "d3 - cy", "s1 -", "s2 -", "s3 -"])
+  expect office.commit(["ann s1"], capacity: 2) == ["1 ann d1 s1"]
+  expect office.commit(["bob s2", "cy s3"]) == ["1 bob d2 s2", "2 cy d3 s3"]
+}
+
+test "only the moves that depend on a committed one wait for it" {
+  var office = Office(["d1 - ann", "d2 - bob", "d3 - cy", "s1 -", "s2 -", "s3 -"])
+  expect office.commit(["ann s1"], start: 5) == ["5 ann d1 s1"]
+  expect office.commit(["bob d1", "ann s3", "cy s2"])
+    == ["1 cy d3 s2", "5 bob d2 d1", "5 ann s1 s3"]
+}
+
+test "nobody waits at a spare desk for a member who has a committed move" {
+  var office = Office(["d1 - ann", "d2 - bob", "d3 - cy", "d4 - dee", "s1 -", "s2 -"])
+  expect office.commit(["bob s1"], start: 5) == ["5 bob d2 s1"]
+  expect office.commit(["ann s1", "bob d1", "cy d4", "dee d3"])
+    == ["1 cy d3 s2", "1 dee d4 d3", "1 cy s2 d4", "5 ann d1 s2", "5 bob s1 d1", "5 ann s2 s1"]
+}
