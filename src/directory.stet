@@ -3,7 +3,7 @@
 import ./names { Equipment, Name }
 import ./refusal { Refusal }
 import ./seating { Seat }
-import ./state { Desk, max_desks, State }
+import ./state { Desk, Entry, max_desks, State }
 
 pub type Edit =
   | put_desk(desk: Name, equipment: Equipment)
@@ -27,7 +27,12 @@ pub fn apply(edit state: State, change: Edit) {
 fn put_desk(edit state: State, desk: Name, equipment: Equipment) {
   if not state.desks.has(desk) and state.desks.size() >= max_desks { fail Refusal(:full, "desks") }
   state.desks.put(desk, Desk { equipment })
-  if state.occupant(desk) is some((person, seat)) { state.check_suitable(person, seat) }
+  if state.final_occupant(desk) is some((person, seat)) { state.check_suitable(person, seat) }
+
+  // Everyone else who'll sit here has a move that takes them away.
+  for (_, Entry { move, .. }) in state.pending_at_desk(desk) {
+    state.check_suitable(move.person, move.from)
+  }
 }
 
 fn hire(edit state: State, person: Name, seat: Seat) {
@@ -37,13 +42,19 @@ fn hire(edit state: State, person: Name, seat: Seat) {
   state.seats.insert(person, seat)
 }
 
+// Dropping someone's moves only leaves desks empty, so everyone else's can still be made.
 fn leave(edit state: State, person: Name) {
-  _ = state.seat(person)
+  _ = state.final_seat(person)
+  for key in state.pending_for_person(person) { state.sheets.remove(key) }
+
   state.seats.remove(person)
 }
 
-// Fails unless the desk exists and nobody has it.
+// Fails unless the desk exists and is empty from this morning on.
 fn check_unused(state: State, desk: Name) {
   _ = state.equipment(desk)
-  if state.occupant(desk) is some((person, _)) { fail Refusal(:occupied, "{desk} {person}") }
+  if state.final_occupant(desk) is some((person, _)) { fail Refusal(:occupied, "{desk} {person}") }
+  if state.pending_at_desk(desk).last() is some(((night, _), _)) {
+    fail Refusal(:booked, "{desk} {night}")
+  }
 }

@@ -8,6 +8,7 @@ pub type Reason =
   | unknown     // There's no such person or desk.
   | exists      // The name is in use.
   | occupied    // Someone else has the desk.
+  | booked      // A pending move uses the desk.
   | unsuitable  // The desk lacks equipment that the person needs.
   | full        // A quota is used up.
 

@@ -1,14 +1,24 @@
 // The stored data, and the rules that every change to it has to follow.
+import time { Date }
 import server/saved_state
 import server/store
+import ./calendar { MoveCount }
 import ./names { Equipment, Name }
 import ./refusal { Refusal }
-import ./seating { Seat, suits }
+import ./safeguards
+import ./seating { Floor, Move, Seat, suits }
 
 // Everyone has a desk, so this limits the number of employees too.
 pub const max_desks = 50_000
+pub const max_entries = 200_000
 
 pub data Desk { equipment: Equipment }
+
+// One line of a night's sheet. `capacity` is what its project allows on that night.
+pub data Entry { move: Move, project: Name, capacity: MoveCount }
+
+// A night, and a line number from 1. Moves are made in the order of these keys.
+pub type EntryKey = (Date, Int)
 
 pub data SeatIndexes { desk: store.Index<Name> }
 
@@ -16,12 +26,31 @@ pub SeatIndexes is store.Indexes<Name, Seat> {
   fn add_keys(edit self, _person: Name, seat: Seat) { @desk.add_unique(seat.desk) }
 }
 
+pub data EntryIndexes { person: store.Index<Name>, desk: store.Index<Name> }
+
+pub EntryIndexes is store.Indexes<EntryKey, Entry> {
+  fn add_keys(edit self, _key: EntryKey, entry: Entry) {
+    @person.add(entry.move.person)
+    @desk.add(entry.move.from.desk)
+    @desk.add(entry.move.to.desk)
+  }
+}
+
+// Nothing has to happen when a night passes. A move is pending until then, and the seating on any
+// morning is worked out from the final one and the moves that are still to come.
 pub type State {
+  // The date of the latest change. It's saved so that setting the clock back can't undo moves.
+  pub today: Date = Date { year: 1970, month: 1, day: 1 },
+
   pub desks: store.Table<Name, Desk> = store.Table(max_rows: max_desks),
 
-  // Where each employee sits. The index refuses a second person at a desk.
+  // Where each employee sits once every move has been made. The index refuses a second person at a
+  // desk.
   pub seats: store.Table<Name, Seat, store.InMemory, SeatIndexes> =
     store.Table(max_rows: max_desks),
+
+  pub sheets: store.Table<EntryKey, Entry, store.InMemory, EntryIndexes> =
+    store.Table(max_rows: max_entries),
 }
 
 pub State is store.Tables
@@ -31,21 +60,18 @@ pub const database = saved_state.Database<State>.new()
 pub State is saved_state.Stored {
   // This runs after every change, and nothing is saved if a rule is broken.
   fn rules(before: State, after: State, edit tx: saved_state.Tx) {
-    tx.guard_rule("everyone's desk is suitable", seats_are_suitable(before, after))
+    tx.guard_rule("the date never goes back", after.today >= before.today)
+    tx.guard_rule("everyone's desk is suitable", safeguards.seats_are_suitable(before, after))
+    tx.guard_rule("a committed move stays as it is", safeguards.sheets_are_kept(before, after))
+    tx.guard_rule("every pending move can be made", safeguards.moves_can_be_made(before, after))
   }
 }
 
-// ## Lookups
+// ## Desks and people
 
 pub fn State.equipment(self, desk: Name) -> Equipment {
   (@desks.get(desk) else fail Refusal(:unknown, "desk {desk}")).equipment
 }
-
-pub fn State.seat(self, person: Name) -> Seat {
-  @seats.get(person) else fail Refusal(:unknown, "person {person}")
-}
-
-pub fn State.occupant(self, desk: Name) -> (Name, Seat)? { @seats.find(it => it.desk, desk) }
 
 pub fn State.check_suitable(self, person: Name, seat: Seat) {
   if not suits(@equipment(seat.desk), seat.needs) {
@@ -53,16 +79,42 @@ pub fn State.check_suitable(self, person: Name, seat: Seat) {
   }
 }
 
-// ## Rules
-
-fn seats_are_suitable(before: State, after: State) -> Bool {
-  after.seats.all_new_values(before.seats, seat => seat, seat => after.is_suitable(seat))
-    and after.desks.all_changes(before.desks, (desk, _, _) => {
-      (_, seat) = after.occupant(desk) else return true
-      after.is_suitable(seat)
-    })
+pub fn State.final_seat(self, person: Name) -> Seat {
+  @seats.get(person) else fail Refusal(:unknown, "person {person}")
 }
 
-fn State.is_suitable(self, seat: Seat) -> Bool {
-  @desks.get(seat.desk) is some(desk) and suits(desk.equipment, seat.needs)
+pub fn State.final_occupant(self, desk: Name) -> (Name, Seat)? { @seats.find(it => it.desk, desk) }
+
+// Returns a person's seat on a morning, which mustn't be before today.
+pub fn State.seat_on(self, person: Name, morning: Date) -> Seat? {
+  var coming = @sheets.all_with_key(it => it.person, person).from(morning)
+  next = coming.next() else return @seats.get(person)
+  next.value().move.from
+}
+
+// Returns everyone's seat as `seat_of` gives it, or none if that seating breaks a rule.
+pub fn State.floor(self, seat_of: fn(Name) -> Seat?) -> Floor? {
+  var floor = Floor(Map.of_pairs(@desks.all().map(row => (row.key(), row.value().equipment))))
+  for row in @seats.all() {
+    if not floor.add(row.key(), try seat_of(row.key())) { return none }
+  }
+
+  floor
+}
+
+// ## Pending moves
+
+pub fn State.pending_for_person(self, person: Name) -> List<EntryKey> {
+  @sheets.all_with_key(it => it.person, person).from(@today).keys()
+}
+
+pub fn State.pending_at_desk(self, desk: Name) -> List<(EntryKey, Entry)> {
+  @sheets.all_with_key(it => it.desk, desk).from(@today).to_list()
+}
+
+// Puts a move at the end of a night's sheet.
+pub fn State.add_entry(edit self, night: Date, take entry: Entry) {
+  if @sheets.size() >= max_entries { fail Refusal(:full, "moves") }
+  last = @sheets.all().under(night).reversed().limit(1).keys().first()
+  @sheets.insert((night, (last?.1 else 0) + 1), entry)
 }

@@ -4,10 +4,31 @@ fn seat(desk: Name, needs: Equipment = []) -> Seat { Seat { desk, needs } }
 
 // Ann is at d1, and needs its phone. Bob is at d2, and d3 and d4 are empty.
 fn office() -> State {
-  var state = State {}
+  var state = State { today: january(7) }
   for desk in 1..=4 { state.desks.put("d{desk}", Desk { equipment: ["phone"] }) }
   state.seats.put("ann", seat("d1", ["phone"]))
   state.seats.put("bob", seat("d2"))
+  state
+}
+
+fn january(day: time.Day) -> Date { Date { year: 2027, month: 1, day } }
+
+// Books a move as a project would, but with no checks.
+fn book(edit state: State, day: time.Day, person: Name, desk: Name, capacity: MoveCount = 9) {
+  from = state.seats.get(person) else panic("no such person")
+  move = Move { person, from, to: Seat { ..from, desk } }
+  state.add_entry(january(day), Entry { move, project: "p", capacity }) catch _ {
+    panic("it's full")
+  }
+
+  state.seats.put(person, move.to)
+}
+
+// Ann goes to d3 on the 7th, and on to d4 on the 9th.
+fn moving_office() -> State {
+  var state = office()
+  book(edit state, 7, "ann", "d3")
+  book(edit state, 9, "ann", "d4")
   state
 }
 
@@ -24,4 +45,44 @@ test "nobody is left without a suitable desk" {
   expect not is_allowed(office(), state => state.seats.put("cy", seat("d9")))
   expect not is_allowed(office(), state => state.desks.put("d1", Desk { equipment: [] }))
   expect not is_allowed(office(), state => state.desks.remove("d2"))
+}
+
+test "a morning's seating follows the nights before it" {
+  desks = [7, 8, 9, 10].map(day => moving_office().seat_on("ann", january(day))?.desk else "")
+  expect desks == ["d1", "d3", "d3", "d4"]
+}
+
+test "nobody moves into a desk before it's emptied" {
+  expect is_allowed(moving_office(), state => book(edit state, 9, "bob", "d3"))
+  expect not is_allowed(moving_office(), state => book(edit state, 8, "bob", "d3"))
+  expect not is_allowed(moving_office(), state => state.seats.put("cy", seat("d1")))
+}
+
+test "a desk stays suitable for someone who only passes through" {
+  expect not is_allowed(moving_office(), state => state.desks.put("d3", Desk { equipment: [] }))
+  expect not is_allowed(moving_office(), state => state.desks.remove("d1"))
+}
+
+test "a person's moves join up, and end at their final seat" {
+  expect not is_allowed(moving_office(), state => book(edit state, 8, "ann", "d1"))
+  expect not is_allowed(moving_office(), state => state.seats.put("ann", seat("d4")))
+  expect not is_allowed(moving_office(), state => state.seats.remove("ann"))
+}
+
+test "a night is never over any of its projects' capacities" {
+  expect is_allowed(moving_office(), state => book(edit state, 7, "bob", "d1", capacity: 2))
+  expect not is_allowed(moving_office(), state => book(edit state, 7, "bob", "d1", capacity: 1))
+
+  var tight = office()
+  book(edit tight, 7, "ann", "d3", capacity: 1)
+  expect not is_allowed(tight, state => book(edit state, 7, "bob", "d4"))
+}
+
+test "the past and the committed moves stay as they are" {
+  expect not is_allowed(office(), state => { state.today = january(6) })
+  expect not is_allowed(office(), state => book(edit state, 6, "bob", "d3"))
+  expect not is_allowed(moving_office(), state => state.sheets.remove((january(7), 1)))
+  expect not is_allowed(moving_office(), state => {
+    _ = state.sheets.update((january(7), 1), entry => { entry.move.from.needs = [] })
+  })
 }

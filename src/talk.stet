@@ -71,7 +71,7 @@ pub fn send_goodbye(socket: net.Conn, reason: listener.EndReason) {
 fn respond(request: protocol.Request) -> Text {
   match request {
     :quit => "OK"
-    :locate(person) => "OK {database.state().seat(person).text()}"
+    :locate(person) => "OK {database.state().final_seat(person).text()}"
     :directory(each) => {
       change(state => directory.apply(edit state, each))
       "OK"

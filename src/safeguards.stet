@@ -1,0 +1,58 @@
+// The checks that every change to the stored data has to pass. They don't trust the planner or the
+// commands, so a bug in those can refuse a request, but can't save a seating that doesn't work.
+import ./names { Name }
+import ./seating { Seat, suits }
+import ./state { Entry, State }
+
+// This covers the final seating. `moves_can_be_made` covers the ones before it.
+pub fn seats_are_suitable(before: State, after: State) -> Bool {
+  after.seats.all_new_values(before.seats, seat => seat, seat => is_suitable(after, seat))
+    and after.desks.all_changes(before.desks, (desk, _, _) => {
+      (_, seat) = after.final_occupant(desk) else return true
+      is_suitable(after, seat)
+    })
+}
+
+fn is_suitable(state: State, seat: Seat) -> Bool {
+  state.desks.get(seat.desk) is some(desk) and suits(desk.equipment, seat.needs)
+}
+
+// No move is added to the past, and one is only dropped if its person has left.
+pub fn sheets_are_kept(before: State, after: State) -> Bool {
+  after.sheets.all_changes(before.sheets, ((night, _), was, now) => match (was, now) {
+    (none, _) => night >= after.today
+    (some(entry), none) => night >= after.today and not after.seats.has(entry.move.person)
+    (some(old_entry), some(new_entry)) => old_entry == new_entry
+  })
+}
+
+// Replaying the moves visits the whole office, so it's skipped for a change that touches no pending
+// move, and no person or desk that has one.
+pub fn moves_can_be_made(before: State, after: State) -> Bool {
+  is_unrelated = after.sheets.all_changes(before.sheets, ((night, _), _, _) => night < after.today)
+    and after.desks.all_changes(before.desks, (desk, _, _) => is_settled(after, desk))
+    and after.seats.all_changes(before.seats, (person, _, now) => {
+      after.pending_for_person(person).is_empty()
+        and (now is not some(seat) or is_settled(after, seat.desk))
+    })
+
+  is_unrelated or (replay_succeeds(after) and nights_are_within_capacity(after))
+}
+
+fn is_settled(state: State, desk: Name) -> Bool { state.pending_at_desk(desk).is_empty() }
+
+// Makes each pending move in turn on this morning's floor, which has to end as the final seating.
+fn replay_succeeds(state: State) -> Bool {
+  var floor = state.floor(person => state.seat_on(person, state.today)) else return false
+  for row in state.sheets.all().from(state.today) {
+    if not floor.apply(row.value().move) { return false }
+  }
+
+  floor.seats.all((person, seat) => state.seats.get(person) == seat)
+}
+
+fn nights_are_within_capacity(state: State) -> Bool {
+  state.sheets.all().from(state.today).all(row => {
+    state.sheets.count_under(row.key().0) <= row.value().capacity
+  })
+}
