@@ -5,11 +5,15 @@ pub type Reason =
   | command     // There's no such command.
   | usage       // The command has the wrong arguments.
   | bad         // An argument is malformed or out of range.
-  | unknown     // There's no such person or desk.
+  | unknown     // There's no such person, desk or assignment.
   | exists      // The name is in use.
   | occupied    // Someone else has the desk.
   | booked      // A pending move uses the desk.
   | unsuitable  // The desk lacks equipment that the person needs.
+  | conflict    // Two people are assigned to the same desk.
+  | cycle       // A cycle has no usable spare desk.
+  | capacity    // The project doesn't say how many moves are possible each night.
+  | past        // The date is too early.
   | full        // A quota is used up.
 
 pub fn Refusal.new(reason: Reason, about: Str = "") -> Refusal { Refusal { reason, about } }

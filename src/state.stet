@@ -11,6 +11,7 @@ import ./seating { Floor, Move, Seat, suits }
 // Everyone has a desk, so this limits the number of employees too.
 pub const max_desks = 50_000
 pub const max_entries = 200_000
+pub const max_projects = 20_000
 
 pub data Desk { equipment: Equipment }
 
@@ -19,6 +20,22 @@ pub data Entry { move: Move, project: Name, capacity: MoveCount }
 
 // A night, and a line number from 1. Moves are made in the order of these keys.
 pub type EntryKey = (Date, Int)
+
+// A project as it was committed. It has no first or last night if it has no moves.
+pub data Summary {
+  committed: Date,
+  moves: Size,
+  chains: Size,
+  cycles: Size,
+  first: Date?,
+  last: Date?,
+}
+
+pub fn Summary.text(self) -> Text {
+  first = @first?.text() else "-"
+  last = @last?.text() else "-"
+  "moves={@moves} chains={@chains} cycles={@cycles} first={first} last={last}"
+}
 
 pub data SeatIndexes { desk: store.Index<Name> }
 
@@ -51,6 +68,8 @@ pub type State {
 
   pub sheets: store.Table<EntryKey, Entry, store.InMemory, EntryIndexes> =
     store.Table(max_rows: max_entries),
+
+  pub projects: store.Table<Name, Summary> = store.Table(max_rows: max_projects),
 }
 
 pub State is store.Tables

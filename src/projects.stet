@@ -1,0 +1,157 @@
+// A project as a planner stages it, and the change that commits it.
+import time { Date }
+import ./calendar { Capacity, MoveCount, UsualCapacity }
+import ./names { Equipment, Name }
+import ./planner
+import ./refusal { Refusal }
+import ./seating { Move, Seat }
+import ./state { Entry, max_projects, State, Summary }
+
+const max_assignments = 20_000
+const max_exceptions = 5_000
+
+// The last night that has a morning after it.
+const last_night = Date { year: 9999, month: 12, day: 30 }
+
+// With no `needs`, the person keeps the ones that they have.
+pub data Assignment { desk: Name, needs: Equipment? }
+
+pub type Staging =
+  | assign(person: Name, assignment: Assignment)
+  | unassign(person: Name)
+  | capacity(moves: UsualCapacity)
+  | capacity_on(night: Date, moves: MoveCount)
+  | start(night: Date)
+
+pub type Draft {
+  name: Name,
+  assignments: Map<Name, Assignment> = Map(),
+  capacity: UsualCapacity? = none,
+  exceptions: Map<calendar.Night, MoveCount> = Map(),
+  start: Date? = none,
+}
+
+pub fn Draft.new(state: State, name: Name) -> Draft {
+  check_name_is_free(state, name)
+  Draft { name }
+}
+
+fn check_name_is_free(state: State, name: Name) {
+  if state.projects.has(name) { fail Refusal(:exists, "project {name}") }
+}
+
+// Mistakes that are plain already are refused here, but the State may change, so `commit` looks for
+// them again.
+pub fn Draft.stage(edit self, state: State, staging: Staging) {
+  match staging {
+    :assign(person, assignment) => {
+      _ = move_for(state, person, assignment)
+      if @assignments.size >= max_assignments and not @assignments.has(person) {
+        fail Refusal(:full, "assignments")
+      }
+
+      @assignments[person] = assignment
+    }
+    :unassign(person) =>
+      _ = @assignments.swap_remove(person) else fail Refusal(:unknown, "assignment {person}")
+    :capacity(moves) => @capacity = moves
+    :capacity_on(date, moves) => {
+      night = date.day_number()
+      if @exceptions.size >= max_exceptions and not @exceptions.has(night) {
+        fail Refusal(:full, "nights")
+      }
+
+      @exceptions[night] = moves
+    }
+    :start(night) => @start = night
+  }
+}
+
+// The move begins where the committed projects leave the person.
+fn move_for(state: State, person: Name, assignment: Assignment) -> Move {
+  from = state.final_seat(person)
+  to = Seat { desk: assignment.desk, needs: assignment.needs else from.needs }
+  state.check_suitable(person, to)
+  Move { person, from, to }
+}
+
+// Plans the project and adds it to the State. If this fails, discard the State.
+pub fn commit(edit state: State, draft: Draft) -> Summary {
+  check_name_is_free(state, draft.name)
+  if state.projects.size() >= max_projects { fail Refusal(:full, "projects") }
+
+  changes = draft.assignments.map((person, assignment) => move_for(state, person, assignment))
+  check_one_to_a_desk(state, draft)
+  plan = make_plan(state, draft, changes.filter(move => move.from.desk != move.to.desk))
+
+  for change in changes {
+    if change.from.desk == change.to.desk { amend_arrival(edit state, change.person, change.to) }
+    state.seats.put(change.person, change.to)
+  }
+
+  for planner.Booking { night, move, capacity } in plan.bookings {
+    state.add_entry(date_of(night), Entry { move, project: draft.name, capacity })
+  }
+
+  summary = Summary {
+    committed: state.today,
+    moves: plan.bookings.size,
+    chains: plan.chains,
+    cycles: plan.cycles,
+    first: plan.bookings.first().map(booking => date_of(booking.night)),
+    last: plan.bookings.last().map(booking => date_of(booking.night)),
+  }
+
+  state.projects.insert(draft.name, summary)
+  summary
+}
+
+// Fails if the final seating would have two people at one desk.
+fn check_one_to_a_desk(state: State, draft: Draft) {
+  var given = Map<Name, Name>()
+  for person, Assignment { desk, .. } in draft.assignments {
+    if given.get(desk) is some(other) { fail Refusal(:conflict, "{desk} {other} {person}") }
+    if state.final_occupant(desk) is some((other, _)) and not draft.assignments.has(other) {
+      fail Refusal(:occupied, "{desk} {other}")
+    }
+
+    given[desk] = person
+  }
+}
+
+fn make_plan(state: State, draft: Draft, take moves: List<Move>) -> planner.Plan {
+  usual = draft.capacity else fail Refusal(:capacity)
+
+  // Tonight's sheet may be in the movers' hands already, so a planner has to ask for it.
+  today = state.today.day_number()
+  start = draft.start?.day_number() else (today + 1)
+  if start < today { fail Refusal(:past, "{state.today}") }
+
+  floor =
+    state.floor(person => state.seats.get(person)) else panic("the final seating keeps the rules")
+  committed = state.sheets.all().from(state.today).map(row => {
+    Entry { move, capacity, .. } = row.value()
+    planner.Booking { night: row.key().0.day_number(), move, capacity }
+  })
+
+  project = planner.Project {
+    moves,
+    start,
+    capacity: Capacity { usual, exceptions: draft.exceptions },
+  }
+
+  planner.plan(project, floor, committed) catch stuck {
+    fail Refusal(:cycle, stuck.cycles.map(members => members.join(",")).join(" "))
+  }
+}
+
+// Someone who keeps their desk may not have reached it yet. Their new needs begin when they do.
+fn amend_arrival(edit state: State, person: Name, seat: Seat) {
+  key = state.pending_for_person(person).last() else return
+  _ = state.sheets.update(key, entry => { entry.move.to = seat })
+}
+
+fn date_of(night: calendar.Night) -> Date {
+  if night > last_night.day_number() { fail Refusal(:full, "calendar") }
+  Date.from_day_number(night)
+}

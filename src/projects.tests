@@ -1,0 +1,90 @@
+import server/saved_state
+import ./directory
+
+fn january(day: time.Day) -> Date { Date { year: 2027, month: 1, day } }
+
+// It's the 7th. Ann, Bob and Cy are at d1, d2 and d3, and s is empty. Only d2 has a phone.
+fn office() -> State {
+  var state = State { today: january(7) }
+  for desk in ["d1", "d3", "s"] { directory.apply(edit state, :put_desk(desk, [])) }
+
+  directory.apply(edit state, :put_desk("d2", ["phone"]))
+  for (person, desk) in [("ann", "d1"), ("bob", "d2"), ("cy", "d3")] {
+    directory.apply(edit state, :hire(person, Seat { desk, needs: [] }))
+  }
+
+  state
+}
+
+fn assign(person: Name, desk: Name, needs: Equipment? = none) -> Staging {
+  :assign(person, Assignment { desk, needs })
+}
+
+// Stages and commits a project, with a capacity of 2 unless it gives another.
+fn run(edit state: State, stagings: [Staging]) -> Text {
+  var after = copy state, tx = saved_state.fake_tx("", Moment.epoch())
+  summary = {
+    var draft = Draft(state, "p{state.projects.size()}")
+    draft.stage(state, :capacity(2))
+    for staging in stagings { draft.stage(state, staging) }
+
+    commit(edit after, draft)
+  } catch refusal {
+    return refusal.reply()
+  }
+
+  saved_state.run_rules(state, after, edit tx)
+  expect tx.broken_rule is none
+  state = after
+  summary.text()
+}
+
+test "a project begins tomorrow night, unless it says otherwise" {
+  var state = office()
+  expect run(edit state, [assign("ann", "d2"), assign("bob", "d1")])
+    == "moves=3 chains=0 cycles=1 first=2027-01-08 last=2027-01-09"
+
+  state = office()
+  expect run(edit state, [assign("ann", "s"), :start(january(6))]) == "ERR past 2027-01-07"
+  expect run(edit state, [assign("ann", "s"), :start(january(7))])
+    == "moves=1 chains=1 cycles=0 first=2027-01-07 last=2027-01-07"
+  expect run(edit state, [assign("bob", "d1"), :capacity_on(january(8), 0)])
+    == "moves=1 chains=1 cycles=0 first=2027-01-09 last=2027-01-09"
+}
+
+test "a final seating that breaks a rule is refused" {
+  var state = office()
+  expect run(edit state, [assign("dee", "s")]) == "ERR unknown person dee"
+  expect run(edit state, [assign("ann", "d9")]) == "ERR unknown desk d9"
+  expect run(edit state, [assign("ann", "s", ["phone"])]) == "ERR unsuitable s ann"
+  expect run(edit state, [assign("ann", "s"), assign("bob", "s")]) == "ERR conflict s ann bob"
+  expect run(edit state, [assign("ann", "d2")]) == "ERR occupied d2 bob"
+  expect run(edit state, [assign("ann", "d2"), assign("bob", "d2")]) == "ERR conflict d2 ann bob"
+  expect run(edit state, [assign("ann", "d2"), assign("bob", "d1"), :unassign("bob")])
+    == "ERR occupied d2 bob"
+}
+
+test "people keep their needs unless they're given new ones" {
+  var state = office()
+  expect run(edit state, [assign("bob", "d2", ["phone"])])
+    == "moves=0 chains=0 cycles=0 first=- last=-"
+  expect run(edit state, [assign("bob", "s")]) == "ERR unsuitable s bob"
+  expect run(edit state, [assign("bob", "s", [])]).starts_with("moves=1")
+  expect state.seat_on("bob", january(8))?.text() == "d2 phone"
+  expect state.seat_on("bob", january(9))?.text() == "s -"
+}
+
+test "new needs at a desk that someone hasn't reached begin when they arrive" {
+  var state = office()
+  expect run(edit state, [assign("ann", "d2"), assign("bob", "s")]).starts_with("moves=2")
+  expect run(edit state, [assign("ann", "d2", ["phone"])]).starts_with("moves=0")
+  expect state.seat_on("ann", january(8))?.text() == "d1 -"
+  expect state.seat_on("ann", january(9))?.text() == "d2 phone"
+}
+
+test "a project has to end before the calendar does" {
+  var state = office()
+  expect run(edit state, [assign("ann", "d2"), assign("bob", "d1"), :start(last_night)])
+    == "ERR full calendar"
+  expect run(edit state, [assign("ann", "s"), :start(last_night)]).ends_with("last=9999-12-30")
+}
