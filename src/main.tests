@@ -1,13 +1,21 @@
 // These tests run the real main on a simulated network, disk and clock.
 import tasks
-import server/scenarios { checkpoint, send_sigterm, wait, write_bytes }
+import time { Date }
+import server/scenarios {
+  checkpoint, close, move_clock, power_loss, send_sigterm, set_disk_fault, start, wait, write_bytes,
+}
 
 with scenarios
 
+const noon_in_tokyo = Date { year: 2027, month: 1, day: 7 }.start_of_day() + 3h
 const token = "0123456789abcdef"
 
 fn with_server(scenario: fn()) {
-  scenarios.run(main, settings: ["--listen", "127.0.0.1:8090", "PLANNERS=pat:{token}"], scenario)
+  settings = ["--listen", "127.0.0.1:8090", "--zone", "Asia/Tokyo", "PLANNERS=pat:{token}"]
+  scenarios.run(main, settings: settings.map(each => each[..]), () => {
+    move_clock(noon_in_tokyo - Clock.now())
+    scenario()
+  })
 }
 
 // Sends lines on the named connection, which stays open. Returns the replies, if there are any.
@@ -126,5 +134,152 @@ test "when two planners fill the same desk at once, only one succeeds" {
     run("a", ["DESK d4"])
     replies = simulate(only: [], () => tasks.map(["a", "b"], name => send(name, "HIRE {name} d4")))
     expect replies == ["OK", "ERR occupied d4 a"] or replies == ["ERR occupied d4 b", "OK"]
+  })
+}
+
+// ## Transactions
+
+const swap_summary = "OK moves=3 chains=0 cycles=1 first=2027-01-08 last=2027-01-09"
+
+fn stage_swap(connection: Str, project: Str = "swap") {
+  run(connection, ["BEGIN {project}", "ASSIGN ann d2", "ASSIGN bob d1", "CAPACITY 2"])
+}
+
+test "a cycle is refused until it has a spare, and the transaction stays open" {
+  with_office(() => {
+    stage_swap("a")
+    converse("a", [
+      ("COMMIT", "ERR cycle ann,bob"),
+      ("DESK s", "OK"),
+      ("PLAN", swap_summary),
+      ("WHERE ann 2027-01-10", "OK d1 -"),
+      ("COMMIT", swap_summary),
+      ("WHERE ann", "OK d1 -"),
+      ("WHERE ann 2027-01-09", "OK s -"),
+      ("WHERE ann 2027-01-10", "OK d2 -"),
+      ("BEGIN swap", "ERR exists project swap"),
+    ])
+  })
+}
+
+test "a transaction's commands are checked" {
+  with_office(() => {
+    for request in ["ASSIGN ann d2", "PLAN", "COMMIT", "ROLLBACK"] {
+      expect send("a", request) == "ERR transaction isn't open"
+    }
+
+    converse("a", [
+      ("BEGIN p", "OK"),
+      ("BEGIN q", "ERR transaction is open"),
+      ("UNASSIGN ann", "ERR unknown assignment ann"),
+      ("CAPACITY 0", "ERR bad number"),
+      ("CAPACITY 99999999999999999999", "ERR bad number"),
+      ("CAPACITY 0 2027-01-09", "OK"),
+      ("START 2027-02-30", "ERR bad date"),
+      ("COMMIT", "ERR capacity"),
+      ("ROLLBACK", "OK"),
+      ("BEGIN p", "OK"),
+    ])
+  })
+}
+
+test "a transaction that's rolled back or cut off leaves nothing" {
+  with_office(() => {
+    run("a", ["DESK s"])
+    stage_swap("a")
+    run("a", ["ROLLBACK"])
+    stage_swap("a")
+    close("a")
+    sign_in("b")
+    converse("b", [("WHERE ann 2030-01-01", "OK d1 -"), ("RETIRE s", "OK"), ("BEGIN swap", "OK")])
+  })
+}
+
+test "a commit sees what has changed since the assignments were staged" {
+  with_office(() => {
+    run("a", ["DESK s phone", "BEGIN p", "ASSIGN ann s phone", "CAPACITY 1"])
+    sign_in("b")
+    for (change, reply) in [
+      ("HIRE dee s", "ERR occupied s dee"),
+      ("DESK s", "ERR unsuitable s ann"),
+      ("LEAVE ann", "ERR unknown person ann"),
+    ] {
+      run("b", [change])
+      expect send("a", "COMMIT") == reply
+    }
+  })
+}
+
+test "the date turns at the office's midnight, and setting the clock back doesn't undo moves" {
+  with_office(() => {
+    run("a", ["DESK s", "BEGIN p", "ASSIGN ann s", "CAPACITY 1", "START 2027-01-07"])
+    expect send("a", "COMMIT").starts_with("OK moves=1")
+    move_clock(11h + 50m)
+    converse("a", [("WHERE ann", "OK d1 -"), ("HIRE dee d1", "ERR booked d1 2027-01-07")])
+    move_clock(10m)
+    converse("a", [
+      ("WHERE ann", "OK s -"),
+      ("WHERE ann 2027-01-07", "ERR past 2027-01-08"),
+      ("HIRE dee d1", "OK"),
+    ])
+
+    move_clock(-1h)
+    expect send("a", "WHERE ann") == "OK s -"
+  })
+}
+
+// ## Races and failures
+
+test "when two planners commit at once, they take turns at the spare and the movers" {
+  with_office(() => {
+    sign_in("b")
+    run("a", ["DESK d4", "DESK s", "HIRE dee d4"])
+    stage_swap("a")
+    run("b", ["BEGIN other", "ASSIGN cy d4", "ASSIGN dee d3", "CAPACITY 2"])
+    replies = simulate(only: [], () => tasks.map(["a", "b"], name => send(name, "COMMIT")))
+    expect replies.sorted()
+      == [swap_summary, "OK moves=3 chains=0 cycles=1 first=2027-01-09 last=2027-01-10"]
+  })
+}
+
+test "when two planners commit people to one desk at once, only one succeeds" {
+  with_office(() => {
+    sign_in("b")
+    run("a", ["DESK s", "BEGIN p", "ASSIGN ann s", "CAPACITY 2"])
+    run("b", ["BEGIN q", "ASSIGN bob s", "CAPACITY 2"])
+    replies = simulate(only: [], () => tasks.map(["a", "b"], name => send(name, "COMMIT")))
+    accepted = "OK moves=1 chains=1 cycles=0 first=2027-01-08 last=2027-01-08"
+    expect replies == [accepted, "ERR occupied s ann"]
+      or replies == ["ERR occupied s bob", accepted]
+  })
+}
+
+test "a commit that can't be saved can be tried again" {
+  with_office(() => {
+    run("a", ["DESK s"])
+    stage_swap("a")
+    set_disk_fault(:full)
+    converse("a", [("COMMIT", "ERR unsaved"), ("WHERE ann 2027-01-10", "OK d1 -")])
+    set_disk_fault(:ok)
+    expect send("a", "COMMIT") == swap_summary
+  })
+}
+
+// This runs many times, each with a different fault inside `simulate`: a crash, a power loss, a
+// full disk or a failed sync, at each write and sync in turn.
+test "whatever fails, a project is saved whole or not at all, and a confirmed one is kept" {
+  with_office(() => {
+    run("a", ["DESK s"])
+    stage_swap("a")
+    reply = simulate(() => send("a", "COMMIT"))
+    power_loss()
+    start([])
+
+    sign_in("b")
+    found =
+      send("b", "WHERE ann 2027-01-09\nWHERE ann 2027-01-10\nWHERE bob 2027-01-10\nBEGIN swap")
+    was_saved = found == "OK s -\nOK d2 -\nOK d1 -\nERR exists project swap"
+    was_dropped = found == "OK d1 -\nOK d1 -\nOK d2 -\nOK"
+    expect (was_saved and reply != "ERR unsaved") or (was_dropped and reply != swap_summary)
   })
 }

@@ -1,10 +1,21 @@
 // Parses a line into a request. README.md describes the commands.
+import time { Date }
+import ./calendar { MoveCount, UsualCapacity }
 import ./directory
 import ./names { Equipment, Name }
+import ./projects { Assignment, Staging }
 import ./refusal { Refusal }
 import ./seating { Seat }
 
-pub type Request = quit | directory(directory.Edit) | locate(person: Name)
+pub type Request =
+  | quit
+  | directory(directory.Edit)
+  | locate(person: Name, morning: Date?)
+  | begin(project: Name)
+  | stage(Staging)
+  | plan
+  | commit
+  | rollback
 
 const usages: List<Text> = [
   "QUIT",
@@ -12,7 +23,15 @@ const usages: List<Text> = [
   "RETIRE desk",
   "HIRE person desk [needs]",
   "LEAVE person",
-  "WHERE person",
+  "WHERE person [morning]",
+  "BEGIN project",
+  "ASSIGN person desk [needs]",
+  "UNASSIGN person",
+  "CAPACITY moves [night]",
+  "START night",
+  "PLAN",
+  "COMMIT",
+  "ROLLBACK",
 ]
 
 // Returns the token in a connection's first line.
@@ -35,12 +54,36 @@ pub fn parse(line: [u8]) -> Request {
     ("HIRE", [person, desk, needs]) =>
       :directory(:hire(name(person), Seat { desk: name(desk), needs: equipment(needs) }))
     ("LEAVE", [person]) => :directory(:leave(name(person)))
-    ("WHERE", [person]) => :locate(name(person))
+    ("WHERE", [person]) => :locate(name(person), none)
+    ("WHERE", [person, morning]) => :locate(name(person), date(morning))
+    ("BEGIN", [project]) => :begin(name(project))
+    ("ASSIGN", [person, desk]) => assign(person, desk, none)
+    ("ASSIGN", [person, desk, needs]) => assign(person, desk, equipment(needs))
+    ("UNASSIGN", [person]) => :stage(:unassign(name(person)))
+    ("CAPACITY", [moves]) =>
+      :stage(:capacity(UsualCapacity.of(move_count(moves)) else fail Refusal(:bad, "number")))
+    ("CAPACITY", [moves, night]) => :stage(:capacity_on(date(night), move_count(moves)))
+    ("START", [night]) => :stage(:start(date(night)))
+    ("PLAN", []) => :plan
+    ("COMMIT", []) => :commit
+    ("ROLLBACK", []) => :rollback
     else => {
       usage = usages.first_where(each => each.cut(' ').0 == verb) else fail Refusal(:command)
       fail Refusal(:usage, usage)
     }
   }
+}
+
+fn assign(person: Str, desk: Str, take needs: Equipment?) -> Request {
+  :stage(:assign(name(person), Assignment { desk: name(desk), needs }))
+}
+
+fn date(word: Str) -> Date { Date.parse(word) else fail Refusal(:bad, "date") }
+
+fn number(word: Str) -> Int { word.parse_digits(10) else fail Refusal(:bad, "number") }
+
+fn move_count(word: Str) -> MoveCount {
+  MoveCount.of(number(word)) else fail Refusal(:bad, "number")
 }
 
 fn name(word: Str) -> Name { names.parse_name(word) else fail Refusal(:bad, "name") }

@@ -2,19 +2,21 @@
 pub data Refusal { reason: Reason, about: Text = "" }
 
 pub type Reason =
-  | command     // There's no such command.
-  | usage       // The command has the wrong arguments.
-  | bad         // An argument is malformed or out of range.
-  | unknown     // There's no such person, desk or assignment.
-  | exists      // The name is in use.
-  | occupied    // Someone else has the desk.
-  | booked      // A pending move uses the desk.
-  | unsuitable  // The desk lacks equipment that the person needs.
-  | conflict    // Two people are assigned to the same desk.
-  | cycle       // A cycle has no usable spare desk.
-  | capacity    // The project doesn't say how many moves are possible each night.
-  | past        // The date is too early.
-  | full        // A quota is used up.
+  | command      // There's no such command.
+  | usage        // The command has the wrong arguments.
+  | bad          // An argument is malformed or out of range.
+  | unknown      // There's no such person, desk or assignment.
+  | exists       // The name is in use.
+  | occupied     // Someone else has the desk.
+  | booked       // A pending move uses the desk.
+  | unsuitable   // The desk lacks equipment that the person needs.
+  | conflict     // Two people are assigned to the same desk.
+  | cycle        // A cycle has no usable spare desk.
+  | capacity     // The project doesn't say how many moves are possible each night.
+  | past         // The date is too early.
+  | transaction  // The command needs an open transaction, or needs there to be none.
+  | busy         // The server has too much work, or is stopping.
+  | full         // A quota is used up.
 
 pub fn Refusal.new(reason: Reason, about: Str = "") -> Refusal { Refusal { reason, about } }
 

@@ -86,6 +86,17 @@ pub State is saved_state.Stored {
   }
 }
 
+// ## Dates
+
+pub fn State.advance_to(edit self, date: Date) { @today = max(@today, date) }
+
+// Returns the morning that a request asks about, which is today's unless it gives a date.
+pub fn State.morning(self, date: Date?) -> Date {
+  morning = date else @today
+  if morning < @today { fail Refusal(:past, "{@today}") }
+  morning
+}
+
 // ## Desks and people
 
 pub fn State.equipment(self, desk: Name) -> Equipment {

@@ -1,15 +1,13 @@
-// Handles one connection. A write gets its reply only once it's safely on disk, and a read sees
-// only what's on disk.
+// Handles one connection: it signs the client in, and then reads each line and sends the reply.
 import error
 import net
+import zone { Zone }
 import server/auth_throttle
 import server/config
 import server/listener
-import server/rules
-import ./directory
 import ./protocol
 import ./refusal { Refusal }
-import ./state { database, State }
+import ./session { Session }
 
 const max_line_size = 4_096
 
@@ -22,12 +20,15 @@ pub const options: listener.Options = listener.Options {
   shutdown_timeout: 10s,
 }
 
-pub fn handle_connection(edit connection: listener.Connection, planners: config.Tokens) {
+pub data Settings { planners: config.Tokens, zone: Zone }
+
+pub fn handle_connection(edit connection: listener.Connection, settings: Settings) {
   // A stranger may be speaking another protocol, so it gets no second try.
-  if not sign_in(edit connection, planners) { return connection.send("ERR login\n") }
+  if not sign_in(edit connection, settings.planners) { return connection.send("ERR login\n") }
   connection.idle_timeout = planner_idle_timeout
   connection.send("OK\n")
 
+  var session = Session(settings.zone)
   loop {
     line = next_line(edit connection)
     request = protocol.parse(line) catch refusal {
@@ -35,12 +36,12 @@ pub fn handle_connection(edit connection: listener.Connection, planners: config.
       continue
     }
 
-    reply = respond(request) catch e {
+    reply = session.respond(request) catch e {
       match e {
         Refusal(refusal) => refusal.reply()
         error.Error(failure) => {
           Log.line("can't save a change: {failure}")
-          return connection.send("ERR down\n")
+          if failure.had_no_effect() { "ERR unsaved" } else { "ERR uncertain" }
         }
       }
     }
@@ -66,21 +67,4 @@ pub fn send_goodbye(socket: net.Conn, reason: listener.EndReason) {
     :too_long => _ = Net.write(socket, "ERR bad line\n")
     :draining | :idle | :stopped(_) | :closed | :aborted => {}
   }
-}
-
-fn respond(request: protocol.Request) -> Text {
-  match request {
-    :quit => "OK"
-    :locate(person) => "OK {database.state().final_seat(person).text()}"
-    :directory(each) => {
-      change(state => directory.apply(edit state, each))
-      "OK"
-    }
-  }
-}
-
-// Runs `apply` on a draft of the State, and waits until its edits are on disk. If it fails, they're
-// discarded.
-fn change<T: Copy + Owned>(apply: pure fn(edit State) -> T fails Refusal uses nothing) -> T {
-  database.change(rules.no_caller(), (state, _) => apply(edit state))
 }
