@@ -10,7 +10,7 @@ fn moving_office() -> State {
 
   from = Seat { desk: "d1", needs: ["phone"] }
   move = Move { person: "ann", from, to: Seat { ..from, desk: "d2" } }
-  state.add_entry(tonight, Entry { move, project: "p", capacity: 1 })
+  state.add_entry(tonight, Entry { move, stay: :final, project: "p", capacity: 1 })
   state.seats.put("ann", move.to)
   state
 }

@@ -5,7 +5,7 @@ import ./names { Equipment, Name }
 import ./planner
 import ./refusal { Refusal }
 import ./seating { Move, Seat }
-import ./state { Entry, max_projects, State, Summary }
+import ./state { Entry, max_projects, State, Stay, Summary }
 
 const max_assignments = 20_000
 const max_exceptions = 5_000
@@ -90,7 +90,13 @@ pub fn commit(edit state: State, draft: Draft) -> Summary {
   }
 
   for planner.Booking { night, move, capacity } in plan.bookings {
-    state.add_entry(date_of(night), Entry { move, project: draft.name, capacity })
+    stay: Stay = if move.to.desk == draft.assignments[move.person].desk {
+      :final
+    } else {
+      :temporary
+    }
+
+    state.add_entry(date_of(night), Entry { move, stay, project: draft.name, capacity })
   }
 
   summary = Summary {

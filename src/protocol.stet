@@ -1,6 +1,7 @@
 // Parses a line into a request. README.md describes the commands.
 import time { Date }
 import ./calendar { MoveCount, UsualCapacity }
+import ./cursors { Listing, PageSize }
 import ./directory
 import ./names { Equipment, Name }
 import ./projects { Assignment, Staging }
@@ -16,6 +17,10 @@ pub type Request =
   | plan
   | commit
   | rollback
+  | open(cursor: Name, listing: Listing)
+  | preview(cursor: Name, listing: Listing)
+  | fetch(cursor: Name, count: PageSize)
+  | close(cursor: Name)
 
 const usages: List<Text> = [
   "QUIT",
@@ -32,6 +37,10 @@ const usages: List<Text> = [
   "PLAN",
   "COMMIT",
   "ROLLBACK",
+  "OPEN cursor listing",
+  "PREVIEW cursor listing",
+  "FETCH cursor count",
+  "CLOSE cursor",
 ]
 
 // Returns the token in a connection's first line.
@@ -67,10 +76,29 @@ pub fn parse(line: [u8]) -> Request {
     ("PLAN", []) => :plan
     ("COMMIT", []) => :commit
     ("ROLLBACK", []) => :rollback
+    ("OPEN", [cursor, _, ..]) => :open(name(cursor), listing(words[2], words[3..]))
+    ("PREVIEW", [cursor, _, ..]) => :preview(name(cursor), listing(words[2], words[3..]))
+    ("FETCH", [cursor, count]) =>
+      :fetch(name(cursor), PageSize.of(number(count)) else fail Refusal(:bad, "number"))
+    ("CLOSE", [cursor]) => :close(name(cursor))
     else => {
       usage = usages.first_where(each => each.cut(' ').0 == verb) else fail Refusal(:command)
       fail Refusal(:usage, usage)
     }
+  }
+}
+
+fn listing(kind: Str, words: [Str]) -> Listing {
+  dates = words.map(word => date(word))
+  match (kind.upper_ascii()[..], dates.size) {
+    ("DIRECTORY", 0..=1) => :directory(dates.first())
+    ("DESKS", 0..=1) => :desks(dates.first())
+    ("SHEET", 0..=2) => :sheets(dates.first(), dates.get(1))
+    ("PROJECTS", 0) => :projects
+    else => fail Refusal(
+      :usage,
+      "DIRECTORY [morning] | DESKS [morning] | SHEET [night [last]] | PROJECTS",
+    )
   }
 }
 

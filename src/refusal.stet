@@ -5,7 +5,7 @@ pub type Reason =
   | command      // There's no such command.
   | usage        // The command has the wrong arguments.
   | bad          // An argument is malformed or out of range.
-  | unknown      // There's no such person, desk or assignment.
+  | unknown      // There's no such person, desk, assignment or cursor.
   | exists       // The name is in use.
   | occupied     // Someone else has the desk.
   | booked       // A pending move uses the desk.

@@ -5,6 +5,7 @@ import time { Date }
 import zone { Zone }
 import server/config
 import server/rules
+import ./cursors { Cursor }
 import ./directory
 import ./names { Name }
 import ./projects { Draft }
@@ -12,9 +13,11 @@ import ./protocol { Request }
 import ./refusal { Refusal }
 import ./state { database, State, Summary }
 
+const max_cursors = 16
+
 // An open transaction is only a draft in memory. It locks nothing, and is planned against whatever
 // has been committed by the time that it is.
-pub type Session { zone: Zone, draft: Draft? = none }
+pub type Session { zone: Zone, draft: Draft? = none, cursors: Map<Name, Cursor> = Map() }
 
 pub fn Session.new(zone: Zone) -> Session { Session { zone } }
 
@@ -41,6 +44,21 @@ pub fn Session.respond(edit self, request: Request) -> Text {
       return "OK {summary.text()}"
     }
     :rollback => _ = @draft.take() else fail no_transaction()
+    :open(name, listing) => {
+      @check_room_for_cursor(name)
+      @cursors[name] = Cursor(@snapshot(), listing)
+    }
+    :preview(name, listing) => {
+      @check_room_for_cursor(name)
+      (state, _) = @preview()
+      @cursors[name] = Cursor(state, listing)
+    }
+    :fetch(name, count) => {
+      edit cursor = @cursors.get(name) else fail Refusal(:unknown, "cursor {name}")
+      rows = cursor.fetch(count)
+      return "OK {rows.size}" + rows.map(row => "\n{row}").join("")
+    }
+    :close(name) => _ = @cursors.swap_remove(name) else fail Refusal(:unknown, "cursor {name}")
   }
 
   "OK"
@@ -50,6 +68,11 @@ fn no_transaction() -> Refusal { Refusal(:transaction, "isn't open") }
 
 fn check_memory() {
   if not config.has_memory_for_growth() { fail Refusal(:full, "memory") }
+}
+
+fn Session.check_room_for_cursor(self, name: Name) {
+  if @cursors.has(name) { fail Refusal(:exists, "cursor {name}") }
+  if @cursors.size >= max_cursors { fail Refusal(:full, "cursors") }
 }
 
 fn locate(state: State, person: Name, date: Date?) -> Text {

@@ -15,8 +15,11 @@ pub const max_projects = 20_000
 
 pub data Desk { equipment: Equipment }
 
+// Whether a move is to a borrowed desk, or to the one that its project assigned.
+pub type Stay = temporary | final
+
 // One line of a night's sheet. `capacity` is what its project allows on that night.
-pub data Entry { move: Move, project: Name, capacity: MoveCount }
+pub data Entry { move: Move, stay: Stay, project: Name, capacity: MoveCount }
 
 // A night, and a line number from 1. Moves are made in the order of these keys.
 pub type EntryKey = (Date, Int)
@@ -120,6 +123,14 @@ pub fn State.seat_on(self, person: Name, morning: Date) -> Seat? {
   var coming = @sheets.all_with_key(it => it.person, person).from(morning)
   next = coming.next() else return @seats.get(person)
   next.value().move.from
+}
+
+// Returns who's at a desk on a morning, which mustn't be before today.
+pub fn State.occupant_on(self, desk: Name, morning: Date) -> Name? {
+  var coming = @sheets.all_with_key(it => it.desk, desk).from(morning)
+  next = coming.next() else return @final_occupant(desk)?.0
+  move = next.value().move
+  if move.from.desk == desk { move.person } else { none }
 }
 
 // Returns everyone's seat as `seat_of` gives it, or none if that seating breaks a rule.

@@ -17,7 +17,7 @@ fn january(day: time.Day) -> Date { Date { year: 2027, month: 1, day } }
 fn book(edit state: State, day: time.Day, person: Name, desk: Name, capacity: MoveCount = 9) {
   from = state.seats.get(person) else panic("no such person")
   move = Move { person, from, to: Seat { ..from, desk } }
-  state.add_entry(january(day), Entry { move, project: "p", capacity }) catch _ {
+  state.add_entry(january(day), Entry { move, stay: :final, project: "p", capacity }) catch _ {
     panic("it's full")
   }
 
