@@ -81,6 +81,17 @@ fn Calendar.first_open(edit self, earliest: Night) -> Night {
   open
 }
 
+// Returns the night of the last of `count` moves, if they were booked from `earliest` on.
+pub fn Calendar.finish(edit self, earliest: Night, count: Size) -> Night {
+  var night = @first_open(earliest), left = count - @room_on(night)
+  while left > 0 {
+    night = @first_open(night + 1)
+    left -= @room_on(night)
+  }
+
+  night
+}
+
 // Books one move, and returns its night.
 pub fn Calendar.book(edit self, earliest: Night) -> Night {
   // **No waiting.** It's the first night with room, from `earliest` on.

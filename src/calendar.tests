@@ -27,3 +27,23 @@ test "a long run of full nights is passed quickly" {
   var calendar = Calendar(Capacity { usual: 1 }, Map())
   expect book_many(edit calendar, 0, 50_000).last() == 49_999
 }
+
+type Few = Int where 0 <= it <= 4
+
+test "finish foretells the night of the last booking" (
+  exceptions: List<(Few, Few)>,
+  earlier: List<Few>,
+  earliest: Few,
+  more: Few,
+) {
+  capacity = Capacity {
+    usual: 2,
+    exceptions: Map.of(exceptions, each => (Night(each.0), MoveCount(each.1))),
+  }
+
+  var calendar = Calendar(capacity, Map())
+  for night in earlier { _ = calendar.book(night) }
+
+  foretold = calendar.finish(earliest, more + 1)
+  expect book_many(edit calendar, earliest, more + 1).last() == foretold
+}

@@ -2,9 +2,10 @@
 //
 // All of the work is done in runs. A run begins at an empty desk and follows the vacancy: each move
 // fills the desk that the last one emptied, unless a cycle borrows that desk first. Runs share
-// nothing but the movers.
+// nothing but the movers. A cycle that borrows a gap between committed moves is a run of its own.
 import ./calendar { Calendar, Capacity, Load, MoveCount, Night }
-import ./chains { Chain }
+import ./chains { Chain, Cycle }
+import ./gaps { Gaps }
 import ./loans { Loan, Spare }
 import ./names { Name }
 import ./seating { Floor, Move }
@@ -41,8 +42,11 @@ pub fn plan(project: Project, floor: Floor, committed: [Booking]) -> Plan fails 
   cycles = tangle.cycles.sorted_by(cycle => schedule.ready_for_all(cycle))
   arranged = loans.arrange(floor.desks, cycles, schedule.spares(floor, tangle.chains))
 
+  done = schedule.use_gaps(Gaps(floor.desks, committed, project.start), cycles, arranged)
+
   var borrowers = Map<Name, List<BrokenCycle>>(), stuck = List<List<Name>>()
   for i, cycle in cycles {
+    if done.has(i) { continue }
     match arranged[i] {
       some(Loan { spare, member }) =>
         borrowers.get_or_insert(spare.desk, []).push(loans.break_cycle(cycle, member, spare.desk))
@@ -110,6 +114,28 @@ fn Schedule.spares(self, floor: Floor, chains: [Chain]) -> List<Spare> {
 
   spares.sort_by(spare => spare.ready)
   spares
+}
+
+// Books each cycle that has no spare, or would have to wait for it, if there's a gap that it fits
+// in. Returns their positions.
+fn Schedule.use_gaps(edit self, take gaps: Gaps, cycles: [Cycle], arranged: [Loan?]) -> Set<Size> {
+  lent = Set.of(arranged.filter_map(loan => loan?.spare.desk))
+  var done = Set<Size>()
+
+  // Those with no other spare choose first.
+  for i in List.filled_by(cycles.size, i => i).sorted_by(i => arranged[i] is not none) {
+    // The cycles that borrow from this one might keep it from finishing in time.
+    if cycles[i].any(move => lent.has(move.from.desk)) { continue }
+
+    deadline = arranged[i]?.spare.ready else Int.max_value()
+    Loan { spare, member } =
+      gaps.lend(edit @calendar, cycles[i], @ready_for_all(cycles[i]), deadline) else continue
+    for move in loans.break_cycle(cycles[i], member, spare.desk) { _ = @book(move, spare.ready) }
+
+    _ = done.add(i)
+  }
+
+  done
 }
 
 // A move, and the first night that would suit it.

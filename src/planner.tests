@@ -3,7 +3,8 @@ import ./seating { Seat }
 
 fn equipment(word: Str) -> Equipment { names.parse_equipment(word) else panic("bad equipment") }
 
-type Office { floor: Floor, committed: List<Booking> = [] }
+// `floor` is the seating after the committed moves.
+type Office { original: Floor, floor: Floor, committed: List<Booking> = [] }
 
 // Each desk is written as "name equipment occupant", or without the occupant if it's empty.
 fn Office.new(desks: [Str]) -> Office {
@@ -13,7 +14,7 @@ fn Office.new(desks: [Str]) -> Office {
     if row is [desk, _, person] { expect floor.add(person, Seat { desk, needs: [] }) }
   }
 
-  Office { floor }
+  Office { original: floor, floor }
 }
 
 // Plans assignments such as "ann d2 phone", and commits the result, which it returns as lines of
@@ -27,10 +28,12 @@ fn Office.commit(edit self, assignments: [Str], capacity: Int = 9, start: Night 
 
   project = Project { moves, start, capacity: Capacity { usual: capacity } }
   bookings = plan(project, @floor, @committed).bookings
-  for booking in bookings { expect @floor.apply(booking.move) }
-
   @committed.extend(bookings)
   @committed.sort_by(booking => booking.night)
+
+  @floor = @original
+  for booking in @committed { expect @floor.apply(booking.move) }
+
   bookings.map(each => "{each.night} {each.move.person} {each.move.from.desk} {each.move.to.desk}")
 }
 
@@ -89,4 +92,32 @@ test "nobody waits at a spare desk for a member who has a committed move" {
   expect office.commit(["bob s1"], start: 5) == ["5 bob d2 s1"]
   expect office.commit(["ann s1", "bob d1", "cy d4", "dee d3"])
     == ["1 cy d3 s2", "1 dee d4 d3", "1 cy s2 d4", "5 ann d1 s2", "5 bob s1 d1", "5 ann s2 s1"]
+}
+
+test "a cycle borrows a desk before a committed project needs it, if it's done in time" {
+  var office = Office(["d1 - ann", "d2 - bob", "d3 - cy", "s -"])
+  expect office.commit(["cy s"], start: 4) == ["4 cy d3 s"]
+
+  var late = copy office
+  expect office.commit(["ann d2", "bob d1"], capacity: 1)
+    == ["1 ann d1 s", "2 bob d2 d1", "3 ann s d2"]
+  expect late.commit(["ann d2", "bob d1"], capacity: 1, start: 2)
+    == ["5 ann d1 d3", "6 bob d2 d1", "7 ann d3 d2"]
+}
+
+test "a gap goes first to a cycle that has no other spare" {
+  var office =
+    Office(["d1 - ann", "d2 - bob", "p1 phone cy", "p2 phone dee", "d3 - eve", "p3 phone"])
+  expect office.commit(["eve p3"], start: 2) == ["2 eve d3 p3"]
+
+  swaps = ["ann d2", "bob d1", "cy p2 phone", "dee p1 phone"]
+  expect office.commit(swaps, capacity: 2) fails NoSpare { cycles: [["cy", "dee"]] }
+  expect office.commit(swaps, capacity: 3)
+    == ["1 cy p1 p3", "1 dee p2 p1", "1 cy p3 p2", "2 ann d1 d3", "2 bob d2 d1", "3 ann d3 d2"]
+}
+
+test "a desk isn't borrowed while a committed project has someone waiting there" {
+  var office = Office(["d1 - ann", "d2 - bob", "d3 - cy", "d4 - dee", "s -"])
+  expect office.commit(["ann d2", "bob d1"], capacity: 1).size == 3
+  expect office.commit(["cy d4", "dee d3"]) == ["4 cy d3 s", "4 dee d4 d3", "4 cy s d4"]
 }
