@@ -29,6 +29,7 @@ pub fn Cursor.new(take state: State, listing: Listing) -> Cursor {
     :sheets(from, through) => {
       first = from else state.today
       last = through else first
+      if first < state.oldest_night() { fail Refusal(:past, "{state.oldest_night()}") }
       if last < first { fail Refusal(:bad, "range") }
       :sheets(first, last, none)
     }

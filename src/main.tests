@@ -289,6 +289,23 @@ test "only a preview shows an open transaction" {
   })
 }
 
+test "a sheet can be read for a year after its night" {
+  with_office(() => {
+    run("a", ["DESK s"])
+    stage_swap("a")
+    expect send("a", "COMMIT") == swap_summary
+    move_clock(24h * 367)
+    run("a", ["BEGIN tidy", "CAPACITY 1"])
+    converse("a", [
+      ("COMMIT", "OK moves=0 chains=0 cycles=0 first=- last=-"),
+      ("OPEN c SHEET 2027-01-08", "ERR past 2027-01-09"),
+      ("OPEN c SHEET 2027-01-09", "OK"),
+      ("FETCH c 9", "OK 1; 2027-01-09 1 ann s d2 final swap"),
+      ("BEGIN swap", "ERR exists project swap"),
+    ])
+  })
+}
+
 test "a cursor's commands are checked" {
   with_office(() => {
     run("a", List.filled_by(16, i => "OPEN c{i} DESKS").map(line => line[..]))

@@ -78,6 +78,7 @@ fn move_for(state: State, person: Name, assignment: Assignment) -> Move {
 // Plans the project and adds it to the State. If this fails, discard the State.
 pub fn commit(edit state: State, draft: Draft) -> Summary {
   check_name_is_free(state, draft.name)
+  state.forget_history()
   if state.projects.size() >= max_projects { fail Refusal(:full, "projects") }
 
   changes = draft.assignments.map((person, assignment) => move_for(state, person, assignment))

@@ -88,3 +88,17 @@ test "a project has to end before the calendar does" {
     == "ERR full calendar"
   expect run(edit state, [assign("ann", "s"), :start(last_night)]).ends_with("last=9999-12-30")
 }
+
+test "a commit forgets the moves and projects that ended over a year ago" {
+  var state = office()
+  expect run(edit state, [assign("ann", "d2"), assign("bob", "d1")]).ends_with("last=2027-01-09")
+
+  state.advance_to(Date { year: 2028, month: 1, day: 9 })
+  expect run(edit state, []).starts_with("moves=0")
+  expect state.sheets.size() == 1 and state.projects.has("p0")
+
+  state.advance_to(Date { year: 2028, month: 1, day: 10 })
+  expect run(edit state, []).starts_with("moves=0")
+  expect state.sheets.size() == 0 and not state.projects.has("p0")
+  expect state.seat_on("ann", state.today)?.desk == "d2"
+}

@@ -17,12 +17,13 @@ fn is_suitable(state: State, seat: Seat) -> Bool {
   state.desks.get(seat.desk) is some(desk) and suits(desk.equipment, seat.needs)
 }
 
-// No move is added to the past, and one is only dropped if its person has left. Nothing in
-// it changes, apart from what they'll need when they arrive.
+// No move is added to the past, and one is only dropped if it's very old or its person has left.
+// Nothing in it changes, apart from what they'll need when they arrive.
 pub fn sheets_are_kept(before: State, after: State) -> Bool {
   after.sheets.all_changes(before.sheets, ((night, _), was, now) => match (was, now) {
     (none, _) => night >= after.today
-    (some(entry), none) => night >= after.today and not after.seats.has(entry.move.person)
+    (some(entry), none) => night < after.oldest_night()
+      or (night >= after.today and not after.seats.has(entry.move.person))
     (some(old_entry), some(new_entry)) => {
       var amended = copy old_entry
       amended.move.to.needs = new_entry.move.to.needs

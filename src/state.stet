@@ -13,6 +13,9 @@ pub const max_desks = 50_000
 pub const max_entries = 200_000
 pub const max_projects = 20_000
 
+// Old sheets and projects are forgotten, so that those quotas aren't used up for good.
+const days_of_history = 365
+
 pub data Desk { equipment: Equipment }
 
 // Whether a move is to a borrowed desk, or to the one that its project assigned.
@@ -98,6 +101,18 @@ pub fn State.morning(self, date: Date?) -> Date {
   morning = date else @today
   if morning < @today { fail Refusal(:past, "{@today}") }
   morning
+}
+
+pub fn State.oldest_night(self) -> Date {
+  @today.plus_days(-days_of_history) else panic("today is never before 1970")
+}
+
+pub fn State.forget_history(edit self) {
+  oldest = @oldest_night()
+  _ = @sheets.remove_range(:before(oldest))
+  for (name, summary) in @projects.all().to_list() {
+    if (summary.last else summary.committed) < oldest { @projects.remove(name) }
+  }
 }
 
 // ## Desks and people
