@@ -121,3 +121,19 @@ test "a desk isn't borrowed while a committed project has someone waiting there"
   expect office.commit(["ann d2", "bob d1"], capacity: 1).size == 3
   expect office.commit(["cy d4", "dee d3"]) == ["4 cy d3 s", "4 dee d4 d3", "4 cy s d4"]
 }
+
+test "a gap doesn't begin until its desk has been emptied" {
+  var office = Office(["d1 - ann", "d2 - bob", "d3 - cy", "s -"])
+  expect office.commit(["cy s"], start: 3) == ["3 cy d3 s"]
+  expect office.commit(["cy d3"], start: 6) == ["6 cy s d3"]
+  expect office.commit(["ann d2", "bob d1"], capacity: 2, start: 2)
+    == ["3 ann d1 d3", "4 bob d2 d1", "4 ann d3 d2"]
+}
+
+test "a cycle that lends a desk to another waits for a spare with no deadline" {
+  var office =
+    Office(["p1 phone ann", "p2 phone bob", "p3 phone cy", "d1 - dee", "d2 - eve", "s -"])
+  expect office.commit(["eve s"], start: 2) == ["2 eve d2 s"]
+  expect office.commit(["ann p2 phone", "bob p1 phone", "cy d1", "dee p3"])
+    == ["2 cy p3 d2", "2 ann p1 p3", "2 bob p2 p1", "2 ann p3 p2", "2 dee d1 p3", "2 cy d2 d1"]
+}

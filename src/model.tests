@@ -1,0 +1,266 @@
+// Runs random projects, hires, departures and days in a small office, and compares what the cursors
+// say with a model. The model is written from the spec, and shares no code with the server.
+import random { Rng }
+import time { Date }
+import server/saved_state
+import ./cursors { Cursor, Listing }
+import ./directory
+import ./names { Equipment }
+import ./projects { Assignment, Draft }
+import ./refusal { Refusal }
+import ./seating { Seat }
+import ./state { State }
+
+const desk_count = 7
+
+// People, desks and days are numbers, and equipment is a pair of bits.
+data Place { desk: Int, needs: Int }
+data Line { night: Int, person: Int, from: Int, to: Place, capacity: Int, text: Text }
+
+type Model {
+  today: Int = 0,
+  equipment: List<Int>,
+  places: Map<Int, Place> = Map(),  // as of this morning
+  lines: List<Line> = [],           // from tonight on
+}
+
+fn date(day: Int) -> Date { Date.from_day_number(21_000 + day) }
+
+fn items(bits: Int) -> Equipment {
+  match bits {
+    0 => []
+    1 => ["lamp"]
+    2 => ["phone"]
+    else => ["lamp", "phone"]
+  }
+}
+
+fn listed(bits: Int) -> Text {
+  if bits == 0 { "-" } else { items(bits).join(",") }
+}
+
+fn Model.fits(self, place: Place) -> Bool { (@equipment[place.desk] & place.needs) == place.needs }
+
+// Makes the moves before a morning, and checks the rules at each.
+fn Model.places_on(self, morning: Int) -> Map<Int, Place> {
+  var places = copy @places
+  expect places.all((_, place) => @fits(place))
+  for line in @lines.filter(each => each.night < morning) {
+    expect places[line.person].desk == line.from
+    expect places.all((_, place) => place.desk != line.to.desk) and @fits(line.to)
+    expect @lines.count(other => other.night == line.night) <= line.capacity
+    places[line.person] = line.to
+  }
+
+  places
+}
+
+// Tries every order of moves, and returns the movers who can never reach their new desks.
+fn Model.stuck_people(self, targets: Map<Int, Place>) -> List<Int> {
+  before = @places_on(999)
+  people = before.keys()
+  first = people.map(person => before[person].desk)
+  var seen = Set.of([first]), queue: List<List<Int>> = [first]
+  var stuck = targets.keys().filter(person => targets[person].desk != before[person].desk)
+  movers = copy stuck
+  while queue.pop() is some(desks) {
+    stuck.retain(person => desks[people.find(person) else panic("no one")] != targets[person].desk)
+    if stuck.is_empty() { break }
+    for i, person in people {
+      for desk in 0..desk_count {
+        if not movers.has(person) or desks.has(desk) { continue }
+        var next = copy desks
+        next[i] = desk
+        if @fits(Place { desk, needs: targets[person].needs }) and seen.add(next) {
+          queue.push(next)
+        }
+      }
+    }
+  }
+
+  stuck.sorted()
+}
+
+fn rows(state: State, listing: Listing) -> List<Text> {
+  var cursor = Cursor(copy state, listing), all = List<Text>()
+  loop {
+    page = cursor.fetch(3)
+    all.extend(page)
+    if page.size < 3 { return all }
+  }
+}
+
+fn sheets(state: State) -> List<Text> { rows(state, :sheets(none, date(999))) }
+
+fn compare(state: State, model: Model) {
+  expect sheets(state) == model.lines.map(line => line.text)
+  for morning in model.today..=(model.lines.last()?.night else model.today) + 1 {
+    places = model.places_on(morning)
+    expect rows(state, :directory(date(morning)))
+      == places.map((person, place) => "{person} {place.desk} {listed(place.needs)}").sorted()
+    expect rows(state, :desks(date(morning))) == List.filled_by(desk_count, desk => {
+      here = places.keys().filter(person => places[person].desk == desk).map(person => "{person}")
+      "{desk} {listed(model.equipment[desk])} {here.first() else "-"}"
+    })
+  }
+}
+
+// Makes a change as the store does, and returns its refusal. The store's rules must never be
+// needed.
+fn attempt(edit state: State, change: fn(edit State) fails Refusal) -> Refusal? {
+  var after = copy state, tx = saved_state.fake_tx("", Moment.epoch())
+  change(edit after) catch refusal { return refusal }
+  saved_state.run_rules(state, after, edit tx)
+  expect tx.broken_rule is none
+  state = after
+  none
+}
+
+fn hire(edit state: State, edit model: Model, person: Int, place: Place) {
+  is_free = model.places.all((_, other) => other.desk != place.desk)
+    and model.lines.all(line => line.to.desk != place.desk)
+  seat = Seat { desk: "{place.desk}", needs: items(place.needs) }
+  refusal = attempt(edit state, draft => directory.apply(edit draft, :hire("{person}", seat)))
+  expect (refusal is none) == (is_free and model.fits(place) and not model.places.has(person))
+  if refusal is none { model.places[person] = place }
+}
+
+fn leave(edit state: State, edit model: Model, person: Int) {
+  refusal = attempt(edit state, draft => directory.apply(edit draft, :leave("{person}")))
+  expect (refusal is none) == (model.places.swap_remove(person) is not none)
+  model.lines.retain(line => line.person != person)
+}
+
+fn equip(edit state: State, edit model: Model, desk: Int, bits: Int) {
+  var changed = copy model
+  changed.equipment[desk] = bits
+  refusal =
+    attempt(edit state, draft => directory.apply(edit draft, :put_desk("{desk}", items(bits))))
+  expect (refusal is none)
+    == (model.places.all((_, place) => changed.fits(place))
+      and model.lines.all(line => changed.fits(line.to)))
+  if refusal is none { model = changed }
+}
+
+// Shuffles some people among their own desks, and sometimes the empty ones too.
+fn random_targets(model: Model, edit rng: Rng) -> Map<Int, Place> {
+  places = model.places_on(999)
+  people = places.keys().filter(_ => rng.below(4) > 0)
+  var desks = people.map(person => places[person].desk), targets = Map<Int, Place>()
+  for desk in 0..desk_count {
+    if places.all((_, place) => place.desk != desk) and rng.below(3) == 0 { desks.push(desk) }
+  }
+
+  rng.shuffle(edit desks)
+  for i, person in people {
+    targets[person] = Place {
+      desk: desks[i],
+      needs: model.equipment[desks[i]] & (rng.below(4) | rng.below(4)),
+    }
+  }
+
+  targets
+}
+
+fn run_project(edit state: State, edit model: Model, edit rng: Rng, name: Str) {
+  targets = random_targets(model, edit rng)
+  start = model.today + if rng.below(2) == 0 { rng.below(2) } else { rng.below(12) }
+  usual = 1 + rng.below(5)
+  (odd_night, odd_capacity) = (start + rng.below(3), rng.below(4))
+  var draft = Draft(state, name)
+  draft.stage(state, :start(date(start)))
+  draft.stage(state, :capacity(usual))
+  draft.stage(state, :capacity_on(date(odd_night), odd_capacity))
+  for person, Place { desk, needs } in targets {
+    draft.stage(state, :assign("{person}", Assignment { desk: "{desk}", needs: items(needs) }))
+  }
+
+  // With no committed moves, just the impossible cycles are refused. A gap can only rescue more.
+  stuck = model.stuck_people(targets)
+  if attempt(edit state, next => { _ = projects.commit(edit next, draft) }) is some(refusal) {
+    named = refusal.about.replace(",", " ").words().map(number).sorted()
+    expect refusal.reason is :cycle and named.size >= 2 and named.all(person => stuck.has(person))
+    expect named == stuck or not model.lines.is_empty()
+    return
+  }
+
+  before = copy model
+  model.lines = sheets(state).map(text => {
+    if before.lines.first_where(line => line.text == text) is some(line) { return line }
+    [day, _, person, from, to, stay, project] = text.words().list() else panic("a bad line")
+    night = time.days_between(date(0), Date.parse(day) else panic("a bad date"))
+    target = targets[number(person)]
+    expect project == name and night >= start and (stay == "final") == (number(to) == target.desk)
+    capacity = if night == odd_night { odd_capacity } else { usual }
+    Line {
+      night,
+      person: number(person),
+      from: number(from),
+      to: Place { ..target, desk: number(to) },
+      capacity,
+      text,
+    }
+  })
+
+  expect before.lines.all(line => model.lines.has(line))
+
+  // Those who stay put get their new needs when they arrive, or now if they're there already.
+  var expected = before.places_on(999)
+  for person, target in targets {
+    moves = model.lines.count(line => line.person == person and not before.lines.has(line))
+    expect if target.desk == expected[person].desk { moves == 0 } else { 1 <= moves <= 2 }
+    match model.lines.find_last_where(line => line.person == person) {
+      some(last) => model.lines[last].to.needs = target.needs
+      none => model.places[person] = Place { ..expected[person], needs: target.needs }
+    }
+
+    expected[person] = target
+  }
+
+  expect model.places_on(999) == expected
+
+  // With nothing in its way, a project fills every night but its last.
+  if before.lines.is_empty() {
+    for night in start..(model.lines.last()?.night else start) {
+      expect model.lines.count(line => line.night == night)
+        == if night == odd_night { odd_capacity } else { usual }
+    }
+  }
+}
+
+fn number(word: Str) -> Int { word.to_int() else panic("a bad number") }
+
+fn run_office(seed: u64) {
+  var rng = random.new(seed), state = State { today: date(0) }
+  var model = Model { equipment: List.filled(desk_count, 0) }
+  for desk in 0..desk_count { equip(edit state, edit model, desk, rng.below(4)) }
+  for person in 0..5 + rng.below(2) {
+    hire(edit state, edit model, person, Place { desk: person, needs: 0 })
+  }
+
+  for step in 0..20 {
+    match rng.below(10) {
+      0 => leave(edit state, edit model, rng.below(9))
+      1 | 2 => hire(edit state, edit model, rng.below(9), Place {
+        desk: rng.below(desk_count),
+        needs: rng.below(2),
+      })
+      3 => equip(edit state, edit model, rng.below(desk_count), rng.below(4))
+      4..=6 => {
+        morning = model.today + 1 + rng.below(5)
+        model.places = model.places_on(morning)
+        model.lines.retain(line => line.night >= morning)
+        model.today = morning
+        state.advance_to(date(morning))
+      }
+      else => run_project(edit state, edit model, edit rng, "p{step}")
+    }
+
+    compare(state, model)
+  }
+}
+
+test "the sheets and directories agree with the model" (seed: u64) {
+  set_time_limit(120s)
+  for office in 0..5 { run_office(seed +% u64(office)) }
+}
