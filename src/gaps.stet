@@ -1,10 +1,12 @@
 // Lends a desk that a committed project is going to use, to a cycle that will be done before then.
 import ./calendar { Calendar, Night }
+import ./catalog { Catalog }
 import ./chains { Cycle }
 import ./loans { Loan, Spare }
 import ./names { Equipment, Name }
 import ./planner { Booking }
-import ./seating { suits }
+
+const moves_in_a_swap = 3  // No cycle takes fewer.
 
 // A desk is empty from the end of one night's sheet, until a committed move fills it. New moves go
 // at the end of a sheet, so a borrower has to be gone before that night.
@@ -12,31 +14,33 @@ data Gap {
   desk: Name,
   from: Night,
   until: Night,
-
-  // This many moves didn't fit. Nights only fill up, so there's no use in trying them again.
-  too_many: Size? = none,
+  too_many: Size? = none,  // The fewest moves that have been tried here, and didn't fit.
 }
 
-pub type Gaps { all: List<Gap> = [], by_equipment: Map<Equipment, List<Size>> = Map() }
+// The gaps are in the order of `openings`, which has each one's first night before any was lent.
+pub type Gaps { all: List<Gap>, openings: List<Night>, catalog: Catalog }
 
 pub fn Gaps.new(desks: Map<Name, Equipment>, committed: [Booking], start: Night) -> Gaps {
-  var gaps = Gaps {}, emptied = Map<Name, Night>()
+  var all = List<Gap>(), emptied = Map<Name, Night>()
   for Booking { night, move, .. } in committed {
-    desk = move.to.desk
-    from = max(start, emptied.get(desk) else start)
-    if from < night {
-      gaps.by_equipment.get_or_insert(desks[desk], []).push(gaps.all.size)
-      gaps.all.push(Gap { desk, from, until: night })
-    }
-
+    from = max(start, emptied.get(move.to.desk) else start)
+    if from < night { all.push(Gap { desk: move.to.desk, from, until: night }) }
     emptied[move.from.desk] = night
   }
 
-  gaps
+  all.sort_by(gap => gap.from)
+  Gaps {
+    openings: all.map(gap => gap.from),
+    catalog: Catalog(all.map(gap => desks[gap.desk])),
+    all,
+  }
 }
 
-// Takes the gap that lets a cycle begin soonest, from `ready` on but before `deadline`. The caller
-// has to book the cycle's moves next.
+// Takes the first gap that a cycle fits in, if it begins from `ready` on but before `deadline`. The
+// caller has to book the cycle's moves next.
+//
+// What didn't fit in a gap isn't tried there again, since nights only fill up. So offer the cycles
+// that are ready soonest first.
 pub fn Gaps.lend(
   edit self,
   edit calendar: Calendar,
@@ -44,26 +48,35 @@ pub fn Gaps.lend(
   ready: Night,
   deadline: Night,
 ) -> Loan? {
+  if ready >= deadline { return none }
   count = cycle.size + 1
-  var chosen: (Size, Size)? = none, soonest = deadline
-  for equipment, indexes in @by_equipment {
-    if soonest <= ready { break }
-    member = cycle.find_where(move => suits(equipment, move.to.needs)) else continue
-    for index in indexes {
-      edit gap = @all[index]
-      begin = max(gap.from, ready)
-      if begin >= soonest or (gap.too_many is some(limit) and count >= limit) { continue }
-      if calendar.finish(begin, count) < gap.until {
-        chosen = (index, member)
-        soonest = begin
-      } else {
-        gap.too_many = count
-      }
-    }
-  }
+  end = @openings.partition_point(night => night < deadline)
 
-  (index, member) = try chosen
+  var used_up = List<Size>(), trial_begin = ready, trial_finish = calendar.finish(ready, count)
+  found = loans.first_for_any(@catalog, cycle, end, index => {
+    edit gap = @all[index]
+    begin = max(gap.from, ready)
+    if begin >= deadline or (gap.too_many is some(limit) and count >= limit) { return false }
+
+    // A trial visits every night of a long cycle. Beginning later can't end sooner, so one trial
+    // rules out many gaps.
+    if begin < trial_begin or trial_finish < gap.until {
+      trial_begin = begin
+      trial_finish = calendar.finish(begin, count)
+    }
+
+    if trial_finish < gap.until { return true }
+
+    gap.too_many = count
+    if calendar.finish(begin, moves_in_a_swap) >= gap.until { used_up.push(index) }
+    false
+  })
+
+  for index in used_up { @catalog.remove(index) }
+
+  (index, member) = try found
   edit gap = @all[index]
-  gap.from = calendar.finish(soonest, count)
-  Loan { spare: Spare { desk: gap.desk, ready: soonest }, member }
+  begin = max(gap.from, ready)
+  gap.from = calendar.finish(begin, count)
+  Loan { spare: Spare { desk: gap.desk, ready: begin }, member }
 }

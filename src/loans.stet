@@ -3,9 +3,10 @@
 // A desk needn't be empty for long to be a spare. Each desk of a chain is empty between two of its
 // moves, and so is each desk of a cycle that has a spare itself.
 import ./calendar { Night }
+import ./catalog { Catalog }
 import ./chains { Cycle }
 import ./names { Equipment, Name }
-import ./seating { Move, Seat, suits }
+import ./seating { Move, Seat }
 
 // A desk that will be empty for a while, though not before `ready`.
 pub data Spare { desk: Name, ready: Night }
@@ -13,56 +14,45 @@ pub data Spare { desk: Name, ready: Night }
 // `member` is the position in the cycle of the person who waits.
 pub data Loan { spare: Spare, member: Size }
 
-data Borrower { cycle: Size, member: Size }
-
 // Returns a loan for each cycle, or none if no desk that can be emptied suits any of its members.
 // Each gets the first of `spares` that will do, or failing that, a desk of another cycle.
 pub fn arrange(desks: Map<Name, Equipment>, cycles: [Cycle], spares: [Spare]) -> List<Loan?> {
-  var waiting = borrowers_by_needs(cycles), loans = List<Loan?>.filled(cycles.size, none)
-  var offers = Deque<Spare>(), tried = Set<Equipment>()
-  for spare in spares { offers.push_back(spare) }
+  var loans = List<Loan?>.filled(cycles.size, none), waiting = List.filled_by(cycles.size, i => i)
+  var offers = copy spares
+  while not offers.is_empty() and not waiting.is_empty() {
+    catalog = Catalog(offers.map(spare => desks[spare.desk]))
+    var next_offers = List<Spare>()
+    waiting.retain(i => {
+      (index, member) = first_for_any(catalog, cycles[i], offers.size, _ => true) else return true
+      spare = offers[index]
+      loans[i] = Loan { spare, member }
+      for move in cycles[i] { next_offers.push(Spare { ..spare, desk: move.from.desk }) }
 
-  while offers.pop_front() is some(spare) {
-    equipment = desks[spare.desk]
+      false
+    })
 
-    // A desk just like an earlier one can't suit anyone who's still waiting.
-    if not tried.add(equipment) { continue }
-    for borrower in take_suited(edit waiting, equipment) {
-      if loans[borrower.cycle] is not none { continue }
-      loans[borrower.cycle] = Loan { spare, member: borrower.member }
-      for move in cycles[borrower.cycle] {
-        offers.push_back(Spare { desk: move.from.desk, ready: spare.ready })
-      }
-    }
+    offers = next_offers
   }
 
   loans
 }
 
-fn borrowers_by_needs(cycles: [Cycle]) -> Map<Equipment, List<Borrower>> {
-  var borrowers = Map<Equipment, List<Borrower>>()
-  for cycle, moves in cycles {
-    for member, move in moves {
-      borrowers.get_or_insert(move.to.needs, []).push(Borrower { cycle, member })
+// Returns the first desk below `end` that's accepted and suits a member of the cycle, and that
+// member.
+pub fn first_for_any(
+  catalog: Catalog,
+  cycle: Cycle,
+  end: Size,
+  accept: fn(Size) -> Bool,
+) -> (Size, Size)? {
+  var best: (Size, Size)? = none
+  for member, move in cycle {
+    if catalog.find(move.to.needs, best?.0 else end, accept) is some(index) {
+      best = (index, member)
     }
   }
 
-  borrowers
-}
-
-// Removes and returns everyone whose needs the equipment meets.
-fn take_suited(
-  edit waiting: Map<Equipment, List<Borrower>>,
-  equipment: Equipment,
-) -> List<Borrower> {
-  var suited = List<Borrower>()
-  waiting.retain((needs, borrowers) => {
-    is_suited = suits(equipment, needs)
-    if is_suited { suited.extend(borrowers) }
-    not is_suited
-  })
-
-  suited
+  best
 }
 
 // Returns a cycle's moves in an order that works: one member steps aside, the others follow each
