@@ -50,6 +50,12 @@ fn room(
   booked: Map<Night, Size>,
   night: Night,
 ) -> Int {
+  // A night has room exactly when one more move would be within everyone's capacity.
+  spec total = (committed.get(night)?.moves else 0) + (booked.get(night) else 0) + 1
+  claim (result > 0)
+    == (total <= capacity.on(night)
+      and (committed.get(night) is not some(load) or total <= load.capacity))
+
   free = match committed.get(night) {
     some(load) => min(capacity.on(night), load.capacity) - load.moves
     none => capacity.on(night)
@@ -103,6 +109,8 @@ pub fn Calendar.book(edit self, earliest: Night) -> Night {
   claim every other: Night {
     other == result or @booked.get(other) == (old @booked).get(other)
   }
+
+  claim identical(@capacity, old @capacity) and identical(@committed, old @committed)
 
   night = @first_open(earliest)
   @booked[night] = (@booked.get(night) else 0) + 1

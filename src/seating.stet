@@ -60,6 +60,8 @@ pub fn Floor.add(edit self, person: Name, seat: Seat) -> Bool {
     other == person or @seats.get(other) == (old @seats).get(other)
   }
 
+  claim identical(@desks, old @desks)
+
   if @seats.has(person) or not @is_available(seat) { return false }
   @seats[person] = seat
   @occupants[seat.desk] = person
@@ -78,6 +80,8 @@ pub fn Floor.apply(edit self, move: Move) -> Bool {
   claim every other: Name {
     other == move.person or @seats.get(other) == (old @seats).get(other)
   }
+
+  claim identical(@desks, old @desks)
 
   if @seats.get(move.person) != move.from or not @is_available(move.to) { return false }
   @seats[move.person] = move.to
