@@ -13,3 +13,18 @@
 4. A project ends with everyone at the desk that the planner gave them, and nobody else is moved.
 5. A cycle with no usable spare desk is refused, with its members named, and a refusal changes nothing.
 6. A confirmed project is never lost or half saved, and a later project never changes its moves.
+
+## Other rules
+- A project starts from the seating that the committed ones end with. So a person's new moves come after their committed ones, and nobody is assigned into a desk before the last committed move that uses it. Moves that depend on neither go ahead sooner.
+- There's no way to cancel a committed project. Commit another that moves people back.
+- If two projects assign the same person, the one that's committed later has the last word.
+- A chain's members move once. A cycle takes one extra move, for the member who waits at the spare, and doesn't begin until all its members are free of committed moves.
+- A spare is an empty desk, or one that stands empty partway through one of the project's chains or other cycles. The one that's free soonest is preferred.
+- A desk that a committed project will fill is borrowed only if the whole cycle ends on an earlier night. Such gaps are handed out one cycle at a time, without trying other arrangements, and a cycle in one lends no desk to another cycle.
+- A night that a project closes with a capacity of 0 is closed to that project alone.
+- Someone who's assigned to the desk they have isn't moved. Their new needs begin at once, or when they reach that desk.
+- A desk's equipment has no dates, so a change has to suit everyone who's going to sit there.
+- When someone leaves, the other lines on their sheets keep their numbers, and `PROJECTS` keeps the counts that were committed.
+- The directory can't be read for a past morning. Sheets can be read for 365 days, and the first commit after that forgets them, and frees their project's name.
+- The date never goes back before that of the latest change, even if the clock does. So a write under a clock that's far ahead counts the moves until then as made.
+- A planner who's silent for an hour is disconnected, and loses the open transaction and cursors.

@@ -1,2 +1,97 @@
 # Office Move Sequencer
-A desk directory server that turns a transaction's final seating into nightly moves.
+A desk directory server that turns a transaction's final seating into nightly moves. It finds the chains and cycles, breaks each cycle with a suitable spare desk, and fits the moves around the movers' capacity and the projects that are committed already.
+
+    stet build
+    PLANNERS=pat:0123456789abcdef tmp/main --listen 127.0.0.1:7400 --data data --zone Europe/Berlin
+
+`PLANNERS` is a list of `name:token` pairs, separated by commas. Make each real token from 16 random bytes. There's no TLS, so use a tunnel on a network that you don't trust. `--zone` says when the date turns, and is UTC by default.
+
+## An example
+Connect with any line-based TCP client, such as `nc 127.0.0.1 7400`, and type the lines marked `>`. Replies of just `OK` are left out.
+
+    > LOGIN 0123456789abcdef
+    > DESK d1
+    > DESK d2 standing
+    > HIRE ann d1
+    > HIRE bob d2
+    > BEGIN spring
+    > ASSIGN ann d2 standing
+    > ASSIGN bob d1
+    > CAPACITY 2
+    > START 2040-03-05
+    > COMMIT
+    ERR cycle ann,bob
+    > DESK spare
+    > COMMIT
+    OK moves=3 chains=0 cycles=1 first=2040-03-05 last=2040-03-06
+    > OPEN moves SHEET 2040-03-05 2040-03-06
+    > FETCH moves 10
+    OK 3
+    2040-03-05 1 bob d2 spare temporary spring
+    2040-03-05 2 ann d1 d2 final spring
+    2040-03-06 1 bob spare d1 final spring
+    > OPEN people DIRECTORY 2040-03-06
+    > FETCH people 10
+    OK 2
+    ann d2 standing
+    bob spare -
+    > QUIT
+
+## The protocol
+A request is one line of words, and the reply is `OK …` or `ERR reason …`. The first line has to be `LOGIN token`, or the server answers `ERR login` and hangs up. `QUIT` ends the session.
+
+Names are made of ASCII letters, digits and `-_.@`, begin with a letter or a digit, and ignore case. Equipment and needs are lists such as `standing,phone`, or `-` for none. Dates are `yyyy-mm-dd`. A night has the date of its evening, so its moves show in the next date's directory. The movers work down a night's sheet in order.
+
+**The directory.** These take effect at once, even inside a transaction.
+
+| Request | What it does |
+|-|-|
+| `DESK desk [equipment]` | Adds a desk, or replaces its equipment |
+| `RETIRE desk` | Removes a desk that nobody has or is going to use |
+| `HIRE person desk [needs]` | Seats a new employee at such a desk |
+| `LEAVE person` | Removes an employee, and their pending moves |
+| `WHERE person [morning]` | Replies `OK desk needs` |
+
+**Transactions.** Nothing that's staged is saved, locked or seen by others until `COMMIT`. A refusal changes nothing, and leaves the transaction open.
+
+| Request | What it does |
+|-|-|
+| `BEGIN project` | Opens a transaction, under a name that no committed project has |
+| `ASSIGN person desk [needs]` | Stages a person's final desk, and their new needs if they change |
+| `UNASSIGN person` | Takes that back |
+| `CAPACITY moves` | Sets the number of moves possible each night. It's required |
+| `CAPACITY moves night` | Makes an exception, such as 0 for a holiday |
+| `START night` | Sets the earliest night, which may be tonight. It's tomorrow's by default |
+| `PLAN` | Replies as `COMMIT` would now, but saves nothing |
+| `COMMIT` | Plans and saves the project. Replies `OK moves=… chains=… cycles=… first=… last=…` |
+| `ROLLBACK` | Drops the transaction, as closing the connection does |
+
+**Cursors.** `OPEN cursor listing` opens a cursor on what's committed at that moment, and `PREVIEW cursor listing` on what there would be if the open transaction were committed too. `FETCH cursor count` replies `OK n` and n rows, and n is less than the count only at the end. `CLOSE cursor` frees it. A date that's left out is today.
+
+| Listing | Each row |
+|-|-|
+| `SHEET [night [last night]]` | `night line person from to stay project`, where the stay is `temporary` or `final` |
+| `DIRECTORY [morning]` | `person desk needs` |
+| `DESKS [morning]` | `desk equipment occupant` |
+| `PROJECTS` | `project moves=… chains=… cycles=… first=… last=…` |
+
+**Errors.** `ERR cycle ann,bob cy,dee,eve` names the members of each cycle that has no usable spare, and src/refusal.stet explains the other refusals. `ERR unsaved` means that a write couldn't be saved. After `ERR uncertain`, or no reply, it may have been. It's safe to commit the project again under the same name, since that gives `ERR exists` if it was saved.
+
+**Limits.** There's room for 50,000 desks, 200,000 moves and 20,000 projects. A transaction has up to 20,000 assignments and 5,000 exceptions, a session 16 cursors, and a fetch 1,000 rows. A name has up to 64 bytes, a list 16 items of 32 bytes, and a line 4,096 bytes. A capacity is at most a million. At these limits a commit takes up to about 3 seconds, during which other writes wait, and the server uses about 700 MB.
+
+## What's proved, checked and tested
+**Proved:**
+- In the model of a floor (src/seating.stet), everyone has one desk, which has all that they need, and no two people share one. It allows a move exactly when the person is where the move begins, and the new desk is suitable and already empty. A move changes nobody else's seat.
+- The calendar (src/calendar.stet) books a move on the first night with room, from the night that it's asked for. A night that it books is never over the project's capacity, or over that of the committed moves it was told of. Counting those moves is only tested.
+
+**Checked on every change,** and nothing is saved if a check fails (src/safeguards.stet):
+- If the change touches a pending move, or a person or desk that has one, all the pending moves are replayed on the proved floor. They have to lead from this morning's seating to the final one, with no night over capacity. Reading that floor and those moves from the store is only tested.
+- Every final desk is suitable and has one person.
+- A committed move keeps its night, its line and its desks. It's only dropped if its person leaves, or it's over a year old.
+
+**Only tested:** that the planner finds a plan and ends with the seating that was asked for, that it refuses and names just the cycles it should, the cursors, the protocol, and that a confirmed project survives a crash. src/model.tests compares random small offices with an independent model, and their refusals with an exhaustive search. src/main.tests covers races and disk faults, and the scripts in test/ run the built server at its largest sizes.
+
+## The code
+- **main**, **talk**, **protocol** and **session** start the server, read requests and carry them out.
+- **directory**, **projects** and **cursors** are the three groups of commands. **state** has the stored tables.
+- **planner** makes the bookings. It uses **chains** to find chains and cycles, **loans** and **gaps** to find spare desks in a **catalog**, and **calendar** to find nights.
