@@ -64,6 +64,13 @@ fn room(
   free - (booked.get(night) else 0)
 }
 
+// Whether this is `was`, apart from what its searches have learned.
+pub spec fn Calendar.has_same_bookings(self, was: Calendar) -> Bool {
+  identical(@capacity, was.capacity)
+    and identical(@committed, was.committed)
+    and identical(@booked, was.booked)
+}
+
 // Returns how many more moves fit on a night.
 fn Calendar.room_on(self, night: Night) -> Int { room(@capacity, @committed, @booked, night) }
 
@@ -89,6 +96,8 @@ fn Calendar.first_open(edit self, earliest: Night) -> Night {
 
 // Returns the night of the last of `count` moves, if they were booked from `earliest` on.
 pub fn Calendar.finish(edit self, earliest: Night, count: Size) -> Night {
+  claim @has_same_bookings(old self)
+
   var night = @first_open(earliest), left = count - @room_on(night)
   while left > 0 {
     night = @first_open(night + 1)

@@ -48,6 +48,8 @@ pub fn Gaps.lend(
   ready: Night,
   deadline: Night,
 ) -> Loan? {
+  claim calendar.has_same_bookings(old calendar)
+
   if ready >= deadline { return none }
   count = cycle.size + 1
   end = @openings.partition_point(night => night < deadline)

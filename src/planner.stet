@@ -31,11 +31,32 @@ type Schedule {
   calendar: Calendar,
   bookings: List<Booking> = [],
 }
+  // The calendar has counted each booking, and each says what its night allows.
+  claim every night: Night {
+    (@calendar.booked.get(night) else 0) == moves_on(@bookings, night)
+  }
+  claim every booking in @bookings { booking.capacity == @calendar.capacity.on(booking.night) }
+
+pub spec fn moves_on(bookings: [Booking], night: Night) -> Int {
+  bookings.count(booking => booking.night == night)
+}
 
 // `committed` is the moves that are still to be made, in order, and `floor` is the seating after
 // them.
 pub fn plan(project: Project, floor: Floor, committed: [Booking]) -> Plan fails NoSpare {
+  // **Capacity.** On a night when this project works, its moves and the committed ones together are
+  // within its own capacity, and within that of each committed move.
+  claim if succeeds {
+    every booking in result.bookings {
+      total = moves_on(result.bookings, booking.night) + moves_on(committed, booking.night)
+      booking.capacity == project.capacity.on(booking.night)
+        and total <= booking.capacity
+        and every other in committed { other.night != booking.night or total <= other.capacity }
+    }
+  }
+
   var schedule = Schedule(project, committed)
+  spec unbooked = schedule
   tangle = chains.untangle(project.moves)
 
   // Cycles take turns at a spare, so one that has to wait mustn't hold up one that's ready.
@@ -57,13 +78,17 @@ pub fn plan(project: Project, floor: Floor, committed: [Booking]) -> Plan fails 
   if not stuck.is_empty() { fail NoSpare { cycles: stuck.sorted() } }
 
   heads = Map.of(tangle.chains, chain => (chain[0].to.desk, chain))
-  for desk in empty_desks(floor) { schedule.run(desk, heads.get(desk) else [], edit borrowers) }
+  for desk in empty_desks(floor) {
+    invariant schedule.has_same_limits(unbooked)
 
-  Plan {
-    bookings: schedule.bookings.sorted_by(booking => booking.night),
-    chains: tangle.chains.size,
-    cycles: cycles.size,
+    schedule.run(desk, heads.get(desk) else [], edit borrowers)
   }
+
+  spec unsorted = schedule.bookings
+  bookings = schedule.bookings.sorted_by(booking => booking.night)
+  prove every night: Night { moves_on(bookings, night) == moves_on(unsorted, night) }
+  prove every booking in bookings { moves_on(bookings, booking.night) > 0 }
+  Plan { bookings, chains: tangle.chains.size, cycles: cycles.size }
 }
 
 fn empty_desks(floor: Floor) -> List<Name> {
@@ -71,17 +96,51 @@ fn empty_desks(floor: Floor) -> List<Name> {
 }
 
 fn Schedule.new(project: Project, committed: [Booking]) -> Schedule {
-  var last_used = Map<Name, Night>(), loads = Map<Night, Load>()
-  for Booking { night, move, capacity } in committed {
+  claim identical(result.calendar.capacity, project.capacity)
+  claim are_loads_of(result.calendar.committed, committed)
+
+  var last_used = Map<Name, Night>()
+  for Booking { night, move, .. } in committed {
     last_used[move.from.desk] = night
     last_used[move.to.desk] = night
+  }
+
+  calendar = Calendar(project.capacity, count_loads(committed))
+  Schedule { start: project.start, last_used, calendar }
+}
+
+fn count_loads(committed: [Booking]) -> Map<Night, Load> {
+  claim are_loads_of(result, committed)
+
+  var loads = Map<Night, Load>()
+  for done, Booking { night, capacity, .. } in committed {
+    invariant are_loads_of(loads, committed[..done])
 
     edit load = loads.get_or_insert(night, Load { moves: 0, capacity })
     load.moves += 1
     load.capacity = min(load.capacity, capacity)
   }
 
-  Schedule { start: project.start, last_used, calendar: Calendar(project.capacity, loads) }
+  loads
+}
+
+// Each night has its number of moves, and exactly the lowest of their capacities.
+spec fn are_loads_of(loads: Map<Night, Load>, committed: [Booking]) -> Bool {
+  (every night: Night {
+    (loads.get(night)?.moves else 0) == moves_on(committed, night)
+  })
+    and (every booking in committed {
+      loads.get(booking.night) is some(load) and load.capacity <= booking.capacity
+    })
+    and every night, load in loads {
+      any booking in committed { booking.night == night and booking.capacity == load.capacity }
+    }
+}
+
+// Whether the calendar has the same limits as it had in `was`.
+spec fn Schedule.has_same_limits(self, was: Schedule) -> Bool {
+  identical(@calendar.capacity, was.calendar.capacity)
+    and identical(@calendar.committed, was.calendar.committed)
 }
 
 // Returns the first night on which this project may empty or fill a desk. By then its occupant has
@@ -119,6 +178,8 @@ fn Schedule.spares(self, floor: Floor, chains: [Chain]) -> List<Spare> {
 // Books each cycle that has no spare, or would have to wait for it, if there's a gap that it fits
 // in. Returns their positions.
 fn Schedule.use_gaps(edit self, take gaps: Gaps, cycles: [Cycle], arranged: [Loan?]) -> Set<Size> {
+  claim @has_same_limits(old self)
+
   lent = Set.of(arranged.filter_map(loan => loan?.spare.desk))
   var done = Set<Size>()
 
@@ -149,6 +210,8 @@ fn Schedule.run(
   chain: [Move],
   edit borrowers: Map<Name, List<BrokenCycle>>,
 ) {
+  claim @has_same_limits(old self)
+
   // The next step is the last.
   var steps = chain.reversed().map(move => Step { move, ready: @ready(move.from.desk) })
   var emptied = copy desk, night = @ready(desk)
@@ -166,6 +229,8 @@ fn Schedule.run(
 }
 
 fn Schedule.book(edit self, move: Move, earliest: Night) -> Night {
+  claim @has_same_limits(old self)
+
   night = @calendar.book(earliest)
   @bookings.push(Booking { night, move, capacity: @calendar.capacity.on(night) })
   night

@@ -80,6 +80,14 @@ test "a project uses the room that committed ones leave" {
   expect office.commit(["bob s2", "cy s3"]) == ["1 bob d2 s2", "2 cy d3 s3"]
 }
 
+test "a night that two committed projects share keeps to the lower of their capacities" {
+  var office = Office(["d1 - ann", "d2 - bob", "d3 - cy", "d4 - dee", "a -", "b -", "c -", "d -"])
+  (first, second) = each((3, 9), (9, 3))
+  expect office.commit(["ann a"], capacity: first) == ["1 ann d1 a"]
+  expect office.commit(["bob b"], capacity: second) == ["1 bob d2 b"]
+  expect office.commit(["cy c", "dee d"]) == ["1 cy d3 c", "2 dee d4 d"]
+}
+
 test "only the moves that depend on a committed one wait for it" {
   var office = Office(["d1 - ann", "d2 - bob", "d3 - cy", "s1 -", "s2 -", "s3 -"])
   expect office.commit(["ann s1"], start: 5) == ["5 ann d1 s1"]
