@@ -7,6 +7,8 @@ import ./names { Equipment, Name }
 import ./refusal { Refusal }
 import ./safeguards
 import ./seating { Floor, Move, Seat, suits }
+import ./sheet_keys
+import ./timeline { is_at, morning_of, seat_at }
 
 // Everyone has a desk, so this limits the number of employees too.
 pub const max_desks = 50_000
@@ -135,6 +137,9 @@ pub fn State.final_occupant(self, desk: Name) -> (Name, Seat)? { @seats.find(it 
 
 // Returns a person's seat on a morning, which mustn't be before today.
 pub fn State.seat_on(self, person: Name, morning: Date) -> Seat? {
+  claim if sheet_keys.read_back() { result == seat_at(self, person, morning_of(morning)) }
+
+  proof sheet_keys.go_by_night(morning)
   var coming = @sheets.all_with_key(it => it.person, person).from(morning)
   next = coming.next() else return @seats.get(person)
   next.value().move.from
@@ -142,9 +147,28 @@ pub fn State.seat_on(self, person: Name, morning: Date) -> Seat? {
 
 // Returns who's at a desk on a morning, which mustn't be before today.
 pub fn State.occupant_on(self, desk: Name, morning: Date) -> Name? {
+  // It's the person whose seat is there that morning, or none if there's no such person.
+  claim if timeline.is_valid(self) and morning >= @today {
+    every person: Name {
+      (result == person) == is_at(self, person, desk, morning_of(morning))
+    }
+  }
+
+  proof sheet_keys.go_by_night(morning)
   var coming = @sheets.all_with_key(it => it.desk, desk).from(morning)
-  next = coming.next() else return @final_occupant(desk)?.0
+  next = coming.next() else {
+    proof if timeline.is_valid(self) and morning >= @today {
+      timeline.desk_is_settled(self, desk, morning_of(morning))
+    }
+
+    return @final_occupant(desk)?.0
+  }
+
   move = next.value().move
+  proof if timeline.is_valid(self) and morning >= @today {
+    timeline.desk_awaits_its_move(self, desk, morning_of(morning), next.key(), move)
+  }
+
   if move.from.desk == desk { move.person } else { none }
 }
 

@@ -52,6 +52,17 @@ test "a morning's seating follows the nights before it" {
   expect desks == ["d1", "d3", "d3", "d4"]
 }
 
+test "a desk that's filled and emptied in one night is empty on both mornings" {
+  var state = office()
+  book(edit state, 8, "ann", "d3")
+  book(edit state, 8, "bob", "d1")
+  book(edit state, 8, "ann", "d2")
+  for (day, expected) in [(7, "ann bob -"), (8, "ann bob -"), (9, "bob ann -")] {
+    occupants = ["d1", "d2", "d3"].map(desk => state.occupant_on(desk, january(day)) else "-")
+    expect occupants.join(" ") == expected
+  }
+}
+
 test "nobody moves into a desk before it's emptied" {
   expect is_allowed(moving_office(), state => book(edit state, 9, "bob", "d3"))
   expect not is_allowed(moving_office(), state => book(edit state, 8, "bob", "d3"))

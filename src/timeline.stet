@@ -1,0 +1,248 @@
+// What the stored data means, for claims: who sits where at each point in the movers' work, and
+// what makes a State valid. Nothing here runs, and nothing here uses the indexes.
+import time { Date }
+import ./names { Name }
+import ./seating { Move, Seat }
+import ./sheet_keys
+import ./state { EntryKey, State }
+
+// The point just before a line of a night's sheet, which needn't have that line.
+pub spec data Point { night: Date, line: Int }
+
+pub spec fn morning_of(date: Date) -> Point { Point { night: date, line: Int.min_value() } }
+
+pub spec fn just_before(key: EntryKey) -> Point { Point { night: key.0, line: key.1 } }
+
+pub spec fn just_after(key: EntryKey) -> Point { Point { night: key.0, line: key.1 + 1 } }
+
+// No line of any sheet comes after this.
+pub spec fn the_end() -> Point {
+  Point { night: Date { year: 9999, month: 12, day: 31 }, line: Int.max_value() + 1 }
+}
+
+pub spec fn is_in_order(at: Point, later: Point) -> Bool {
+  at.night < later.night or (at.night == later.night and at.line <= later.line)
+}
+
+pub spec fn is_to_come(key: EntryKey, at: Point) -> Bool { is_in_order(at, just_before(key)) }
+
+pub spec fn is_between(key: EntryKey, at: Point, later: Point) -> Bool {
+  is_to_come(key, at) and not is_to_come(key, later)
+}
+
+pub spec fn is_move_of(state: State, key: EntryKey, person: Name) -> Bool {
+  state.sheets.row(key) is some(entry) and entry.move.person == person
+}
+
+pub spec fn next_move(state: State, person: Name, at: Point) -> EntryKey? {
+  opaque
+
+  claim if result is some(key) { is_to_come(key, at) and is_move_of(state, key, person) }
+  claim every key: EntryKey {
+    if is_to_come(key, at) and is_move_of(state, key, person) {
+      result is some(first) and first <= key
+    }
+  }
+
+  rows = state.sheets.entries()
+  rows.first_where(row => is_to_come(row.0, at) and row.1.move.person == person)?.0
+}
+
+pub spec fn last_move(state: State, person: Name, at: Point, later: Point) -> EntryKey? {
+  opaque
+
+  claim if result is some(key) {
+    is_between(key, at, later) and is_move_of(state, key, person)
+  }
+
+  claim every key: EntryKey {
+    if is_between(key, at, later) and is_move_of(state, key, person) {
+      result is some(last) and key <= last
+    }
+  }
+
+  rows = state.sheets.entries()
+  rows.last_where(row => is_between(row.0, at, later) and row.1.move.person == person)?.0
+}
+
+pub spec fn uses_desk(state: State, key: EntryKey, desk: Name) -> Bool {
+  state.sheets.row(key) is some(entry)
+    and (entry.move.from.desk == desk or entry.move.to.desk == desk)
+}
+
+// A person is where their next move begins, or at their final seat if they have none left.
+pub spec fn seat_at(state: State, person: Name, at: Point) -> Seat? {
+  match next_move(state, person, at) {
+    some(key) => state.sheets.row(key)?.move.from
+    none => state.seats.row(person)
+  }
+}
+
+pub spec fn is_at(state: State, person: Name, desk: Name, at: Point) -> Bool {
+  seat_at(state, person, at) is some(seat) and seat.desk == desk
+}
+
+// ## Valid states
+
+pub spec fn is_suitable(state: State, seat: Seat) -> Bool {
+  state.desks.row(seat.desk) is some(desk) and every item in seat.needs { desk.equipment.has(item) }
+}
+
+// Once every move has been made, everyone's desk is suitable, and none is shared.
+pub spec fn final_seating_works(state: State) -> Bool {
+  every person: Name {
+    if state.seats.row(person) is some(seat) {
+      is_suitable(state, seat)
+        and every other: Name { other == person or state.seats.row(other)?.desk != seat.desk }
+    }
+  }
+}
+
+// The same at one point, when nobody but the employees has a desk.
+pub spec fn seating_works(state: State, at: Point) -> Bool {
+  every person: Name {
+    if seat_at(state, person, at) is some(seat) {
+      state.seats.row(person) is not none
+        and is_suitable(state, seat)
+        and every other: Name { other == person or not is_at(state, other, seat.desk, at) }
+    }
+  }
+}
+
+// A move goes to a desk that's empty just before it, and that's where its person is just after.
+pub spec fn move_works(state: State, key: EntryKey, move: Move) -> Bool {
+  seat_at(state, move.person, just_after(key)) == move.to
+    and every other: Name { not is_at(state, other, move.to.desk, just_before(key)) }
+}
+
+pub spec fn pending_moves_work(state: State) -> Bool {
+  (every at: Point { at.night < state.today or seating_works(state, at) }) and every key: EntryKey {
+    if key.0 >= state.today and state.sheets.row(key) is some(entry) {
+      move_works(state, key, entry.move)
+    }
+  }
+}
+
+pub spec fn is_valid(state: State) -> Bool {
+  sheet_keys.read_back() and final_seating_works(state) and pending_moves_work(state)
+}
+
+// ## What a planner can rely on
+
+// **One suitable desk each, and none shared,** on every morning from today's on.
+pub proof fn every_morning_works(state: State, morning: Date, person: Name, other: Name) {
+  require is_valid(state), morning >= state.today
+
+  claim (state.seat_on(person, morning) is none) == (state.seats.row(person) is none)
+  claim if state.seat_on(person, morning) is some(seat) {
+    is_suitable(state, seat)
+      and (other == person or state.seat_on(other, morning)?.desk != seat.desk)
+  }
+
+  prove seating_works(state, morning_of(morning))
+}
+
+// **The directory follows the sheets.** On a later morning, a person is where the last of their
+// moves in between took them. If they had none, they're where they were.
+pub proof fn mornings_follow_the_sheets(state: State, person: Name, morning: Date, later: Date) {
+  require is_valid(state), state.today <= morning <= later
+
+  claim state.seat_on(person, later)
+    == match last_move(state, person, morning_of(morning), morning_of(later)) {
+      some(key) => state.sheets.row(key)?.move.to
+      none => state.seat_on(person, morning)
+    }
+
+  seats_follow_the_sheets(state, person, morning_of(morning), morning_of(later))
+}
+
+// **Everyone gets there.** After a person's last move, they're at their final seat.
+pub proof fn the_last_morning_is_final(state: State, person: Name, morning: Date) {
+  require is_valid(state)
+  require every key: EntryKey { key.0 < morning or not is_move_of(state, key, person) }
+
+  claim state.seat_on(person, morning) == state.seats.row(person)
+}
+
+// ## Lemmas
+
+pub proof fn stays_put(state: State, person: Name, at: Point, later: Point) {
+  require is_in_order(at, later)
+  require every key: EntryKey {
+    not (is_between(key, at, later) and is_move_of(state, key, person))
+  }
+
+  claim seat_at(state, person, later) == seat_at(state, person, at)
+
+  prove next_move(state, person, later) == next_move(state, person, at)
+}
+
+proof fn seats_follow_the_sheets(state: State, person: Name, at: Point, later: Point) {
+  require pending_moves_work(state), at.night >= state.today, is_in_order(at, later)
+
+  claim seat_at(state, person, later) == match last_move(state, person, at, later) {
+    some(key) => state.sheets.row(key)?.move.to
+    none => seat_at(state, person, at)
+  }
+
+  match last_move(state, person, at, later) {
+    some(key) => stays_put(state, person, just_after(key), later)
+    none => stays_put(state, person, at, later)
+  }
+}
+
+// Nobody comes to a desk or leaves it, while no move uses it.
+pub proof fn desk_is_left_alone(state: State, desk: Name, at: Point, later: Point) {
+  require pending_moves_work(state), at.night >= state.today, is_in_order(at, later)
+  require every key: EntryKey {
+    not (is_between(key, at, later) and uses_desk(state, key, desk))
+  }
+
+  claim every person: Name {
+    is_at(state, person, desk, at) == is_at(state, person, desk, later)
+  } by {
+    seats_follow_the_sheets(state, person, at, later)
+    if last_move(state, person, at, later) is some(key) {
+      prove not uses_desk(state, key, desk)
+      prove next_move(state, person, at) is some(first)
+        and is_between(first, at, later)
+        and not uses_desk(state, first, desk)
+    }
+  }
+}
+
+// A desk that no move is going to use has its final occupant already.
+pub proof fn desk_is_settled(state: State, desk: Name, at: Point) {
+  require pending_moves_work(state), at.night >= state.today, is_in_order(at, the_end())
+  require every key: EntryKey { not (is_to_come(key, at) and uses_desk(state, key, desk)) }
+
+  claim every person: Name {
+    is_at(state, person, desk, at) == (state.seats.row(person)?.desk == desk)
+  } by {
+    desk_is_left_alone(state, desk, at, the_end())
+    prove next_move(state, person, the_end()) is none
+    prove is_at(state, person, desk, at) == is_at(state, person, desk, the_end())
+  }
+}
+
+// Until a desk's next move, it has the person who's going to leave it, or else nobody.
+pub proof fn desk_awaits_its_move(state: State, desk: Name, at: Point, next: EntryKey, move: Move) {
+  require pending_moves_work(state), at.night >= state.today
+  require is_to_come(next, at), uses_desk(state, next, desk), state.sheets.row(next)?.move == move
+  require every key: EntryKey {
+    not (is_to_come(key, at) and uses_desk(state, key, desk)) or next <= key
+  }
+
+  claim every person: Name {
+    is_at(state, person, desk, at) == (move.from.desk == desk and person == move.person)
+  }
+
+  desk_is_left_alone(state, desk, at, just_before(next))
+  prove next_move(state, move.person, just_before(next)) == next
+  prove seat_at(state, move.person, just_before(next)) == move.from
+  prove seating_works(state, just_before(next)) and move_works(state, next, move)
+  prove every person: Name {
+    is_at(state, person, desk, just_before(next))
+      == (move.from.desk == desk and person == move.person)
+  }
+}
