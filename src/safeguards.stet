@@ -1,8 +1,12 @@
 // The checks that every change to the stored data has to pass. They don't trust the planner or the
 // commands, so a bug in those can refuse a request, but can't save a seating that doesn't work.
+part proofs/replay
+
 import ./names { Name }
-import ./seating { Seat, suits }
-import ./state { Entry, State }
+import ./seating { Floor, Move, Seat, suits }
+import ./sheet_keys
+import ./state { Entry, EntryKey, State }
+import ./timeline { is_at, is_to_come, just_after, just_before, morning_of, Point, seat_at }
 
 // This covers the final seating. `moves_can_be_made` covers the ones before it.
 pub fn seats_are_suitable(before: State, after: State) -> Bool {
@@ -49,12 +53,31 @@ fn is_settled(state: State, desk: Name) -> Bool { state.pending_at_desk(desk).is
 
 // Makes each pending move in turn on this morning's floor, which has to end as the final seating.
 fn replay_succeeds(state: State) -> Bool {
+  claim if result { timeline.pending_moves_work(state) }
+
   var floor = state.floor(person => state.seat_on(person, state.today)) else return false
+  proof sheet_keys.go_by_night(state.today)
+  spec var at = morning_of(state.today)
   for row in state.sheets.all().from(state.today) {
+    invariant at.night >= state.today and state.is_office_of(floor)
+    invariant every key: EntryKey {
+      _rest.rows_left().has(key) == (is_to_come(key, at) and state.sheets.row(key) is not none)
+    }
+
+    // That the floor is right only shows at the end, so the proof works back from there.
+    invariant if shows(floor, state, at) { works_until(state, at) }
+
+    spec was = floor
+    spec key = row.key()
+    spec move = row.value().move
     if not floor.apply(row.value().move) { return false }
+    proof replay_step(state, was, floor, at, key, move)
+    spec at = just_after(key)
   }
 
-  floor.seats.all((person, seat) => state.seats.get(person) == seat)
+  is_final = floor.seats.all((person, seat) => state.seats.get(person) == seat)
+  proof if is_final { replay_ends(state, floor, at) }
+  is_final
 }
 
 fn nights_are_within_capacity(state: State) -> Bool {

@@ -174,12 +174,36 @@ pub fn State.occupant_on(self, desk: Name, morning: Date) -> Name? {
 
 // Returns everyone's seat as `seat_of` gives it, or none if that seating breaks a rule.
 pub fn State.floor(self, seat_of: fn(Name) -> Seat?) -> Floor? {
-  var floor = Floor(Map.of_pairs(@desks.all().map(row => (row.key(), row.value().equipment))))
+  claim if result is some(floor) { @is_office_of(floor) }
+
+  var desks = Map<Name, Equipment>()
+  for row in @desks.all() {
+    invariant every desk: Name {
+      desks.get(desk)
+        == if _rest.rows_left().has(desk) { none } else { @desks.row(desk)?.equipment }
+    }
+
+    desks[row.key()] = row.value().equipment
+  }
+
+  var floor = Floor(desks)
   for row in @seats.all() {
+    invariant every desk: Name { floor.desks.get(desk) == @desks.row(desk)?.equipment }
+    invariant every person: Name {
+      floor.seats.has(person)
+        == (@seats.row(person) is not none and not _rest.rows_left().has(person))
+    }
+
     if not floor.add(row.key(), try seat_of(row.key())) { return none }
   }
 
   floor
+}
+
+// Whether a floor has this office's desks and employees, wherever they sit.
+pub spec fn State.is_office_of(self, floor: Floor) -> Bool {
+  (every desk: Name { floor.desks.get(desk) == @desks.row(desk)?.equipment })
+    and every person: Name { floor.seats.has(person) == (@seats.row(person) is not none) }
 }
 
 // ## Pending moves

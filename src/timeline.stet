@@ -1,5 +1,7 @@
 // What the stored data means, for claims: who sits where at each point in the movers' work, and
 // what makes a State valid. Nothing here runs, and nothing here uses the indexes.
+part proofs/timeline
+
 import time { Date }
 import ./names { Name }
 import ./seating { Move, Seat }
@@ -7,7 +9,7 @@ import ./sheet_keys
 import ./state { EntryKey, State }
 
 // The point just before a line of a night's sheet, which needn't have that line.
-pub spec data Point { night: Date, line: Int }
+pub spec data Point { night: Date, line: Int } where Int.min_value() <= line <= Int.max_value() + 1
 
 pub spec fn morning_of(date: Date) -> Point { Point { night: date, line: Int.min_value() } }
 
@@ -37,6 +39,7 @@ pub spec fn is_move_of(state: State, key: EntryKey, person: Name) -> Bool {
 pub spec fn next_move(state: State, person: Name, at: Point) -> EntryKey? {
   opaque
 
+  claim if result is some(key) { Int.min_value() <= key.1 <= Int.max_value() }
   claim if result is some(key) { is_to_come(key, at) and is_move_of(state, key, person) }
   claim every key: EntryKey {
     if is_to_come(key, at) and is_move_of(state, key, person) {
@@ -162,87 +165,4 @@ pub proof fn the_last_morning_is_final(state: State, person: Name, morning: Date
   require every key: EntryKey { key.0 < morning or not is_move_of(state, key, person) }
 
   claim state.seat_on(person, morning) == state.seats.row(person)
-}
-
-// ## Lemmas
-
-pub proof fn stays_put(state: State, person: Name, at: Point, later: Point) {
-  require is_in_order(at, later)
-  require every key: EntryKey {
-    not (is_between(key, at, later) and is_move_of(state, key, person))
-  }
-
-  claim seat_at(state, person, later) == seat_at(state, person, at)
-
-  prove next_move(state, person, later) == next_move(state, person, at)
-}
-
-proof fn seats_follow_the_sheets(state: State, person: Name, at: Point, later: Point) {
-  require pending_moves_work(state), at.night >= state.today, is_in_order(at, later)
-
-  claim seat_at(state, person, later) == match last_move(state, person, at, later) {
-    some(key) => state.sheets.row(key)?.move.to
-    none => seat_at(state, person, at)
-  }
-
-  match last_move(state, person, at, later) {
-    some(key) => stays_put(state, person, just_after(key), later)
-    none => stays_put(state, person, at, later)
-  }
-}
-
-// Nobody comes to a desk or leaves it, while no move uses it.
-pub proof fn desk_is_left_alone(state: State, desk: Name, at: Point, later: Point) {
-  require pending_moves_work(state), at.night >= state.today, is_in_order(at, later)
-  require every key: EntryKey {
-    not (is_between(key, at, later) and uses_desk(state, key, desk))
-  }
-
-  claim every person: Name {
-    is_at(state, person, desk, at) == is_at(state, person, desk, later)
-  } by {
-    seats_follow_the_sheets(state, person, at, later)
-    if last_move(state, person, at, later) is some(key) {
-      prove not uses_desk(state, key, desk)
-      prove next_move(state, person, at) is some(first)
-        and is_between(first, at, later)
-        and not uses_desk(state, first, desk)
-    }
-  }
-}
-
-// A desk that no move is going to use has its final occupant already.
-pub proof fn desk_is_settled(state: State, desk: Name, at: Point) {
-  require pending_moves_work(state), at.night >= state.today, is_in_order(at, the_end())
-  require every key: EntryKey { not (is_to_come(key, at) and uses_desk(state, key, desk)) }
-
-  claim every person: Name {
-    is_at(state, person, desk, at) == (state.seats.row(person)?.desk == desk)
-  } by {
-    desk_is_left_alone(state, desk, at, the_end())
-    prove next_move(state, person, the_end()) is none
-    prove is_at(state, person, desk, at) == is_at(state, person, desk, the_end())
-  }
-}
-
-// Until a desk's next move, it has the person who's going to leave it, or else nobody.
-pub proof fn desk_awaits_its_move(state: State, desk: Name, at: Point, next: EntryKey, move: Move) {
-  require pending_moves_work(state), at.night >= state.today
-  require is_to_come(next, at), uses_desk(state, next, desk), state.sheets.row(next)?.move == move
-  require every key: EntryKey {
-    not (is_to_come(key, at) and uses_desk(state, key, desk)) or next <= key
-  }
-
-  claim every person: Name {
-    is_at(state, person, desk, at) == (move.from.desk == desk and person == move.person)
-  }
-
-  desk_is_left_alone(state, desk, at, just_before(next))
-  prove next_move(state, move.person, just_before(next)) == next
-  prove seat_at(state, move.person, just_before(next)) == move.from
-  prove seating_works(state, just_before(next)) and move_works(state, next, move)
-  prove every person: Name {
-    is_at(state, person, desk, just_before(next))
-      == (move.from.desk == desk and person == move.person)
-  }
 }
