@@ -2,6 +2,7 @@
 // if the change is refused.
 import ./names { Equipment, Name }
 import ./refusal { Refusal }
+import ./safeguards
 import ./seating { Seat }
 import ./state { Desk, Entry, max_desks, State }
 
@@ -12,6 +13,8 @@ pub type Edit =
   | leave(person: Name)
 
 pub fn apply(edit state: State, change: Edit) {
+  claim safeguards.is_draft_of(state, old state)
+
   match change {
     :put_desk(desk, equipment) => put_desk(edit state, desk, equipment)
     :retire(desk) => {

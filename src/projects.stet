@@ -4,6 +4,7 @@ import ./calendar { Capacity, MoveCount, UsualCapacity }
 import ./names { Equipment, Name }
 import ./planner
 import ./refusal { Refusal }
+import ./safeguards
 import ./seating { Move, Seat }
 import ./state { Entry, max_projects, State, Stay, Summary }
 
@@ -77,6 +78,8 @@ fn move_for(state: State, person: Name, assignment: Assignment) -> Move {
 
 // Plans the project and adds it to the State. If this fails, discard the State.
 pub fn commit(edit state: State, draft: Draft) -> Summary {
+  claim safeguards.is_draft_of(state, old state)
+
   check_name_is_free(state, draft.name)
   state.forget_history()
   if state.projects.size() >= max_projects { fail Refusal(:full, "projects") }
@@ -86,11 +89,15 @@ pub fn commit(edit state: State, draft: Draft) -> Summary {
   plan = make_plan(state, draft, changes.filter(move => move.from.desk != move.to.desk))
 
   for change in changes {
+    invariant safeguards.is_draft_of(state, old state)
+
     if change.from.desk == change.to.desk { amend_arrival(edit state, change.person, change.to) }
     state.seats.put(change.person, change.to)
   }
 
   for planner.Booking { night, move, capacity } in plan.bookings {
+    invariant safeguards.is_draft_of(state, old state)
+
     stay: Stay = if move.to.desk == draft.assignments[move.person].desk {
       :final
     } else {

@@ -1,17 +1,53 @@
 // The checks that every change to the stored data has to pass. They don't trust the planner or the
 // commands, so a bug in those can refuse a request, but can't save a seating that doesn't work.
-part proofs/replay
+part proofs/replay, proofs/skip
 
+import server/store
 import ./names { Name }
 import ./seating { Floor, Move, Seat, suits }
 import ./sheet_keys
 import ./state { Entry, EntryKey, State }
 import ./timeline { is_at, is_to_come, just_after, just_before, morning_of, Point, seat_at }
 
-// This covers the final seating. `moves_can_be_made` covers the ones before it.
+// Whether `after` is a draft of `before`, so that `all_changes` sees every difference.
+pub spec fn is_draft_of(after: State, before: State) -> Bool {
+  after.desks.has_same_origin(before.desks)
+    and after.seats.has_same_origin(before.seats)
+    and after.sheets.has_same_origin(before.sheets)
+}
+
+// A proof only learns from `all_changes` if its test can't panic, and a lookup in an index can. So
+// the checks that use an index loop over this.
+fn changed_names<V: Copy + Owned + Equal, By: store.Indexes<Name, V>>(
+  before: store.Table<Name, V, store.InMemory, By>,
+  after: store.Table<Name, V, store.InMemory, By>,
+) -> Set<Name> {
+  claim if after.has_same_origin(before) {
+    every name: Name { result.has(name) or after.row(name) == before.row(name) }
+  }
+
+  var changed = Set<Name>()
+  _ = after.all_changes(before, (name, _, _) => {
+    _ = changed.add(name)
+    true
+  })
+
+  if not after.all_changes(before, (name, _, _) => changed.has(name)) {
+    panic("a change was missed")
+  }
+
+  changed
+}
+
+// This and `seats_are_unshared` cover the final seating. `moves_can_be_made` covers the ones before
+// it.
 pub fn seats_are_suitable(before: State, after: State) -> Bool {
+  claim if result and is_draft_of(after, before) and timeline.final_seats_suit(before) {
+    timeline.final_seats_suit(after)
+  }
+
   after.seats.all_new_values(before.seats, seat => seat, seat => is_suitable(after, seat))
-    and after.desks.all_changes(before.desks, (desk, _, _) => {
+    and changed_names(before.desks, after.desks).all(desk => {
       (_, seat) = after.final_occupant(desk) else return true
       is_suitable(after, seat)
     })
@@ -19,6 +55,17 @@ pub fn seats_are_suitable(before: State, after: State) -> Bool {
 
 fn is_suitable(state: State, seat: Seat) -> Bool {
   state.desks.get(seat.desk) is some(desk) and suits(desk.equipment, seat.needs)
+}
+
+// The index refuses a shared desk too, but only after the rules have run, where no proof sees it.
+pub fn seats_are_unshared(before: State, after: State) -> Bool {
+  claim if result and is_draft_of(after, before) and timeline.final_seats_differ(before) {
+    timeline.final_seats_differ(after)
+  }
+
+  changed_names(before.seats, after.seats).all(person => {
+    after.seats.get(person) is not some(seat) or after.seats.count_by(it => it.desk, seat.desk) == 1
+  })
 }
 
 // No move is added to the past, and one is only dropped if it's very old or its person has left.
@@ -39,17 +86,43 @@ pub fn sheets_are_kept(before: State, after: State) -> Bool {
 // Replaying the moves visits the whole office, so it's skipped for a change that touches no pending
 // move, and no person or desk that has one.
 pub fn moves_can_be_made(before: State, after: State) -> Bool {
-  is_unrelated = after.sheets.all_changes(before.sheets, ((night, _), _, _) => night < after.today)
-    and after.desks.all_changes(before.desks, (desk, _, _) => is_settled(after, desk))
-    and after.seats.all_changes(before.seats, (person, _, now) => {
-      after.pending_for_person(person).is_empty()
-        and (now is not some(seat) or is_settled(after, seat.desk))
-    })
+  // **The skip is safe.** With a replay or without one, this only passes if the moves work.
+  claim if result and is_ready_to_check(before, after) { timeline.pending_moves_work(after) }
 
-  is_unrelated or (replay_succeeds(after) and nights_are_within_capacity(after))
+  if is_unrelated(before, after) {
+    proof if is_ready_to_check(before, after) { unrelated_change_is_safe(before, after) }
+    return true
+  }
+
+  replay_succeeds(after) and nights_are_within_capacity(after)
 }
 
-fn is_settled(state: State, desk: Name) -> Bool { state.pending_at_desk(desk).is_empty() }
+// What `moves_can_be_made` leaves to the other rules, and to earlier changes.
+pub spec fn is_ready_to_check(before: State, after: State) -> Bool {
+  timeline.is_valid(before)
+    and is_draft_of(after, before)
+    and after.today >= before.today
+    and timeline.final_seating_works(after)
+}
+
+fn is_unrelated(before: State, after: State) -> Bool {
+  claim if result and is_draft_of(after, before) and sheet_keys.read_back() {
+    leaves_pending_moves_alone(before, after)
+  }
+
+  after.sheets.all_changes(before.sheets, ((night, _), _, _) => night < after.today)
+    and changed_names(before.desks, after.desks).all(desk => is_settled(after, desk))
+    and changed_names(before.seats, after.seats).all(person => {
+      after.pending_for_person(person).is_empty()
+        and (after.seats.get(person) is not some(seat) or is_settled(after, seat.desk))
+    })
+}
+
+fn is_settled(state: State, desk: Name) -> Bool {
+  claim if sheet_keys.read_back() { result == timeline.is_settled(state, desk) }
+
+  state.pending_at_desk(desk).is_empty()
+}
 
 // Makes each pending move in turn on this morning's floor, which has to end as the final seating.
 fn replay_succeeds(state: State) -> Bool {

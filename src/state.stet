@@ -8,7 +8,7 @@ import ./refusal { Refusal }
 import ./safeguards
 import ./seating { Floor, Move, Seat, suits }
 import ./sheet_keys
-import ./timeline { is_at, morning_of, seat_at }
+import ./timeline { is_at, is_move_of, morning_of, seat_at, uses_desk }
 
 // Everyone has a desk, so this limits the number of employees too.
 pub const max_desks = 50_000
@@ -87,10 +87,26 @@ pub const database = saved_state.Database<State>.new()
 pub State is saved_state.Stored {
   // This runs after every change, and nothing is saved if a rule is broken.
   fn rules(before: State, after: State, edit tx: saved_state.Tx) {
-    tx.guard_rule("the date never goes back", after.today >= before.today)
-    tx.guard_rule("everyone's desk is suitable", safeguards.seats_are_suitable(before, after))
+    is_forward = after.today >= before.today
+    are_suitable = safeguards.seats_are_suitable(before, after)
+    are_unshared = safeguards.seats_are_unshared(before, after)
+    can_be_made = safeguards.moves_can_be_made(before, after)
+    tx.guard_rule("the date never goes back", is_forward)
+    tx.guard_rule("everyone's desk is suitable", are_suitable)
+    tx.guard_rule("nobody shares a desk", are_unshared)
     tx.guard_rule("a committed move stays as it is", safeguards.sheets_are_kept(before, after))
-    tx.guard_rule("every pending move can be made", safeguards.moves_can_be_made(before, after))
+    tx.guard_rule("every pending move can be made", can_be_made)
+
+    // **Only valid States are saved,** whatever a command or the planner does.
+    if not tx.skips_proof {
+      proved require if timeline.is_valid(before)
+          and is_forward
+          and are_suitable
+          and are_unshared
+          and can_be_made {
+        timeline.is_valid(after)
+      }
+    }
   }
 }
 
@@ -110,8 +126,12 @@ pub fn State.oldest_night(self) -> Date {
 }
 
 pub fn State.forget_history(edit self) {
+  claim identical(self, State { ..old self, sheets: @sheets, projects: @projects })
+  claim @sheets.has_same_origin(old @sheets)
+
   oldest = @oldest_night()
-  _ = @sheets.remove_range(:before(oldest))
+  for key in @sheets.all().before(oldest).keys() { @sheets.remove(key) }
+
   for (name, summary) in @projects.all().to_list() {
     if (summary.last else summary.committed) < oldest { @projects.remove(name) }
   }
@@ -209,10 +229,32 @@ pub spec fn State.is_office_of(self, floor: Floor) -> Bool {
 // ## Pending moves
 
 pub fn State.pending_for_person(self, person: Name) -> List<EntryKey> {
+  claim if sheet_keys.read_back() {
+    every key: EntryKey {
+      result.has(key) == (key.0 >= @today and is_move_of(self, key, person))
+    }
+  }
+
+  proof sheet_keys.go_by_night(@today)
   @sheets.all_with_key(it => it.person, person).from(@today).keys()
 }
 
 pub fn State.pending_at_desk(self, desk: Name) -> List<(EntryKey, Entry)> {
+  claim if sheet_keys.read_back() {
+    every (key, entry) in result {
+      key.0 >= @today and uses_desk(self, key, desk) and @sheets.row(key) == entry
+    }
+  }
+
+  claim if sheet_keys.read_back() {
+    every key: EntryKey {
+      if key.0 >= @today and uses_desk(self, key, desk) {
+        any row in result { row.0 == key }
+      }
+    }
+  }
+
+  proof sheet_keys.go_by_night(@today)
   @sheets.all_with_key(it => it.desk, desk).from(@today).to_list()
 }
 

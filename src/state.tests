@@ -47,6 +47,15 @@ test "nobody is left without a suitable desk" {
   expect not is_allowed(office(), state => state.desks.remove("d2"))
 }
 
+test "no final desk is shared" {
+  expect not is_allowed(office(), state => state.seats.put("cy", seat("d2")))
+  expect not is_allowed(office(), state => state.seats.put("bob", seat("d1")))
+  expect is_allowed(office(), state => {
+    state.seats.put("bob", seat("d1"))
+    state.seats.put("ann", seat("d2"))
+  })
+}
+
 test "a morning's seating follows the nights before it" {
   desks = [7, 8, 9, 10].map(day => moving_office().seat_on("ann", january(day))?.desk else "")
   expect desks == ["d1", "d3", "d3", "d4"]

@@ -73,6 +73,15 @@ pub spec fn uses_desk(state: State, key: EntryKey, desk: Name) -> Bool {
     and (entry.move.from.desk == desk or entry.move.to.desk == desk)
 }
 
+// Whether no pending move uses a desk.
+pub spec fn is_settled(state: State, desk: Name) -> Bool {
+  every key: EntryKey { key.0 < state.today or not uses_desk(state, key, desk) }
+}
+
+pub spec fn has_no_pending_move(state: State, person: Name) -> Bool {
+  every key: EntryKey { key.0 < state.today or not is_move_of(state, key, person) }
+}
+
 // A person is where their next move begins, or at their final seat if they have none left.
 pub spec fn seat_at(state: State, person: Name, at: Point) -> Seat? {
   match next_move(state, person, at) {
@@ -93,10 +102,19 @@ pub spec fn is_suitable(state: State, seat: Seat) -> Bool {
 
 // Once every move has been made, everyone's desk is suitable, and none is shared.
 pub spec fn final_seating_works(state: State) -> Bool {
+  final_seats_suit(state) and final_seats_differ(state)
+}
+
+pub spec fn final_seats_suit(state: State) -> Bool {
+  every person: Name {
+    state.seats.row(person) is not some(seat) or is_suitable(state, seat)
+  }
+}
+
+pub spec fn final_seats_differ(state: State) -> Bool {
   every person: Name {
     if state.seats.row(person) is some(seat) {
-      is_suitable(state, seat)
-        and every other: Name { other == person or state.seats.row(other)?.desk != seat.desk }
+      every other: Name { other == person or state.seats.row(other)?.desk != seat.desk }
     }
   }
 }
@@ -128,6 +146,18 @@ pub spec fn pending_moves_work(state: State) -> Bool {
 
 pub spec fn is_valid(state: State) -> Bool {
   sheet_keys.read_back() and final_seating_works(state) and pending_moves_work(state)
+}
+
+// `State.rules` proves that each change which is saved keeps it so.
+pub proof fn a_new_state_is_valid() {
+  claim if sheet_keys.read_back() { is_valid(State {}) }
+}
+
+// A read first moves the date on, and doesn't save that.
+pub proof fn time_keeps_it_valid(state: State, date: Date) {
+  require is_valid(state), date >= state.today
+
+  claim is_valid(State { ..state, today: date })
 }
 
 // ## What a planner can rely on
