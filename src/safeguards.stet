@@ -2,6 +2,7 @@
 // commands, so a bug in those can refuse a request, but can't save a seating that doesn't work.
 part proofs/replay, proofs/skip
 
+import time { Date }
 import server/store
 import ./names { Name }
 import ./seating { Floor, Move, Seat, suits }
@@ -87,10 +88,16 @@ pub fn sheets_are_kept(before: State, after: State) -> Bool {
 // move, and no person or desk that has one.
 pub fn moves_can_be_made(before: State, after: State) -> Bool {
   // **The skip is safe.** With a replay or without one, this only passes if the moves work.
-  claim if result and is_ready_to_check(before, after) { timeline.pending_moves_work(after) }
+  claim if result and is_ready_to_check(before, after) {
+    timeline.pending_moves_work(after) and timeline.nights_fit(after)
+  }
 
   if is_unrelated(before, after) {
-    proof if is_ready_to_check(before, after) { unrelated_change_is_safe(before, after) }
+    proof if is_ready_to_check(before, after) {
+      unrelated_change_is_safe(before, after)
+      nights_still_fit(before, after)
+    }
+
     return true
   }
 
@@ -154,7 +161,33 @@ fn replay_succeeds(state: State) -> Bool {
 }
 
 fn nights_are_within_capacity(state: State) -> Bool {
-  state.sheets.all().from(state.today).all(row => {
-    state.sheets.count_under(row.key().0) <= row.value().capacity
-  })
+  claim result == timeline.nights_fit(state)
+
+  proof sheet_keys.go_by_night(state.today)
+  var night: Date? = none, moves = 0
+  for row in state.sheets.all().from(state.today) {
+    invariant night is not some(date) or moves == timeline.lines_on(state, date).size
+    invariant every key: EntryKey {
+      if key.0 >= state.today
+          and state.sheets.row(key) is some(entry)
+          and not _rest.rows_left().has(key) {
+        timeline.lines_on(state, key.0).size <= entry.capacity
+      }
+    }
+
+    date = row.key().0
+    if night != date { (night, moves) = (date, count_moves(state, date)) }
+    if moves > row.value().capacity { return false }
+  }
+
+  true
+}
+
+fn count_moves(state: State, night: Date) -> Size {
+  claim result == timeline.lines_on(state, night).size
+
+  proof sheet_keys.go_by_night(night)
+  keys = state.sheets.all().under(night).keys()
+  proof same_members_sorted(keys, timeline.lines_on(state, night), (a, b) => a < b)
+  keys.size
 }

@@ -144,8 +144,34 @@ pub spec fn pending_moves_work(state: State) -> Bool {
   }
 }
 
+// The keys of a night's sheet, in order.
+pub spec fn lines_on(state: State, night: Date) -> List<EntryKey> {
+  opaque
+
+  claim every key in result { key.0 == night and state.sheets.row(key) is not none }
+  claim every key: EntryKey {
+    key.0 != night or state.sheets.row(key) is none or result.has(key)
+  }
+
+  claim result.strictly_sorted((a, b) => a < b)
+
+  state.sheets.entries().filter(row => row.0.0 == night).map(row => row.0)
+}
+
+// No night from tonight on has more moves than any of its projects allows.
+pub spec fn nights_fit(state: State) -> Bool {
+  every key: EntryKey {
+    if key.0 >= state.today and state.sheets.row(key) is some(entry) {
+      lines_on(state, key.0).size <= entry.capacity
+    }
+  }
+}
+
 pub spec fn is_valid(state: State) -> Bool {
-  sheet_keys.read_back() and final_seating_works(state) and pending_moves_work(state)
+  sheet_keys.read_back()
+    and final_seating_works(state)
+    and pending_moves_work(state)
+    and nights_fit(state)
 }
 
 // `State.rules` proves that each change which is saved keeps it so.
@@ -158,6 +184,12 @@ pub proof fn time_keeps_it_valid(state: State, date: Date) {
   require is_valid(state), date >= state.today
 
   claim is_valid(State { ..state, today: date })
+
+  prove every night: Date {
+    lines_on(state, night).size == lines_on(State { ..state, today: date }, night).size
+  } by {
+    same_lines(state, State { ..state, today: date }, night)
+  }
 }
 
 // ## What a planner can rely on

@@ -36,6 +36,21 @@ proof fn unrelated_change_is_safe(before: State, after: State) {
   }
 }
 
+proof fn nights_still_fit(before: State, after: State) {
+  require timeline.nights_fit(before)
+  require after.today >= before.today, leaves_pending_moves_alone(before, after)
+
+  claim timeline.nights_fit(after)
+
+  prove every night: Date {
+    if night >= after.today {
+      timeline.lines_on(after, night).size == timeline.lines_on(before, night).size
+    }
+  } by {
+    timeline.same_lines(after, before, night)
+  }
+}
+
 proof fn move_still_works(before: State, after: State, key: EntryKey, move: Move) {
   require timeline.move_works(before, key, move), after.sheets.row(key)?.move == move
   require key.0 >= after.today, leaves_pending_moves_alone(before, after)

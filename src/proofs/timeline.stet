@@ -81,3 +81,13 @@ pub proof fn desk_awaits_its_move(state: State, desk: Name, at: Point, next: Ent
       == (move.from.desk == desk and person == move.person)
   }
 }
+
+pub proof fn same_lines(state: State, other: State, night: Date) {
+  require every key: EntryKey {
+    key.0 != night or (state.sheets.row(key) is none) == (other.sheets.row(key) is none)
+  }
+
+  claim lines_on(state, night).size == lines_on(other, night).size
+
+  same_members_sorted(lines_on(state, night), lines_on(other, night), (a, b) => a < b)
+}
