@@ -49,6 +49,7 @@ pub fn Gaps.lend(
   deadline: Night,
 ) -> Loan? {
   claim calendar.has_same_bookings(old calendar)
+  claim if result is some(loan) { loan.spare.ready >= ready }
 
   if ready >= deadline { return none }
   count = cycle.size + 1

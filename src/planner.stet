@@ -35,6 +35,7 @@ type Schedule {
   claim every night: Night {
     (@calendar.booked.get(night) else 0) == moves_on(@bookings, night)
   }
+  claim every booking in @bookings { booking.night >= @start }
   claim every booking in @bookings { booking.capacity == @calendar.capacity.on(booking.night) }
 
 pub spec fn moves_on(bookings: [Booking], night: Night) -> Int {
@@ -44,6 +45,10 @@ pub spec fn moves_on(bookings: [Booking], night: Night) -> Int {
 // `committed` is the moves that are still to be made, in order, and `floor` is the seating after
 // them.
 pub fn plan(project: Project, floor: Floor, committed: [Booking]) -> Plan fails NoSpare {
+  claim if succeeds {
+    every booking in result.bookings { booking.night >= project.start }
+  }
+
   // **Capacity.** On a night when this project works, its moves and the committed ones together are
   // within its own capacity, and within that of each committed move.
   claim if succeeds {
@@ -96,7 +101,7 @@ fn empty_desks(floor: Floor) -> List<Name> {
 }
 
 fn Schedule.new(project: Project, committed: [Booking]) -> Schedule {
-  claim identical(result.calendar.capacity, project.capacity)
+  claim result.start == project.start and identical(result.calendar.capacity, project.capacity)
   claim are_loads_of(result.calendar.committed, committed)
 
   var last_used = Map<Name, Night>()
@@ -137,9 +142,10 @@ spec fn are_loads_of(loads: Map<Night, Load>, committed: [Booking]) -> Bool {
     }
 }
 
-// Whether the calendar has the same limits as it had in `was`.
+// Whether it has the same limits as `was`.
 spec fn Schedule.has_same_limits(self, was: Schedule) -> Bool {
-  identical(@calendar.capacity, was.calendar.capacity)
+  @start == was.start
+    and identical(@calendar.capacity, was.calendar.capacity)
     and identical(@calendar.committed, was.calendar.committed)
 }
 
@@ -148,6 +154,8 @@ spec fn Schedule.has_same_limits(self, was: Schedule) -> Bool {
 fn Schedule.ready(self, desk: Name) -> Night { max(@start, @last_used.get(desk) else @start) }
 
 fn Schedule.ready_for_all(self, moves: [Move]) -> Night {
+  claim result >= @start
+
   var night = @start
   for move in moves {
     night = max(night, max(@ready(move.from.desk), @ready(move.to.desk)))
@@ -229,7 +237,8 @@ fn Schedule.run(
 }
 
 fn Schedule.book(edit self, move: Move, earliest: Night) -> Night {
-  claim @has_same_limits(old self)
+  proved require earliest >= @start
+  claim @has_same_limits(old self) and result >= earliest
 
   night = @calendar.book(earliest)
   @bookings.push(Booking { night, move, capacity: @calendar.capacity.on(night) })

@@ -2,11 +2,13 @@
 import time { Date }
 import ./calendar { Capacity, MoveCount, UsualCapacity }
 import ./names { Equipment, Name }
-import ./planner
+import ./planner { moves_on }
 import ./refusal { Refusal }
 import ./safeguards
 import ./seating { Move, Seat }
-import ./state { Entry, max_projects, State, Stay, Summary }
+import ./sheet_keys
+import ./state { Entry, EntryKey, max_projects, State, Stay, Summary }
+import ./timeline { lines_on }
 
 const max_assignments = 20_000
 const max_exceptions = 5_000
@@ -134,6 +136,23 @@ fn check_one_to_a_desk(state: State, draft: Draft) {
 }
 
 fn make_plan(state: State, draft: Draft, take moves: List<Move>) -> planner.Plan {
+  // **Capacity.** On each night of the plan, its moves and those on the stored sheet together are
+  // within what the planner gave for that night, and within what each stored move allows.
+  claim if succeeds {
+    every night: Date {
+      added = moves_on(result.bookings, night.day_number())
+      total = added + lines_on(state, night).size
+      if added > 0 {
+        night >= state.today
+          and (draft.exceptions.get(night.day_number()) else draft.capacity) is some(capacity)
+          and total <= capacity
+          and every key in lines_on(state, night) {
+            state.sheets.row(key) is some(entry) and total <= entry.capacity
+          }
+      }
+    }
+  }
+
   usual = draft.capacity else fail Refusal(:capacity)
 
   // Tonight's sheet may be in the movers' hands already, so a planner has to ask for it.
@@ -143,10 +162,6 @@ fn make_plan(state: State, draft: Draft, take moves: List<Move>) -> planner.Plan
 
   floor =
     state.floor(person => state.seats.get(person)) else panic("the final seating keeps the rules")
-  committed = state.sheets.all().from(state.today).map(row => {
-    Entry { move, capacity, .. } = row.value()
-    planner.Booking { night: row.key().0.day_number(), move, capacity }
-  })
 
   project = planner.Project {
     moves,
@@ -154,9 +169,71 @@ fn make_plan(state: State, draft: Draft, take moves: List<Move>) -> planner.Plan
     capacity: Capacity { usual, exceptions: draft.exceptions },
   }
 
-  planner.plan(project, floor, committed) catch stuck {
+  planner.plan(project, floor, pending_bookings(state)) catch stuck {
     fail Refusal(:cycle, stuck.cycles.map(members => members.join(",")).join(" "))
   }
+}
+
+fn pending_bookings(state: State) -> List<planner.Booking> {
+  // The planner is told of each pending move, and of no more than that on its night.
+  claim every key: EntryKey {
+    if key.0 >= state.today and state.sheets.row(key) is some(entry) {
+      any booking in result { is_booking_of(booking, key, entry) }
+    }
+  }
+
+  claim every night: Date {
+    night < state.today or moves_on(result, night.day_number()) == lines_on(state, night).size
+  }
+
+  proof sheet_keys.go_by_night(state.today)
+  var bookings = List<planner.Booking>()
+  spec var keys = List<EntryKey>()
+  for row in state.sheets.all().from(state.today) {
+    invariant keys.size == bookings.size and keys.strictly_sorted((a, b) => a < b)
+    invariant every key in keys { Int.min_value() <= key.1 <= Int.max_value() }
+    invariant every i, key in keys {
+      key.0 >= state.today
+        and state.sheets.row(key) is some(entry)
+        and is_booking_of(bookings[i], key, entry)
+    }
+
+    invariant every key in keys {
+      every later: EntryKey { key < later or not _rest.rows_left().has(later) }
+    }
+
+    invariant every key: EntryKey {
+      key.0 < state.today
+        or state.sheets.row(key) is none
+        or keys.has(key)
+        or _rest.rows_left().has(key)
+    }
+
+    invariant every night: Date {
+      moves_on(bookings, night.day_number()) == keys.count(key => key.0 == night)
+    }
+
+    Entry { move, capacity, .. } = row.value()
+    key = row.key()
+    bookings.push(planner.Booking { night: key.0.day_number(), move, capacity })
+    spec keys = keys + [key]
+  }
+
+  prove every night: Date {
+    if night >= state.today {
+      keys.count(key => key.0 == night) == lines_on(state, night).size
+    }
+  } by {
+    timeline.count_lines(state, keys, night)
+  }
+
+  bookings
+}
+
+spec fn is_booking_of(booking: planner.Booking, key: EntryKey, entry: Entry) -> Bool {
+  booking.night == key.0.day_number()
+    and booking.move == entry.move
+    and booking.capacity == entry.capacity
 }
 
 // Someone who keeps their desk may not have reached it yet. Their new needs begin when they do.

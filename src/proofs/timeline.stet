@@ -91,3 +91,24 @@ pub proof fn same_lines(state: State, other: State, night: Date) {
 
   same_members_sorted(lines_on(state, night), lines_on(other, night), (a, b) => a < b)
 }
+
+// A sorted list of the sheets' keys, which misses none on a night, has that night's count.
+pub proof fn count_lines(state: State, keys: [EntryKey], night: Date) {
+  require keys.strictly_sorted((a, b) => a < b)
+  require every key in keys {
+    Int.min_value() <= key.1 <= Int.max_value() and state.sheets.row(key) is not none
+  }
+
+  require every key: EntryKey {
+    key.0 != night or state.sheets.row(key) is none or keys.has(key)
+  }
+
+  claim keys.count(key => key.0 == night) == lines_on(state, night).size
+
+  spec found = keys.filter(key => key.0 == night)
+  filter_is(keys, key => key.0 == night)
+  prove found.strictly_sorted((a, b) => a < b)
+  prove every key in found { lines_on(state, night).has(key) }
+  prove every key in lines_on(state, night) { found.has(key) }
+  same_members_sorted(found, lines_on(state, night), (a, b) => a < b)
+}
