@@ -61,6 +61,17 @@ pub fn break_cycle(cycle: Cycle, member: Size, spare: Name) -> List<Move> {
   require member < cycle.size
   claim result.size == cycle.size + 1
 
+  // The member goes to the spare with their new needs, and from there to their own desk.
+  spec waiting = Seat { desk: spare, needs: cycle[member].to.needs }
+  claim result[0] == Move { ..cycle[member], to: waiting }
+  claim result[cycle.size] == Move { ..cycle[member], from: waiting }
+
+  // Everyone else makes just their own move.
+  claim result[1..cycle.size] == cycle[member + 1..] + cycle[..member]
+
+  // **Emptied first.** After the first move, each fills the desk that the one before it emptied.
+  claim if chains.is_closed(cycle) { chains.is_linked(result) }
+
   aside = cycle[member]
   borrowed = Seat { desk: spare, needs: aside.to.needs }
   var moves: List<Move> = [Move { ..aside, to: borrowed }]

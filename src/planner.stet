@@ -45,6 +45,7 @@ pub spec fn moves_on(bookings: [Booking], night: Night) -> Int {
 // `committed` is the moves that are still to be made, in order, and `floor` is the seating after
 // them.
 pub fn plan(project: Project, floor: Floor, committed: [Booking]) -> Plan fails NoSpare {
+  proved require chains.are_apart(project.moves)
   claim if succeeds {
     every booking in result.bookings { booking.night >= project.start }
   }

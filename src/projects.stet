@@ -72,6 +72,13 @@ pub fn Draft.stage(edit self, state: State, staging: Staging) {
 
 // The move begins where the committed projects leave the person.
 fn move_for(state: State, person: Name, assignment: Assignment) -> Move {
+  claim if succeeds {
+    result.person == person
+      and state.seats.row(person) == result.from
+      and result.to.desk == assignment.desk
+      and result.to.needs == (assignment.needs else result.from.needs)
+  }
+
   from = state.final_seat(person)
   to = Seat { desk: assignment.desk, needs: assignment.needs else from.needs }
   state.check_suitable(person, to)
@@ -87,7 +94,16 @@ pub fn commit(edit state: State, draft: Draft) -> Summary {
   if state.projects.size() >= max_projects { fail Refusal(:full, "projects") }
 
   changes = draft.assignments.map((person, assignment) => move_for(state, person, assignment))
+  spec assigned = draft.assignments.entry_list()
+  prove changes.size == assigned.size and every i, change in changes {
+    change.person == assigned[i].key
+      and state.seats.row(change.person) == change.from
+      and change.to.desk == assigned[i].value.desk
+      and change.to.needs == (assigned[i].value.needs else change.from.needs)
+  }
+
   check_one_to_a_desk(state, draft)
+  prove are_from_final_seats(state, changes)
   plan = make_plan(state, draft, changes.filter(move => move.from.desk != move.to.desk))
 
   for change in changes {
@@ -124,8 +140,20 @@ pub fn commit(edit state: State, draft: Draft) -> Summary {
 
 // Fails if the final seating would have two people at one desk.
 fn check_one_to_a_desk(state: State, draft: Draft) {
+  claim if succeeds {
+    every person, assignment in draft.assignments {
+      every other, other_assignment in draft.assignments {
+        other == person or other_assignment.desk != assignment.desk
+      }
+    }
+  }
+
   var given = Map<Name, Name>()
   for person, Assignment { desk, .. } in draft.assignments {
+    invariant every other, assignment in draft.assignments {
+      _rest.has(other) or given.get(assignment.desk) == other
+    }
+
     if given.get(desk) is some(other) { fail Refusal(:conflict, "{desk} {other} {person}") }
     if state.final_occupant(desk) is some((other, _)) and not draft.assignments.has(other) {
       fail Refusal(:occupied, "{desk} {other}")
@@ -135,7 +163,17 @@ fn check_one_to_a_desk(state: State, draft: Draft) {
   }
 }
 
+// Each is a different person's move, from their final seat to a different desk from the others'.
+spec fn are_from_final_seats(state: State, moves: [Move]) -> Bool {
+  moves.all_distinct(move => move.person)
+    and moves.all_distinct(move => move.to.desk)
+    and every move in moves { state.seats.row(move.person) == move.from }
+}
+
 fn make_plan(state: State, draft: Draft, take moves: List<Move>) -> planner.Plan {
+  proved require are_from_final_seats(state, moves)
+    and every move in moves { move.from.desk != move.to.desk }
+
   // **Capacity.** On each night of the plan, its moves and those on the stored sheet together are
   // within what the planner gave for that night, and within what each stored move allows.
   claim if succeeds {
@@ -163,6 +201,7 @@ fn make_plan(state: State, draft: Draft, take moves: List<Move>) -> planner.Plan
   floor =
     state.floor(person => state.seats.get(person)) else panic("the final seating keeps the rules")
 
+  prove every move in moves { floor.seats.get(move.person) == move.from }
   project = planner.Project {
     moves,
     start,

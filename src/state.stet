@@ -195,6 +195,9 @@ pub fn State.occupant_on(self, desk: Name, morning: Date) -> Name? {
 // Returns everyone's seat as `seat_of` gives it, or none if that seating breaks a rule.
 pub fn State.floor(self, seat_of: fn(Name) -> Seat?) -> Floor? {
   claim if result is some(floor) { @is_office_of(floor) }
+  claim if result is some(floor) {
+    every person, seat in floor.seats { seat_of(person) == seat }
+  }
 
   var desks = Map<Name, Equipment>()
   for row in @desks.all() {
@@ -213,6 +216,8 @@ pub fn State.floor(self, seat_of: fn(Name) -> Seat?) -> Floor? {
       floor.seats.has(person)
         == (@seats.row(person) is not none and not _rest.rows_left().has(person))
     }
+
+    invariant every person, seat in floor.seats { seat_of(person) == seat }
 
     if not floor.add(row.key(), try seat_of(row.key())) { return none }
   }
