@@ -1,51 +1,167 @@
 // A numbered list of desks' equipment, which can be searched for a person's needs. It tests 64
 // desks at a time, since a large project may have to try tens of thousands for each of its people.
+part proofs/bits
+
 import ./names { Equipment, Item }
 
 // Desk i is bit i % 64 of block i / 64.
 pub type Catalog {
-  listed: List<u64> = [],  // By block, the desks that haven't been removed.
-  item_ids: Map<Item, Size> = Map(),
-  holders: List<Map<Size, u64>> = [],  // By item and then by block, the desks that have it.
+  listed: List<u64>,  // By block, the desks that haven't been removed.
+  holders: Holders,
+  pub readonly desks: ProofOnly<List<Equipment>>,
+}
+  // The bits agree with the list that it was made from.
+  claim every index: Size { index < @desks.size or not is_among(@listed, index) }
+  claim every index: Size {
+    every item: Item {
+      @holders.has(item, index) == (index < @desks.size and @desks[index].has(item))
+    }
+  }
+
+// By item and then by block, the desks that have it.
+type Holders { ids: Map<Item, Size> = Map(), blocks: List<Map<Size, u64>> = [] }
+  claim every item, id in @ids {
+    id < @blocks.size and every other, other_id in @ids { other == item or other_id != id }
+  }
+
+spec fn Holders.has(self, item: Item, index: Size) -> Bool {
+  @ids.get(item) is some(id) and has_bit(@word(id, index / 64), index % 64)
+}
+
+spec fn Holders.word(self, id: Size, block: Size) -> u64 { @blocks.get(id)?.get(block) else 0 }
+
+fn Holders.add(edit self, item: Item, index: Size) {
+  claim every other: Item {
+    every at: Size {
+      @has(other, at) == ((old self).has(other, at) or (other == item and at == index))
+    }
+  }
+
+  id = @ids.get_or_insert(item, @blocks.size)
+  @blocks.grow_to(id + 1, Map())
+  proof sets_one_bit(@blocks[id].get(index / 64) else 0, index)
+  proof zero_has_no_bits()
+  @blocks[id].get_or_insert(index / 64, 0) |= bit(index)
 }
 
 fn bit(index: Size) -> u64 { u64(1) << (index % 64) }
 
+pub spec fn Catalog.is_listed(self, index: Size) -> Bool { is_among(@listed, index) }
+
+spec fn is_among(words: [u64], index: Size) -> Bool {
+  has_bit(words.get(index / 64) else 0, index % 64)
+}
+
+// Whether a desk is still listed, and has all of the needs.
+pub spec fn Catalog.offers(self, index: Size, needs: Equipment) -> Bool {
+  @is_listed(index)
+    and @desks.get(index) is some(equipment)
+    and every item in needs { equipment.has(item) }
+}
+
 pub fn Catalog.new(desks: [Equipment]) -> Catalog {
-  var catalog = Catalog { listed: List.filled(desks.size.ceil_div(64), u64(0)) }
+  claim result.desks == desks and every index in 0..desks.size { result.is_listed(index) }
+
+  proof zero_has_no_bits()
+  var listed = List.filled(desks.size.ceil_div(64), u64(0)), holders = Holders {}
   for index, equipment in desks {
-    catalog.listed[index / 64] |= bit(index)
-    for item in equipment {
-      id = catalog.item_ids.get_or_insert(item, catalog.holders.size)
-      catalog.holders.grow_to(id + 1, Map())
-      catalog.holders[id].get_or_insert(index / 64, 0) |= bit(index)
+    invariant every at: Size { is_among(listed, at) == (at < index) }
+    invariant every item: Item {
+      every at: Size {
+        holders.has(item, at) == (at < index and desks[at].has(item))
+      }
+    }
+
+    proof sets_one_bit(listed[index / 64], index)
+    listed[index / 64] |= bit(index)
+    spec earlier = holders
+    for done, item in equipment {
+      invariant every other: Item {
+        every at: Size {
+          holders.has(other, at)
+            == (earlier.has(other, at) or (at == index and equipment[..done].has(other)))
+        }
+      }
+
+      holders.add(item, index)
     }
   }
 
-  catalog
+  Catalog { listed, holders, desks: proof_only(desks) }
 }
 
-pub fn Catalog.remove(edit self, index: Size) { @listed[index / 64] &= ~bit(index) }
+pub fn Catalog.remove(edit self, index: Size) {
+  claim @desks == old @desks
+  claim every at: Size { @is_listed(at) == ((old self).is_listed(at) and at != index) }
+
+  proof sets_one_bit(@listed.get(index / 64) else 0, index)
+  @listed[index / 64] &= ~bit(index)
+}
 
 // Returns the first desk below `end` that meets the needs and that `accept` returns true for.
 pub fn Catalog.find(self, needs: Equipment, end: Size, accept: fn(Size) -> Bool) -> Size? {
-  var ids = List<Size>()
-  for item in needs { ids.push(try @item_ids.get(item)) }
+  claim if result is some(index) { index < end and @offers(index, needs) }
+  claim every index in 0..(result else end) { not (@offers(index, needs) and accept(index)) }
 
+  var ids = List<Size>()
+  for done, item in needs {
+    invariant ids.size == done and every i in 0..done { @holders.ids.get(needs[i]) == ids[i] }
+
+    ids.push(try @holders.ids.get(item))
+  }
+
+  proof zero_has_no_bits()
   for block in 0..end.ceil_div(64) {
-    var suitable = @listed[block]
-    for id in ids {
-      if suitable == 0 { break }
-      suitable &= (@holders[id].get(block) else 0)
+    invariant every index in 0..min(block * 64, end) {
+      not (@offers(index, needs) and accept(index))
+    }
+
+    var suitable = @holders.narrow(@listed[block], ids, block)
+    prove every index in block * 64..min(block * 64 + 64, end) {
+      has_bit(suitable, index % 64) == @offers(index, needs)
     }
 
     while suitable != 0 {
+      invariant every index in block * 64..min(block * 64 + 64, end) {
+        if has_bit(suitable, index % 64) {
+          @offers(index, needs)
+        } else {
+          not (@offers(index, needs) and accept(index))
+        }
+      }
+
+      proof lowest_bit(suitable)
       index = block * 64 + suitable.trailing_zeros()
       if index >= end { return none }
       if accept(index) { return index }
+      proof sets_one_bit(suitable, index)
       suitable &= ~bit(index)
     }
   }
 
   none
+}
+
+// Returns those of a block's desks that have all of the items.
+inline fn Holders.narrow(self, desks: u64, ids: [Size], block: Size) -> u64 {
+  claim every at in 0..64 {
+    has_bit(result, at)
+      == (has_bit(desks, at) and every id in ids { has_bit(@word(id, block), at) })
+  }
+
+  var left = desks
+  proof zero_has_no_bits()
+  for done, id in ids {
+    invariant every at in 0..64 {
+      has_bit(left, at)
+        == (has_bit(desks, at) and every i in 0..done { has_bit(@word(ids[i], block), at) })
+    }
+
+    if left == 0 { break }
+    holders = @blocks[id].get(block) else 0
+    proof intersects(left, holders)
+    left &= holders
+  }
+
+  left
 }
