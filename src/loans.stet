@@ -14,27 +14,136 @@ pub data Spare { desk: Name, ready: Night }
 // `member` is the position in the cycle of the person who waits.
 pub data Loan { spare: Spare, member: Size }
 
+// Whether a desk has all that a move's person will need.
+pub spec fn would_suit(desks: Map<Name, Equipment>, desk: Name, move: Move) -> Bool {
+  desks.get(desk) is some(equipment) and every item in move.to.needs { equipment.has(item) }
+}
+
+pub spec fn suits_nobody(desks: Map<Name, Equipment>, desk: Name, cycle: [Move]) -> Bool {
+  every move in cycle { not would_suit(desks, desk, move) }
+}
+
+// Whether a desk is one of the spares, or is emptied by a cycle that has a loan.
+pub spec fn is_on_offer(desk: Name, spares: [Spare], cycles: [Cycle], loans: [Loan?]) -> Bool {
+  (any spare in spares { spare.desk == desk }) or any i, cycle in cycles {
+    loans.get(i) is some(some(_)) and any move in cycle { move.from.desk == desk }
+  }
+}
+
 // Returns a loan for each cycle, or none if no desk that can be emptied suits any of its members.
 // Each gets the first of `spares` that will do, or failing that, a desk of another cycle.
 pub fn arrange(desks: Map<Name, Equipment>, cycles: [Cycle], spares: [Spare]) -> List<Loan?> {
+  claim result.size == cycles.size
+
+  // A loan is of a desk that's on offer, and suits the member who waits there.
+  claim every i, cycle in cycles {
+    if result[i] is some(Loan { spare, member }) {
+      member < cycle.size
+        and would_suit(desks, spare.desk, cycle[member])
+        and is_on_offer(spare.desk, spares, cycles, result)
+    }
+  }
+
+  // **No usable spare.** A cycle goes without only if no desk that's on offer suits any member.
+  claim every i, cycle in cycles {
+    every desk: Name {
+      if result[i] is none and is_on_offer(desk, spares, cycles, result) {
+        suits_nobody(desks, desk, cycle)
+      }
+    }
+  }
+
   var loans = List<Loan?>.filled(cycles.size, none), waiting = List.filled_by(cycles.size, i => i)
   var offers = copy spares
   while not offers.is_empty() and not waiting.is_empty() {
+    invariant loans.size == cycles.size and are_sound(desks, cycles, spares, loans)
+    invariant every i in waiting { 0 <= i < cycles.size }
+    invariant every i in 0..cycles.size { loans[i] is not none or waiting.has(i) }
+    invariant every spare in offers { is_on_offer(spare.desk, spares, cycles, loans) }
+    invariant every desk: Name {
+      if is_on_offer(desk, spares, cycles, loans) and not has_desk(offers, desk) {
+        every i in waiting { suits_nobody(desks, desk, cycles[i]) }
+      }
+    }
+
     catalog = Catalog(offers.map(spare => desks[spare.desk]))
-    var next_offers = List<Spare>()
-    waiting.retain(i => {
-      (index, member) = first_for_any(catalog, cycles[i], offers.size, _ => true) else return true
+    var next_offers = List<Spare>(), still_waiting = List<Size>()
+    spec earlier = loans
+    for done, i in waiting {
+      invariant loans.size == cycles.size and are_sound(desks, cycles, spares, loans)
+      invariant every j in 0..cycles.size {
+        loans[j] is not none or still_waiting.has(j) or waiting[done..].has(j)
+      }
+
+      invariant every j in still_waiting {
+        waiting.has(j) and every spare in offers { suits_nobody(desks, spare.desk, cycles[j]) }
+      }
+
+      invariant every desk: Name {
+        is_on_offer(desk, spares, cycles, loans)
+          == (is_on_offer(desk, spares, cycles, earlier) or has_desk(next_offers, desk))
+      }
+
+      spec was = loans
+      spec were = next_offers
+      (index, member) = first_for_any(catalog, cycles[i], offers.size, _ => true) else {
+        prove every at, spare in offers { suits_nobody(desks, spare.desk, cycles[i]) } by {
+          prove every move in cycles[i] { not catalog.offers(at, move.to.needs) }
+        }
+
+        still_waiting.push(i)
+        continue
+      }
+
       spare = offers[index]
+      prove would_suit(desks, spare.desk, cycles[i][member])
+        and is_on_offer(spare.desk, spares, cycles, loans)
       loans[i] = Loan { spare, member }
-      for move in cycles[i] { next_offers.push(Spare { ..spare, desk: move.from.desk }) }
+      proof offers_grow(spares, cycles, was, loans, i)
+      next_offers.extend(cycles[i].map(move => Spare { ..spare, desk: move.from.desk }))
+      prove every desk: Name {
+        has_desk(next_offers, desk)
+          == (has_desk(were, desk) or any move in cycles[i] { move.from.desk == desk })
+      }
+    }
 
-      false
-    })
-
-    offers = next_offers
+    (offers, waiting) = (next_offers, still_waiting)
   }
 
   loans
+}
+
+spec fn has_desk(spares: [Spare], desk: Name) -> Bool {
+  any spare in spares { spare.desk == desk }
+}
+
+spec fn are_sound(
+  desks: Map<Name, Equipment>,
+  cycles: [Cycle],
+  spares: [Spare],
+  loans: [Loan?],
+) -> Bool {
+  every i, cycle in cycles {
+    if loans.get(i) is some(some(Loan { spare, member })) {
+      0 <= member < cycle.size
+        and would_suit(desks, spare.desk, cycle[member])
+        and is_on_offer(spare.desk, spares, cycles, loans)
+    }
+  }
+}
+
+proof fn offers_grow(spares: [Spare], cycles: [Cycle], was: [Loan?], now: [Loan?], lender: Int) {
+  require 0 <= lender < cycles.size,
+    was.size == cycles.size,
+    now.size == cycles.size,
+    now[lender] is not none
+  require every i in 0..cycles.size { i == lender or now[i] == was[i] }
+
+  claim every desk: Name {
+    is_on_offer(desk, spares, cycles, now)
+      == (is_on_offer(desk, spares, cycles, was)
+        or any move in cycles[lender] { move.from.desk == desk })
+  }
 }
 
 // Returns the first desk below `end` that's accepted and suits a member of the cycle, and that
@@ -45,8 +154,26 @@ pub fn first_for_any(
   end: Size,
   accept: fn(Size) -> Bool,
 ) -> (Size, Size)? {
+  claim if result is some((index, member)) {
+    index < end and member < cycle.size and catalog.offers(index, cycle[member].to.needs)
+  }
+
+  claim every index in 0..(result?.0 else end) {
+    every move in cycle { not (catalog.offers(index, move.to.needs) and accept(index)) }
+  }
+
   var best: (Size, Size)? = none
   for member, move in cycle {
+    invariant if best is some((index, chosen)) {
+      index < end and chosen < cycle.size and catalog.offers(index, cycle[chosen].to.needs)
+    }
+
+    invariant every index in 0..(best?.0 else end) {
+      every earlier in cycle[..member] {
+        not (catalog.offers(index, earlier.to.needs) and accept(index))
+      }
+    }
+
     if catalog.find(move.to.needs, best?.0 else end, accept) is some(index) {
       best = (index, member)
     }
