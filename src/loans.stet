@@ -113,7 +113,7 @@ pub fn arrange(desks: Map<Name, Equipment>, cycles: [Cycle], spares: [Spare]) ->
   loans
 }
 
-spec fn has_desk(spares: [Spare], desk: Name) -> Bool {
+pub spec fn has_desk(spares: [Spare], desk: Name) -> Bool {
   any spare in spares { spare.desk == desk }
 }
 

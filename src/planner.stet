@@ -3,8 +3,10 @@
 // All of the work is done in runs. A run begins at an empty desk and follows the vacancy: each move
 // fills the desk that the last one emptied, unless a cycle borrows that desk first. Runs share
 // nothing but the movers. A cycle that borrows a gap between committed moves is a run of its own.
+part proofs/refusals
+
 import ./calendar { Calendar, Capacity, Load, MoveCount, Night }
-import ./chains { Chain, Cycle }
+import ./chains { Chain, Cycle, Tangle }
 import ./gaps { Gaps }
 import ./loans { Loan, Spare }
 import ./names { Name }
@@ -42,6 +44,35 @@ pub spec fn moves_on(bookings: [Booking], night: Night) -> Int {
   bookings.count(booking => booking.night == night)
 }
 
+// Whether none of these cycles can ever begin. No empty desk suits any of their members, and nor
+// does any desk that would be emptied if all of the project's other moves were made.
+pub spec fn is_deadlock(blocked: [Cycle], moves: [Move], floor: Floor) -> Bool {
+  every cycle in blocked {
+    chains.is_cycle_of(cycle, moves) and every desk: Name {
+      if not floor.occupants.has(desk) or is_emptied_outside(blocked, moves, desk) {
+        loans.suits_nobody(floor.desks, desk, cycle)
+      }
+    }
+  }
+}
+
+pub spec fn is_emptied_outside(blocked: [Cycle], moves: [Move], desk: Name) -> Bool {
+  any move in moves {
+    move.from.desk == desk and every cycle in blocked { not cycle.has(move) }
+  }
+}
+
+// Whether each list of names is the members of one of the cycles.
+pub spec fn are_among(named: [List<Name>], cycles: [Cycle]) -> Bool {
+  every members in named {
+    any cycle in cycles { are_members_of(members, cycle) }
+  }
+}
+
+pub spec fn are_members_of(members: [Name], cycle: [Move]) -> Bool {
+  is_permutation(members, cycle.map(move => move.person))
+}
+
 // `committed` is the moves that are still to be made, in order, and `floor` is the seating after
 // them.
 pub fn plan(project: Project, floor: Floor, committed: [Booking]) -> Plan fails NoSpare {
@@ -61,23 +92,41 @@ pub fn plan(project: Project, floor: Floor, committed: [Booking]) -> Plan fails 
     }
   }
 
+  // **No usable spare.** Each name in a refusal is in one of the project's cycles, which is named
+  // whole, and couldn't be broken except in a gap between committed moves.
+  claim if fails NoSpare { cycles: named } {
+    named.size > 0 and any blocked: List<Cycle> {
+      is_deadlock(blocked, project.moves, floor) and are_among(named, blocked)
+    }
+  }
+
   var schedule = Schedule(project, committed)
   spec unbooked = schedule
   tangle = chains.untangle(project.moves)
+  spec whole = tangle
 
   // Cycles take turns at a spare, so one that has to wait mustn't hold up one that's ready.
   cycles = tangle.cycles.sorted_by(cycle => schedule.ready_for_all(cycle))
-  arranged = loans.arrange(floor.desks, cycles, schedule.spares(floor, tangle.chains))
+  spares = schedule.spares(floor, tangle.chains)
+  arranged = loans.arrange(floor.desks, cycles, spares)
+  spec blocked = without_loans(cycles, arranged)
+  proof the_rest_are_deadlocked(project.moves, floor, whole, cycles, spares, arranged)
 
   done = schedule.use_gaps(Gaps(floor.desks, committed, project.start), cycles, arranged)
 
   var borrowers = Map<Name, List<BrokenCycle>>(), stuck = List<List<Name>>()
   for i, cycle in cycles {
+    invariant are_among(stuck, blocked)
+
     if done.has(i) { continue }
     match arranged[i] {
       some(Loan { spare, member }) =>
         borrowers.get_or_insert(spare.desk, []).push(loans.break_cycle(cycle, member, spare.desk))
-      none => stuck.push(cycle.map(move => move.person).sorted())
+      none => {
+        members = cycle.map(move => move.person).sorted()
+        prove blocked.has(cycle) and are_members_of(members, cycle)
+        stuck.push(members)
+      }
     }
   }
 
@@ -168,13 +217,32 @@ fn Schedule.ready_for_all(self, moves: [Move]) -> Night {
 // Returns the desks that are empty or that a chain will empty, the earliest first. In a tie, a desk
 // that nobody is waiting for comes first.
 fn Schedule.spares(self, floor: Floor, chains: [Chain]) -> List<Spare> {
+  claim has_every_spare(result, floor, chains)
+
   heads = Set.of(chains.map(chain => chain[0].to.desk))
   unwanted = empty_desks(floor).filter(desk => not heads.has(desk))
   var spares = unwanted.map(desk => Spare { desk, ready: @ready(desk) })
-  for chain in chains {
+  prove every desk, _ in floor.desks {
+    floor.occupants.has(desk) or heads.has(desk) or loans.has_desk(spares, desk)
+  }
+
+  for done, chain in chains {
+    invariant every desk, _ in floor.desks {
+      floor.occupants.has(desk) or heads.has(desk) or loans.has_desk(spares, desk)
+    }
+
+    invariant every earlier in chains[..done] {
+      loans.has_desk(spares, earlier[0].to.desk)
+        and every move in earlier { loans.has_desk(spares, move.from.desk) }
+    }
+
     var ready = @ready(chain[0].to.desk)
     spares.push(Spare { desk: chain[0].to.desk, ready })
-    for move in chain {
+    spec listed = spares
+    for at, move in chain {
+      invariant every spare in listed { spares.has(spare) }
+      invariant every earlier in chain[..at] { loans.has_desk(spares, earlier.from.desk) }
+
       ready = max(ready, @ready(move.from.desk))
       spares.push(Spare { desk: move.from.desk, ready })
     }
