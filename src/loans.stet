@@ -196,6 +196,10 @@ pub fn break_cycle(cycle: Cycle, member: Size, spare: Name) -> List<Move> {
   // Everyone else makes just their own move.
   claim result[1..cycle.size] == cycle[member + 1..] + cycle[..member]
 
+  claim every move in result {
+    any own in cycle { own.person == move.person }
+  }
+
   // **Emptied first.** After the first move, each fills the desk that the one before it emptied.
   claim if chains.is_closed(cycle) { chains.is_linked(result) }
 

@@ -32,13 +32,30 @@ type Schedule {
   last_used: Map<Name, Night>,  // The last night on which a committed move uses each desk.
   calendar: Calendar,
   bookings: List<Booking> = [],
+  moves: ProofOnly<List<Move>>,  // The project's.
 }
+  claim every booking in @bookings { is_mover(@moves, booking.move.person) }
+
   // The calendar has counted each booking, and each says what its night allows.
   claim every night: Night {
     (@calendar.booked.get(night) else 0) == moves_on(@bookings, night)
   }
   claim every booking in @bookings { booking.night >= @start }
   claim every booking in @bookings { booking.capacity == @calendar.capacity.on(booking.night) }
+
+pub spec fn is_mover(moves: [Move], person: Name) -> Bool {
+  any move in moves { move.person == person }
+}
+
+spec fn are_all_movers(moves: [Move], run: [Move]) -> Bool {
+  every move in run { is_mover(moves, move.person) }
+}
+
+spec fn are_movers_cycles(moves: [Move], borrowers: Map<Name, List<BrokenCycle>>) -> Bool {
+  every _, cycles in borrowers {
+    every cycle in cycles { are_all_movers(moves, cycle) }
+  }
+}
 
 pub spec fn moves_on(bookings: [Booking], night: Night) -> Int {
   bookings.count(booking => booking.night == night)
@@ -81,6 +98,11 @@ pub fn plan(project: Project, floor: Floor, committed: [Booking]) -> Plan fails 
     every booking in result.bookings { booking.night >= project.start }
   }
 
+  // **Nobody else is moved.**
+  claim if succeeds {
+    every booking in result.bookings { is_mover(project.moves, booking.move.person) }
+  }
+
   // **Capacity.** On a night when this project works, its moves and the committed ones together are
   // within its own capacity, and within that of each committed move.
   claim if succeeds {
@@ -112,11 +134,12 @@ pub fn plan(project: Project, floor: Floor, committed: [Booking]) -> Plan fails 
   spec blocked = without_loans(cycles, arranged)
   proof the_rest_are_deadlocked(project.moves, floor, whole, cycles, spares, arranged)
 
+  prove every cycle in cycles { are_all_movers(project.moves, cycle) }
   done = schedule.use_gaps(Gaps(floor.desks, committed, project.start), cycles, arranged)
 
   var borrowers = Map<Name, List<BrokenCycle>>(), stuck = List<List<Name>>()
   for i, cycle in cycles {
-    invariant are_among(stuck, blocked)
+    invariant are_among(stuck, blocked) and are_movers_cycles(project.moves, borrowers)
 
     if done.has(i) { continue }
     match arranged[i] {
@@ -133,8 +156,9 @@ pub fn plan(project: Project, floor: Floor, committed: [Booking]) -> Plan fails 
   if not stuck.is_empty() { fail NoSpare { cycles: stuck.sorted() } }
 
   heads = Map.of(tangle.chains, chain => (chain[0].to.desk, chain))
+  prove every _, chain in heads { are_all_movers(project.moves, chain) }
   for desk in empty_desks(floor) {
-    invariant schedule.has_same_limits(unbooked)
+    invariant schedule.has_same_limits(unbooked) and are_movers_cycles(project.moves, borrowers)
 
     schedule.run(desk, heads.get(desk) else [], edit borrowers)
   }
@@ -153,6 +177,7 @@ fn empty_desks(floor: Floor) -> List<Name> {
 fn Schedule.new(project: Project, committed: [Booking]) -> Schedule {
   claim result.start == project.start and identical(result.calendar.capacity, project.capacity)
   claim are_loads_of(result.calendar.committed, committed)
+    and identical(result.moves, project.moves)
 
   var last_used = Map<Name, Night>()
   for Booking { night, move, .. } in committed {
@@ -161,7 +186,7 @@ fn Schedule.new(project: Project, committed: [Booking]) -> Schedule {
   }
 
   calendar = Calendar(project.capacity, count_loads(committed))
-  Schedule { start: project.start, last_used, calendar }
+  Schedule { start: project.start, last_used, calendar, moves: proof_only(project.moves) }
 }
 
 fn count_loads(committed: [Booking]) -> Map<Night, Load> {
@@ -194,7 +219,8 @@ spec fn are_loads_of(loads: Map<Night, Load>, committed: [Booking]) -> Bool {
 
 // Whether it has the same limits as `was`.
 spec fn Schedule.has_same_limits(self, was: Schedule) -> Bool {
-  @start == was.start
+  identical(@moves, was.moves)
+    and @start == was.start
     and identical(@calendar.capacity, was.calendar.capacity)
     and identical(@calendar.committed, was.calendar.committed)
 }
@@ -255,6 +281,7 @@ fn Schedule.spares(self, floor: Floor, chains: [Chain]) -> List<Spare> {
 // Books each cycle that has no spare, or would have to wait for it, if there's a gap that it fits
 // in. Returns their positions.
 fn Schedule.use_gaps(edit self, take gaps: Gaps, cycles: [Cycle], arranged: [Loan?]) -> Set<Size> {
+  proved require every cycle in cycles { are_all_movers(@moves, cycle) }
   claim @has_same_limits(old self)
 
   lent = Set.of(arranged.filter_map(loan => loan?.spare.desk))
@@ -287,12 +314,18 @@ fn Schedule.run(
   chain: [Move],
   edit borrowers: Map<Name, List<BrokenCycle>>,
 ) {
-  claim @has_same_limits(old self)
+  proved require are_all_movers(@moves, chain) and are_movers_cycles(@moves, borrowers)
+  claim @has_same_limits(old self) and are_movers_cycles(@moves, borrowers)
 
   // The next step is the last.
   var steps = chain.reversed().map(move => Step { move, ready: @ready(move.from.desk) })
   var emptied = copy desk, night = @ready(desk)
   loop {
+    invariant @has_same_limits(old self)
+      and are_movers_cycles(@moves, borrowers)
+      and night >= @start
+    invariant every step in steps { is_mover(@moves, step.move.person) }
+
     for cycle in reverse (borrowers.swap_remove(emptied) else []) {
       // Nobody steps aside until the whole cycle can follow.
       ready = @ready_for_all(cycle)
@@ -306,7 +339,7 @@ fn Schedule.run(
 }
 
 fn Schedule.book(edit self, move: Move, earliest: Night) -> Night {
-  proved require earliest >= @start
+  proved require earliest >= @start and is_mover(@moves, move.person)
   claim @has_same_limits(old self) and result >= earliest
 
   night = @calendar.book(earliest)

@@ -88,6 +88,24 @@ fn move_for(state: State, person: Name, assignment: Assignment) -> Move {
 // Plans the project and adds it to the State. If this fails, discard the State.
 pub fn commit(edit state: State, draft: Draft) -> Summary {
   claim safeguards.is_draft_of(state, old state)
+  claim state.today == old state.today and identical(state.desks, old state.desks)
+
+  // **The seating that was asked for.** Everyone in the project ends at the desk that the planner
+  // gave them, and everyone else's final seat is as it was.
+  claim if succeeds {
+    every person: Name {
+      state.seats.row(person) == seat_after(old state, draft, person)
+    }
+  }
+
+  // **Nobody else is moved,** nor is anyone who's assigned to the desk that they have.
+  claim if succeeds {
+    every key: EntryKey {
+      if (old state).sheets.row(key) is none and state.sheets.row(key) is some(entry) {
+        changes_desk(old state, draft, entry.move.person)
+      }
+    }
+  }
 
   check_name_is_free(state, draft.name)
   state.forget_history()
@@ -106,15 +124,44 @@ pub fn commit(edit state: State, draft: Draft) -> Summary {
   prove are_from_final_seats(state, changes)
   plan = make_plan(state, draft, changes.filter(move => move.from.desk != move.to.desk))
 
-  for change in changes {
-    invariant safeguards.is_draft_of(state, old state)
+  prove every booking in plan.bookings { changes_desk(old state, draft, booking.move.person) }
 
-    if change.from.desk == change.to.desk { amend_arrival(edit state, change.person, change.to) }
+  for done, change in changes {
+    invariant safeguards.is_draft_of(state, old state)
+    invariant state.today == old state.today and identical(state.desks, old state.desks)
+    invariant every earlier in changes[..done] { state.seats.row(earlier.person) == earlier.to }
+    invariant every person: Name {
+      draft.assignments.has(person) or state.seats.row(person) == (old state).seats.row(person)
+    }
+
+    invariant every key: EntryKey {
+      (old state).sheets.row(key) is not none or state.sheets.row(key) is none
+    }
+
+    if change.from.desk == change.to.desk {
+      amend_arrival(edit state, change.person, change.to.needs)
+    }
+
     state.seats.put(change.person, change.to)
   }
 
+  prove every person: Name {
+    state.seats.row(person) == seat_after(old state, draft, person)
+  } by {
+    if changes.first_where(change => change.person == person) is some(change) {
+      prove state.seats.row(person) == change.to
+    }
+  }
+
+  spec seated = state
   for planner.Booking { night, move, capacity } in plan.bookings {
     invariant safeguards.is_draft_of(state, old state)
+    invariant identical(state, State { ..seated, sheets: state.sheets })
+    invariant every key: EntryKey {
+      if (old state).sheets.row(key) is none and state.sheets.row(key) is some(entry) {
+        changes_desk(old state, draft, entry.move.person)
+      }
+    }
 
     stay: Stay = if move.to.desk == draft.assignments[move.person].desk {
       :final
@@ -136,6 +183,17 @@ pub fn commit(edit state: State, draft: Draft) -> Summary {
 
   state.projects.insert(draft.name, summary)
   summary
+}
+
+pub spec fn seat_after(state: State, draft: Draft, person: Name) -> Seat? {
+  seat = try state.seats.row(person)
+  assignment = draft.assignments.get(person) else return seat
+  Seat { desk: assignment.desk, needs: assignment.needs else seat.needs }
+}
+
+pub spec fn changes_desk(state: State, draft: Draft, person: Name) -> Bool {
+  draft.assignments.get(person) is some(assignment)
+    and state.seats.row(person)?.desk != assignment.desk
 }
 
 // Fails if the final seating would have two people at one desk.
@@ -173,6 +231,12 @@ spec fn are_from_final_seats(state: State, moves: [Move]) -> Bool {
 fn make_plan(state: State, draft: Draft, take moves: List<Move>) -> planner.Plan {
   proved require are_from_final_seats(state, moves)
     and every move in moves { move.from.desk != move.to.desk }
+
+  claim if succeeds {
+    every booking in result.bookings {
+      booking.night >= state.today.day_number() and planner.is_mover(moves, booking.move.person)
+    }
+  }
 
   // **Capacity.** On each night of the plan, its moves and those on the stored sheet together are
   // within what the planner gave for that night, and within what each stored move allows.
@@ -276,9 +340,15 @@ spec fn is_booking_of(booking: planner.Booking, key: EntryKey, entry: Entry) -> 
 }
 
 // Someone who keeps their desk may not have reached it yet. Their new needs begin when they do.
-fn amend_arrival(edit state: State, person: Name, seat: Seat) {
+fn amend_arrival(edit state: State, person: Name, needs: Equipment) {
+  claim identical(state, State { ..old state, sheets: state.sheets })
+    and state.sheets.has_same_origin(old state.sheets)
+  claim every key: EntryKey {
+    timeline.is_same_move((old state).sheets.row(key), state.sheets.row(key))
+  }
+
   key = state.pending_for_person(person).last() else return
-  _ = state.sheets.update(key, entry => { entry.move.to = seat })
+  _ = state.sheets.update(key, entry => { entry.move.to.needs = needs })
 }
 
 fn date_of(night: calendar.Night) -> Date {

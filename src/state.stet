@@ -128,9 +128,30 @@ pub fn State.oldest_night(self) -> Date {
 pub fn State.forget_history(edit self) {
   claim identical(self, State { ..old self, sheets: @sheets, projects: @projects })
   claim @sheets.has_same_origin(old @sheets)
+  claim every key: EntryKey {
+    @sheets.row(key)
+      == if @today.day_number() - key.0.day_number() > 365 { none } else { (old @sheets).row(key) }
+  }
 
   oldest = @oldest_night()
-  for key in @sheets.all().before(oldest).keys() { @sheets.remove(key) }
+  proof sheet_keys.go_by_night(oldest)
+  prove every night: Date {
+    (night < oldest) == (@today.day_number() - night.day_number() > 365)
+  }
+
+  keys = @sheets.all().before(oldest).keys()
+  prove every key: EntryKey {
+    keys.has(key) == (key.0 < oldest and @sheets.row(key) is not none)
+  }
+
+  for done, key in keys {
+    invariant @sheets.has_same_origin(old @sheets)
+    invariant every other: EntryKey {
+      @sheets.row(other) == if keys[..done].has(other) { none } else { (old @sheets).row(other) }
+    }
+
+    @sheets.remove(key)
+  }
 
   for (name, summary) in @projects.all().to_list() {
     if (summary.last else summary.committed) < oldest { @projects.remove(name) }
@@ -265,6 +286,13 @@ pub fn State.pending_at_desk(self, desk: Name) -> List<(EntryKey, Entry)> {
 
 // Puts a move at the end of a night's sheet.
 pub fn State.add_entry(edit self, night: Date, take entry: Entry) {
+  claim identical(self, State { ..old self, sheets: @sheets })
+    and @sheets.has_same_origin(old @sheets)
+  claim every key: EntryKey {
+    @sheets.row(key) == (old @sheets).row(key)
+      or (key.0 == night and (old @sheets).row(key) is none and @sheets.row(key) == entry)
+  }
+
   if @sheets.size() >= max_entries { fail Refusal(:full, "moves") }
   last = @sheets.all().under(night).reversed().limit(1).keys().first()
   @sheets.insert((night, (last?.1 else 0) + 1), entry)

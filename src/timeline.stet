@@ -6,7 +6,7 @@ import time { Date }
 import ./names { Name }
 import ./seating { Move, Seat }
 import ./sheet_keys
-import ./state { EntryKey, State }
+import ./state { Entry, EntryKey, State }
 
 // The point just before a line of a night's sheet, which needn't have that line.
 pub spec data Point { night: Date, line: Int } where Int.min_value() <= line <= Int.max_value() + 1
@@ -190,6 +190,20 @@ pub proof fn time_keeps_it_valid(state: State, date: Date) {
   } by {
     same_lines(state, State { ..state, today: date }, night)
   }
+}
+
+// ## Changes
+
+// Whether both are none, or they differ only in what the person will need when they arrive.
+pub spec fn is_same_move(was: Entry?, now: Entry?) -> Bool {
+  entry = was else return now is none
+  now is some(kept)
+    and kept.move.person == entry.move.person
+    and kept.move.from == entry.move.from
+    and kept.move.to.desk == entry.move.to.desk
+    and kept.stay == entry.stay
+    and kept.project == entry.project
+    and kept.capacity == entry.capacity
 }
 
 // ## What a planner can rely on
