@@ -4,7 +4,9 @@ import ./names { Equipment, Name }
 import ./refusal { Refusal }
 import ./safeguards
 import ./seating { Seat }
-import ./state { Desk, Entry, max_desks, State }
+import ./sheet_keys
+import ./state { Desk, Entry, EntryKey, max_desks, State }
+import ./timeline
 
 pub type Edit =
   | put_desk(desk: Name, equipment: Equipment)
@@ -13,7 +15,10 @@ pub type Edit =
   | leave(person: Name)
 
 pub fn apply(edit state: State, change: Edit) {
-  claim safeguards.is_draft_of(state, old state)
+  claim safeguards.is_draft_of(state, old state) and state.today == old state.today
+  claim if succeeds and timeline.is_valid(old state) {
+    timeline.keeps_sheets(old state, state) and timeline.final_seating_works(state)
+  }
 
   match change {
     :put_desk(desk, equipment) => put_desk(edit state, desk, equipment)
@@ -47,10 +52,36 @@ fn hire(edit state: State, person: Name, seat: Seat) {
 
 // Dropping someone's moves only leaves desks empty, so everyone else's can still be made.
 fn leave(edit state: State, person: Name) {
+  claim safeguards.is_draft_of(state, old state) and state.today == old state.today
+  claim if succeeds and sheet_keys.read_back() { has_left(old state, state, person) }
+
   _ = state.final_seat(person)
-  for key in state.pending_for_person(person) { state.sheets.remove(key) }
+  keys = state.pending_for_person(person)
+  for done, key in keys {
+    invariant identical(state, State { ..old state, sheets: state.sheets })
+    invariant state.sheets.has_same_origin(old state.sheets)
+    invariant every other: EntryKey {
+      state.sheets.row(other)
+        == if keys[..done].has(other) { none } else { (old state).sheets.row(other) }
+    }
+
+    state.sheets.remove(key)
+  }
 
   state.seats.remove(person)
+}
+
+// The person and their pending moves are gone, and nothing else is.
+spec fn has_left(before: State, after: State, person: Name) -> Bool {
+  after.today == before.today
+    and identical(after.desks, before.desks)
+    and (every other: Name {
+      after.seats.row(other) == if other == person { none } else { before.seats.row(other) }
+    })
+    and every key: EntryKey {
+      is_theirs = key.0 >= before.today and timeline.is_move_of(before, key, person)
+      after.sheets.row(key) == if is_theirs { none } else { before.sheets.row(key) }
+    }
 }
 
 // Fails unless the desk exists and is empty from this morning on.

@@ -77,6 +77,7 @@ fn move_for(state: State, person: Name, assignment: Assignment) -> Move {
       and state.seats.row(person) == result.from
       and result.to.desk == assignment.desk
       and result.to.needs == (assignment.needs else result.from.needs)
+      and timeline.is_suitable(state, result.to)
   }
 
   from = state.final_seat(person)
@@ -89,6 +90,11 @@ fn move_for(state: State, person: Name, assignment: Assignment) -> Move {
 pub fn commit(edit state: State, draft: Draft) -> Summary {
   claim safeguards.is_draft_of(state, old state)
   claim state.today == old state.today and identical(state.desks, old state.desks)
+
+  claim if succeeds { timeline.keeps_sheets(old state, state) }
+  claim if succeeds and timeline.final_seating_works(old state) {
+    timeline.final_seating_works(state)
+  }
 
   // **The seating that was asked for.** Everyone in the project ends at the desk that the planner
   // gave them, and everyone else's final seat is as it was.
@@ -109,6 +115,7 @@ pub fn commit(edit state: State, draft: Draft) -> Summary {
 
   check_name_is_free(state, draft.name)
   state.forget_history()
+  spec tidied = state
   if state.projects.size() >= max_projects { fail Refusal(:full, "projects") }
 
   changes = draft.assignments.map((person, assignment) => move_for(state, person, assignment))
@@ -120,6 +127,10 @@ pub fn commit(edit state: State, draft: Draft) -> Summary {
       and change.to.needs == (assigned[i].value.needs else change.from.needs)
   }
 
+  prove every person, _ in draft.assignments {
+    seat_after(state, draft, person) is some(seat) and timeline.is_suitable(state, seat)
+  }
+
   check_one_to_a_desk(state, draft)
   prove are_from_final_seats(state, changes)
   plan = make_plan(state, draft, changes.filter(move => move.from.desk != move.to.desk))
@@ -129,6 +140,10 @@ pub fn commit(edit state: State, draft: Draft) -> Summary {
   for done, change in changes {
     invariant safeguards.is_draft_of(state, old state)
     invariant state.today == old state.today and identical(state.desks, old state.desks)
+    invariant every key: EntryKey {
+      timeline.is_same_move(tidied.sheets.row(key), state.sheets.row(key))
+    }
+
     invariant every earlier in changes[..done] { state.seats.row(earlier.person) == earlier.to }
     invariant every person: Name {
       draft.assignments.has(person) or state.seats.row(person) == (old state).seats.row(person)
@@ -153,10 +168,16 @@ pub fn commit(edit state: State, draft: Draft) -> Summary {
     }
   }
 
+  proof if timeline.final_seating_works(old state) { final_seats_still_work(tidied, state, draft) }
   spec seated = state
   for planner.Booking { night, move, capacity } in plan.bookings {
     invariant safeguards.is_draft_of(state, old state)
     invariant identical(state, State { ..seated, sheets: state.sheets })
+    invariant every key: EntryKey {
+      state.sheets.row(key) == seated.sheets.row(key)
+        or (seated.sheets.row(key) is none and key.0 >= state.today)
+    }
+
     invariant every key: EntryKey {
       if (old state).sheets.row(key) is none and state.sheets.row(key) is some(entry) {
         changes_desk(old state, draft, entry.move.person)
@@ -198,16 +219,14 @@ pub spec fn changes_desk(state: State, draft: Draft, person: Name) -> Bool {
 
 // Fails if the final seating would have two people at one desk.
 fn check_one_to_a_desk(state: State, draft: Draft) {
-  claim if succeeds {
-    every person, assignment in draft.assignments {
-      every other, other_assignment in draft.assignments {
-        other == person or other_assignment.desk != assignment.desk
-      }
-    }
-  }
+  claim if succeeds { has_one_to_a_desk(state, draft) }
 
   var given = Map<Name, Name>()
   for person, Assignment { desk, .. } in draft.assignments {
+    invariant every other, assignment in draft.assignments {
+      _rest.has(other) or is_given_up(state, draft, assignment.desk)
+    }
+
     invariant every other, assignment in draft.assignments {
       _rest.has(other) or given.get(assignment.desk) == other
     }
@@ -219,6 +238,32 @@ fn check_one_to_a_desk(state: State, draft: Draft) {
 
     given[desk] = person
   }
+}
+
+spec fn has_one_to_a_desk(state: State, draft: Draft) -> Bool {
+  every person, assignment in draft.assignments {
+    is_given_up(state, draft, assignment.desk) and every other, theirs in draft.assignments {
+      other == person or theirs.desk != assignment.desk
+    }
+  }
+}
+
+// Whether whoever has this final desk now is in the project.
+spec fn is_given_up(state: State, draft: Draft, desk: Name) -> Bool {
+  every person: Name {
+    state.seats.row(person)?.desk != desk or draft.assignments.has(person)
+  }
+}
+
+proof fn final_seats_still_work(before: State, after: State, draft: Draft) {
+  require timeline.final_seating_works(before), identical(after.desks, before.desks)
+  require has_one_to_a_desk(before, draft)
+  require every person: Name { after.seats.row(person) == seat_after(before, draft, person) }
+  require every person, _ in draft.assignments {
+    seat_after(before, draft, person) is some(seat) and timeline.is_suitable(before, seat)
+  }
+
+  claim timeline.final_seating_works(after)
 }
 
 // Each is a different person's move, from their final seat to a different desk from the others'.
@@ -352,6 +397,10 @@ fn amend_arrival(edit state: State, person: Name, needs: Equipment) {
 }
 
 fn date_of(night: calendar.Night) -> Date {
+  claim if succeeds {
+    every date: Date { (result >= date) == (night >= date.day_number()) }
+  }
+
   if night > last_night.day_number() { fail Refusal(:full, "calendar") }
   Date.from_day_number(night)
 }

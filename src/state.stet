@@ -91,14 +91,19 @@ pub State is saved_state.Stored {
     are_suitable = safeguards.seats_are_suitable(before, after)
     are_unshared = safeguards.seats_are_unshared(before, after)
     can_be_made = safeguards.moves_can_be_made(before, after)
-    tx.guard_rule("the date never goes back", is_forward)
+    kept_date = tx.keeps_rule("the date never goes back", is_forward)
+    proved require kept_date
     tx.guard_rule("everyone's desk is suitable", are_suitable)
     tx.guard_rule("nobody shares a desk", are_unshared)
     tx.guard_rule("a committed move stays as it is", safeguards.sheets_are_kept(before, after))
     tx.guard_rule("every pending move can be made", can_be_made)
 
-    // **Only valid States are saved,** whatever a command or the planner does.
     if not tx.skips_proof {
+      // No command touches a committed move, or gives anyone an unsuitable or a shared final desk.
+      proved require if timeline.is_valid(before) { timeline.keeps_sheets(before, after) }
+      proved require if timeline.is_valid(before) { timeline.final_seating_works(after) }
+
+      // **Only valid States are saved,** whatever the planner does.
       proved require if timeline.is_valid(before)
           and is_forward
           and are_suitable
@@ -112,7 +117,14 @@ pub State is saved_state.Stored {
 
 // ## Dates
 
-pub fn State.advance_to(edit self, date: Date) { @today = max(@today, date) }
+pub fn State.advance_to(edit self, date: Date) {
+  // A read moves the date on too, and no rule checks that.
+  claim if timeline.is_valid(old self) { timeline.is_valid(self) }
+  claim identical(self, State { ..old self, today: max(old @today, date) })
+
+  proof if timeline.is_valid(self) { timeline.time_keeps_it_valid(self, max(@today, date)) }
+  @today = max(@today, date)
+}
 
 // Returns the morning that a request asks about, which is today's unless it gives a date.
 pub fn State.morning(self, date: Date?) -> Date {
@@ -165,6 +177,8 @@ pub fn State.equipment(self, desk: Name) -> Equipment {
 }
 
 pub fn State.check_suitable(self, person: Name, seat: Seat) {
+  claim succeeds == timeline.is_suitable(self, seat)
+
   if not suits(@equipment(seat.desk), seat.needs) {
     fail Refusal(:unsuitable, "{seat.desk} {person}")
   }

@@ -179,19 +179,6 @@ pub proof fn a_new_state_is_valid() {
   claim if sheet_keys.read_back() { is_valid(State {}) }
 }
 
-// A read first moves the date on, and doesn't save that.
-pub proof fn time_keeps_it_valid(state: State, date: Date) {
-  require is_valid(state), date >= state.today
-
-  claim is_valid(State { ..state, today: date })
-
-  prove every night: Date {
-    lines_on(state, night).size == lines_on(State { ..state, today: date }, night).size
-  } by {
-    same_lines(state, State { ..state, today: date }, night)
-  }
-}
-
 // ## Changes
 
 // Whether both are none, or they differ only in what the person will need when they arrive.
@@ -204,6 +191,19 @@ pub spec fn is_same_move(was: Entry?, now: Entry?) -> Bool {
     and kept.stay == entry.stay
     and kept.project == entry.project
     and kept.capacity == entry.capacity
+}
+
+// No move is added to the past. One that's there keeps its night, its line and its desks, unless
+// it's over a year old, or it's pending and its person has left.
+pub spec fn keeps_sheets(before: State, after: State) -> Bool {
+  every key: EntryKey {
+    match (before.sheets.row(key), after.sheets.row(key)) {
+      (none, now) => now is none or key.0 >= after.today
+      (some(entry), none) => after.today.day_number() - key.0.day_number() > 365
+        or (key.0 >= after.today and after.seats.row(entry.move.person) is none)
+      (was, now) => is_same_move(was, now)
+    }
+  }
 }
 
 // ## What a planner can rely on

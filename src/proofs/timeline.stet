@@ -112,3 +112,15 @@ pub proof fn count_lines(state: State, keys: [EntryKey], night: Date) {
   prove every key in lines_on(state, night) { found.has(key) }
   same_members_sorted(found, lines_on(state, night), (a, b) => a < b)
 }
+
+pub proof fn time_keeps_it_valid(state: State, date: Date) {
+  require is_valid(state), date >= state.today
+
+  claim is_valid(State { ..state, today: date })
+
+  prove every night: Date {
+    lines_on(state, night).size == lines_on(State { ..state, today: date }, night).size
+  } by {
+    same_lines(state, State { ..state, today: date }, night)
+  }
+}
