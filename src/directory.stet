@@ -1,12 +1,15 @@
 // Changes to the directory that need no movers. Each edits a draft of the State, which is discarded
 // if the change is refused.
+part proofs/directory
+
+import time { Date }
 import ./names { Equipment, Name }
 import ./refusal { Refusal }
 import ./safeguards
 import ./seating { Seat }
 import ./sheet_keys
 import ./state { Desk, Entry, EntryKey, max_desks, State }
-import ./timeline
+import ./timeline { just_after, just_before, lines_on, next_move, Point, seat_at }
 
 pub type Edit =
   | put_desk(desk: Name, equipment: Equipment)
@@ -16,16 +19,15 @@ pub type Edit =
 
 pub fn apply(edit state: State, change: Edit) {
   claim safeguards.is_draft_of(state, old state) and state.today == old state.today
+
+  // **The replay has nothing to catch.** Each of these leaves a State valid by itself.
   claim if succeeds and timeline.is_valid(old state) {
-    timeline.keeps_sheets(old state, state) and timeline.final_seating_works(state)
+    timeline.keeps_sheets(old state, state) and timeline.is_valid(state)
   }
 
   match change {
     :put_desk(desk, equipment) => put_desk(edit state, desk, equipment)
-    :retire(desk) => {
-      check_unused(state, desk)
-      state.desks.remove(desk)
-    }
+    :retire(desk) => retire(edit state, desk)
     :hire(person, seat) => hire(edit state, person, seat)
     :leave(person) => leave(edit state, person)
   }
@@ -33,27 +35,71 @@ pub fn apply(edit state: State, change: Edit) {
 
 // Adds a desk, or changes its equipment.
 fn put_desk(edit state: State, desk: Name, equipment: Equipment) {
+  claim identical(state, State { ..old state, desks: state.desks })
+    and state.desks.differs_only_at(old state.desks, desk)
+  claim if succeeds { state.desks.row(desk)?.equipment == equipment }
+  claim if succeeds and timeline.is_valid(old state) { timeline.is_valid(state) }
+
   if not state.desks.has(desk) and state.desks.size() >= max_desks { fail Refusal(:full, "desks") }
   state.desks.put(desk, Desk { equipment })
   if state.final_occupant(desk) is some((person, seat)) { state.check_suitable(person, seat) }
 
   // Everyone else who'll sit here has a move that takes them away.
-  for (_, Entry { move, .. }) in state.pending_at_desk(desk) {
+  pending = state.pending_at_desk(desk)
+  for done, (_, Entry { move, .. }) in pending {
+    invariant every (_, earlier) in pending[..done] {
+      timeline.is_suitable(state, earlier.move.from)
+    }
+
     state.check_suitable(move.person, move.from)
+  }
+
+  proof if timeline.is_valid(old state) { equipping_keeps_it_valid(old state, state, desk) }
+}
+
+fn retire(edit state: State, desk: Name) {
+  claim identical(state, State { ..old state, desks: state.desks })
+    and state.desks.differs_only_at(old state.desks, desk)
+  claim if sheet_keys.read_back() { succeeds == is_unused(old state, desk) }
+  claim if succeeds { state.desks.row(desk) is none }
+  claim if succeeds and timeline.is_valid(old state) { timeline.is_valid(state) }
+
+  check_unused(state, desk)
+  state.desks.remove(desk)
+  proof if timeline.is_valid(old state) {
+    safeguards.unrelated_change_keeps_it_valid(old state, state)
   }
 }
 
 fn hire(edit state: State, person: Name, seat: Seat) {
+  claim identical(state, State { ..old state, seats: state.seats })
+    and state.seats.differs_only_at(old state.seats, person)
+  claim if sheet_keys.read_back() {
+    succeeds
+      == ((old state).seats.row(person) is none
+        and is_unused(old state, seat.desk)
+        and timeline.is_suitable(old state, seat))
+  }
+
+  claim if succeeds { state.seats.row(person) == seat }
+  claim if succeeds and timeline.is_valid(old state) { timeline.is_valid(state) }
+
   if state.seats.has(person) { fail Refusal(:exists, "person {person}") }
   check_unused(state, seat.desk)
   state.check_suitable(person, seat)
   state.seats.insert(person, seat)
+  proof if timeline.is_valid(old state) {
+    timeline.only_employees_move(old state, person)
+    safeguards.unrelated_change_keeps_it_valid(old state, state)
+  }
 }
 
 // Dropping someone's moves only leaves desks empty, so everyone else's can still be made.
 fn leave(edit state: State, person: Name) {
   claim safeguards.is_draft_of(state, old state) and state.today == old state.today
   claim if succeeds and sheet_keys.read_back() { has_left(old state, state, person) }
+  claim succeeds == ((old state).seats.row(person) is not none)
+  claim if succeeds and timeline.is_valid(old state) { timeline.is_valid(state) }
 
   _ = state.final_seat(person)
   keys = state.pending_for_person(person)
@@ -69,6 +115,7 @@ fn leave(edit state: State, person: Name) {
   }
 
   state.seats.remove(person)
+  proof if timeline.is_valid(old state) { leaving_keeps_it_valid(old state, state, person) }
 }
 
 // The person and their pending moves are gone, and nothing else is.
@@ -84,8 +131,16 @@ spec fn has_left(before: State, after: State, person: Name) -> Bool {
     }
 }
 
-// Fails unless the desk exists and is empty from this morning on.
+// Whether the desk exists and is empty from this morning on.
+spec fn is_unused(state: State, desk: Name) -> Bool {
+  state.desks.row(desk) is not none
+    and timeline.is_settled(state, desk)
+    and every person: Name { state.seats.row(person)?.desk != desk }
+}
+
 fn check_unused(state: State, desk: Name) {
+  claim if sheet_keys.read_back() { succeeds == is_unused(state, desk) }
+
   _ = state.equipment(desk)
   if state.final_occupant(desk) is some((person, _)) { fail Refusal(:occupied, "{desk} {person}") }
   if state.pending_at_desk(desk).last() is some(((night, _), _)) {

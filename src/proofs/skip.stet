@@ -1,7 +1,7 @@
 // Why a change that touches no pending move, and no person or desk that has one, needs no replay.
 part of safeguards
 
-spec fn leaves_pending_moves_alone(before: State, after: State) -> Bool {
+pub spec fn leaves_pending_moves_alone(before: State, after: State) -> Bool {
   (every key: EntryKey {
     key.0 < after.today or after.sheets.row(key) == before.sheets.row(key)
   })
@@ -114,4 +114,14 @@ proof fn same_or_settled(before: State, after: State, person: Name, at: Point) {
   if timeline.next_move(after, person, at) is some(key) and after.sheets.row(key) is some(entry) {
     prove timeline.uses_desk(after, key, entry.move.from.desk)
   }
+}
+
+pub proof fn unrelated_change_keeps_it_valid(before: State, after: State) {
+  require timeline.is_valid(before), timeline.final_seating_works(after)
+  require after.today >= before.today, leaves_pending_moves_alone(before, after)
+
+  claim timeline.is_valid(after)
+
+  unrelated_change_is_safe(before, after)
+  nights_still_fit(before, after)
 }

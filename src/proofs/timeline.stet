@@ -124,3 +124,22 @@ pub proof fn time_keeps_it_valid(state: State, date: Date) {
     same_lines(state, State { ..state, today: date }, night)
   }
 }
+
+pub proof fn only_employees_move(state: State, person: Name) {
+  require pending_moves_work(state), state.seats.row(person) is none
+
+  claim has_no_pending_move(state, person)
+
+  prove seating_works(state, morning_of(state.today))
+  prove next_move(state, person, morning_of(state.today)) is none
+}
+
+pub proof fn fewer_lines(state: State, other: State, night: Date) {
+  require every key: EntryKey {
+    key.0 != night or state.sheets.row(key) is none or other.sheets.row(key) is not none
+  }
+
+  claim lines_on(state, night).size <= lines_on(other, night).size
+
+  pigeonhole(lines_on(state, night), key => key, lines_on(other, night))
+}
