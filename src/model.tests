@@ -81,6 +81,111 @@ fn Model.stuck_people(self, targets: Map<Int, Place>) -> List<Int> {
   stuck.sorted()
 }
 
+// ## Gaps between committed moves
+
+// When a project may work.
+data Terms { start: Int, usual: Int, odd_night: Int, odd_capacity: Int }
+
+fn Terms.capacity(self, night: Int) -> Int {
+  if night == @odd_night { @odd_capacity } else { @usual }
+}
+
+fn Line.uses_desk(self, desk: Int) -> Bool { @from == desk or @to.desk == desk }
+
+// Returns a cycle's members: this person, whoever takes their desk, and so on.
+fn cycle_from(person: Int, places: Map<Int, Place>, targets: Map<Int, Place>) -> List<Int> {
+  var cycle: List<Int> = [person]
+  loop {
+    emptied = places[cycle[cycle.size - 1]].desk
+    next = targets.keys().first_where(other => targets[other].desk == emptied) else panic("a chain")
+    if next == person { return cycle }
+    cycle.push(next)
+  }
+}
+
+// Puts a move at the end of the first sheet with room, and returns its night.
+fn Model.book(edit self, terms: Terms, earliest: Int, person: Int, from: Int, to: Place) -> Int {
+  var night = earliest
+  loop {
+    sheet = @lines.filter(line => line.night == night)
+    if sheet.size < terms.capacity(night) and sheet.all(line => sheet.size < line.capacity) {
+      break
+    }
+
+    night += 1
+  }
+
+  at = @lines.count(line => line.night <= night)
+  @lines.insert(at, Line { night, person, from, to, capacity: terms.capacity(night), text: "" })
+  night
+}
+
+// Whether a desk is empty when a night's sheet is done.
+fn Model.is_empty_after(self, night: Int, desk: Int) -> Bool {
+  match @lines.last_where(line => line.night <= night and line.uses_desk(desk)) {
+    some(line) => line.from == desk
+    none => @places.all((_, place) => place.desk != desk)
+  }
+}
+
+// Returns the office after each way of booking a cycle in a gap, with its first member waiting. It
+// tries every desk, from every night on which that desk or the cycle becomes free.
+fn Model.ways_to_borrow(self, terms: Terms, cycle: [Int], targets: Map<Int, Place>) -> List<Model> {
+  places = @places_on(999)
+  busy = @lines.filter(line => cycle.any(person => line.uses_desk(places[person].desk)))
+  ready = max(terms.start, busy.last()?.night else terms.start)
+  var ways = List<Model>()
+  for desk in 0..desk_count {
+    spare = Place { ..targets[cycle[0]], desk }
+    for begin in ready..=(@lines.last()?.night else ready) {
+      is_freed = begin == ready or @lines.any(line => line.night == begin and line.from == desk)
+      if not (is_freed and @fits(spare) and @is_empty_after(begin, desk)) { continue }
+
+      var way = copy self
+      var night = way.book(terms, begin, cycle[0], places[cycle[0]].desk, spare)
+      for person in cycle[1..] {
+        night = way.book(terms, night, person, places[person].desk, targets[person])
+      }
+
+      end = way.book(terms, night, cycle[0], desk, targets[cycle[0]])
+      if not @lines.any(line => begin < line.night <= end and line.uses_desk(desk)) {
+        ways.push(way)
+      }
+    }
+  }
+
+  ways
+}
+
+// Whether just `named` would be left of `stuck`, if their cycles took gaps one at a time in some
+// order. A cycle is only left if it fits in no gap at its turn.
+fn Model.could_leave(
+  self,
+  named: [Int],
+  stuck: [Int],
+  terms: Terms,
+  targets: Map<Int, Place>,
+) -> Bool {
+  if stuck.is_empty() { return true }
+  places = @places_on(999)
+  stuck.any(person => {
+    cycle = cycle_from(person, places, targets)
+    rest = stuck.filter(other => not cycle.has(other))
+    if named.has(person) {
+      cycle.all(member => {
+        named.has(member)
+          and @ways_to_borrow(terms, cycle_from(member, places, targets), targets).is_empty()
+      }) and @could_leave(named, rest, terms, targets)
+    } else {
+      cycle.all(member => not named.has(member))
+        and @ways_to_borrow(terms, cycle, targets)
+          .any(way => way.could_leave(named, rest, terms, targets))
+    }
+  })
+}
+
+// ## Comparing
+
 fn rows(state: State, listing: Listing) -> List<Text> {
   var cursor = Cursor(copy state, listing), all = List<Text>()
   loop {
@@ -162,11 +267,30 @@ fn random_targets(model: Model, edit rng: Rng) -> Map<Int, Place> {
   targets
 }
 
-fn run_project(edit state: State, edit model: Model, edit rng: Rng, name: Str) {
+fn random_terms(start: Int, edit rng: Rng) -> Terms {
+  Terms {
+    start,
+    usual: 1 + rng.below(5),
+    odd_night: start + rng.below(3),
+    odd_capacity: rng.below(4),
+  }
+}
+
+fn run_random_project(edit state: State, edit model: Model, edit rng: Rng, name: Str) {
   targets = random_targets(model, edit rng)
   start = model.today + if rng.below(2) == 0 { rng.below(2) } else { rng.below(12) }
-  usual = 1 + rng.below(5)
-  (odd_night, odd_capacity) = (start + rng.below(3), rng.below(4))
+  _ = run_project(edit state, edit model, name, targets, random_terms(start, edit rng))
+}
+
+// Returns the people that a refusal named.
+fn run_project(
+  edit state: State,
+  edit model: Model,
+  name: Str,
+  targets: Map<Int, Place>,
+  terms: Terms,
+) -> List<Int> {
+  Terms { start, usual, odd_night, odd_capacity } = terms
   var draft = Draft(state, name)
   draft.stage(state, :start(date(start)))
   draft.stage(state, :capacity(usual))
@@ -175,14 +299,24 @@ fn run_project(edit state: State, edit model: Model, edit rng: Rng, name: Str) {
     draft.stage(state, :assign("{person}", Assignment { desk: "{desk}", needs: items(needs) }))
   }
 
-  // With no committed moves, just the impossible cycles are refused. A gap can only rescue more.
+  // With no committed moves, just the impossible cycles are refused. With some, so are those
+  // of them that fit in no gap.
   stuck = model.stuck_people(targets)
   if attempt(edit state, next => { _ = projects.commit(edit next, draft) }) is some(refusal) {
     named = refusal.about.replace(",", " ").words().map(number).sorted()
     expect refusal.reason is :cycle and named.size >= 2 and named.all(person => stuck.has(person))
     expect named == stuck or not model.lines.is_empty()
-    return
+    expect model.could_leave(named, stuck, terms, targets)
+    places = model.places_on(999)
+    for members in refusal.about.words() {
+      cycle = members.split(',').map(number)
+      expect cycle == cycle_from(cycle[0], places, targets).sorted()
+    }
+
+    return named
   }
+
+  expect model.could_leave([], stuck, terms, targets)
 
   before = copy model
   model.lines = sheets(state).map(text => {
@@ -191,13 +325,12 @@ fn run_project(edit state: State, edit model: Model, edit rng: Rng, name: Str) {
     night = time.days_between(date(0), Date.parse(day) else panic("a bad date"))
     target = targets[number(person)]
     expect project == name and night >= start and (stay == "final") == (number(to) == target.desk)
-    capacity = if night == odd_night { odd_capacity } else { usual }
     Line {
       night,
       person: number(person),
       from: number(from),
       to: Place { ..target, desk: number(to) },
-      capacity,
+      capacity: terms.capacity(night),
       text,
     }
   })
@@ -222,10 +355,11 @@ fn run_project(edit state: State, edit model: Model, edit rng: Rng, name: Str) {
   // With nothing in its way, a project fills every night but its last.
   if before.lines.is_empty() {
     for night in start..(model.lines.last()?.night else start) {
-      expect model.lines.count(line => line.night == night)
-        == if night == odd_night { odd_capacity } else { usual }
+      expect model.lines.count(line => line.night == night) == terms.capacity(night)
     }
   }
+
+  []
 }
 
 fn number(word: Str) -> Int { word.to_int() else panic("a bad number") }
@@ -253,7 +387,7 @@ fn run_office(seed: u64) {
         model.today = morning
         state.advance_to(date(morning))
       }
-      else => run_project(edit state, edit model, edit rng, "p{step}")
+      else => run_random_project(edit state, edit model, edit rng, "p{step}")
     }
 
     compare(state, model)
@@ -263,4 +397,67 @@ fn run_office(seed: u64) {
 test "the sheets and directories agree with the model" (seed: u64) {
   set_time_limit(120s)
   for office in 0..5 { run_office(seed +% u64(office)) }
+}
+
+// Random offices seldom have a cycle that needs a gap. Here people 0 to 3 change places and need
+// equipment, while 4 and 5 come and go at the only other desks that may have it. Returns how many
+// people needed a gap, and how many of those were refused.
+fn run_crowded_office(seed: u64) -> (Size, Size) {
+  var rng = random.new(seed), state = State { today: date(0) }
+  var model = Model { equipment: List.filled(desk_count, 0) }
+  for desk, bits in [3, 3, 3, 3, 0, 1 + rng.below(3), 1 + rng.below(3)] {
+    equip(edit state, edit model, desk, bits)
+  }
+
+  for person in 0..6 {
+    hire(edit state, edit model, person, Place { desk: person, needs: 0 })
+  }
+
+  var start = 0
+  for step in 0..4 {
+    var desks: List<Int> = if step == 3 { [5, 6] } else { [4, 5, 6] }
+    rng.shuffle(edit desks)
+    var moves = Map.of([4, 5], person => (person, Place { desk: desks[person - 4], needs: 0 }))
+    if step < 3 and rng.below(4) == 0 {
+      (one, other) = (rng.below(2), 2 + rng.below(2))
+      places = model.places_on(999)
+      (moves[one], moves[other]) = (places[other], places[one])
+    }
+
+    start += rng.below(5)
+    expect run_project(edit state, edit model, "p{step}", moves, random_terms(start, edit rng))
+      .is_empty()
+  }
+
+  places = model.places_on(999)
+  order =
+    rng.choice([[1, 0, 3, 2], [2, 3, 0, 1], [1, 2, 0, 3], [1, 2, 3, 0]]) else panic("no order")
+  var targets = Map<Int, Place>()
+  for person, other in order {
+    targets[person] = Place { desk: places[other].desk, needs: 1 + rng.below(3) }
+  }
+
+  stuck = model.stuck_people(targets)
+  named = run_project(
+    edit state,
+    edit model,
+    "last",
+    targets,
+    random_terms(rng.below(start + 1), edit rng),
+  )
+  compare(state, model)
+  (stuck.size, named.size)
+}
+
+test "a cycle that needs a gap is refused just when it fits in none" (seed: u64) {
+  set_time_limit(120s)
+  _ = run_crowded_office(seed)
+}
+
+test "the crowded offices have cycles that fit, that don't, and that compete" {
+  set_time_limit(120s)
+  results = List.filled_by(300, seed => run_crowded_office(u64(seed)))
+  for outcome in [(4, 0), (4, 2), (4, 4), (3, 0), (3, 3)] {
+    expect results.count(result => result == outcome) >= 10
+  }
 }
