@@ -6,11 +6,13 @@ import ./names { Equipment, Item }
 
 // Desk i is bit i % 64 of block i / 64.
 pub type Catalog {
+  pub readonly size: Size,
   listed: List<u64>,  // By block, the desks that haven't been removed.
   holders: Holders,
   pub readonly desks: ProofOnly<List<Equipment>>,
 }
   // The bits agree with the list that it was made from.
+  claim @size == @desks.size
   claim every index: Size { index < @desks.size or not is_among(@listed, index) }
   claim every index: Size {
     every item: Item {
@@ -62,18 +64,14 @@ pub spec fn Catalog.offers(self, index: Size, needs: Equipment) -> Bool {
 pub fn Catalog.new(desks: [Equipment]) -> Catalog {
   claim result.desks == desks and every index in 0..desks.size { result.is_listed(index) }
 
-  proof zero_has_no_bits()
-  var listed = List.filled(desks.size.ceil_div(64), u64(0)), holders = Holders {}
+  var holders = Holders {}
   for index, equipment in desks {
-    invariant every at: Size { is_among(listed, at) == (at < index) }
     invariant every item: Item {
       every at: Size {
         holders.has(item, at) == (at < index and desks[at].has(item))
       }
     }
 
-    proof sets_one_bit(listed[index / 64], index)
-    listed[index / 64] |= bit(index)
     spec earlier = holders
     for done, item in equipment {
       invariant every other: Item {
@@ -87,7 +85,28 @@ pub fn Catalog.new(desks: [Equipment]) -> Catalog {
     }
   }
 
-  Catalog { listed, holders, desks: proof_only(desks) }
+  Catalog { size: desks.size, listed: first_bits(desks.size), holders, desks: proof_only(desks) }
+}
+
+fn first_bits(count: Size) -> List<u64> {
+  claim every index: Size { is_among(result, index) == (index < count) }
+
+  proof zero_has_no_bits()
+  var words = List.filled(count.ceil_div(64), u64(0))
+  for index in 0..count {
+    invariant every at: Size { is_among(words, at) == (at < index) }
+
+    proof sets_one_bit(words[index / 64], index)
+    words[index / 64] |= bit(index)
+  }
+
+  words
+}
+
+pub fn Catalog.restore_all(edit self) {
+  claim @desks == old @desks and every index in 0..@size { @is_listed(index) }
+
+  @listed = first_bits(@size)
 }
 
 pub fn Catalog.remove(edit self, index: Size) {

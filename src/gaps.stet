@@ -18,7 +18,12 @@ data Gap {
 }
 
 // The gaps are in the order of `openings`, which has each one's first night before any was lent.
-pub type Gaps { all: List<Gap>, openings: List<Night>, catalog: Catalog }
+pub type Gaps {
+  all: List<Gap>,
+  openings: List<Night>,
+  catalog: Catalog,
+  last_ready: Night,  // When the last cycle to be offered was ready.
+}
 
 pub fn Gaps.new(desks: Map<Name, Equipment>, committed: [Booking], start: Night) -> Gaps {
   var all = List<Gap>(), emptied = Map<Name, Night>()
@@ -33,14 +38,15 @@ pub fn Gaps.new(desks: Map<Name, Equipment>, committed: [Booking], start: Night)
     openings: all.map(gap => gap.from),
     catalog: Catalog(all.map(gap => desks[gap.desk])),
     all,
+    last_ready: start,
   }
 }
 
 // Takes the first gap that a cycle fits in, if it begins from `ready` on but before `deadline`. The
 // caller has to book the cycle's moves next.
 //
-// What didn't fit in a gap isn't tried there again, since nights only fill up. So offer the cycles
-// that are ready soonest first.
+// Nights only fill up, so what didn't fit in a gap isn't tried there again, until a cycle comes
+// that's ready sooner. For speed, offer those that are ready soonest first.
 pub fn Gaps.lend(
   edit self,
   edit calendar: Calendar,
@@ -52,6 +58,9 @@ pub fn Gaps.lend(
   claim if result is some(loan) { loan.spare.ready >= ready }
 
   if ready >= deadline { return none }
+  if ready < @last_ready { @forget_trials() }
+  @last_ready = ready
+
   count = cycle.size + 1
   end = @openings.partition_point(night => night < deadline)
 
@@ -82,4 +91,10 @@ pub fn Gaps.lend(
   begin = max(gap.from, ready)
   gap.from = calendar.finish(begin, count)
   Loan { spare: Spare { desk: gap.desk, ready: begin }, member }
+}
+
+fn Gaps.forget_trials(edit self) {
+  for edit gap in @all { gap.too_many = none }
+
+  @catalog.restore_all()
 }

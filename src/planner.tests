@@ -124,6 +124,15 @@ test "a gap goes first to a cycle that has no other spare" {
     == ["1 cy p1 p3", "1 dee p2 p1", "1 cy p3 p2", "2 ann d1 d3", "2 bob d2 d1", "3 ann d3 d2"]
 }
 
+test "a gap that's too early for one cycle is still offered to another that's ready sooner" {
+  var office =
+    Office(["d1 - ann", "d2 - bob", "d3 - cy", "p2 phone dee", "d4 - eve", "p1 phone", "p3 phone"])
+  expect office.commit(["cy p1"], start: 5) == ["5 cy d3 p1"]
+  expect office.commit(["eve p3"], start: 9) == ["9 eve d4 p3"]
+  expect office.commit(["ann d2", "bob d1", "cy p2 phone", "dee p1 phone"])
+    == ["1 ann d1 p1", "1 bob d2 d1", "1 ann p1 d2", "5 cy p1 p3", "5 dee p2 p1", "5 cy p3 p2"]
+}
+
 test "a desk isn't borrowed while a committed project has someone waiting there" {
   var office = Office(["d1 - ann", "d2 - bob", "d3 - cy", "d4 - dee", "s -"])
   expect office.commit(["ann d2", "bob d1"], capacity: 1).size == 3
