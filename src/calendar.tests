@@ -32,6 +32,7 @@ type Few = Int where 0 <= it <= 4
 
 test "finish foretells the night of the last booking" (
   exceptions: List<(Few, Few)>,
+  committed: List<(Few, Few, Few)>,
   earlier: List<Few>,
   earliest: Few,
   more: Few,
@@ -41,7 +42,8 @@ test "finish foretells the night of the last booking" (
     exceptions: Map.of(exceptions, each => (Night(each.0), MoveCount(each.1))),
   }
 
-  var calendar = Calendar(capacity, Map())
+  loads = Map.of(committed, each => (Night(each.0), Load { moves: each.1, capacity: each.2 }))
+  var calendar = Calendar(capacity, loads)
   for night in earlier { _ = calendar.book(night) }
 
   foretold = calendar.finish(earliest, more + 1)

@@ -104,11 +104,12 @@ pub fn commit(edit state: State, draft: Draft) -> Summary {
     }
   }
 
-  // **Nobody else is moved,** nor is anyone who's assigned to the desk that they have.
+  // **Nobody else is moved,** nor is anyone who's assigned to the desk that they have. And each new
+  // move keeps to the planner's START and CAPACITY.
   claim if succeeds {
     every key: EntryKey {
       if (old state).sheets.row(key) is none and state.sheets.row(key) is some(entry) {
-        changes_desk(old state, draft, entry.move.person)
+        changes_desk(old state, draft, entry.move.person) and is_on_its_terms(draft, key.0, entry)
       }
     }
   }
@@ -180,7 +181,7 @@ pub fn commit(edit state: State, draft: Draft) -> Summary {
 
     invariant every key: EntryKey {
       if (old state).sheets.row(key) is none and state.sheets.row(key) is some(entry) {
-        changes_desk(old state, draft, entry.move.person)
+        changes_desk(old state, draft, entry.move.person) and is_on_its_terms(draft, key.0, entry)
       }
     }
 
@@ -215,6 +216,17 @@ pub spec fn seat_after(state: State, draft: Draft, person: Name) -> Seat? {
 pub spec fn changes_desk(state: State, draft: Draft, person: Name) -> Bool {
   draft.assignments.get(person) is some(assignment)
     and state.seats.row(person)?.desk != assignment.desk
+}
+
+// The rules judge a night by the capacities that are saved with its moves, so those have to be the
+// planner's.
+pub spec fn is_on_its_terms(draft: Draft, night: Date, entry: Entry) -> Bool {
+  draft.allows(night.day_number(), entry.capacity) and entry.project == draft.name
+}
+
+pub spec fn Draft.allows(self, night: calendar.Night, capacity: MoveCount) -> Bool {
+  (@start is not some(start) or night >= start.day_number())
+    and (@exceptions.get(night) else @capacity) == capacity
 }
 
 // Fails if the final seating would have two people at one desk.
@@ -279,7 +291,9 @@ fn make_plan(state: State, draft: Draft, take moves: List<Move>) -> planner.Plan
 
   claim if succeeds {
     every booking in result.bookings {
-      booking.night >= state.today.day_number() and planner.is_mover(moves, booking.move.person)
+      booking.night >= state.today.day_number()
+        and draft.allows(booking.night, booking.capacity)
+        and planner.is_mover(moves, booking.move.person)
     }
   }
 
@@ -397,6 +411,7 @@ fn amend_arrival(edit state: State, person: Name, needs: Equipment) {
 }
 
 fn date_of(night: calendar.Night) -> Date {
+  claim if succeeds { result.day_number() == night }
   claim if succeeds {
     every date: Date { (result >= date) == (night >= date.day_number()) }
   }
