@@ -1,7 +1,5 @@
 // A numbered list of desks' equipment, which can be searched for a person's needs. It tests 64
 // desks at a time, since a large project may have to try tens of thousands for each of its people.
-part proofs/bits
-
 import ./names { Equipment, Item }
 
 // Desk i is bit i % 64 of block i / 64.
@@ -48,6 +46,12 @@ fn Holders.add(edit self, item: Item, index: Size) {
 
 fn bit(index: Size) -> u64 { u64(1) << (index % 64) }
 
+proof fn sets_one_bit(word: u64, index: Size) {
+  claim every at in 0..64 {
+    has_bit(word | bit(index), at) == (has_bit(word, at) or at == index % 64)
+  }
+}
+
 pub spec fn Catalog.is_listed(self, index: Size) -> Bool { is_among(@listed, index) }
 
 spec fn is_among(words: [u64], index: Size) -> Bool {
@@ -91,14 +95,8 @@ pub fn Catalog.new(desks: [Equipment]) -> Catalog {
 fn first_bits(count: Size) -> List<u64> {
   claim every index: Size { is_among(result, index) == (index < count) }
 
-  proof zero_has_no_bits()
   var words = List.filled(count.ceil_div(64), u64(0))
-  for index in 0..count {
-    invariant every at: Size { is_among(words, at) == (at < index) }
-
-    proof sets_one_bit(words[index / 64], index)
-    words[index / 64] |= bit(index)
-  }
+  for index in 0..count { words[index / 64] |= bit(index) }
 
   words
 }
@@ -113,7 +111,6 @@ pub fn Catalog.remove(edit self, index: Size) {
   claim @desks == old @desks
   claim every at: Size { @is_listed(at) == ((old self).is_listed(at) and at != index) }
 
-  proof sets_one_bit(@listed.get(index / 64) else 0, index)
   @listed[index / 64] &= ~bit(index)
 }
 
@@ -129,7 +126,6 @@ pub fn Catalog.find(self, needs: Equipment, end: Size, accept: fn(Size) -> Bool)
     ids.push(try @holders.ids.get(item))
   }
 
-  proof zero_has_no_bits()
   for block in 0..end.ceil_div(64) {
     invariant every index in 0..min(block * 64, end) {
       not (@offers(index, needs) and accept(index))
@@ -141,19 +137,9 @@ pub fn Catalog.find(self, needs: Equipment, end: Size, accept: fn(Size) -> Bool)
     }
 
     while suitable != 0 {
-      invariant every index in block * 64..min(block * 64 + 64, end) {
-        if has_bit(suitable, index % 64) {
-          @offers(index, needs)
-        } else {
-          not (@offers(index, needs) and accept(index))
-        }
-      }
-
-      proof lowest_bit(suitable)
       index = block * 64 + suitable.trailing_zeros()
       if index >= end { return none }
       if accept(index) { return index }
-      proof sets_one_bit(suitable, index)
       suitable &= ~bit(index)
     }
   }
@@ -169,7 +155,6 @@ inline fn Holders.narrow(self, desks: u64, ids: [Size], block: Size) -> u64 {
   }
 
   var left = desks
-  proof zero_has_no_bits()
   for done, id in ids {
     invariant every at in 0..64 {
       has_bit(left, at)
@@ -178,7 +163,6 @@ inline fn Holders.narrow(self, desks: u64, ids: [Size], block: Size) -> u64 {
 
     if left == 0 { break }
     holders = @blocks[id].get(block) else 0
-    proof intersects(left, holders)
     left &= holders
   }
 

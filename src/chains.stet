@@ -112,7 +112,6 @@ fn follow(edit arrivals: Map<Name, Move>, desk: Name) -> List<Move> {
   while arrivals.swap_remove(emptied) is some(move) {
     invariant is_taken(found, old arrivals, arrivals)
     invariant emptied == (found.last()?.from.desk else desk)
-    invariant found.is_empty() or found[0].to.desk == desk
 
     emptied = move.from.desk
     found.push(move)

@@ -89,7 +89,6 @@ fn hire(edit state: State, person: Name, seat: Seat) {
   state.check_suitable(person, seat)
   state.seats.insert(person, seat)
   proof if timeline.is_valid(old state) {
-    timeline.only_employees_move(old state, person)
     safeguards.unrelated_change_keeps_it_valid(old state, state)
   }
 }
@@ -104,8 +103,6 @@ fn leave(edit state: State, person: Name) {
   _ = state.final_seat(person)
   keys = state.pending_for_person(person)
   for done, key in keys {
-    invariant identical(state, State { ..old state, sheets: state.sheets })
-    invariant state.sheets.has_same_origin(old state.sheets)
     invariant every other: EntryKey {
       state.sheets.row(other)
         == if keys[..done].has(other) { none } else { (old state).sheets.row(other) }

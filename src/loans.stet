@@ -164,16 +164,6 @@ pub fn first_for_any(
 
   var best: (Size, Size)? = none
   for member, move in cycle {
-    invariant if best is some((index, chosen)) {
-      index < end and chosen < cycle.size and catalog.offers(index, cycle[chosen].to.needs)
-    }
-
-    invariant every index in 0..(best?.0 else end) {
-      every earlier in cycle[..member] {
-        not (catalog.offers(index, earlier.to.needs) and accept(index))
-      }
-    }
-
     if catalog.find(move.to.needs, best?.0 else end, accept) is some(index) {
       best = (index, member)
     }

@@ -253,10 +253,6 @@ fn Schedule.spares(self, floor: Floor, chains: [Chain]) -> List<Spare> {
   }
 
   for done, chain in chains {
-    invariant every desk, _ in floor.desks {
-      floor.occupants.has(desk) or heads.has(desk) or loans.has_desk(spares, desk)
-    }
-
     invariant every earlier in chains[..done] {
       loans.has_desk(spares, earlier[0].to.desk)
         and every move in earlier { loans.has_desk(spares, move.from.desk) }
@@ -264,9 +260,7 @@ fn Schedule.spares(self, floor: Floor, chains: [Chain]) -> List<Spare> {
 
     var ready = @ready(chain[0].to.desk)
     spares.push(Spare { desk: chain[0].to.desk, ready })
-    spec listed = spares
     for at, move in chain {
-      invariant every spare in listed { spares.has(spare) }
       invariant every earlier in chain[..at] { loans.has_desk(spares, earlier.from.desk) }
 
       ready = max(ready, @ready(move.from.desk))

@@ -324,7 +324,6 @@ fn make_plan(state: State, draft: Draft, take moves: List<Move>) -> planner.Plan
   floor =
     state.floor(person => state.seats.get(person)) else panic("the final seating keeps the rules")
 
-  prove every move in moves { floor.seats.get(move.person) == move.from }
   project = planner.Project {
     moves,
     start,

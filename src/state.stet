@@ -147,9 +147,6 @@ pub fn State.forget_history(edit self) {
 
   oldest = @oldest_night()
   proof sheet_keys.go_by_night(oldest)
-  prove every night: Date {
-    (night < oldest) == (@today.day_number() - night.day_number() > 365)
-  }
 
   keys = @sheets.all().before(oldest).keys()
   prove every key: EntryKey {
@@ -157,7 +154,6 @@ pub fn State.forget_history(edit self) {
   }
 
   for done, key in keys {
-    invariant @sheets.has_same_origin(old @sheets)
     invariant every other: EntryKey {
       @sheets.row(other) == if keys[..done].has(other) { none } else { (old @sheets).row(other) }
     }

@@ -217,8 +217,6 @@ pub proof fn every_morning_works(state: State, morning: Date, person: Name, othe
     is_suitable(state, seat)
       and (other == person or state.seat_on(other, morning)?.desk != seat.desk)
   }
-
-  prove seating_works(state, morning_of(morning))
 }
 
 // **The directory follows the sheets.** On a later morning, a person is where the last of their

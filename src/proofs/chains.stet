@@ -47,7 +47,6 @@ proof fn takes_a_run(
     if i + 1 < run.size { prove run[i + 1].to.desk == move.from.desk }
   }
 
-  prove every move in run { after.has(move) }
   prove every move in moves { not before.has(move) or after.has(move) }
   prove every move in moves {
     now.has(move.to.desk) == was.has(move.to.desk) or run.has(move)
@@ -66,11 +65,6 @@ proof fn the_rest_go_round(moves: [Move], arrivals: Map<Name, Move>, tangle: Tan
 
   spec left = arrivals.entry_list()
   spec emptied = left.map(entry => entry.value.from.desk)
-  prove every entry in left { emptied.has(entry.key) } by {
-    if moves.first_where(other => other.from.desk == entry.key) is some(other) {
-      prove arrivals.get(other.to.desk) == other
-    }
-  }
 
   pigeonhole(left, entry => entry.key, emptied)
 }

@@ -30,10 +30,6 @@ proof fn equipping_keeps_it_valid(before: State, after: State, desk: Name) {
   } by {
     prove timeline.seating_works(before, at)
   }
-
-  prove every night: Date { lines_on(after, night).size == lines_on(before, night).size } by {
-    timeline.same_lines(after, before, night)
-  }
 }
 
 proof fn leaving_keeps_it_valid(before: State, after: State, person: Name) {
@@ -67,9 +63,5 @@ proof fn others_stay(before: State, after: State, person: Name, at: Point) {
 
   claim every other: Name {
     seat_at(after, other, at) == if other == person { none } else { seat_at(before, other, at) }
-  }
-
-  prove every other: Name {
-    next_move(after, other, at) == if other == person { none } else { next_move(before, other, at) }
   }
 }

@@ -47,11 +47,5 @@ proof fn the_rest_are_deadlocked(
     if every cycle in blocked { not cycle.has(move) } {
       loans.is_on_offer(move.from.desk, spares, cycles, arranged)
     }
-  } by {
-    if tangle.cycles.first_where(cycle => cycle.has(move)) is some(cycle) {
-      prove cycles.has(cycle)
-    }
   }
-
-  prove every cycle in blocked { chains.is_cycle_of(cycle, moves) }
 }

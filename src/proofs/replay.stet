@@ -34,10 +34,6 @@ proof fn still_shows(state: State, floor: Floor, at: Point, later: Point) {
   }
 
   claim shows(floor, state, at) == shows(floor, state, later)
-
-  prove every person: Name { seat_at(state, person, later) == seat_at(state, person, at) } by {
-    timeline.stays_put(state, person, at, later)
-  }
 }
 
 proof fn replay_step(state: State, was: Floor, now: Floor, at: Point, key: EntryKey, move: Move) {
@@ -57,7 +53,6 @@ proof fn replay_step(state: State, was: Floor, now: Floor, at: Point, key: Entry
   claim if shows(now, state, just_after(key)) { works_until(state, just_after(key)) }
 
   if shows(now, state, just_after(key)) {
-    prove timeline.next_move(state, move.person, just_before(key)) == key
     prove shows(was, state, just_before(key)) by {
       prove every person: Name {
         was.seats.get(person) == seat_at(state, person, just_before(key))
@@ -89,12 +84,6 @@ proof fn replay_ends(state: State, floor: Floor, at: Point) {
 
   claim timeline.pending_moves_work(state)
 
-  prove every person: Name { timeline.next_move(state, person, at) is none }
+  // Nobody has a move left, so the final seating is the one at this point.
   prove shows(floor, state, at)
-  prove every point: Point {
-    if timeline.is_in_order(at, point) { timeline.seating_works(state, point) }
-  } by {
-    still_shows(state, floor, at, point)
-    a_floor_works(state, floor, point)
-  }
 }

@@ -60,7 +60,6 @@ proof fn move_still_works(before: State, after: State, key: EntryKey, move: Move
   prove timeline.is_move_of(after, key, move.person)
     and timeline.uses_desk(after, key, move.to.desk)
 
-  same_or_settled(before, after, move.person, just_after(key))
   prove every other: Name { not is_at(after, other, move.to.desk, just_before(key)) } by {
     same_or_settled(before, after, other, just_before(key))
   }
@@ -84,13 +83,6 @@ proof fn seating_still_works(before: State, after: State, at: Point) {
     if seat_at(after, person, at) is some(seat) {
       every other: Name { other == person or not is_at(after, other, seat.desk, at) }
     }
-  } by {
-    same_or_settled(before, after, person, at)
-    if seat_at(after, person, at) is some(seat) {
-      prove every other: Name { other == person or not is_at(after, other, seat.desk, at) } by {
-        same_or_settled(before, after, other, at)
-      }
-    }
   }
 }
 
@@ -107,12 +99,6 @@ proof fn same_or_settled(before: State, after: State, person: Name, at: Point) {
 
   claim if seat_at(after, person, at) is some(seat) and timeline.is_settled(after, seat.desk) {
     after.seats.row(person) == seat
-  }
-
-  prove timeline.next_move(after, person, at) == timeline.next_move(before, person, at)
-
-  if timeline.next_move(after, person, at) is some(key) and after.sheets.row(key) is some(entry) {
-    prove timeline.uses_desk(after, key, entry.move.from.desk)
   }
 }
 

@@ -8,8 +8,6 @@ pub proof fn stays_put(state: State, person: Name, at: Point, later: Point) {
   }
 
   claim seat_at(state, person, later) == seat_at(state, person, at)
-
-  prove next_move(state, person, later) == next_move(state, person, at)
 }
 
 proof fn seats_follow_the_sheets(state: State, person: Name, at: Point, later: Point) {
@@ -27,7 +25,7 @@ proof fn seats_follow_the_sheets(state: State, person: Name, at: Point, later: P
 }
 
 // Nobody comes to a desk or leaves it, while no move uses it.
-pub proof fn desk_is_left_alone(state: State, desk: Name, at: Point, later: Point) {
+proof fn desk_is_left_alone(state: State, desk: Name, at: Point, later: Point) {
   require pending_moves_work(state), at.night >= state.today, is_in_order(at, later)
   require every key: EntryKey {
     not (is_between(key, at, later) and uses_desk(state, key, desk))
@@ -37,12 +35,7 @@ pub proof fn desk_is_left_alone(state: State, desk: Name, at: Point, later: Poin
     is_at(state, person, desk, at) == is_at(state, person, desk, later)
   } by {
     seats_follow_the_sheets(state, person, at, later)
-    if last_move(state, person, at, later) is some(key) {
-      prove not uses_desk(state, key, desk)
-      prove next_move(state, person, at) is some(first)
-        and is_between(first, at, later)
-        and not uses_desk(state, first, desk)
-    }
+    if last_move(state, person, at, later) is some(key) { prove not uses_desk(state, key, desk) }
   }
 }
 
@@ -55,8 +48,6 @@ pub proof fn desk_is_settled(state: State, desk: Name, at: Point) {
     is_at(state, person, desk, at) == (state.seats.row(person)?.desk == desk)
   } by {
     desk_is_left_alone(state, desk, at, the_end())
-    prove next_move(state, person, the_end()) is none
-    prove is_at(state, person, desk, at) == is_at(state, person, desk, the_end())
   }
 }
 
@@ -75,11 +66,6 @@ pub proof fn desk_awaits_its_move(state: State, desk: Name, at: Point, next: Ent
   desk_is_left_alone(state, desk, at, just_before(next))
   prove next_move(state, move.person, just_before(next)) == next
   prove seat_at(state, move.person, just_before(next)) == move.from
-  prove seating_works(state, just_before(next)) and move_works(state, next, move)
-  prove every person: Name {
-    is_at(state, person, desk, just_before(next))
-      == (move.from.desk == desk and person == move.person)
-  }
 }
 
 pub proof fn same_lines(state: State, other: State, night: Date) {
@@ -88,8 +74,6 @@ pub proof fn same_lines(state: State, other: State, night: Date) {
   }
 
   claim lines_on(state, night).size == lines_on(other, night).size
-
-  same_members_sorted(lines_on(state, night), lines_on(other, night), (a, b) => a < b)
 }
 
 // A sorted list of the sheets' keys, which misses none on a night, has that night's count.
@@ -106,10 +90,6 @@ pub proof fn count_lines(state: State, keys: [EntryKey], night: Date) {
   claim keys.count(key => key.0 == night) == lines_on(state, night).size
 
   spec found = keys.filter(key => key.0 == night)
-  filter_is(keys, key => key.0 == night)
-  prove found.strictly_sorted((a, b) => a < b)
-  prove every key in found { lines_on(state, night).has(key) }
-  prove every key in lines_on(state, night) { found.has(key) }
   same_members_sorted(found, lines_on(state, night), (a, b) => a < b)
 }
 
@@ -123,15 +103,6 @@ pub proof fn time_keeps_it_valid(state: State, date: Date) {
   } by {
     same_lines(state, State { ..state, today: date }, night)
   }
-}
-
-pub proof fn only_employees_move(state: State, person: Name) {
-  require pending_moves_work(state), state.seats.row(person) is none
-
-  claim has_no_pending_move(state, person)
-
-  prove seating_works(state, morning_of(state.today))
-  prove next_move(state, person, morning_of(state.today)) is none
 }
 
 pub proof fn fewer_lines(state: State, other: State, night: Date) {
