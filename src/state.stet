@@ -87,15 +87,12 @@ pub const database = saved_state.Database<State>.new()
 pub State is saved_state.Stored {
   // This runs after every change, and nothing is saved if a rule is broken.
   fn rules(before: State, after: State, edit tx: saved_state.Tx) {
-    is_forward = after.today >= before.today
-    are_suitable = safeguards.seats_are_suitable(before, after)
-    are_unshared = safeguards.seats_are_unshared(before, after)
-    can_be_made = safeguards.moves_can_be_made(before, after)
-    kept_date = tx.keeps_rule("the date never goes back", is_forward)
+    kept_date = tx.keeps_rule("the date never goes back", after.today >= before.today)
     proved require kept_date
-    tx.guard_rule("everyone's desk is suitable", are_suitable)
-    tx.guard_rule("nobody shares a desk", are_unshared)
+    tx.guard_rule("everyone's desk is suitable", safeguards.seats_are_suitable(before, after))
+    tx.guard_rule("nobody shares a desk", safeguards.seats_are_unshared(before, after))
     tx.guard_rule("a committed move stays as it is", safeguards.sheets_are_kept(before, after))
+    can_be_made = safeguards.moves_can_be_made(before, after)
     tx.guard_rule("every pending move can be made", can_be_made)
 
     if not tx.skips_proof {
@@ -103,14 +100,9 @@ pub State is saved_state.Stored {
       proved require if timeline.is_valid(before) { timeline.keeps_sheets(before, after) }
       proved require if timeline.is_valid(before) { timeline.final_seating_works(after) }
 
-      // **Only valid States are saved,** whatever the planner does.
-      proved require if timeline.is_valid(before)
-          and is_forward
-          and are_suitable
-          and are_unshared
-          and can_be_made {
-        timeline.is_valid(after)
-      }
+      // **Only valid States are saved,** whatever the planner does. This relies on the guard above
+      // to refuse a change unless `can_be_made`, which state.tests checks.
+      proved require if timeline.is_valid(before) and can_be_made { timeline.is_valid(after) }
     }
   }
 }
