@@ -124,6 +124,18 @@ test "a gap goes first to a cycle that has no other spare" {
     == ["1 cy p1 p3", "1 dee p2 p1", "1 cy p3 p2", "2 ann d1 d3", "2 bob d2 d1", "3 ann d3 d2"]
 }
 
+test "a gap that's too short for one cycle is still offered to a shorter one" {
+  var office = Office([
+    "p1 phone ann", "p2 phone bob", "p3 phone cy", "p4 phone dee", "p5 phone eve", "d1 - fay",
+    "p6 phone",
+  ])
+
+  expect office.commit(["fay p6"], start: 4) == ["4 fay d1 p6"]
+
+  cycles = ["ann p2 phone", "bob p3 phone", "cy p1 phone", "dee p5 phone", "eve p4 phone"]
+  expect office.commit(cycles, capacity: 1) fails NoSpare { cycles: [["ann", "bob", "cy"]] }
+}
+
 test "a gap that's too early for one cycle is still offered to another that's ready sooner" {
   var office =
     Office(["d1 - ann", "d2 - bob", "d3 - cy", "p2 phone dee", "d4 - eve", "p1 phone", "p3 phone"])
