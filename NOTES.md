@@ -20,7 +20,7 @@
 - If two projects assign the same person, the one that's committed later has the last word.
 - A chain's members move once. A cycle takes one extra move, for the member who waits at the spare, and doesn't begin until all its members are free of committed moves.
 - A spare is an empty desk, or one that stands empty partway through one of the project's chains or other cycles. The one that's free soonest is preferred.
-- A desk that a committed project will fill is borrowed only if the whole cycle ends on an earlier night. Such gaps are handed out one cycle at a time, without trying other arrangements, and a cycle in one lends no desk to another cycle.
+- A desk that a committed project will fill is borrowed only if the whole cycle ends on an earlier night. Such gaps are handed out one cycle at a time, first to the cycles that have no other spare, and without trying other arrangements. A cycle in one lends no desk to another cycle.
 - A night that a project closes with a capacity of 0 is closed to that project alone.
 - Someone who's assigned to the desk they have isn't moved. Their new needs begin at once, or when they reach that desk.
 - A desk's equipment has no dates, so a change has to suit everyone who's going to sit there.

@@ -77,21 +77,34 @@ Names are made of ASCII letters, digits and `-_.@`, begin with a letter or a dig
 
 **Errors.** `ERR cycle ann,bob cy,dee,eve` names the members of each cycle that has no usable spare, and src/refusal.stet explains the other refusals. `ERR unsaved` means that a write couldn't be saved. After `ERR uncertain`, or no reply, it may have been. It's safe to commit the project again under the same name, since that gives `ERR exists` if it was saved.
 
-**Limits.** There's room for 50,000 desks, 200,000 moves and 20,000 projects. A transaction has up to 20,000 assignments and 5,000 exceptions, a session 16 cursors, and a fetch 1,000 rows. A name has up to 64 bytes, a list 16 items of 32 bytes, and a line 4,096 bytes. A capacity is at most a million. At these limits a commit takes up to about 3 seconds, during which other writes wait, and the server uses about 700 MB.
+**Limits.** There's room for 50,000 desks, 200,000 moves and 20,000 projects. A transaction has up to 20,000 assignments and 5,000 exceptions, a session 16 cursors, and a fetch 1,000 rows. A name has up to 64 bytes, a list 16 items of 32 bytes, and a line 4,096 bytes. A capacity is at most a million. At these limits a commit takes up to about 4 seconds, during which other writes wait, and the server uses about 700 MB.
 
 ## What's proved, checked and tested
-**Proved:**
-- In the model of a floor (src/seating.stet), everyone has one desk, which has all that they need, and no two people share one. It allows a move exactly when the person is where the move begins, and the new desk is suitable and already empty. A move changes nobody else's seat.
-- The calendar (src/calendar.stet) books a move on the first night with room, from the night that it's asked for. A night that it books is never over the project's capacity, or over that of the committed moves it was told of. Counting those moves is only tested.
+**Checked on every change,** and nothing is saved if a check fails (src/safeguards.stet). If the change touches a pending move, or a person or desk that has one, all the pending moves are replayed, and each night's are counted. That's what makes a plan safe, since the planner isn't proved to put its moves in an order that works. `PLAN` and `PREVIEW` save nothing, so they don't get this check.
 
-**Checked on every change,** and nothing is saved if a check fails (src/safeguards.stet):
-- If the change touches a pending move, or a person or desk that has one, all the pending moves are replayed on the proved floor. They have to lead from this morning's seating to the final one, with no night over capacity. Reading that floor and those moves from the store is only tested.
-- Every final desk is suitable and has one person.
-- A committed move keeps its night, its line and its desks. It's only dropped if its person leaves, or it's over a year old.
+**Proved of the saved data** (src/timeline.stet). A new store follows these rules, and so does every change that passes the check, whether the replay ran or was skipped:
+- From this morning on, before and after every line of every sheet, each employee has exactly one desk, it has all that they need, and nobody shares it. Every move goes to a desk that's already empty.
+- No night from tonight on has more moves than any of its projects allows.
 
-**Only tested:** that the planner finds a plan and ends with the seating that was asked for, that it refuses and names just the cycles it should, the cursors, the protocol, and that a confirmed project survives a crash. src/model.tests compares random small offices with an independent model, and their refusals with an exhaustive search. src/main.tests covers races and disk faults, and the scripts in test/ run the built server at its largest sizes.
+**Proved of the directory.** In such data, `State.seat_on` gives every employee a suitable desk of their own on each morning from today's on. Between two mornings, a person goes where their last move in between takes them, or else stays put, and they end at their final seat. `State.occupant_on` gives just the person who's at that desk on that morning. `WHERE` and the cursors read those two, but paging and printing the answers are only tested.
+
+**Proved of every command,** with no help from the checks, though the first two are checked as well:
+- The date never goes back, and no final desk is unsuitable or shared.
+- No move is added to the past. A committed move keeps its night, its line, its person and its desks. It's only dropped if it's pending and its person leaves, or it's over a year old.
+- `DESK`, `RETIRE`, `HIRE` and `LEAVE` keep all the rules of the saved data. Unless it can't be saved, a `RETIRE` is accepted just when the desk exists and nobody has it or is going to use it, a `HIRE` when the person is new and such a desk suits them, and a `LEAVE` when they're an employee. When `DESK` is accepted is only tested.
+- A commit gives everyone in it the final desk and needs that were staged, and changes nobody else's. It adds moves only for those who change desks, none before `START`, and saves each with that night's `CAPACITY`.
+
+**Proved of the planner:**
+- It's told of every pending move on the stored sheets. On each night that it uses, its moves and those together are within its own capacity and theirs. The calendar books a move on the first night with room, from the night that it's asked for.
+- Every move is in exactly one chain or cycle. A cycle's loan from `loans.arrange` suits the member who waits there, and each of a broken cycle's moves after the first fills the desk that the one before it emptied.
+- A refusal for lack of a spare names whole cycles of the project. No member suits any desk that's empty after the committed moves, or that the project's other moves would empty, apart from the desks of cycles that are stuck in the same way. So only a gap between committed moves could have helped. Whether one does (src/gaps.stet) is only tested.
+
+**What the proofs assume.** They're about calls that return, so they don't rule out a panic, and they take the store's own claims on trust. Those about the saved data, the directory and the commands also need a sheet's key to read back from an index as itself. The prover can't show that for a key with a date in it, so it's tested (src/sheet_keys.stet). Nothing checks the rules again when the data is loaded.
+
+**Only tested:** that the checks and the planner accept a project that can be done, that a refusal leaves out no stuck cycle, the gaps, which spare is preferred, the cursors, the protocol, that a refusal changes nothing, and that a confirmed project survives a crash. src/model.tests compares random small offices with an independent model. It judges their refusals by an exhaustive search, and by trying each stuck cycle in every gap. src/state.tests breaks each check on purpose, src/main.tests covers races and disk faults, and the scripts in test/ run the built server at its largest sizes.
 
 ## The code
 - **main**, **talk**, **protocol** and **session** start the server, read requests and carry them out.
 - **directory**, **projects** and **cursors** are the three groups of commands. **state** has the stored tables.
 - **planner** makes the bookings. It uses **chains** to find chains and cycles, **loans** and **gaps** to find spare desks in a **catalog**, and **calendar** to find nights.
+- **seating** is the floor on which **safeguards** replays the moves. **timeline** and **sheet_keys** define the terms for claims, and src/proofs/ has the lemmas.
