@@ -102,6 +102,19 @@ test "nobody waits at a spare desk for a member who has a committed move" {
     == ["1 cy d3 s2", "1 dee d4 d3", "1 cy s2 d4", "5 ann d1 s2", "5 bob s1 d1", "5 ann s2 s1"]
 }
 
+test "a cycle that lends a desk waits for its borrower before it begins, and lets others go first" {
+  var office = Office([
+    "p1 phone ann", "d0 - bob", "p2 phone", "p3 phone cy", "d1 - dee", "d2 - eve", "d3 - fay",
+    "s -",
+  ])
+
+  expect office.commit(["bob p2"], start: 5) == ["5 bob d0 p2"]
+  expect office.commit(["ann p2 phone", "bob p1 phone", "cy d1", "dee p3", "eve d3", "fay d2"]) == [
+    "1 eve d2 s", "1 fay d3 d2", "1 eve s d3", "5 cy p3 s", "5 ann p1 p3", "5 bob p2 p1",
+    "5 ann p3 p2", "5 dee d1 p3", "5 cy s d1",
+  ]
+}
+
 test "a cycle borrows a desk before a committed project needs it, if it's done in time" {
   var office = Office(["d1 - ann", "d2 - bob", "d3 - cy", "s -"])
   expect office.commit(["cy s"], start: 4) == ["4 cy d3 s"]
