@@ -1,3 +1,4 @@
+import random { Rng }
 import ./names { Equipment }
 import ./seating { Seat }
 
@@ -26,7 +27,11 @@ fn Office.commit(edit self, assignments: [Str], capacity: Int = 9, start: Night 
     Move { person: words[0], from: @floor.seats[words[0]], to }
   })
 
-  project = Project { moves, start, capacity: Capacity { usual: capacity } }
+  @book(Project { moves, start, capacity: Capacity { usual: capacity } })
+    .map(each => "{each.night} {each.move.person} {each.move.from.desk} {each.move.to.desk}")
+}
+
+fn Office.book(edit self, project: Project) -> List<Booking> {
   bookings = plan(project, @floor, @committed).bookings
   @committed.extend(bookings)
   @committed.sort_by(booking => booking.night)
@@ -34,7 +39,7 @@ fn Office.commit(edit self, assignments: [Str], capacity: Int = 9, start: Night 
   @floor = @original
   for booking in @committed { expect @floor.apply(booking.move) }
 
-  bookings.map(each => "{each.night} {each.move.person} {each.move.from.desk} {each.move.to.desk}")
+  bookings
 }
 
 test "a chain begins at its empty desk, and is split by the capacity" {
@@ -178,4 +183,99 @@ test "a cycle that lends a desk to another waits for a spare with no deadline" {
   expect office.commit(["eve s"], start: 2) == ["2 eve d2 s"]
   expect office.commit(["ann p2 phone", "bob p1 phone", "cy d1", "dee p3"])
     == ["2 cy p3 d2", "2 ann p1 p3", "2 bob p2 p1", "2 ann p3 p2", "2 dee d1 p3", "2 cy d2 d1"]
+}
+
+// ## Waiting
+//
+// These projects have more movers than they can use, so a move that waits needs another reason.
+
+// A project's bookings, with the moves that were committed before it and the seating after those.
+data Outcome { start: Night, floor: Floor, committed: List<Booking>, bookings: List<Booking> }
+
+fn Booking.uses_desk(self, desk: Name) -> Bool { @move.from.desk == desk or @move.to.desk == desk }
+
+// Whether committed moves keep the project from a desk until this night.
+fn Outcome.is_released_on(self, desk: Name, night: Night) -> Bool {
+  @committed.last_where(booking => booking.uses_desk(desk))?.night == night
+}
+
+// Whether the project moves a desk's own occupant out on this night.
+fn Outcome.is_vacated_on(self, desk: Name, night: Night) -> Bool {
+  @floor.occupants.has(desk)
+    and @bookings.first_where(booking => booking.move.from.desk == desk)?.night == night
+}
+
+// Returns the positions of each move to a spare desk, and of that person's move on from it.
+fn Outcome.stays(self) -> List<(Size, Size)> {
+  var stays = List<(Size, Size)>()
+  for first, booking in @bookings {
+    last = @bookings.find_last_where(each => each.move.person == booking.move.person) else first
+    if first < last { stays.push((first, last)) }
+  }
+
+  stays
+}
+
+// Returns chains and cycles of up to three people, for a few of the employees or for most.
+fn random_moves(floor: Floor, edit rng: Rng) -> List<Move> {
+  var people = floor.seats.keys(), empty = empty_desks(floor), moves = List<Move>()
+  rng.shuffle(edit people)
+  rng.shuffle(edit empty)
+  people.truncate(if rng.below(2) == 0 { 1 + rng.below(2) } else { people.size })
+  while not people.is_empty() {
+    group = people.split_off(max(0, people.size - 1 - rng.below(3)))
+    var desks = group[1..].map(person => floor.seats[person].desk)
+    is_chain = not empty.is_empty() and (group.size == 1 or rng.below(3) == 0)
+    desks.push(if is_chain { empty.remove(0) } else { floor.seats[group[0]].desk })
+    for i, person in group {
+      to = Seat { desk: desks[i], needs: floor.desks[desks[i]].filter(_ => rng.below(6) > 0) }
+      moves.push(Move { person, from: floor.seats[person], to })
+    }
+  }
+
+  moves.filter(move => move.from.desk != move.to.desk)
+}
+
+// Plans projects in random offices, and hands each that isn't refused to `check`.
+fn with_random_projects(seed: u64, check: fn(Outcome)) {
+  var rng = random.new(seed)
+  for _ in 0..5 {
+    people = 11 + rng.below(3)
+    desks = List.filled_by(14, i => {
+      items = ["-", "lamp", "phone", "lamp,phone"][rng.below(4)]
+      if i < people { "d{i} {items} p{i}" } else { "d{i} {items}" }
+    })
+
+    var office = Office(desks.map(desk => desk[..]))
+    for _ in 0..6 {
+      before = copy office
+      start = rng.below(20)
+      moves = random_moves(office.floor, edit rng)
+      bookings = office.book(Project { moves, start, capacity: Capacity { usual: 999 } }) catch _ {
+        continue
+      }
+
+      check(Outcome { start, floor: before.floor, committed: before.committed, bookings })
+    }
+  }
+}
+
+test "a cycle takes one night, and only waits for its spare, its members and its borrowers" (
+  seed: u64,
+) {
+  with_random_projects(seed, outcome => {
+    for (first, last) in outcome.stays() {
+      Booking { night, move, .. } = outcome.bookings[first]
+      expect outcome.bookings[last].night == night
+
+      // A gap may have gone to another cycle first.
+      is_in_gap = outcome.committed.any(each => each.uses_desk(move.to.desk) and each.night > night)
+      expect night == outcome.start
+        or is_in_gap
+        or outcome.is_vacated_on(move.to.desk, night)
+        or outcome.bookings[first..=last].any(
+          each => outcome.is_released_on(each.move.to.desk, night)
+        )
+    }
+  })
 }
