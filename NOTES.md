@@ -18,7 +18,7 @@
 - A project starts from the seating that the committed ones end with. So a person's new moves come after their committed ones, and nobody is assigned into a desk before the last committed move that uses it. Moves that depend on neither go ahead sooner.
 - There's no way to cancel a committed project. Commit another that moves people back.
 - If two projects assign the same person, the one that's committed later has the last word.
-- A chain's members move once. A cycle takes one extra move, for the member who waits at the spare, and doesn't begin until all its members are free of committed moves.
+- A chain's members move once. A cycle takes one extra move, for the member who waits at the spare, and doesn't begin until all its members are free of committed moves, and so are those of any cycle that borrows one of its desks.
 - A spare is an empty desk, or one that stands empty partway through one of the project's chains or other cycles. The one that's free soonest is preferred.
 - A desk that a committed project will fill is borrowed only if the whole cycle ends on an earlier night. Such gaps are handed out one cycle at a time, first to the cycles that have no other spare, and without trying other arrangements. A cycle in one lends no desk to another cycle.
 - A night that a project closes with a capacity of 0 is closed to that project alone.

@@ -106,5 +106,5 @@ Names are made of ASCII letters, digits and `-_.@`, begin with a letter or a dig
 ## The code
 - **main**, **talk**, **protocol** and **session** start the server, read requests and carry them out.
 - **directory**, **projects** and **cursors** are the three groups of commands. **state** has the stored tables.
-- **planner** makes the bookings. It uses **chains** to find chains and cycles, **loans** and **gaps** to find spare desks in a **catalog**, and **calendar** to find nights.
+- **planner** makes the bookings. It uses **chains** to find chains and cycles, **loans** and **gaps** to find spare desks in a **catalog**, **turns** to settle when each cycle begins, and **calendar** to find nights.
 - **seating** is the floor on which **safeguards** replays the moves. **timeline** and **sheet_keys** define the terms for claims, and src/proofs/ has the lemmas.

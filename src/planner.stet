@@ -11,6 +11,7 @@ import ./gaps { Gaps }
 import ./loans { Loan, Spare }
 import ./names { Name }
 import ./seating { Floor, Move }
+import ./turns { Turn }
 
 // `capacity` is what the move's project allows on that night.
 pub data Booking { night: Night, move: Move, capacity: MoveCount }
@@ -24,8 +25,9 @@ pub data Plan { bookings: List<Booking>, chains: Size, cycles: Size }
 // The members of each cycle that can't be broken.
 pub data NoSpare { cycles: List<List<Name>> }
 
-// A cycle's moves, beginning with the one to its spare and ending with the one back.
-type BrokenCycle = List<Move>
+// A cycle's moves, beginning with the one to its spare and ending with the one back. Nobody steps
+// aside before `ready`, when the rest can follow.
+data BrokenCycle { moves: List<Move>, ready: Night }
 
 type Schedule {
   start: Night,
@@ -51,9 +53,13 @@ spec fn are_all_movers(moves: [Move], run: [Move]) -> Bool {
   every move in run { is_mover(moves, move.person) }
 }
 
+spec fn are_movers_turns(moves: [Move], waiting: [Turn]) -> Bool {
+  every turn in waiting { are_all_movers(moves, turn.cycle) }
+}
+
 spec fn are_movers_cycles(moves: [Move], borrowers: Map<Name, List<BrokenCycle>>) -> Bool {
   every _, cycles in borrowers {
-    every cycle in cycles { are_all_movers(moves, cycle) }
+    every cycle in cycles { are_all_movers(moves, cycle.moves) }
   }
 }
 
@@ -127,7 +133,7 @@ pub fn plan(project: Project, floor: Floor, committed: [Booking]) -> Plan fails 
   tangle = chains.untangle(project.moves)
   spec whole = tangle
 
-  // Cycles take turns at a spare, so one that has to wait mustn't hold up one that's ready.
+  // The gaps are searched fastest in this order.
   cycles = tangle.cycles.sorted_by(cycle => schedule.ready_for_all(cycle))
   spares = schedule.spares(floor, tangle.chains)
   arranged = loans.arrange(floor.desks, cycles, spares)
@@ -137,14 +143,16 @@ pub fn plan(project: Project, floor: Floor, committed: [Booking]) -> Plan fails 
   prove every cycle in cycles { are_all_movers(project.moves, cycle) }
   done = schedule.use_gaps(Gaps(floor.desks, committed, project.start), cycles, arranged)
 
-  var borrowers = Map<Name, List<BrokenCycle>>(), stuck = List<List<Name>>()
+  var waiting = List<Turn>(), stuck = List<List<Name>>()
   for i, cycle in cycles {
-    invariant are_among(stuck, blocked) and are_movers_cycles(project.moves, borrowers)
+    invariant are_among(stuck, blocked) and are_movers_turns(project.moves, waiting)
 
     if done.has(i) { continue }
     match arranged[i] {
-      some(Loan { spare, member }) =>
-        borrowers.get_or_insert(spare.desk, []).push(loans.break_cycle(cycle, member, spare.desk))
+      some(loan) => {
+        night = max(loan.spare.ready, schedule.ready_for_all(cycle))
+        waiting.push(Turn { cycle, loan, night })
+      }
       none => {
         members = cycle.map(move => move.person).sorted()
         prove blocked.has(cycle) and are_members_of(members, cycle)
@@ -155,6 +163,8 @@ pub fn plan(project: Project, floor: Floor, committed: [Booking]) -> Plan fails 
 
   if not stuck.is_empty() { fail NoSpare { cycles: stuck.sorted() } }
 
+  turns.wait_for_borrowers(edit waiting)
+  var borrowers = line_up(waiting)
   heads = Map.of(tangle.chains, chain => (chain[0].to.desk, chain))
   prove every _, chain in heads { are_all_movers(project.moves, chain) }
   for desk in empty_desks(floor) {
@@ -168,6 +178,29 @@ pub fn plan(project: Project, floor: Floor, committed: [Booking]) -> Plan fails 
   prove every night: Night { moves_on(bookings, night) == moves_on(unsorted, night) }
   prove every booking in bookings { moves_on(bookings, booking.night) > 0 }
   Plan { bookings, chains: tangle.chains.size, cycles: cycles.size }
+}
+
+// Returns the cycles that borrow each desk. One that has to wait mustn't hold up one that's ready.
+fn line_up(waiting: [Turn]) -> Map<Name, List<BrokenCycle>> {
+  claim every moves: List<Move> {
+    if are_movers_turns(moves, waiting) { are_movers_cycles(moves, result) }
+  }
+
+  var borrowers = Map<Name, List<BrokenCycle>>()
+  for Turn { cycle, loan, night } in waiting.sorted_by(turn => turn.night) {
+    invariant every moves: List<Move> {
+      if are_movers_turns(moves, waiting) { are_movers_cycles(moves, borrowers) }
+    }
+
+    broken = BrokenCycle {
+      moves: loans.break_cycle(cycle, loan.member, loan.spare.desk),
+      ready: night,
+    }
+
+    borrowers.get_or_insert(loan.spare.desk, []).push(broken)
+  }
+
+  borrowers
 }
 
 fn empty_desks(floor: Floor) -> List<Name> {
@@ -321,9 +354,7 @@ fn Schedule.run(
     invariant every step in steps { is_mover(@moves, step.move.person) }
 
     for cycle in reverse (borrowers.swap_remove(emptied) else []) {
-      // Nobody steps aside until the whole cycle can follow.
-      ready = @ready_for_all(cycle)
-      for move in reverse cycle { steps.push(Step { move, ready }) }
+      for move in reverse cycle.moves { steps.push(Step { move, ready: cycle.ready }) }
     }
 
     step = steps.pop() else return
