@@ -120,6 +120,13 @@ test "a cycle that lends a desk waits for its borrower before it begins, and let
   ]
 }
 
+test "a cycle that has to wait doesn't hold up a chain, if another spare will do as well" {
+  var office = Office(["d1 - ann", "d2 - bob", "d3 - cy", "s1 -", "s2 -"])
+  expect office.commit(["bob s1"], start: 5) == ["5 bob d2 s1"]
+  expect office.commit(["ann s1", "bob d1", "cy s2"])
+    == ["1 cy d3 s2", "5 ann d1 d3", "5 bob s1 d1", "5 ann d3 s1"]
+}
+
 test "a cycle borrows a desk before a committed project needs it, if it's done in time" {
   var office = Office(["d1 - ann", "d2 - bob", "d3 - cy", "s -"])
   expect office.commit(["cy s"], start: 4) == ["4 cy d3 s"]
