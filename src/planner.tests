@@ -208,8 +208,8 @@ fn Outcome.is_released_on(self, desk: Name, night: Night) -> Bool {
 
 // Whether the project moves a desk's own occupant out on this night.
 fn Outcome.is_vacated_on(self, desk: Name, night: Night) -> Bool {
-  @floor.occupants.has(desk)
-    and @bookings.first_where(booking => booking.move.from.desk == desk)?.night == night
+  occupant = @floor.occupants.get(desk) else return false
+  @bookings.first_where(booking => booking.move.person == occupant)?.night == night
 }
 
 // Returns the positions of each move to a spare desk, and of that person's move on from it.
@@ -283,6 +283,46 @@ test "a cycle takes one night, and only waits for its spare, its members and its
         or outcome.bookings[first..=last].any(
           each => outcome.is_released_on(each.move.to.desk, night)
         )
+    }
+  })
+}
+
+// Whether a desk is empty when a night's sheet is done, and no committed move uses it later.
+fn Outcome.is_idle_on(self, desk: Name, night: Night) -> Bool {
+  if @committed.any(booking => booking.uses_desk(desk) and booking.night > night) { return false }
+  match @bookings.last_where(booking => booking.uses_desk(desk) and booking.night <= night) {
+    some(booking) => booking.move.from.desk == desk
+    none => not @floor.occupants.has(desk)
+  }
+}
+
+// Whether some member of the cycle that makes this stay could have waited at an idle desk.
+fn Outcome.had_another_spare(self, first: Size, last: Size) -> Bool {
+  night = @bookings[first].night
+  borrowers = @stays().filter(stay => first < stay.0 and stay.1 < last)
+  any i in first..=last {
+    not borrowers.any(stay => stay.0 <= i <= stay.1) and @floor.desks.any((desk, items) => {
+      @is_idle_on(desk, night) and seating.suits(items, @bookings[i].move.to.needs)
+    })
+  }
+}
+
+test "a chain only waits for a cycle that has no other spare on that night" (seed: u64) {
+  with_random_projects(seed, outcome => {
+    stays = outcome.stays()
+    for i, Booking { night, move, .. } in outcome.bookings {
+      is_in_cycle = stays.any(stay => stay.0 <= i <= stay.1)
+      is_on_time = night == outcome.start
+        or outcome.is_released_on(move.from.desk, night)
+        or outcome.is_released_on(move.to.desk, night)
+        or outcome.is_vacated_on(move.to.desk, night)
+      if is_in_cycle or is_on_time { continue }
+
+      expect stays.any(((first, last)) => {
+        outcome.bookings[first].move.to.desk == move.to.desk
+          and outcome.bookings[first].night == night
+          and not outcome.had_another_spare(first, last)
+      })
     }
   })
 }
