@@ -20,6 +20,7 @@
 - If two projects assign the same person, the one that's committed later has the last word.
 - A chain's members move once. A cycle takes one extra move, for the member who waits at the spare, and doesn't begin until all its members are free of committed moves, and so are those of any cycle that borrows one of its desks.
 - A spare is an empty desk, or one that stands empty partway through one of the project's chains or other cycles. The one that's free soonest is preferred.
+- A chain waits for a cycle that borrows one of its desks, but only if no other suitable spare is idle on the night that the cycle can begin. A gap between committed moves doesn't count for that.
 - A desk that a committed project will fill is borrowed only if the whole cycle ends on an earlier night. Such gaps are handed out one cycle at a time, first to the cycles that have no other spare, and without trying other arrangements. A cycle in one lends no desk to another cycle.
 - A night that a project closes with a capacity of 0 is closed to that project alone.
 - Someone who's assigned to the desk they have isn't moved. Their new needs begin at once, or when they reach that desk.

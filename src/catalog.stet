@@ -137,6 +137,10 @@ pub fn Catalog.find(self, needs: Equipment, end: Size, accept: fn(Size) -> Bool)
     }
 
     while suitable != 0 {
+      invariant every index in block * 64..min(block * 64 + 64, end) {
+        has_bit(suitable, index % 64) or not (@offers(index, needs) and accept(index))
+      }
+
       index = block * 64 + suitable.trailing_zeros()
       if index >= end { return none }
       if accept(index) { return index }

@@ -164,6 +164,7 @@ pub fn plan(project: Project, floor: Floor, committed: [Booking]) -> Plan fails 
   if not stuck.is_empty() { fail NoSpare { cycles: stuck.sorted() } }
 
   turns.wait_for_borrowers(edit waiting)
+  turns.prefer_idle_spares(edit waiting, floor.desks, spares, tangle.chains)
   var borrowers = line_up(waiting)
   heads = Map.of(tangle.chains, chain => (chain[0].to.desk, chain))
   prove every _, chain in heads { are_all_movers(project.moves, chain) }

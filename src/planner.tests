@@ -127,6 +127,34 @@ test "a cycle that has to wait doesn't hold up a chain, if another spare will do
     == ["1 cy d3 s2", "5 ann d1 d3", "5 bob s1 d1", "5 ann d3 s1"]
 }
 
+test "a cycle doesn't wait behind a chain that another cycle has to hold up" {
+  var office = Office([
+    "p1 phone ann", "d1 - bob", "p2 phone", "p3 phone", "l1 lamp cy", "l2 lamp dee", "l3 lamp eve",
+    "l4 lamp",
+  ])
+
+  expect office.commit(["bob p2"], start: 9) == ["9 bob d1 p2"]
+  expect office.commit(["eve l4"], start: 5) == ["5 eve l3 l4"]
+  expect office.commit(["ann p2 phone", "bob p1 phone", "cy p3", "dee l4 lamp", "eve l2 lamp"]) == [
+    "5 dee l2 l3", "5 eve l4 l2", "5 dee l3 l4", "9 ann p1 p3", "9 bob p2 p1", "9 ann p3 p2",
+    "9 cy l1 p3",
+  ]
+}
+
+test "a cycle waits for its borrower's borrower too" {
+  var office = Office([
+    "d1 - ann", "l1 lamp bob", "l2 lamp cy", "l3 lamp,phone dee", "p1 phone eve", "d2 - fay",
+    "p2 phone", "s -",
+  ])
+
+  expect office.commit(["fay p2"], capacity: 10, start: 5) == ["5 fay d2 p2"]
+  swaps = ["ann l1", "bob d1", "cy l3 lamp", "dee l2 lamp", "eve p2 phone", "fay p1 phone"]
+  expect office.commit(swaps, capacity: 10) == [
+    "5 ann d1 s", "5 bob l1 d1", "5 cy l2 l1", "5 dee l3 l2", "5 eve p1 l3", "5 fay p2 p1",
+    "5 eve l3 p2", "5 cy l1 l3", "5 ann s l1",
+  ]
+}
+
 test "a cycle borrows a desk before a committed project needs it, if it's done in time" {
   var office = Office(["d1 - ann", "d2 - bob", "d3 - cy", "s -"])
   expect office.commit(["cy s"], start: 4) == ["4 cy d3 s"]
