@@ -106,3 +106,21 @@ test "the past and the committed moves stay as they are" {
     _ = state.sheets.update((january(7), 1), entry => { entry.move.from.needs = [] })
   })
 }
+
+test "nobody changes desks without a move on a sheet" {
+  expect not is_allowed(office(), state => state.seats.put("bob", seat("d3")))
+
+  // Bob's moves join up and end at his final seat, but they don't begin where he is.
+  expect not is_allowed(office(), state => {
+    state.seats.put("bob", seat("d3"))
+    book(edit state, 8, "bob", "d4")
+  })
+
+  expect not is_allowed(office(), state => {
+    state.seats.put("bob", seat("d3"))
+    book(edit state, 8, "bob", "d2")
+  })
+
+  // New needs at the same desk take no move.
+  expect is_allowed(office(), state => state.seats.put("bob", seat("d2", ["phone"])))
+}
