@@ -103,6 +103,11 @@ pub State is saved_state.Stored {
       // **Only valid States are saved,** whatever the planner does. This relies on the guard above
       // to refuse a change unless `can_be_made`, which state.tests checks.
       proved require if timeline.is_valid(before) and can_be_made { timeline.is_valid(after) }
+
+      // **Only the movers change anyone's desk,** so a plan can't leave out a move.
+      proved require if timeline.is_valid(before) and can_be_made {
+        timeline.keeps_this_morning(before, after)
+      }
     }
   }
 }

@@ -206,6 +206,18 @@ pub spec fn keeps_sheets(before: State, after: State) -> Bool {
   }
 }
 
+// Everyone who's an employee in both has the same desk this morning, so it takes a move on a sheet
+// to get them to another.
+pub spec fn keeps_this_morning(before: State, after: State) -> Bool {
+  every person: Name { keeps_desk(before, after, person) }
+}
+
+pub spec fn keeps_desk(before: State, after: State, person: Name) -> Bool {
+  was = seat_at(before, person, morning_of(after.today)) else return true
+  now = seat_at(after, person, morning_of(after.today)) else return true
+  now.desk == was.desk
+}
+
 // ## What a planner can rely on
 
 // **One suitable desk each, and none shared,** on every morning from today's on.
