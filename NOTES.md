@@ -10,7 +10,7 @@
 1. Every morning, every employee has exactly one desk, and it has the equipment that they need.
 2. No desk ever has two occupants: it's emptied before anyone moves into it.
 3. No night has more moves than the movers can make.
-4. A project ends with everyone at the desk that the planner gave them, and nobody else is moved.
+4. A project ends with everyone at the desk that the planner gave them, and nobody else is moved. Nobody changes desks without a move on a sheet.
 5. A cycle with no usable spare desk is refused, with its members named, and a refusal changes nothing.
 6. A confirmed project is never lost or half saved, and a later project never changes its moves.
 

@@ -80,11 +80,12 @@ Names are made of ASCII letters, digits and `-_.@`, begin with a letter or a dig
 **Limits.** There's room for 50,000 desks, 200,000 moves and 20,000 projects. A transaction has up to 20,000 assignments and 5,000 exceptions, a session 16 cursors, and a fetch 1,000 rows. A name has up to 64 bytes, a list 16 items of 32 bytes, and a line 4,096 bytes. A capacity is at most a million. At these limits a commit takes up to about 4 seconds, during which other writes wait, and the server uses about 700 MB.
 
 ## What's proved, checked and tested
-**Checked on every change,** and nothing is saved if a check fails (src/safeguards.stet). If the change touches a pending move, or a person or desk that has one, all the pending moves are replayed, and each night's are counted. That's what makes a plan safe, since the planner isn't proved to put its moves in an order that works. `PLAN` and `PREVIEW` save nothing, so they don't get this check.
+**Checked on every change,** and nothing is saved if a check fails (src/safeguards.stet). If the change touches a pending move, or a person or desk that has one, all the pending moves are replayed, and each night's are counted. Everyone also has to keep the desk that they have this morning. That's what makes a plan safe, since the planner isn't proved to book every move, or to put them in an order that works. `PLAN` and `PREVIEW` save nothing, so they don't get this check.
 
 **Proved of the saved data** (src/timeline.stet). A new store follows these rules, and so does every change that passes the check, whether the replay ran or was skipped:
 - From this morning on, before and after every line of every sheet, each employee has exactly one desk, it has all that they need, and nobody shares it. Every move goes to a desk that's already empty.
 - No night from tonight on has more moves than any of its projects allows.
+- A change leaves every remaining employee at the desk that they have this morning, so it takes a move on a sheet to get anyone to another.
 
 **Proved of the directory.** In such data, `State.seat_on` gives every employee a suitable desk of their own on each morning from today's on. Between two mornings, a person goes where their last move in between takes them, or else stays put, and they end at their final seat. `State.occupant_on` gives just the person who's at that desk on that morning. `WHERE` and the cursors read those two, but paging and printing the answers are only tested.
 

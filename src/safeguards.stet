@@ -40,6 +40,38 @@ fn changed_names<V: Copy + Owned + Equal, By: store.Indexes<Name, V>>(
   changed
 }
 
+// Returns everyone who has a pending move that was added, changed or dropped.
+fn changed_movers(before: State, after: State) -> Set<Name> {
+  claim if is_draft_of(after, before) {
+    every key: EntryKey {
+      key.0 < after.today
+        or after.sheets.row(key) == before.sheets.row(key)
+        or (is_among(result, before.sheets.row(key)) and is_among(result, after.sheets.row(key)))
+    }
+  }
+
+  var movers = Set<Name>()
+  _ = after.sheets.all_changes(before.sheets, ((night, _), was, now) => {
+    if night >= after.today {
+      if was is some(entry) { _ = movers.add(entry.move.person) }
+      if now is some(entry) { _ = movers.add(entry.move.person) }
+    }
+
+    true
+  })
+
+  has_all = after.sheets.all_changes(before.sheets, ((night, _), was, now) => {
+    night < after.today or (is_among(movers, was) and is_among(movers, now))
+  })
+
+  if not has_all { panic("a change was missed") }
+  movers
+}
+
+fn is_among(people: Set<Name>, line: Entry?) -> Bool {
+  line is not some(entry) or people.has(entry.move.person)
+}
+
 // This and `seats_are_unshared` cover the final seating. `moves_can_be_made` covers the ones before
 // it.
 pub fn seats_are_suitable(before: State, after: State) -> Bool {
@@ -82,6 +114,26 @@ pub fn sheets_are_kept(before: State, after: State) -> Bool {
       amended == new_entry
     }
   })
+}
+
+// The replay begins from the new State's own morning, so it can't tell that a move was left out.
+pub fn this_morning_is_kept(before: State, after: State) -> Bool {
+  claim if result and is_draft_of(after, before) and sheet_keys.read_back() {
+    timeline.keeps_this_morning(before, after)
+  }
+
+  reseated = changed_names(before.seats, after.seats)
+  movers = changed_movers(before, after)
+  reseated.all(person => keeps_desk(before, after, person))
+    and movers.all(person => reseated.has(person) or keeps_desk(before, after, person))
+}
+
+fn keeps_desk(before: State, after: State, person: Name) -> Bool {
+  claim if sheet_keys.read_back() { result == timeline.keeps_desk(before, after, person) }
+
+  was = before.seat_on(person, after.today) else return true
+  now = after.seat_on(person, after.today) else return true
+  now.desk == was.desk
 }
 
 // Replaying the moves visits the whole office, so it's skipped for a change that touches no pending

@@ -94,6 +94,8 @@ pub State is saved_state.Stored {
     tx.guard_rule("a committed move stays as it is", safeguards.sheets_are_kept(before, after))
     can_be_made = safeguards.moves_can_be_made(before, after)
     tx.guard_rule("every pending move can be made", can_be_made)
+    desks_are_kept = safeguards.this_morning_is_kept(before, after)
+    tx.guard_rule("nobody changes desks without a move", desks_are_kept)
 
     if not tx.skips_proof {
       // No command touches a committed move, or gives anyone an unsuitable or a shared final desk.
@@ -104,8 +106,9 @@ pub State is saved_state.Stored {
       // to refuse a change unless `can_be_made`, which state.tests checks.
       proved require if timeline.is_valid(before) and can_be_made { timeline.is_valid(after) }
 
-      // **Only the movers change anyone's desk,** so a plan can't leave out a move.
-      proved require if timeline.is_valid(before) and can_be_made {
+      // **Only the movers change anyone's desk,** so a plan can't leave out a move. This relies on
+      // its guard in the same way.
+      proved require if timeline.is_valid(before) and desks_are_kept {
         timeline.keeps_this_morning(before, after)
       }
     }

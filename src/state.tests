@@ -51,8 +51,9 @@ test "no final desk is shared" {
   expect not is_allowed(office(), state => state.seats.put("cy", seat("d2")))
   expect not is_allowed(office(), state => state.seats.put("bob", seat("d1")))
   expect is_allowed(office(), state => {
-    state.seats.put("bob", seat("d1"))
-    state.seats.put("ann", seat("d2"))
+    book(edit state, 8, "bob", "d3")
+    book(edit state, 8, "ann", "d2")
+    book(edit state, 8, "bob", "d1")
   })
 }
 
@@ -102,6 +103,11 @@ test "the past and the committed moves stay as they are" {
   expect not is_allowed(office(), state => { state.today = january(6) })
   expect not is_allowed(office(), state => book(edit state, 6, "bob", "d3"))
   expect not is_allowed(moving_office(), state => state.sheets.remove((january(7), 1)))
+  expect not is_allowed(moving_office(), state => {
+    state.sheets.remove((january(9), 1))
+    state.seats.put("ann", seat("d3", ["phone"]))
+  })
+
   expect not is_allowed(moving_office(), state => {
     _ = state.sheets.update((january(7), 1), entry => { entry.move.from.needs = [] })
   })
