@@ -77,7 +77,7 @@ Names are made of ASCII letters, digits and `-_.@`, begin with a letter or a dig
 
 **Errors.** `ERR cycle ann,bob cy,dee,eve` names the members of each cycle that has no usable spare, and src/refusal.stet explains the other refusals. `ERR unsaved` means that a write couldn't be saved. After `ERR uncertain`, or no reply, it may have been. It's safe to commit the project again under the same name, since that gives `ERR exists` if it was saved.
 
-**Limits.** There's room for 50,000 desks, 200,000 moves and 20,000 projects. A transaction has up to 20,000 assignments and 5,000 exceptions, a session 16 cursors, and a fetch 1,000 rows. A name has up to 64 bytes, a list 16 items of 32 bytes, and a line 4,096 bytes. A capacity is at most a million. At these limits a commit takes up to about 4 seconds, during which other writes wait, and the server uses about 700 MB.
+**Limits.** There's room for 50,000 desks, 200,000 moves and 20,000 projects. A transaction has up to 20,000 assignments and 5,000 exceptions, a session 16 cursors, and a fetch 1,000 rows. A name has up to 64 bytes, a list 16 items of 32 bytes, and a line 4,096 bytes. A capacity is at most a million. At these limits a commit takes about 5 seconds, during which other writes wait. A project that's contrived to make spares hard to find can take far longer: 10,000 swaps that each borrow from the one before, with 15 needs a person, take 40 seconds. The server uses about 700 MB, or 1.4 GB if everyone has the longest list of needs, and each open preview of a large project adds tens of megabytes.
 
 ## What's proved, checked and tested
 **Checked on every change,** and nothing is saved if a check fails (src/safeguards.stet). If the change touches a pending move, or a person or desk that has one, all the pending moves are replayed, and each night's are counted. Everyone also has to keep the desk that they have this morning. That's what makes a plan safe, since the planner isn't proved to book every move, or to put them in an order that works. `PLAN` and `PREVIEW` save nothing, so they don't get this check.
@@ -97,12 +97,12 @@ Names are made of ASCII letters, digits and `-_.@`, begin with a letter or a dig
 
 **Proved of the planner:**
 - It's told of every pending move on the stored sheets. On each night that it uses, its moves and those together are within its own capacity and theirs. The calendar books a move on the first night with room, from the night that it's asked for.
-- Every move is in exactly one chain or cycle. A cycle's loan from `loans.arrange` suits the member who waits there, and each of a broken cycle's moves after the first fills the desk that the one before it emptied.
+- Every move is in exactly one chain or cycle. Apart from a gap, a borrowed desk is chosen to suit the member who waits there, and each of a broken cycle's moves after the first fills the desk that the one before it emptied.
 - A refusal for lack of a spare names whole cycles of the project. No member suits any desk that's empty after the committed moves, or that the project's other moves would empty, apart from the desks of cycles that are stuck in the same way. So only a gap between committed moves could have helped. Whether one does (src/gaps.stet) is only tested.
 
 **What the proofs assume.** They're about calls that return, so they don't rule out a panic, and they take the store's own claims on trust. Those about the saved data, the directory and the commands also need a sheet's key to read back from an index as itself. The prover can't show that for a key with a date in it, so it's tested (src/sheet_keys.stet). Nothing checks the rules again when the data is loaded.
 
-**Only tested:** that the checks and the planner accept a project that can be done, that a refusal leaves out no stuck cycle, the gaps, which spare is preferred, the cursors, the protocol, that a refusal changes nothing, and that a confirmed project survives a crash. src/model.tests compares random small offices with an independent model. It judges their refusals by an exhaustive search, and by trying each stuck cycle in every gap. src/state.tests breaks each check on purpose, src/main.tests covers races and disk faults, and the scripts in test/ run the built server at its largest sizes.
+**Only tested:** that the checks and the planner accept a project that can be done, that a refusal leaves out no stuck cycle, the gaps, which spare is preferred and how long a move waits for it, the words `temporary` and `final`, a project's counts and dates, the cursors, the protocol, that a refusal changes nothing, and that a confirmed project survives a crash. src/model.tests compares random small offices with an independent model. It judges their refusals by an exhaustive search, and by trying each stuck cycle in every gap. src/planner.tests looks for needless waits in random offices. src/state.tests breaks each check on purpose, src/main.tests covers races and disk faults, and the scripts in test/ run the built server at its largest sizes.
 
 ## The code
 - **main**, **talk**, **protocol** and **session** start the server, read requests and carry them out.
