@@ -102,10 +102,14 @@ pub fn seats_are_unshared(before: State, after: State) -> Bool {
 }
 
 // No move is added to the past, and one is only dropped if it's very old or its person has left.
-// Nothing in it changes, apart from what they'll need when they arrive.
+// Nothing in it changes, apart from what they'll need when they arrive. But a project that's being
+// canceled or amended may drop or replace its own pending moves.
 pub fn sheets_are_kept(before: State, after: State) -> Bool {
+  revised = after.revised_since(before)
   after.sheets.all_changes(before.sheets, ((night, _), was, now) => match (was, now) {
     (none, _) => night >= after.today
+    (some(entry), _) if night >= after.today and revised == entry.project =>
+      now is none or now?.project == revised
     (some(entry), none) => night < after.oldest_night()
       or (night >= after.today and not after.seats.has(entry.move.person))
     (some(old_entry), some(new_entry)) => {

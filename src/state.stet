@@ -78,6 +78,11 @@ pub type State {
     store.Table(max_rows: max_entries),
 
   pub projects: store.Table<Name, Summary> = store.Table(max_rows: max_projects),
+
+  // How many times a project has been canceled or amended, and which was the latest. That's how
+  // `rules` knows whose pending moves a change may drop.
+  pub revisions: Int = 0,
+  pub last_revised: Name? = none,
 }
 
 pub State is store.Tables
@@ -98,7 +103,8 @@ pub State is saved_state.Stored {
     tx.guard_rule("nobody changes desks without a move", desks_are_kept)
 
     if not tx.skips_proof {
-      // No command touches a committed move, or gives anyone an unsuitable or a shared final desk.
+      // No command touches a committed move, unless it cancels or amends that move's project, or
+      // gives anyone an unsuitable or a shared final desk.
       proved require if timeline.is_valid(before) { timeline.keeps_sheets(before, after) }
       proved require if timeline.is_valid(before) { timeline.final_seating_works(after) }
 
@@ -306,4 +312,17 @@ pub fn State.add_entry(edit self, night: Date, take entry: Entry) {
   if @sheets.size() >= max_entries { fail Refusal(:full, "moves") }
   last = @sheets.all().under(night).reversed().limit(1).keys().first()
   @sheets.insert((night, (last?.1 else 0) + 1), entry)
+}
+
+// ## Revisions
+
+// Says that this change cancels or amends a project.
+pub fn State.revise(edit self, project: Name) {
+  @revisions += 1
+  @last_revised = project
+}
+
+// Returns the project that the change from `before` canceled or amended, if it did.
+pub fn State.revised_since(self, before: State) -> Name? {
+  if @revisions == before.revisions { none } else { @last_revised }
 }

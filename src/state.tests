@@ -130,3 +130,44 @@ test "nobody changes desks without a move on a sheet" {
   // New needs at the same desk take no move.
   expect is_allowed(office(), state => state.seats.put("bob", seat("d2", ["phone"])))
 }
+
+// Takes back Ann's second move.
+fn stop_at_d3(edit state: State) {
+  state.sheets.remove((january(9), 1))
+  state.seats.put("ann", seat("d3", ["phone"]))
+}
+
+test "a pending move is only dropped or replaced by a change that revises its project" {
+  for (project, may_drop) in [("p", true), ("q", false)] {
+    expect may_drop == is_allowed(moving_office(), state => {
+      state.revise(project)
+      stop_at_d3(edit state)
+    })
+
+    expect may_drop == is_allowed(moving_office(), state => {
+      state.revise(project)
+      stop_at_d3(edit state)
+      book(edit state, 9, "ann", "d1")
+    })
+  }
+
+  var revised_earlier = moving_office()
+  revised_earlier.revise("p")
+  expect not is_allowed(revised_earlier, state => stop_at_d3(edit state))
+}
+
+test "a revision can't drop a made move, or leave a move that can't be made" {
+  var later = moving_office()
+  later.advance_to(january(8))
+  expect not is_allowed(later, state => {
+    state.revise("p")
+    state.sheets.remove((january(7), 1))
+  })
+
+  book(edit later, 10, "bob", "d3")
+  book(edit later, 11, "bob", "d1")
+  expect not is_allowed(later, state => {
+    state.revise("p")
+    stop_at_d3(edit state)
+  })
+}
