@@ -326,6 +326,129 @@ test "a cursor's commands are checked" {
   })
 }
 
+// ## Canceling
+
+// Stages a project from "person desk" pairs, and commits it.
+fn commit(project: Str, assignments: [Str], capacity: Int, start: Str) {
+  run("a", ["BEGIN {project}", "CAPACITY {capacity}", "START {start}"])
+  for assignment in assignments { run("a", ["ASSIGN {assignment}"]) }
+
+  expect send("a", "COMMIT").starts_with("OK moves=")
+}
+
+// Returns all the rows of a listing.
+fn rows(listing: Str, connection: Str = "a", verb: Str = "OPEN") -> List<Text> {
+  run(connection, ["{verb} rows {listing}"])
+  reply = send(connection, "FETCH rows 1000")
+  run(connection, ["CLOSE rows"])
+  reply.lines()[1..].map(line => "{line}")
+}
+
+fn go_to(date: Str) {
+  move_clock((Date.parse(date) else panic("a bad date")).start_of_day() + 3h - Clock.now())
+}
+
+fn restart() {
+  power_loss()
+  start([])
+  close("a")
+  sign_in("a")
+}
+
+// The office of the ticket's cases 1 to 6.
+fn with_seven_desks(scenario: fn()) {
+  with_office(() => {
+    run("a", ["DESK d4 standing", "DESK d5", "DESK d6 standing", "DESK x", "HIRE dee d5"])
+    scenario()
+  })
+}
+
+// That of its cases 7 and 8. Ann has moved to x, and Bob is to move to d1 tonight.
+fn with_swaps_begun(scenario: fn()) {
+  with_office(() => {
+    run("a", ["DESK d4", "DESK x", "HIRE dee d4"])
+    commit("swaps", ["ann d2", "bob d1", "cy d4", "dee d3"], 1, "2040-03-05")
+    go_to("2040-03-06")
+    scenario()
+  })
+}
+
+test "a project is canceled after those that depend on it, and then its name and desks are free" {
+  with_seven_desks(() => {
+    commit("spring", ["cy d4 standing", "ann x"], 1, "2040-04-02")
+    commit("zed", ["cy d6"], 5, "2040-06-04")
+    commit("fall", ["dee d1"], 5, "2040-09-03")
+    converse("a", [
+      ("CANCEL spring", "ERR depends fall,zed"),
+      ("CANCEL zed", "OK dropped=1 kept=0"),
+      ("WHERE cy 2041-01-01", "OK d4 standing"),
+      ("CANCEL fall", "OK dropped=1 kept=0"),
+      ("CANCEL spring", "OK dropped=2 kept=0"),
+    ])
+
+    restart()
+    expect rows("PROJECTS").is_empty()
+    converse("a", [
+      ("WHERE cy 2041-01-01", "OK d3 -"),
+      ("RETIRE x", "OK"),
+      ("CANCEL spring", "ERR unknown project spring"),
+      ("CANCEL", "ERR usage CANCEL project"),
+      ("BEGIN spring", "OK"),
+    ])
+  })
+}
+
+test "dropped moves free their night, and other lines and open cursors stay as they were" {
+  with_seven_desks(() => {
+    commit("spring", ["ann d4"], 2, "2040-03-05")
+    commit("b", ["bob d6"], 5, "2040-03-05")
+    converse("a", [
+      ("OPEN c SHEET 2040-03-05", "OK"),
+      ("BEGIN c", "OK"),
+      ("CANCEL spring", "OK dropped=1 kept=0"),
+      ("ROLLBACK", "OK"),
+      ("FETCH c 1", "OK 1; 2040-03-05 1 ann d1 d4 final spring"),
+    ])
+
+    expect rows("SHEET 2040-03-05") == ["2040-03-05 2 bob d2 d6 final b"]
+    commit("c", ["cy d4", "dee d3"], 5, "2040-03-05")
+    expect rows("SHEET 2040-03-05")[1..]
+      == ["2040-03-05 3 cy d3 d4 final c", "2040-03-05 4 dee d5 d3 final c"]
+  })
+}
+
+test "CANCEL lets a cycle that has begun finish" {
+  with_swaps_begun(() => {
+    converse("a", [("CANCEL swaps", "OK dropped=3 kept=2")])
+    expect rows("SHEET 2040-03-06 2041-01-01")
+      == ["2040-03-06 1 bob d2 d1 final swaps", "2040-03-07 1 ann x d2 final swaps"]
+    expect rows("DIRECTORY 2041-01-01") == ["ann d2 -", "bob d1 -", "cy d3 -", "dee d4 -"]
+    expect rows("PROJECTS") == ["swaps moves=3 chains=0 cycles=2 first=2040-03-05 last=2040-03-07"]
+    converse("a", [("CANCEL swaps", "OK dropped=0 kept=2")])
+    go_to("2040-03-08")
+    converse("a", [("CANCEL swaps", "ERR finished swaps")])
+  })
+}
+
+test "CANCEL keeps nothing for someone who has left their temporary desk by leaving" {
+  with_swaps_begun(() => {
+    converse("a", [("LEAVE ann", "OK"), ("CANCEL swaps", "OK dropped=4 kept=0")])
+    expect rows("PROJECTS") == ["swaps moves=1 chains=0 cycles=2 first=2040-03-05 last=2040-03-05"]
+  })
+}
+
+test "needs that began without a move outlast their project" {
+  with_seven_desks(() => {
+    run("a", ["DESK d1 phone"])
+    commit("p", ["ann d1 phone", "bob d4 standing"], 1, "2040-03-05")
+    converse("a", [
+      ("CANCEL p", "OK dropped=1 kept=0"),
+      ("WHERE ann 2041-01-01", "OK d1 phone"),
+      ("WHERE bob 2041-01-01", "OK d2 -"),
+    ])
+  })
+}
+
 // ## Races and failures
 
 test "when two planners commit at once, they take turns at the spare and the movers" {
@@ -379,5 +502,37 @@ test "whatever fails, a project is saved whole or not at all, and a confirmed on
     was_saved = found == "OK s -\nOK d2 -\nOK d1 -\nERR exists project swap"
     was_dropped = found == "OK d1 -\nOK d1 -\nOK d2 -\nOK"
     expect (was_saved and reply != "ERR unsaved") or (was_dropped and reply != swap_summary)
+  })
+}
+
+test "when a project is canceled as another comes to depend on it, only one succeeds" {
+  with_office(() => {
+    run("a", ["DESK s"])
+    commit("p", ["ann s"], 1, "2040-03-05")
+    sign_in("b")
+    run("b", ["BEGIN q", "ASSIGN bob d1", "CAPACITY 1"])
+    requests = [("a", "CANCEL p"), ("b", "COMMIT")]
+    replies = simulate(only: [], () => tasks.map(requests, ((name, line)) => send(name, line)))
+    expect replies == ["OK dropped=1 kept=0", "ERR occupied d1 ann"]
+      or replies
+        == ["ERR depends q", "OK moves=1 chains=1 cycles=0 first=2040-03-06 last=2040-03-06"]
+  })
+}
+
+test "whatever fails, a cancellation is saved whole or not at all, and a confirmed one is kept" {
+  with_office(() => {
+    run("a", ["DESK s"])
+    stage_swap("a")
+    expect send("a", "COMMIT") == swap_summary
+    reply = simulate(() => send("a", "CANCEL swap"))
+    power_loss()
+    start([])
+
+    sign_in("b")
+    found =
+      send("b", "WHERE ann 2027-01-09\nWHERE ann 2027-01-10\nWHERE bob 2027-01-10\nBEGIN swap")
+    was_saved = found == "OK d1 -\nOK d1 -\nOK d2 -\nOK"
+    was_lost = found == "OK s -\nOK d2 -\nOK d1 -\nERR exists project swap"
+    expect (was_saved and reply != "ERR unsaved") or (was_lost and reply != "OK dropped=3 kept=0")
   })
 }

@@ -17,6 +17,7 @@ pub type Request =
   | plan
   | commit
   | rollback
+  | cancel(project: Name)
   | open(cursor: Name, listing: Listing)
   | preview(cursor: Name, listing: Listing)
   | fetch(cursor: Name, count: PageSize)
@@ -37,6 +38,7 @@ const usages: List<Text> = [
   "PLAN",
   "COMMIT",
   "ROLLBACK",
+  "CANCEL project",
   "OPEN cursor listing",
   "PREVIEW cursor listing",
   "FETCH cursor count",
@@ -76,6 +78,7 @@ pub fn parse(line: [u8]) -> Request {
     ("PLAN", []) => :plan
     ("COMMIT", []) => :commit
     ("ROLLBACK", []) => :rollback
+    ("CANCEL", [project]) => :cancel(name(project))
     ("OPEN", [cursor, _, ..]) => :open(name(cursor), listing(words[2], words[3..]))
     ("PREVIEW", [cursor, _, ..]) => :preview(name(cursor), listing(words[2], words[3..]))
     ("FETCH", [cursor, count]) =>

@@ -11,6 +11,7 @@ import ./names { Name }
 import ./projects { Draft }
 import ./protocol { Request }
 import ./refusal { Refusal }
+import ./revisions
 import ./state { database, State, Summary }
 
 const max_cursors = 16
@@ -44,6 +45,10 @@ pub fn Session.respond(edit self, request: Request) -> Text {
       return "OK {summary.text()}"
     }
     :rollback => _ = @draft.take() else fail no_transaction()
+    :cancel(project) => {
+      done = change(@zone, state => revisions.cancel(edit state, project))
+      return "OK dropped={done.dropped} kept={done.kept}"
+    }
     :open(name, listing) => {
       @check_room_for_cursor(name)
       @cursors[name] = Cursor(@snapshot(), listing)

@@ -29,7 +29,7 @@ pub data Entry { move: Move, stay: Stay, project: Name, capacity: MoveCount }
 // A night, and a line number from 1. Moves are made in the order of these keys.
 pub type EntryKey = (Date, Int)
 
-// A project as it was committed. It has no first or last night if it has no moves.
+// A project as it was committed, or last revised. It has no first or last night if it has no moves.
 pub data Summary {
   committed: Date,
   moves: Size,
@@ -314,7 +314,33 @@ pub fn State.add_entry(edit self, night: Date, take entry: Entry) {
   @sheets.insert((night, (last?.1 else 0) + 1), entry)
 }
 
-// ## Revisions
+// ## Projects
+
+pub fn State.summary(self, project: Name) -> Summary {
+  @projects.get(project) else fail Refusal(:unknown, "project {project}")
+}
+
+// Returns a project's lines from a night on, in order. An index would slow down every commit, and
+// the changes that need this replay all the pending moves anyway.
+pub fn State.keys_of(self, project: Name, night: Date) -> List<EntryKey> {
+  var keys = List<EntryKey>()
+  for row in @sheets.all().from(night) {
+    if row.value().project == project { keys.push(row.key()) }
+  }
+
+  keys
+}
+
+// Whether a project has this person at a temporary desk this morning.
+pub fn State.is_waiting(self, person: Name, project: Name) -> Bool {
+  var made = @sheets.all_with_key(it => it.person, person).before(@today).reversed()
+  last = (made.next() else return false).value()
+
+  // They may have left since, and been hired again at another desk.
+  last.stay is :temporary
+    and last.project == project
+    and @seat_on(person, @today)?.desk == last.move.to.desk
+}
 
 // Says that this change cancels or amends a project.
 pub fn State.revise(edit self, project: Name) {
