@@ -1,5 +1,6 @@
 import server/saved_state
 import ./directory
+import ./revisions
 
 fn january(day: time.Day) -> Date { Date { year: 2027, month: 1, day } }
 
@@ -101,4 +102,22 @@ test "a commit forgets the moves and projects that ended over a year ago" {
   expect run(edit state, []).starts_with("moves=0")
   expect state.sheets.size() == 0 and not state.projects.has("p0")
   expect state.seat_on("ann", state.today)?.desk == "d2"
+}
+
+test "a move to a temporary desk is remembered for as long as CANCEL needs it" {
+  var state = office()
+  closures =
+    List.filled_by(800, i => Staging.capacity_on(january(9).plus_days(i) else last_night, 0))
+  expect run(edit state, [assign("ann", "d2"), assign("bob", "d1")] + closures)
+    .ends_with("first=2027-01-08 last=2029-03-19")
+
+  // Bob's move is forgotten, and Ann's isn't counted.
+  state.advance_to(Date { year: 2028, month: 6, day: 1 })
+  expect run(edit state, []).starts_with("moves=0") and state.sheets.size() == 2
+  expect revisions.cancel(edit state, "p0") == revisions.Cancellation { dropped: 0, kept: 1 }
+  expect state.summary("p0").text() == "moves=1 chains=0 cycles=1 first=2029-03-19 last=2029-03-19"
+
+  state.advance_to(Date { year: 2029, month: 3, day: 20 })
+  state.forget_history()
+  expect state.sheets.size() == 1
 }

@@ -53,7 +53,7 @@ fn people_to_keep(
 ) -> Set<Name> {
   moves = lines.group_by(((_, entry)) => entry.move.person)
   halting_at = halts.keys().group_by(person => halts[person].seat.desk)
-  var queue = halts.keys().filter(person => state.is_waiting(person, project))
+  var queue = halts.keys().filter(person => state.move_aside(person, project) is not none)
   var kept = Set.of(queue)
   while queue.pop() is some(person) {
     for (key, entry) in moves[person] {

@@ -143,22 +143,24 @@ pub fn State.oldest_night(self) -> Date {
   @today.plus_days(-days_of_history) else panic("today is never before 1970")
 }
 
+// Someone may wait at a temporary desk for over a year. The move that took them there is kept
+// meanwhile, though no cursor shows it, since it's how CANCEL knows not to strand them.
 pub fn State.forget_history(edit self) {
   claim identical(self, State { ..old self, sheets: @sheets, projects: @projects })
   claim @sheets.has_same_origin(old @sheets)
   claim every key: EntryKey {
-    @sheets.row(key)
-      == if @today.day_number() - key.0.day_number() > 365 { none } else { (old @sheets).row(key) }
+    was = (old @sheets).row(key)
+    if @today.day_number() - key.0.day_number() > 365 {
+      @sheets.row(key) is none or (@sheets.row(key) == was and was?.stay == :temporary)
+    } else {
+      @sheets.row(key) == was
+    }
   }
 
   oldest = @oldest_night()
   proof sheet_keys.go_by_night(oldest)
 
-  keys = @sheets.all().before(oldest).keys()
-  prove every key: EntryKey {
-    keys.has(key) == (key.0 < oldest and @sheets.row(key) is not none)
-  }
-
+  keys = @sheets.all().before(oldest).keys().filter(key => not @awaits_return(key))
   for done, key in keys {
     invariant every other: EntryKey {
       @sheets.row(other) == if keys[..done].has(other) { none } else { (old @sheets).row(other) }
@@ -170,6 +172,16 @@ pub fn State.forget_history(edit self) {
   for (name, summary) in @projects.all().to_list() {
     if (summary.last else summary.committed) < oldest { @projects.remove(name) }
   }
+}
+
+// Whether this move's person is still at its temporary desk, and its project has more moves for
+// them.
+fn State.awaits_return(self, key: EntryKey) -> Bool {
+  entry = @sheets.get(key) else return false
+  entry.stay is :temporary
+    and @move_aside(entry.move.person, entry.project) == key
+    and @pending_for_person(entry.move.person)
+      .any(later => @sheets.get(later)?.project == entry.project)
 }
 
 // ## Desks and people
@@ -331,15 +343,15 @@ pub fn State.keys_of(self, project: Name, night: Date) -> List<EntryKey> {
   keys
 }
 
-// Whether a project has this person at a temporary desk this morning.
-pub fn State.is_waiting(self, person: Name, project: Name) -> Bool {
+// If a project has this person at a temporary desk this morning, returns the move to that desk.
+pub fn State.move_aside(self, person: Name, project: Name) -> EntryKey? {
   var made = @sheets.all_with_key(it => it.person, person).before(@today).reversed()
-  last = (made.next() else return false).value()
+  last = try made.next()
+  entry = last.value()
+  if entry.stay is :final or entry.project != project { return none }
 
   // They may have left since, and been hired again at another desk.
-  last.stay is :temporary
-    and last.project == project
-    and @seat_on(person, @today)?.desk == last.move.to.desk
+  if @seat_on(person, @today)?.desk == entry.move.to.desk { last.key() } else { none }
 }
 
 // Says that this change cancels or amends a project.
