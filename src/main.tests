@@ -380,6 +380,8 @@ test "a project is canceled after those that depend on it, and then its name and
     commit("fall", ["dee d1"], 5, "2040-09-03")
     converse("a", [
       ("CANCEL spring", "ERR depends fall,zed"),
+      ("AMEND spring", "ERR depends fall,zed"),
+      ("ROLLBACK", "ERR transaction isn't open"),
       ("CANCEL zed", "OK dropped=1 kept=0"),
       ("WHERE cy 2041-01-01", "OK d4 standing"),
       ("CANCEL fall", "OK dropped=1 kept=0"),
@@ -426,7 +428,7 @@ test "CANCEL lets a cycle that has begun finish" {
     expect rows("PROJECTS") == ["swaps moves=3 chains=0 cycles=2 first=2040-03-05 last=2040-03-07"]
     converse("a", [("CANCEL swaps", "OK dropped=0 kept=2")])
     go_to("2040-03-08")
-    converse("a", [("CANCEL swaps", "ERR finished swaps")])
+    converse("a", [("CANCEL swaps", "ERR finished swaps"), ("AMEND swaps", "ERR finished swaps")])
   })
 }
 
@@ -446,6 +448,100 @@ test "needs that began without a move outlast their project" {
       ("WHERE ann 2041-01-01", "OK d1 phone"),
       ("WHERE bob 2041-01-01", "OK d2 -"),
     ])
+  })
+}
+
+// ## Amending
+
+test "an amendment begins as its project would end, and changes nothing until it's committed" {
+  with_seven_desks(() => {
+    run("a", ["BEGIN spring", "ASSIGN cy d4 standing", "ASSIGN bob d3", "ASSIGN ann d2"])
+    run("a", ["CAPACITY 1", "CAPACITY 0 2040-03-06", "START 2072-03-05"])
+    converse("a", [("COMMIT", "OK moves=3 chains=1 cycles=0 first=2072-03-05 last=2072-03-07")])
+    restart()
+
+    sign_in("b")
+    run("a", ["AMEND spring", "START 2040-03-05"])
+    summary = "OK moves=3 chains=1 cycles=0 first=2040-03-05 last=2040-03-08"
+    sheets = [
+      "2040-03-05 1 cy d3 d4 final spring",
+      "2040-03-07 1 bob d2 d3 final spring",
+      "2040-03-08 1 ann d1 d2 final spring",
+    ].map(line => "{line}")
+    expect send("a", "PLAN") == summary
+    expect rows("SHEET 2040-01-01 2073-01-01", verb: "PREVIEW") == sheets
+    expect rows("SHEET 2072-01-01 2073-01-01", "b").size == 3
+    expect send("a", "COMMIT") == summary
+    expect rows("SHEET 2040-01-01 2073-01-01") == sheets
+
+    run("a", ["AMEND spring", "UNASSIGN bob"])
+    expect send("a", "COMMIT") == "ERR occupied d2 bob"
+    expect rows("SHEET 2040-01-01 2073-01-01") == sheets
+    converse("a", [
+      ("ASSIGN cy x", "ERR unsuitable x cy"),
+      ("ASSIGN ann x", "OK"),
+      ("COMMIT", "OK moves=2 chains=2 cycles=0 first=2040-03-05 last=2040-03-07"),
+      ("WHERE bob 2041-01-01", "OK d2 -"),
+    ])
+  })
+}
+
+test "an amendment plans from where people are, and CANCEL still brings them off a spare" {
+  with_swaps_begun(() => {
+    run("a", ["AMEND swaps", "UNASSIGN cy", "UNASSIGN dee", "START 2040-04-02"])
+    converse("a", [
+      ("COMMIT", "OK moves=2 chains=1 cycles=0 first=2040-04-02 last=2040-04-03"),
+      ("WHERE ann 2040-04-03", "OK x -"),
+      ("WHERE ann 2040-04-04", "OK d2 -"),
+    ])
+
+    expect rows("SHEET 2040-03-05 2040-03-06") == ["2040-03-05 1 ann d1 x temporary swaps"]
+    expect rows("PROJECTS") == ["swaps moves=3 chains=1 cycles=0 first=2040-03-05 last=2040-04-03"]
+    converse("a", [("CANCEL swaps", "OK dropped=0 kept=2")])
+  })
+}
+
+test "an amendment keeps the needs that people would have ended with, unless it leaves them out" {
+  with_seven_desks(() => {
+    commit("p", ["ann d4 standing", "bob d6 standing"], 2, "2040-03-05")
+    run("a", ["AMEND p", "ASSIGN ann d6", "UNASSIGN bob", "ASSIGN cy x"])
+    converse("a", [("COMMIT", "OK moves=2 chains=2 cycles=0 first=2040-03-05 last=2040-03-05")])
+    expect rows("DIRECTORY 2041-01-01") == ["ann d6 standing", "bob d2 -", "cy x -", "dee d5 -"]
+  })
+}
+
+test "an amendment is judged again when it's planned" {
+  with_seven_desks(() => {
+    commit("p", ["ann x"], 1, "2040-03-05")
+    sign_in("b")
+    converse("b", [
+      ("AMEND q", "ERR unknown project q"),
+      ("AMEND", "ERR usage AMEND project"),
+      ("AMEND p", "OK"),
+      ("AMEND p", "ERR transaction is open"),
+      ("BEGIN q", "ERR transaction is open"),
+    ])
+
+    commit("q", ["bob d1"], 1, "2040-03-05")
+    for request in ["PLAN", "PREVIEW c PROJECTS", "COMMIT"] {
+      expect send("b", request) == "ERR depends q"
+    }
+
+    converse("b", [
+      ("CANCEL q", "OK dropped=1 kept=0"),
+      ("PLAN", "OK moves=1 chains=1 cycles=0 first=2040-03-05 last=2040-03-05"),
+      ("LEAVE ann", "OK"),
+      ("COMMIT", "ERR finished p"),
+    ])
+  })
+}
+
+test "an amendment that moves nobody leaves its project with no moves" {
+  with_seven_desks(() => {
+    commit("p", ["ann x"], 1, "2040-03-05")
+    run("a", ["AMEND p", "UNASSIGN ann"])
+    converse("a", [("COMMIT", "OK moves=0 chains=0 cycles=0 first=- last=-"), ("RETIRE x", "OK")])
+    expect rows("PROJECTS") == ["p moves=0 chains=0 cycles=0 first=- last=-"]
   })
 }
 
@@ -534,5 +630,29 @@ test "whatever fails, a cancellation is saved whole or not at all, and a confirm
     was_saved = found == "OK d1 -\nOK d1 -\nOK d2 -\nOK"
     was_lost = found == "OK s -\nOK d2 -\nOK d1 -\nERR exists project swap"
     expect (was_saved and reply != "ERR unsaved") or (was_lost and reply != "OK dropped=3 kept=0")
+  })
+}
+
+test "whatever fails, a project has its old plan or its new one, and a confirmed one is kept" {
+  with_office(() => {
+    run("a", ["DESK s"])
+    stage_swap("a")
+    expect send("a", "COMMIT") == swap_summary
+    run("a", ["AMEND swap", "UNASSIGN bob", "ASSIGN ann s", "START 2027-01-09"])
+    reply = simulate(() => send("a", "COMMIT"))
+    power_loss()
+    start([])
+
+    sign_in("b")
+    found = rows("SHEET 2027-01-08 2027-01-09", "b") + rows("PROJECTS", "b")
+    summary = "moves=1 chains=1 cycles=0 first=2027-01-09 last=2027-01-09"
+    was_saved = found == ["2027-01-09 1 ann d1 s final swap", "swap {summary}"]
+    was_lost = found == [
+      "2027-01-08 1 ann d1 s temporary swap",
+      "2027-01-08 2 bob d2 d1 final swap",
+      "2027-01-09 1 ann s d2 final swap",
+      swap_summary.replace("OK", "swap"),
+    ]
+    expect (was_saved and reply != "ERR unsaved") or (was_lost and reply != "OK {summary}")
   })
 }

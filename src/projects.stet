@@ -4,6 +4,7 @@ import ./calendar { Capacity, MoveCount, UsualCapacity }
 import ./names { Equipment, Name }
 import ./planner { moves_on }
 import ./refusal { Refusal }
+import ./revisions
 import ./safeguards
 import ./seating { Move, Seat }
 import ./sheet_keys
@@ -32,11 +33,29 @@ pub type Draft {
   capacity: UsualCapacity? = none,
   exceptions: Map<calendar.Night, MoveCount> = Map(),
   start: Date? = none,
+  is_amendment: Bool = false,
 }
 
 pub fn Draft.new(state: State, name: Name) -> Draft {
   check_name_is_free(state, name)
   Draft { name }
+}
+
+// Returns a draft that would replace a project's pending moves, and begins as they would end.
+pub fn Draft.amending(state: State, name: Name) -> Draft {
+  people = revisions.people_to_replan(state, name)
+  var draft = Draft { name, start: state.keys_of(name, state.today)[0].0, is_amendment: true }
+  for person in people {
+    Seat { desk, needs } = state.final_seat(person)
+    draft.assignments[person] = Assignment { desk, needs }
+  }
+
+  if state.capacities.get(name) is some(Capacity { usual, exceptions }) {
+    draft.capacity = usual
+    draft.exceptions = exceptions
+  }
+
+  draft
 }
 
 fn check_name_is_free(state: State, name: Name) {
@@ -86,8 +105,48 @@ fn move_for(state: State, person: Name, assignment: Assignment) -> Move {
   Move { person, from, to }
 }
 
-// Plans the project and adds it to the State. If this fails, discard the State.
+// Plans a new project or an amendment, and returns the new plan's summary. If this fails, discard
+// the State.
 pub fn commit(edit state: State, draft: Draft) -> Summary {
+  if draft.is_amendment { amend(edit state, draft) } else { add(edit state, draft) }
+}
+
+fn add(edit state: State, draft: Draft) -> Summary {
+  check_name_is_free(state, draft.name)
+  state.forget_history()
+  if state.projects.size() >= max_projects { fail Refusal(:full, "projects") }
+
+  summary = book(edit state, draft)
+  state.projects.insert(draft.name, summary)
+  summary
+}
+
+fn amend(edit state: State, draft: Draft) -> Summary {
+  // Both of these read the moves that are about to be dropped.
+  completed = draft.with_needs_from(state)
+  state.forget_history()
+
+  revisions.drop_plan(edit state, draft.name)
+  summary = book(edit state, completed)
+  state.projects.put(draft.name, revisions.recount(state, draft.name, summary))
+  summary
+}
+
+// Gives each assignment that has no needs the ones that its person is going to end with.
+fn Draft.with_needs_from(self, state: State) -> Draft {
+  var completed = copy self
+  for person, Assignment { desk, needs } in @assignments {
+    completed.assignments[person] = Assignment {
+      desk,
+      needs: needs else state.seats.get(person)?.needs,
+    }
+  }
+
+  completed
+}
+
+// Plans the assignments, and adds their moves and final seats to the State.
+fn book(edit state: State, draft: Draft) -> Summary {
   claim safeguards.is_draft_of(state, old state)
   claim state.today == old state.today and identical(state.desks, old state.desks)
 
@@ -114,11 +173,6 @@ pub fn commit(edit state: State, draft: Draft) -> Summary {
     }
   }
 
-  check_name_is_free(state, draft.name)
-  state.forget_history()
-  spec tidied = state
-  if state.projects.size() >= max_projects { fail Refusal(:full, "projects") }
-
   changes = draft.assignments.map((person, assignment) => move_for(state, person, assignment))
   spec assigned = draft.assignments.entry_list()
   prove changes.size == assigned.size and every i, change in changes {
@@ -142,7 +196,7 @@ pub fn commit(edit state: State, draft: Draft) -> Summary {
     invariant safeguards.is_draft_of(state, old state)
     invariant state.today == old state.today and identical(state.desks, old state.desks)
     invariant every key: EntryKey {
-      timeline.is_same_move(tidied.sheets.row(key), state.sheets.row(key))
+      timeline.is_same_move((old state).sheets.row(key), state.sheets.row(key))
     }
 
     invariant every earlier in changes[..done] { state.seats.row(earlier.person) == earlier.to }
@@ -169,7 +223,10 @@ pub fn commit(edit state: State, draft: Draft) -> Summary {
     }
   }
 
-  proof if timeline.final_seating_works(old state) { final_seats_still_work(tidied, state, draft) }
+  proof if timeline.final_seating_works(old state) {
+    final_seats_still_work(old state, state, draft)
+  }
+
   spec seated = state
   for planner.Booking { night, move, capacity } in plan.bookings {
     invariant safeguards.is_draft_of(state, old state)
@@ -194,7 +251,8 @@ pub fn commit(edit state: State, draft: Draft) -> Summary {
     state.add_entry(date_of(night), Entry { move, stay, project: draft.name, capacity })
   }
 
-  summary = Summary {
+  state.capacities.put(draft.name, draft.given_capacity())
+  Summary {
     committed: state.today,
     moves: plan.bookings.size,
     chains: plan.chains,
@@ -202,9 +260,10 @@ pub fn commit(edit state: State, draft: Draft) -> Summary {
     first: plan.bookings.first().map(booking => date_of(booking.night)),
     last: plan.bookings.last().map(booking => date_of(booking.night)),
   }
+}
 
-  state.projects.insert(draft.name, summary)
-  summary
+fn Draft.given_capacity(self) -> Capacity {
+  Capacity { usual: @capacity else fail Refusal(:capacity), exceptions: @exceptions }
 }
 
 pub spec fn seat_after(state: State, draft: Draft, person: Name) -> Seat? {
@@ -314,7 +373,7 @@ fn make_plan(state: State, draft: Draft, take moves: List<Move>) -> planner.Plan
     }
   }
 
-  usual = draft.capacity else fail Refusal(:capacity)
+  capacity = draft.given_capacity()
 
   // Tonight's sheet may be in the movers' hands already, so a planner has to ask for it.
   today = state.today.day_number()
@@ -324,12 +383,7 @@ fn make_plan(state: State, draft: Draft, take moves: List<Move>) -> planner.Plan
   floor =
     state.floor(person => state.seats.get(person)) else panic("the final seating keeps the rules")
 
-  project = planner.Project {
-    moves,
-    start,
-    capacity: Capacity { usual, exceptions: draft.exceptions },
-  }
-
+  project = planner.Project { moves, start, capacity }
   planner.plan(project, floor, pending_bookings(state)) catch stuck {
     fail Refusal(:cycle, stuck.cycles.map(members => members.join(",")).join(" "))
   }

@@ -100,7 +100,9 @@ test "a commit forgets the moves and projects that ended over a year ago" {
 
   state.advance_to(Date { year: 2028, month: 1, day: 10 })
   expect run(edit state, []).starts_with("moves=0")
-  expect state.sheets.size() == 0 and not state.projects.has("p0")
+  expect state.sheets.size() == 0
+    and not state.projects.has("p0")
+    and not state.capacities.has("p0")
   expect state.seat_on("ann", state.today)?.desk == "d2"
 }
 

@@ -13,6 +13,7 @@ pub type Request =
   | directory(directory.Edit)
   | locate(person: Name, morning: Date?)
   | begin(project: Name)
+  | amend(project: Name)
   | stage(Staging)
   | plan
   | commit
@@ -31,6 +32,7 @@ const usages: List<Text> = [
   "LEAVE person",
   "WHERE person [morning]",
   "BEGIN project",
+  "AMEND project",
   "ASSIGN person desk [needs]",
   "UNASSIGN person",
   "CAPACITY moves [night]",
@@ -68,6 +70,7 @@ pub fn parse(line: [u8]) -> Request {
     ("WHERE", [person]) => :locate(name(person), none)
     ("WHERE", [person, morning]) => :locate(name(person), date(morning))
     ("BEGIN", [project]) => :begin(name(project))
+    ("AMEND", [project]) => :amend(name(project))
     ("ASSIGN", [person, desk]) => assign(person, desk, none)
     ("ASSIGN", [person, desk, needs]) => assign(person, desk, equipment(needs))
     ("UNASSIGN", [person]) => :stage(:unassign(name(person)))

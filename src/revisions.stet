@@ -18,13 +18,25 @@ pub fn cancel(edit state: State, project: Name) -> Cancellation {
   drop_moves(edit state, project, halts)
   summary = recount(state, project, state.summary(project))
   if summary.moves == 0 {
-    state.projects.remove(project)
+    state.remove_project(project)
   } else {
     state.projects.put(project, summary)
   }
 
   kept = lines.count(((_, entry)) => not halts.has(entry.move.person))
   Cancellation { dropped: lines.size - kept, kept }
+}
+
+// Returns everyone who has a pending move in the project, in the order of the sheets. Fails unless
+// all of those moves could be dropped.
+pub fn people_to_replan(state: State, project: Name) -> List<Name> {
+  halts = halts_of(pending_lines(state, project))
+  check_independent(state, project, halts)
+  halts.keys()
+}
+
+pub fn drop_plan(edit state: State, project: Name) {
+  drop_moves(edit state, project, halts_of(pending_lines(state, project)))
 }
 
 // Returns a project's pending moves in order, and fails if there are none.
@@ -100,7 +112,7 @@ fn check_independent(state: State, project: Name, halts: Map<Name, Halt>) {
 }
 
 // Returns the summary with the moves and nights that the project has on the sheets.
-fn recount(state: State, project: Name, summary: Summary) -> Summary {
+pub fn recount(state: State, project: Name, summary: Summary) -> Summary {
   keys = state.keys_of(project, state.oldest_night())
   Summary { ..summary, moves: keys.size, first: keys.first()?.0, last: keys.last()?.0 }
 }

@@ -32,6 +32,12 @@ pub fn Session.respond(edit self, request: Request) -> Text {
       if @draft is not none { fail Refusal(:transaction, "is open") }
       @draft = Draft(database.state(), name)
     }
+    :amend(name) => {
+      if @draft is not none { fail Refusal(:transaction, "is open") }
+      check_memory()
+      current = @snapshot()
+      @draft = cores.compute(() => Draft.amending(current, name)) else fail Refusal(:busy)
+    }
     :stage(staging) => {
       edit draft = @draft else fail no_transaction()
       if staging is not :unassign(_) { check_memory() }

@@ -2,7 +2,7 @@
 import time { Date }
 import server/saved_state
 import server/store
-import ./calendar { MoveCount }
+import ./calendar { Capacity, MoveCount }
 import ./names { Equipment, Name }
 import ./refusal { Refusal }
 import ./safeguards
@@ -79,6 +79,10 @@ pub type State {
 
   pub projects: store.Table<Name, Summary> = store.Table(max_rows: max_projects),
 
+  // Each project's CAPACITY and exceptions, for AMEND. Projects from before there was an AMEND have
+  // none. They're apart from the summaries, which every commit reads.
+  pub capacities: store.Table<Name, Capacity> = store.Table(max_rows: max_projects),
+
   // How many times a project has been canceled or amended, and which was the latest. That's how
   // `rules` knows whose pending moves a change may drop.
   pub revisions: Int = 0,
@@ -146,7 +150,13 @@ pub fn State.oldest_night(self) -> Date {
 // Someone may wait at a temporary desk for over a year. The move that took them there is kept
 // meanwhile, though no cursor shows it, since it's how CANCEL knows not to strand them.
 pub fn State.forget_history(edit self) {
-  claim identical(self, State { ..old self, sheets: @sheets, projects: @projects })
+  claim identical(self, State {
+    ..old self,
+    sheets: @sheets,
+    projects: @projects,
+    capacities: @capacities,
+  })
+
   claim @sheets.has_same_origin(old @sheets)
   claim every key: EntryKey {
     was = (old @sheets).row(key)
@@ -170,7 +180,7 @@ pub fn State.forget_history(edit self) {
   }
 
   for (name, summary) in @projects.all().to_list() {
-    if (summary.last else summary.committed) < oldest { @projects.remove(name) }
+    if (summary.last else summary.committed) < oldest { @remove_project(name) }
   }
 }
 
@@ -330,6 +340,11 @@ pub fn State.add_entry(edit self, night: Date, take entry: Entry) {
 
 pub fn State.summary(self, project: Name) -> Summary {
   @projects.get(project) else fail Refusal(:unknown, "project {project}")
+}
+
+pub fn State.remove_project(edit self, project: Name) {
+  @projects.remove(project)
+  @capacities.remove(project)
 }
 
 // Returns a project's lines from a night on, in order. An index would slow down every commit, and
