@@ -545,6 +545,81 @@ test "an amendment that moves nobody leaves its project with no moves" {
   })
 }
 
+fn expect_changed(connection: Str, project: Str) {
+  run(connection, ["OPEN taken PROJECTS", "START 2020-01-01"])
+  for request in ["PLAN", "PREVIEW taken PROJECTS", "COMMIT"] {
+    expect send(connection, request) == "ERR changed {project}"
+  }
+
+  run(connection, ["ROLLBACK", "CLOSE taken"])
+}
+
+test "an amendment is out of date once another is committed" {
+  with_seven_desks(() => {
+    commit("spring", ["cy d4 standing", "ann x"], 1, "2040-03-05")
+    sign_in("b")
+    run("b", ["AMEND spring"])
+    run("a", ["AMEND spring", "START 2040-04-02"])
+    converse("a", [("COMMIT", "OK moves=2 chains=2 cycles=0 first=2040-04-02 last=2040-04-03")])
+    expect_changed("b", "spring")
+  })
+}
+
+test "an amendment is out of date once its project is canceled, even if the name is used again" {
+  with_seven_desks(() => {
+    commit("p", ["ann x"], 1, "2040-03-05")
+    for connection in ["b", "c"] {
+      sign_in(connection)
+      run(connection, ["AMEND p"])
+    }
+
+    converse("b", [("CANCEL p", "OK dropped=1 kept=0")])
+    expect_changed("b", "p")
+    commit("p", ["ann x"], 1, "2040-03-05")
+    expect_changed("c", "p")
+  })
+}
+
+test "an amendment is out of date after a CANCEL that drops nothing" {
+  with_swaps_begun(() => {
+    converse("a", [
+      ("CANCEL swaps", "OK dropped=3 kept=2"),
+      ("AMEND swaps", "OK"),
+      ("CANCEL swaps", "OK dropped=0 kept=2"),
+    ])
+
+    expect_changed("a", "swaps")
+  })
+}
+
+test "an amendment is out of date once one of its own project's moves is made, or unmade" {
+  with_seven_desks(() => {
+    commit("early", ["dee d6"], 1, "2040-03-01")
+    commit("p", ["ann x", "bob d1"], 1, "2040-03-05")
+    run("a", ["AMEND p"])
+    go_to("2040-03-05")
+    converse("a", [("PLAN", "OK moves=2 chains=1 cycles=0 first=2040-03-05 last=2040-03-06")])
+    go_to("2040-03-06")
+    expect_changed("a", "p")
+
+    run("a", ["AMEND p"])
+    go_to("2040-03-05")
+    expect_changed("a", "p")
+  })
+}
+
+test "an amendment stays out of date when the move that was made is forgotten" {
+  with_seven_desks(() => {
+    commit("early", ["bob d6"], 1, "2050-01-01")
+    commit("p", ["ann x", "bob d4"], 1, "2040-03-05")
+    sign_in("b")
+    run("b", ["AMEND p"])
+    go_to("2042-01-01")
+    commit("tidy", [], 1, "2042-01-01")
+    expect_changed("b", "p")
+  })
+}
+
 // ## Races and failures
 
 test "when two planners commit at once, they take turns at the spare and the movers" {
@@ -654,5 +729,18 @@ test "whatever fails, a project has its old plan or its new one, and a confirmed
       swap_summary.replace("OK", "swap"),
     ]
     expect (was_saved and reply != "ERR unsaved") or (was_lost and reply != "OK {summary}")
+  })
+}
+
+test "when two planners amend a project at once, only one succeeds" {
+  with_office(() => {
+    run("a", ["DESK s"])
+    commit("p", ["ann s"], 1, "2040-03-05")
+    sign_in("b")
+    for name in ["a", "b"] { run(name, ["AMEND p", "START 2040-04-02"]) }
+
+    replies = simulate(only: [], () => tasks.map(["a", "b"], name => send(name, "COMMIT")))
+    expect replies.sorted()
+      == ["ERR changed p", "OK moves=1 chains=1 cycles=0 first=2040-04-02 last=2040-04-02"]
   })
 }

@@ -4,7 +4,7 @@ import ./calendar { Capacity, MoveCount, UsualCapacity }
 import ./names { Equipment, Name }
 import ./planner { moves_on }
 import ./refusal { Refusal }
-import ./revisions
+import ./revisions { Amendment }
 import ./safeguards
 import ./seating { Move, Seat }
 import ./sheet_keys
@@ -33,7 +33,7 @@ pub type Draft {
   capacity: UsualCapacity? = none,
   exceptions: Map<calendar.Night, MoveCount> = Map(),
   start: Date? = none,
-  is_amendment: Bool = false,
+  amendment: Amendment? = none,
 }
 
 pub fn Draft.new(state: State, name: Name) -> Draft {
@@ -43,8 +43,8 @@ pub fn Draft.new(state: State, name: Name) -> Draft {
 
 // Returns a draft that would replace a project's pending moves, and begins as they would end.
 pub fn Draft.amending(state: State, name: Name) -> Draft {
-  people = revisions.people_to_replan(state, name)
-  var draft = Draft { name, start: state.keys_of(name, state.today)[0].0, is_amendment: true }
+  (amendment, people) = revisions.begin_amendment(state, name)
+  var draft = Draft { name, start: amendment.first, amendment }
   for person in people {
     Seat { desk, needs } = state.final_seat(person)
     draft.assignments[person] = Assignment { desk, needs }
@@ -56,6 +56,12 @@ pub fn Draft.amending(state: State, name: Name) -> Draft {
   }
 
   draft
+}
+
+pub fn Draft.check_current(self, state: State) {
+  if @amendment is some(amendment) and not amendment.is_current(state, @name) {
+    fail Refusal(:changed, @name)
+  }
 }
 
 fn check_name_is_free(state: State, name: Name) {
@@ -108,7 +114,7 @@ fn move_for(state: State, person: Name, assignment: Assignment) -> Move {
 // Plans a new project or an amendment, and returns the new plan's summary. If this fails, discard
 // the State.
 pub fn commit(edit state: State, draft: Draft) -> Summary {
-  if draft.is_amendment { amend(edit state, draft) } else { add(edit state, draft) }
+  if draft.amendment is not none { amend(edit state, draft) } else { add(edit state, draft) }
 }
 
 fn add(edit state: State, draft: Draft) -> Summary {
@@ -122,6 +128,8 @@ fn add(edit state: State, draft: Draft) -> Summary {
 }
 
 fn amend(edit state: State, draft: Draft) -> Summary {
+  draft.check_current(state)
+
   // Both of these read the moves that are about to be dropped.
   completed = draft.with_needs_from(state)
   state.forget_history()
@@ -259,6 +267,7 @@ fn book(edit state: State, draft: Draft) -> Summary {
     cycles: plan.cycles,
     first: plan.bookings.first().map(booking => date_of(booking.night)),
     last: plan.bookings.last().map(booking => date_of(booking.night)),
+    revision: state.revisions,
   }
 }
 

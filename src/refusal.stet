@@ -13,6 +13,7 @@ pub type Reason =
   | conflict     // Two people are assigned to the same desk.
   | cycle        // A cycle has no usable spare desk.
   | depends      // Other projects have moves that rely on the ones that would be dropped.
+  | changed      // Since AMEND, the project has been amended or canceled, or has had a move made.
   | finished     // The project has no pending move.
   | capacity     // The project doesn't say how many moves are possible each night.
   | past         // The date is too early.

@@ -1,5 +1,6 @@
 // Takes back a committed project's pending moves, to cancel it or to make way for a new plan. Each
 // change edits a draft of the State, which is discarded if it's refused.
+import time { Date }
 import ./names { Name }
 import ./refusal { Refusal }
 import ./seating { Seat }
@@ -27,12 +28,25 @@ pub fn cancel(edit state: State, project: Name) -> Cancellation {
   Cancellation { dropped: lines.size - kept, kept }
 }
 
-// Returns everyone who has a pending move in the project, in the order of the sheets. Fails unless
-// all of those moves could be dropped.
-pub fn people_to_replan(state: State, project: Name) -> List<Name> {
-  halts = halts_of(pending_lines(state, project))
+// How a project stood when AMEND read it. `first` is the night of its first pending move.
+pub data Amendment { revision: Int, opened: Date, first: Date }
+
+// Also returns everyone who has a pending move in the project, in the order of the sheets. Fails
+// unless all of those moves could be dropped.
+pub fn begin_amendment(state: State, project: Name) -> (Amendment, List<Name>) {
+  lines = pending_lines(state, project)
+  halts = halts_of(lines)
   check_independent(state, project, halts)
-  halts.keys()
+  revision = state.summary(project).revision
+  (Amendment { revision, opened: state.today, first: lines[0].0.0 }, halts.keys())
+}
+
+pub fn Amendment.is_current(self, state: State, project: Name) -> Bool {
+  // AMEND doesn't save its date. So if the clock has gone back, a made move may be pending again.
+  (from, until) = (min(@opened, state.today), max(@opened, state.today))
+  state.projects.get(project)?.revision == @revision
+    and @first >= state.oldest_night()  // Otherwise that move may have been made and forgotten.
+    and not state.sheets.all().from(from).before(until).any(row => row.value().project == project)
 }
 
 pub fn drop_plan(edit state: State, project: Name) {
@@ -111,8 +125,14 @@ fn check_independent(state: State, project: Name, halts: Map<Name, Halt>) {
   if not dependents.is_empty() { fail Refusal(:depends, dependents.keys().sorted().join(",")) }
 }
 
-// Returns the summary with the moves and nights that the project has on the sheets.
+// Returns a revised project's summary, with the moves and nights that it has on the sheets.
 pub fn recount(state: State, project: Name, summary: Summary) -> Summary {
   keys = state.keys_of(project, state.oldest_night())
-  Summary { ..summary, moves: keys.size, first: keys.first()?.0, last: keys.last()?.0 }
+  Summary {
+    ..summary,
+    moves: keys.size,
+    first: keys.first()?.0,
+    last: keys.last()?.0,
+    revision: state.revisions,
+  }
 }

@@ -43,7 +43,10 @@ pub fn Session.respond(edit self, request: Request) -> Text {
       if staging is not :unassign(_) { check_memory() }
       draft.stage(database.state(), staging)
     }
-    :plan => return "OK {@preview().1.text()}"
+    :plan => {
+      @check_draft_is_current()
+      return "OK {@preview().1.text()}"
+    }
     :commit => {
       draft = @draft else fail no_transaction()
       summary = change(@zone, state => projects.commit(edit state, draft))
@@ -60,6 +63,7 @@ pub fn Session.respond(edit self, request: Request) -> Text {
       @cursors[name] = Cursor(@snapshot(), listing)
     }
     :preview(name, listing) => {
+      @check_draft_is_current()
       @check_room_for_cursor(name)
       (state, _) = @preview()
       @cursors[name] = Cursor(state, listing)
@@ -79,6 +83,11 @@ fn no_transaction() -> Refusal { Refusal(:transaction, "isn't open") }
 
 fn check_memory() {
   if not config.has_memory_for_growth() { fail Refusal(:full, "memory") }
+}
+
+// Planning checks this too, but it has to come before any other refusal.
+fn Session.check_draft_is_current(self) {
+  if @draft is some(draft) { draft.check_current(@snapshot()) }
 }
 
 fn Session.check_room_for_cursor(self, name: Name) {

@@ -37,6 +37,7 @@ pub data Summary {
   cycles: Size,
   first: Date?,
   last: Date?,
+  revision: Int = 0,  // `State.revisions` at the time, so a later project of this name has another.
 }
 
 pub fn Summary.text(self) -> Text {
