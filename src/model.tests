@@ -1,5 +1,6 @@
-// Runs random projects, hires, departures and days in a small office, and compares what the cursors
-// say with a model. The model is written from the spec, and shares no code with the server.
+// Runs random projects, revisions, hires, departures and days in a small office, and compares what
+// the cursors say with a model. The model is written from the spec, and shares no code with the
+// server.
 import random { Rng }
 import time { Date }
 import server/saved_state
@@ -8,6 +9,7 @@ import ./directory
 import ./names { Equipment }
 import ./projects { Assignment, Draft }
 import ./refusal { Refusal }
+import ./revisions
 import ./seating { Seat }
 import ./state { State }
 
@@ -22,6 +24,22 @@ type Model {
   equipment: List<Int>,
   places: Map<Int, Place> = Map(),  // as of this morning
   lines: List<Line> = [],           // from tonight on
+  made: List<Line> = [],
+  arrivals: Map<Int, Line> = Map(),  // the last move that each employee has made
+  terms: Map<Text, Terms> = Map(),   // of each project
+}
+
+fn Line.project(self) -> Str { @text.cut_last(' ').1 else panic("a bad line") }
+
+fn Model.advance_to(edit self, morning: Int) {
+  @places = @places_on(morning)
+  for line in @lines.filter(each => each.night < morning) {
+    @made.push(line)
+    @arrivals[line.person] = line
+  }
+
+  @lines.retain(line => line.night >= morning)
+  @today = morning
 }
 
 fn date(day: Int) -> Date { Date.from_day_number(21_000 + day) }
@@ -234,6 +252,7 @@ fn leave(edit state: State, edit model: Model, person: Int) {
   refusal = attempt(edit state, draft => directory.apply(edit draft, :leave("{person}")))
   expect (refusal is none) == (model.places.swap_remove(person) is not none)
   model.lines.retain(line => line.person != person)
+  _ = model.arrivals.swap_remove(person)
 }
 
 fn equip(edit state: State, edit model: Model, desk: Int, bits: Int) {
@@ -299,6 +318,20 @@ fn run_project(
     draft.stage(state, :assign("{person}", Assignment { desk: "{desk}", needs: items(needs) }))
   }
 
+  commit(edit state, edit model, draft, name, targets, terms)
+}
+
+// Commits a draft that has these targets and terms, and returns the people that a refusal named.
+fn commit(
+  edit state: State,
+  edit model: Model,
+  draft: Draft,
+  name: Str,
+  targets: Map<Int, Place>,
+  terms: Terms,
+) -> List<Int> {
+  start = terms.start
+
   // With no committed moves, just the impossible cycles are refused. With some, so are those
   // of them that fit in no gap.
   stuck = model.stuck_people(targets)
@@ -318,6 +351,7 @@ fn run_project(
 
   expect model.could_leave([], stuck, terms, targets)
 
+  model.terms[name] = terms
   before = copy model
   model.lines = sheets(state).map(text => {
     if before.lines.first_where(line => line.text == text) is some(line) { return line }
@@ -381,11 +415,8 @@ fn run_office(seed: u64) {
       })
       3 => equip(edit state, edit model, rng.below(desk_count), rng.below(4))
       4..=6 => {
-        morning = model.today + 1 + rng.below(5)
-        model.places = model.places_on(morning)
-        model.lines.retain(line => line.night >= morning)
-        model.today = morning
-        state.advance_to(date(morning))
+        model.advance_to(model.today + 1 + rng.below(5))
+        state.advance_to(date(model.today))
       }
       else => run_random_project(edit state, edit model, edit rng, "p{step}")
     }
@@ -459,5 +490,199 @@ test "the crowded offices have cycles that fit, that don't, and that compete" {
   results = List.filled_by(300, seed => run_crowded_office(u64(seed)))
   for outcome in [(4, 0), (4, 2), (4, 4), (3, 0), (3, 3)] {
     expect results.count(result => result == outcome) >= 10
+  }
+}
+
+// ## Canceling and amending
+
+fn Model.pending(self, project: Str) -> List<Line> {
+  @lines.filter(line => line.project() == project)
+}
+
+// Returns the office without these people's moves in a project.
+fn Model.without(self, project: Str, people: [Int]) -> Model {
+  var after = copy self
+  after.lines.retain(line => line.project() != project or not people.has(line.person))
+  after
+}
+
+// Returns the moves that would find their person elsewhere or their desk taken, if this person
+// stopped just before their first move in the project.
+fn Model.blocked_by(self, project: Str, person: Int) -> List<Line> {
+  first = @lines.find_where(line => line.project() == project and line.person == person)
+    else panic("they have no move")
+  @lines[first..].filter(line => line.person == person or line.to.desk == @lines[first].from)
+}
+
+fn Model.refusal(self, project: Str, dropped: [Int]) -> Text? {
+  if not @terms.has(project) { return "ERR unknown project {project}" }
+  if @pending(project).is_empty() { return "ERR finished {project}" }
+  blocked = dropped.flat_map(person => @blocked_by(project, person))
+  others = Set.of(blocked.map(line => "{line.project()}")).keys().filter(name => name != project)
+  if others.is_empty() { none } else { "ERR depends {others.sorted().join(",")}" }
+}
+
+fn Model.movers(self, project: Str) -> List<Int> {
+  Set.of(@pending(project).map(line => line.person)).keys()
+}
+
+fn Model.is_waiting(self, project: Str, person: Int) -> Bool {
+  @arrivals.get(person) is some(line) and line.text.ends_with(" temporary {project}")
+}
+
+// Compares a project's row with its moves on the sheets, and the made moves with the model's.
+fn compare_history(state: State, model: Model, project: Str) {
+  expect rows(state, :sheets(date(0), date(999))) == (model.made + model.lines).map(it => it.text)
+  nights = (model.made + model.lines)
+    .filter(line => line.project() == project)
+    .map(line => "{date(line.night)}")
+  row = rows(state, :projects).first_where(each => each.starts_with("{project} "))
+  expect (row is not none) == model.terms.has(project)
+  if row is some(text) {
+    expect text.contains(" moves={nights.size} ")
+    expect text.ends_with(" first={nights.first() else "-"} last={nights.last() else "-"}")
+  }
+}
+
+// This and `amend` return a word for what happened.
+fn cancel(edit state: State, edit model: Model, project: Str) -> Text {
+  var dropped = model.movers(project).filter(person => not model.is_waiting(project, person))
+  while dropped.find_where(person => {
+    model.blocked_by(project, person)
+      .any(line => line.project() == project and not dropped.has(line.person))
+  }) is some(at) {
+    _ = dropped.remove(at)
+  }
+
+  var counts: revisions.Cancellation? = none
+  refusal = attempt(edit state, next => { counts = revisions.cancel(edit next, project) })
+  expect refusal?.reply() == model.refusal(project, dropped)
+  if refusal is some(each) { return "cancel {each.reason.name}" }
+
+  before = copy model
+  model = before.without(project, dropped)
+  kept = model.pending(project).size
+  expect counts == revisions.Cancellation { dropped: before.lines.size - model.lines.size, kept }
+  if (model.made + model.lines).all(line => line.project() != project) {
+    _ = model.terms.swap_remove(project)
+  }
+
+  compare_history(state, model, project)
+
+  // Nobody is stranded: whoever was going to leave a temporary desk still does.
+  var end = copy model
+  end.advance_to(999)
+  expect before.movers(project).all(person => not end.is_waiting(project, person))
+  if kept == 0 { "dropped" } else if dropped.is_empty() { "kept" } else { "some kept" }
+}
+
+fn amend(edit state: State, edit model: Model, edit rng: Rng, project: Str) -> Text {
+  movers = model.movers(project)
+  var draft = Draft.amending(state, project) catch refusal {
+    expect refusal.reply() == model.refusal(project, movers)
+    return "amend {refusal.reason.name}"
+  }
+
+  expect model.refusal(project, movers) is none
+  ends = model.places_on(999)
+  var after = model.without(project, movers), targets = Map.of(movers, it => (it, ends[it]))
+  var terms = Terms { ..model.terms[project], start: model.pending(project)[0].night }
+  if rng.below(2) == 0 {
+    terms.start = model.today + rng.below(4)
+    draft.stage(state, :start(date(terms.start)))
+  }
+
+  if rng.below(3) > 0 {
+    targets = random_targets(after, edit rng)
+    for person in movers { draft.stage(state, :unassign("{person}")) }
+    for person, Place { desk, needs } in targets {
+      given: Equipment? = if needs == ends[person].needs { none } else { items(needs) }
+      draft.stage(state, :assign("{person}", Assignment { desk: "{desk}", needs: given }))
+    }
+  }
+
+  if not commit(edit state, edit after, draft, project, targets, terms).is_empty() {
+    return "amend cycle"
+  }
+
+  was_waiting = movers.any(person => model.is_waiting(project, person))
+  model = after
+  compare_history(state, model, project)
+  if was_waiting { "amended from a spare" } else { "amended" }
+}
+
+// The movers are slow and the days are single, so that projects are caught partway.
+fn run_revised_office(seed: u64) -> List<Text> {
+  var rng = random.new(seed), state = State { today: date(0) }, outcomes = List<Text>()
+  var model = Model { equipment: List.filled(desk_count, 0) }
+  for desk in 0..desk_count {
+    equip(edit state, edit model, desk, rng.below(4) | rng.below(4))
+  }
+
+  for person in 0..5 + rng.below(2) {
+    hire(edit state, edit model, person, Place { desk: person, needs: 0 })
+  }
+
+  for step in 0..30 {
+    project = if rng.below(8) > 0 and rng.choice(model.lines) is some(line) {
+      "{line.project()}"
+    } else {
+      "p{rng.below(step + 1)}"
+    }
+
+    match rng.below(12) {
+      0 => {
+        person = rng.below(6)
+        leave(edit state, edit model, person)
+        for desk in reverse 0..desk_count {
+          hire(edit state, edit model, person, Place { desk, needs: 0 })
+        }
+      }
+      1..=4 => {
+        model.advance_to(model.today + 1)
+        state.advance_to(date(model.today))
+      }
+      5 | 6 => outcomes.push(cancel(edit state, edit model, project))
+      7 | 8 => outcomes.push(amend(edit state, edit model, edit rng, project))
+      else => {
+        name = if model.terms.has(project) { "p{step}" } else { project }
+        terms = random_terms(model.today + rng.below(3), edit rng)
+        targets = random_targets(model, edit rng)
+        _ = run_project(edit state, edit model, name, targets, Terms {
+          ..terms,
+          usual: 1 + rng.below(2),
+        })
+      }
+    }
+
+    compare(state, model)
+  }
+
+  outcomes
+}
+
+test "cancellations and amendments agree with the model" (seed: u64) {
+  set_time_limit(120s)
+  _ = run_revised_office(seed)
+}
+
+test "the revised offices have each kind of cancellation and amendment" {
+  set_time_limit(120s)
+  outcomes = List.filled_by(150, seed => run_revised_office(u64(seed))).flat_map(each => each)
+  for kind in [
+    "dropped",
+    "kept",
+    "some kept",
+    "cancel unknown",
+    "cancel finished",
+    "cancel depends",
+    "amended",
+    "amended from a spare",
+    "amend unknown",
+    "amend finished",
+    "amend depends",
+    "amend cycle",
+  ] {
+    expect outcomes.count(outcome => outcome == kind) >= 5
   }
 }
