@@ -545,6 +545,29 @@ test "an amendment that moves nobody leaves its project with no moves" {
   })
 }
 
+test "CANCEL doesn't keep someone who reaches a borrowed desk after it's given back" {
+  with_swaps_begun(() => {
+    run("a", ["DESK e", "HIRE eve e", "DESK g phone"])
+    commit("late", ["eve g"], 1, "2041-01-01")
+    run("a", ["DESK d2 phone", "DESK x phone", "AMEND swaps", "UNASSIGN cy", "UNASSIGN dee"])
+    run("a", ["ASSIGN ann d2 phone", "ASSIGN bob x phone", "ASSIGN eve e"])
+    converse("a", [
+      ("COMMIT", "OK moves=4 chains=1 cycles=1 first=2040-03-06 last=2041-01-02"),
+      ("WHERE bob 2040-03-07", "OK g phone"),
+      ("CANCEL swaps", "OK dropped=1 kept=3"),
+      ("WHERE eve 2042-01-01", "OK g -"),
+    ])
+  })
+}
+
+test "CANCEL doesn't take someone who was hired again for still being at their temporary desk" {
+  with_swaps_begun(() => {
+    run("a", ["LEAVE ann", "DESK e", "HIRE ann e", "AMEND swaps", "ASSIGN ann d2"])
+    expect send("a", "COMMIT").starts_with("OK moves=5")
+    converse("a", [("CANCEL swaps", "OK dropped=5 kept=0")])
+  })
+}
+
 fn expect_changed(connection: Str, project: Str) {
   run(connection, ["OPEN taken PROJECTS", "START 2020-01-01"])
   for request in ["PLAN", "PREVIEW taken PROJECTS", "COMMIT"] {
