@@ -12,6 +12,10 @@ import server/saved_state
 import ./state { database }
 import ./talk
 
+// The largest amendment writes about 70 MB, which is over the store's default. It takes back 20,000
+// people's seats, and books 30,000 moves for 20,000 others.
+const max_change_bytes = 128 << 20
+
 data Options is cli.Cli {
   listen: net.Address,  // where clients connect
   data: cli.File?,      // the folder that holds the directory (data by default)
@@ -38,7 +42,7 @@ fn main() {
   zone = tzdata.load(options.zone) else fail cli.invalid("moves", "--zone isn't a known time zone")
   settings = talk.Settings { planners: config.tokens_from_env("PLANNERS"), zone }
   data: Path = options.data?.path() else "data"
-  with saved_state.Store = database.open_in(data, saved_state.Options {}) {
+  with saved_state.Store = database.open_in(data, saved_state.Options { max_change_bytes }) {
     database.upkeep().run(() => run_listener(options.listen, settings))
   }
 }
