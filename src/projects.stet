@@ -114,51 +114,22 @@ fn move_for(state: State, person: Name, assignment: Assignment) -> Move {
 // Plans a new project or an amendment, and returns the new plan's summary. If this fails, discard
 // the State.
 pub fn commit(edit state: State, draft: Draft) -> Summary {
+  claim safeguards.is_draft_of(state, old state) and state.today == old state.today
+  claim if succeeds and timeline.is_valid(old state) {
+    timeline.keeps_sheets(old state, state) and timeline.final_seating_works(state)
+  }
+
   if draft.amendment is not none { amend(edit state, draft) } else { add(edit state, draft) }
 }
 
 fn add(edit state: State, draft: Draft) -> Summary {
-  check_name_is_free(state, draft.name)
-  state.forget_history()
-  if state.projects.size() >= max_projects { fail Refusal(:full, "projects") }
-
-  summary = book(edit state, draft)
-  state.projects.insert(draft.name, summary)
-  summary
-}
-
-fn amend(edit state: State, draft: Draft) -> Summary {
-  draft.check_current(state)
-
-  // Both of these read the moves that are about to be dropped.
-  completed = draft.with_needs_from(state)
-  state.forget_history()
-
-  revisions.drop_plan(edit state, draft.name)
-  summary = book(edit state, completed)
-  state.projects.put(draft.name, revisions.recount(state, draft.name, summary))
-  summary
-}
-
-// Gives each assignment that has no needs the ones that its person is going to end with.
-fn Draft.with_needs_from(self, state: State) -> Draft {
-  var completed = copy self
-  for person, Assignment { desk, needs } in @assignments {
-    completed.assignments[person] = Assignment {
-      desk,
-      needs: needs else state.seats.get(person)?.needs,
-    }
-  }
-
-  completed
-}
-
-// Plans the assignments, and adds their moves and final seats to the State.
-fn book(edit state: State, draft: Draft) -> Summary {
   claim safeguards.is_draft_of(state, old state)
   claim state.today == old state.today and identical(state.desks, old state.desks)
 
-  claim if succeeds { timeline.keeps_sheets(old state, state) }
+  claim if succeeds {
+    timeline.keeps_sheets(old state, state) and state.revised_since(old state) is none
+  }
+
   claim if succeeds and timeline.final_seating_works(old state) {
     timeline.final_seating_works(state)
   }
@@ -177,6 +148,130 @@ fn book(edit state: State, draft: Draft) -> Summary {
     every key: EntryKey {
       if (old state).sheets.row(key) is none and state.sheets.row(key) is some(entry) {
         changes_desk(old state, draft, entry.move.person) and is_on_its_terms(draft, key.0, entry)
+      }
+    }
+  }
+
+  check_name_is_free(state, draft.name)
+  state.forget_history()
+  if state.projects.size() >= max_projects { fail Refusal(:full, "projects") }
+
+  summary = book(edit state, draft)
+  state.projects.insert(draft.name, summary)
+  summary
+}
+
+fn amend(edit state: State, draft: Draft) -> Summary {
+  claim safeguards.is_draft_of(state, old state) and state.today == old state.today
+
+  // **Only this project's pending moves are replaced.**
+  claim if succeeds and timeline.is_valid(old state) {
+    timeline.keeps_sheets(old state, state)
+      and state.revised_since(old state) == draft.name
+      and timeline.final_seating_works(state)
+  }
+
+  // **The seating that was asked for.** Whoever isn't assigned stops just before their old moves.
+  claim if succeeds and timeline.is_valid(old state) {
+    every person: Name {
+      state.seats.row(person)
+        == if draft.assignments.has(person) {
+          seat_after(old state, draft, person)
+        } else {
+          revisions.seat_without(old state, draft.name, person)
+        }
+    }
+  }
+
+  // **Nothing is left of the old plan.** Every pending move is another project's old one, or is for
+  // someone who's assigned, and keeps to the amendment's START and CAPACITY.
+  claim if succeeds and timeline.is_valid(old state) {
+    every key: EntryKey {
+      if key.0 >= state.today and state.sheets.row(key) is some(entry) {
+        if entry.project == draft.name {
+          draft.assignments.has(entry.move.person) and is_on_its_terms(draft, key.0, entry)
+        } else {
+          timeline.is_same_move((old state).sheets.row(key), entry)
+        }
+      }
+    }
+  }
+
+  draft.check_current(state)
+
+  // Both of these read the moves that are about to be dropped.
+  completed = draft.with_needs_from(state)
+  state.forget_history()
+  proof if timeline.is_valid(old state) {
+    safeguards.unrelated_change_keeps_it_valid(old state, state)
+  }
+
+  prove every person: Name {
+    revisions.first_move(state, draft.name, person)
+      == revisions.first_move(old state, draft.name, person)
+  }
+
+  revisions.drop_plan(edit state, draft.name)
+  summary = book(edit state, completed)
+  state.projects.put(draft.name, revisions.recount(state, draft.name, summary))
+  summary
+}
+
+// Gives each assignment that has no needs the ones that its person is going to end with.
+fn Draft.with_needs_from(self, state: State) -> Draft {
+  claim identical(result, Draft { ..self, assignments: result.assignments })
+  claim every person: Name {
+    result.assignments.get(person) == @completed_assignment(state, person)
+  }
+
+  var completed = copy self
+  for person, Assignment { desk, needs } in @assignments {
+    invariant every other: Name {
+      completed.assignments.get(other)
+        == if _rest.has(other) {
+          @assignments.get(other)
+        } else {
+          @completed_assignment(state, other)
+        }
+    }
+
+    completed.assignments[person] = Assignment {
+      desk,
+      needs: needs else state.seats.get(person)?.needs,
+    }
+  }
+
+  completed
+}
+
+spec fn Draft.completed_assignment(self, state: State, person: Name) -> Assignment? {
+  given = try @assignments.get(person)
+  Assignment { ..given, needs: given.needs else state.seats.row(person)?.needs }
+}
+
+// Plans the assignments, and adds their moves and final seats to the State.
+fn book(edit state: State, draft: Draft) -> Summary {
+  claim safeguards.is_draft_of(state, old state)
+  claim state.today == old state.today and identical(state.desks, old state.desks)
+  claim state.revisions == old state.revisions and state.last_revised == old state.last_revised
+  claim if succeeds and timeline.final_seating_works(old state) {
+    timeline.final_seating_works(state)
+  }
+
+  claim if succeeds {
+    every person: Name {
+      state.seats.row(person) == seat_after(old state, draft, person)
+    }
+  }
+
+  claim if succeeds {
+    every key: EntryKey {
+      if (old state).sheets.row(key) is none and state.sheets.row(key) is some(entry) {
+        key.0 >= state.today
+          and changes_desk(old state, draft, entry.move.person)
+          and is_on_its_terms(draft, key.0, entry)
+      } else {
+        timeline.is_same_move((old state).sheets.row(key), state.sheets.row(key))
       }
     }
   }

@@ -172,6 +172,14 @@ pub fn State.forget_history(edit self) {
   proof sheet_keys.go_by_night(oldest)
 
   keys = @sheets.all().before(oldest).keys().filter(key => not @awaits_return(key))
+  prove every key: EntryKey {
+    if key.0 < oldest and @sheets.row(key) is some(entry) {
+      keys.has(key) or entry.stay is :temporary
+    } else {
+      not keys.has(key)
+    }
+  }
+
   for done, key in keys {
     invariant every other: EntryKey {
       @sheets.row(other) == if keys[..done].has(other) { none } else { (old @sheets).row(other) }
@@ -188,6 +196,8 @@ pub fn State.forget_history(edit self) {
 // Whether this move's person is still at its temporary desk, and its project has more moves for
 // them.
 fn State.awaits_return(self, key: EntryKey) -> Bool {
+  claim if result { @sheets.row(key)?.stay == :temporary }
+
   entry = @sheets.get(key) else return false
   entry.stay is :temporary
     and @move_aside(entry.move.person, entry.project) == key
@@ -323,6 +333,12 @@ pub fn State.pending_at_desk(self, desk: Name) -> List<(EntryKey, Entry)> {
   @sheets.all_with_key(it => it.desk, desk).from(@today).to_list()
 }
 
+pub fn State.line(self, key: EntryKey) -> Entry {
+  claim @sheets.row(key) == result
+
+  @sheets.get(key) else panic("the key was found on the sheets")
+}
+
 // Puts a move at the end of a night's sheet.
 pub fn State.add_entry(edit self, night: Date, take entry: Entry) {
   claim identical(self, State { ..old self, sheets: @sheets })
@@ -351,8 +367,28 @@ pub fn State.remove_project(edit self, project: Name) {
 // Returns a project's lines from a night on, in order. An index would slow down every commit, and
 // the changes that need this replay all the pending moves anyway.
 pub fn State.keys_of(self, project: Name, night: Date) -> List<EntryKey> {
+  claim every key: EntryKey {
+    result.has(key) == (key.0 >= night and @sheets.row(key)?.project == project)
+  }
+
+  claim result.strictly_sorted((a, b) => a < b)
+
+  proof sheet_keys.go_by_night(night)
   var keys = List<EntryKey>()
   for row in @sheets.all().from(night) {
+    invariant keys.strictly_sorted((a, b) => a < b)
+    invariant every key in keys { Int.min_value() <= key.1 <= Int.max_value() }
+    invariant every key in keys {
+      every later: EntryKey { key < later or not _rest.rows_left().has(later) }
+    }
+
+    invariant every key: EntryKey {
+      keys.has(key)
+        == (key.0 >= night
+          and @sheets.row(key)?.project == project
+          and not _rest.rows_left().has(key))
+    }
+
     if row.value().project == project { keys.push(row.key()) }
   }
 
@@ -361,6 +397,13 @@ pub fn State.keys_of(self, project: Name, night: Date) -> List<EntryKey> {
 
 // If a project has this person at a temporary desk this morning, returns the move to that desk.
 pub fn State.move_aside(self, person: Name, project: Name) -> EntryKey? {
+  claim if sheet_keys.read_back() {
+    every key: EntryKey {
+      (result == key) == timeline.is_move_aside(self, key, person, project)
+    }
+  }
+
+  proof sheet_keys.go_by_night(@today)
   var made = @sheets.all_with_key(it => it.person, person).before(@today).reversed()
   last = try made.next()
   entry = last.value()

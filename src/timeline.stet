@@ -82,6 +82,24 @@ pub spec fn has_no_pending_move(state: State, person: Name) -> Bool {
   every key: EntryKey { key.0 < state.today or not is_move_of(state, key, person) }
 }
 
+pub spec fn is_pending_in(state: State, key: EntryKey, project: Name) -> Bool {
+  key.0 >= state.today and state.sheets.row(key)?.project == project
+}
+
+// Whether this is the last move that a person has made, and it was to the temporary desk where a
+// project still has them this morning.
+pub spec fn is_move_aside(state: State, key: EntryKey, person: Name, project: Name) -> Bool {
+  key.0 < state.today
+    and state.sheets.row(key) is some(entry)
+    and entry.move.person == person
+    and entry.project == project
+    and entry.stay is :temporary
+    and is_at(state, person, entry.move.to.desk, morning_of(state.today))
+    and every later: EntryKey {
+      later <= key or later.0 >= state.today or not is_move_of(state, later, person)
+    }
+}
+
 // A person is where their next move begins, or at their final seat if they have none left.
 pub spec fn seat_at(state: State, person: Name, at: Point) -> Seat? {
   match next_move(state, person, at) {

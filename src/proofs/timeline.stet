@@ -10,7 +10,7 @@ pub proof fn stays_put(state: State, person: Name, at: Point, later: Point) {
   claim seat_at(state, person, later) == seat_at(state, person, at)
 }
 
-proof fn seats_follow_the_sheets(state: State, person: Name, at: Point, later: Point) {
+pub proof fn seats_follow_the_sheets(state: State, person: Name, at: Point, later: Point) {
   require pending_moves_work(state), at.night >= state.today, is_in_order(at, later)
 
   claim seat_at(state, person, later) == match last_move(state, person, at, later) {
