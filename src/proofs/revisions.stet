@@ -20,9 +20,6 @@ proof fn dropping_keeps_it_valid(
 
   prove timeline.final_seating_works(after) by {
     prove timeline.seating_works(after, timeline.the_end())
-    prove every person: Name {
-      seat_at(after, person, timeline.the_end()) == after.seats.row(person)
-    }
   }
 
   prove every key: EntryKey {
@@ -70,10 +67,6 @@ proof fn stops_at_halt(
     timeline.is_move_of(after, key, person)
       == (timeline.is_move_of(before, key, person)
         and (halts.get(person) is not some(halt) or key < halt.key))
-  }
-
-  if halts.get(person) is some(halt) {
-    prove timeline.next_move(before, person, just_before(halt.key)) == halt.key
   }
 }
 
@@ -134,6 +127,7 @@ proof fn seating_still_works(
       }
     }
   } by {
+    // Each is where they would have been, at this point or at their halt.
     stops_at_halt(before, after, project, halts, person, at)
     stops_at_halt(before, after, project, halts, other, at)
     if other != person {
