@@ -6,6 +6,8 @@ A desk directory server that turns a transaction's final seating into nightly mo
 
 `PLANNERS` is a list of `name:token` pairs, separated by commas. Make each real token from 16 random bytes. There's no TLS, so use a tunnel on a network that you don't trust. `--zone` says when the date turns, and is UTC by default.
 
+**The server trusts its clock.** One write while the clock is far ahead counts every move until that date as made, for good, and no project can start before it. The only way back is a backup.
+
 ## An example
 Connect with any line-based TCP client, such as `nc 127.0.0.1 7400`, and type the lines marked `>`. Replies of just `OK` are left out.
 
@@ -66,6 +68,21 @@ Names are made of ASCII letters, digits and `-_.@`, begin with a letter or a dig
 | `COMMIT` | Plans and saves the project. Replies `OK moves=… chains=… cycles=… first=… last=…` |
 | `ROLLBACK` | Drops the transaction, as closing the connection does |
 
+**Canceling and amending.** Both drop a committed project's pending moves, which include tonight's. Someone whose moves are dropped and not replaced keeps the desk and needs that they have just before them. Other lines keep their nights and numbers.
+
+| Request | What it does |
+|-|-|
+| `CANCEL project` | Drops the moves at once, even inside a transaction. It keeps those of anyone whom the project has at a temporary desk this morning, and of anyone who must empty a desk for a kept move. Replies `OK dropped=… kept=…`. If the project then has no move on any sheet, it's removed and its name is free |
+| `AMEND project` | Opens a transaction to replace all of the moves. It begins with their people assigned to the desks and needs that they'd have ended with, the project's `CAPACITY` and exceptions, and a `START` on the night of the first |
+
+All of a transaction's requests work in an amendment, for anyone, and an `ASSIGN` without needs keeps those that the person would have ended with. `COMMIT` plans the assignments afresh from where the old moves would have begun, so someone who's unassigned while at a temporary desk stays there. Its reply counts the new plan alone. After either request, `PROJECTS` gives the moves, first and last that the sheets have, made moves included, and the chains and cycles of the latest plan.
+
+| Refusal | Why |
+|-|-|
+| `ERR depends fall,zed` | Those projects have a later move for someone whose moves would be dropped, or to the desk where they'd stay. Cancel those first. An amendment is judged at `AMEND`, and again at `PLAN`, `PREVIEW` and `COMMIT` |
+| `ERR finished project` | It has no pending move |
+| `ERR changed project` | Since `AMEND`, it has been amended or canceled, or one of its moves has been made. Roll back, and amend it again |
+
 **Cursors.** `OPEN cursor listing` opens a cursor on what's committed at that moment, and `PREVIEW cursor listing` on what there would be if the open transaction were committed too. `FETCH cursor count` replies `OK n` and n rows, and n is less than the count only at the end. `CLOSE cursor` frees it. A date that's left out is today.
 
 | Listing | Each row |
@@ -75,9 +92,13 @@ Names are made of ASCII letters, digits and `-_.@`, begin with a letter or a dig
 | `DESKS [morning]` | `desk equipment occupant` |
 | `PROJECTS` | `project moves=… chains=… cycles=… first=… last=…` |
 
-**Errors.** `ERR cycle ann,bob cy,dee,eve` names the members of each cycle that has no usable spare, and src/refusal.stet explains the other refusals. `ERR unsaved` means that a write couldn't be saved. After `ERR uncertain`, or no reply, it may have been. It's safe to commit the project again under the same name, since that gives `ERR exists` if it was saved.
+**Errors.** `ERR cycle ann,bob cy,dee,eve` names the members of each cycle that has no usable spare, and src/refusal.stet explains the other refusals. `ERR unsaved` means that a write couldn't be saved. After `ERR uncertain`, or no reply, it may have been. It's safe to commit the project again under the same name, since that gives `ERR exists` if it was saved, or `ERR changed` for an amendment. It's safe to repeat a `CANCEL` too.
 
-**Limits.** There's room for 50,000 desks, 200,000 moves and 20,000 projects. A transaction has up to 20,000 assignments and 5,000 exceptions, a session 16 cursors, and a fetch 1,000 rows. A name has up to 64 bytes, a list 16 items of 32 bytes, and a line 4,096 bytes. A capacity is at most a million. At these limits a commit takes about 5 seconds, during which other writes wait. A project that's contrived to make spares hard to find can take far longer: 10,000 swaps that each borrow from the one before, with 15 needs a person, take 40 seconds. The server uses about 700 MB, or 1.4 GB if everyone has the longest list of needs, and each open preview of a large project adds tens of megabytes.
+**A cycle may be refused though another arrangement of gaps would work.** A gap is a desk that's only empty until a committed project fills it, and the server tries one way of handing them out. It may help to reorder the `ASSIGN` lines, or to commit the refused cycle first by itself. A new spare desk that suits one of its members always does.
+
+**Limits.** There's room for 50,000 desks, 200,000 moves and 20,000 projects. A transaction has up to 20,000 assignments and 5,000 exceptions, a session 16 cursors, and a fetch 1,000 rows. A name has up to 64 bytes, a list 16 items of 32 bytes, and a line 4,096 bytes. A capacity is at most a million. At these limits a commit takes about 5 seconds, during which other writes wait. A `CANCEL` takes less, and committing an amendment up to twice as long. A project that's contrived to make spares hard to find can take far longer: 10,000 swaps that each borrow from the one before, with 15 needs a person, take 40 seconds. The server uses about 700 MB, or 1.4 GB if everyone has the longest list of needs, and each open preview of a large project adds tens of megabytes. A project's exceptions are saved with it, and take about 50 bytes each. Only memory limits their total.
+
+**Data from before `CANCEL` and `AMEND`** loads as it is, with two limits. Amending one of its projects needs `CAPACITY` and any exceptions typed again. And if the old build had already forgotten a move to a temporary desk, because it was over a year old, `CANCEL` can't tell that the person is waiting there, so use `AMEND`. Once this build has saved a project or a cancellation, going back to the old one takes a backup.
 
 ## What's proved, checked and tested
 **Checked on every change,** and nothing is saved if a check fails (src/safeguards.stet). If the change touches a pending move, or a person or desk that has one, all the pending moves are replayed, and each night's are counted. Everyone also has to keep the desk that they have this morning. That's what makes a plan safe, since the planner isn't proved to book every move, or to put them in an order that works. `PLAN` and `PREVIEW` save nothing, so they don't get this check.
@@ -91,9 +112,11 @@ Names are made of ASCII letters, digits and `-_.@`, begin with a letter or a dig
 
 **Proved of every command,** with no help from the checks, though the first two are checked as well:
 - The date never goes back, and no final desk is unsuitable or shared.
-- No move is added to the past. A committed move keeps its night, its line, its person and its desks. It's only dropped if it's pending and its person leaves, or it's over a year old.
+- No move is added to the past. A committed move keeps its night, its line, its person and its desks. It's only dropped if it's over a year old, or if it's pending and its person leaves or its own project is canceled or amended.
 - `DESK`, `RETIRE`, `HIRE` and `LEAVE` keep all the rules of the saved data. Unless it can't be saved, a `RETIRE` is accepted just when the desk exists and nobody has it or is going to use it, a `HIRE` when the person is new and such a desk suits them, and a `LEAVE` when they're an employee. When `DESK` is accepted is only tested.
-- A commit gives everyone in it the final desk and needs that were staged, and changes nobody else's. It adds moves only for those who change desks, none before `START`, and saves each with that night's `CAPACITY`.
+- A new project gives everyone in it the final desk and needs that were staged, and changes nobody else's. It adds moves only for those who change desks, none before `START`, and saves each with that night's `CAPACITY`.
+- `CANCEL` keeps all the rules of the saved data, and changes no line but to drop its project's pending ones. Anyone whose last made move was to that project's temporary desk, and who's still there, keeps all their moves and their final seat. Everyone else either does too, or loses all their pending moves in it and ends at the seat where those began. That nobody stays in the way of a kept move is checked on every call. That no more moves are kept than need be is only tested, as is remembering a temporary move for over a year.
+- An amendment gives everyone in it the final desk and needs that were staged. Anyone else ends where their dropped moves began, or else where they would have. The project's pending moves are then all for people in the amendment, none before its `START`, and each saved with that night's `CAPACITY`. If it gives someone new needs at a desk that another project is moving them to, those are saved with that move, as a new project's would be.
 
 **Proved of the planner:**
 - It's told of every pending move on the stored sheets. On each night that it uses, its moves and those together are within its own capacity and theirs. The calendar books a move on the first night with room, from the night that it's asked for.
@@ -102,10 +125,10 @@ Names are made of ASCII letters, digits and `-_.@`, begin with a letter or a dig
 
 **What the proofs assume.** They're about calls that return, so they don't rule out a panic, and they take the store's own claims on trust. Those about the saved data, the directory and the commands also need a sheet's key to read back from an index as itself. The prover can't show that for a key with a date in it, so it's tested (src/sheet_keys.stet). Nothing checks the rules again when the data is loaded.
 
-**Only tested:** that the checks and the planner accept a project that can be done, that a refusal leaves out no stuck cycle, the gaps, which spare is preferred and how long a move waits for it, the words `temporary` and `final`, a project's counts and dates, the cursors, the protocol, that a refusal changes nothing, and that a confirmed project survives a crash. src/model.tests compares random small offices with an independent model. It judges their refusals by an exhaustive search, and by trying each stuck cycle in every gap. src/planner.tests looks for needless waits in random offices. src/state.tests breaks each check on purpose, src/main.tests covers races and disk faults, and the scripts in test/ run the built server at its largest sizes.
+**Only tested:** that the checks and the planner accept a project that can be done, that a refusal leaves out no stuck cycle, the gaps, which spare is preferred and how long a move waits for it, the words `temporary` and `final`, a project's counts and dates, what an amendment begins with, when `changed` and `finished` are given and which projects `depends` names, the cursors, the protocol, that a refusal changes nothing, that old data loads, and that a confirmed project, cancellation or amendment survives a crash. src/model.tests compares random small offices, with cancellations and amendments, against an independent model. It judges their refusals by an exhaustive search, and by trying each stuck cycle in every gap. src/planner.tests looks for needless waits in random offices. src/state.tests breaks each check on purpose, src/main.tests covers races and disk faults, and the scripts in test/ run the built server at its largest sizes.
 
 ## The code
 - **main**, **talk**, **protocol** and **session** start the server, read requests and carry them out.
-- **directory**, **projects** and **cursors** are the three groups of commands. **state** has the stored tables.
+- **directory**, **projects** and **cursors** are the three groups of commands. **revisions** drops a project's moves, to cancel or amend it. **state** has the stored tables.
 - **planner** makes the bookings. It uses **chains** to find chains and cycles, **loans** and **gaps** to find spare desks in a **catalog**, **turns** to settle when each cycle begins, and **calendar** to find nights.
 - **seating** is the floor on which **safeguards** replays the moves. **timeline** and **sheet_keys** define the terms for claims, and src/proofs/ has the lemmas.
