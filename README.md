@@ -125,7 +125,7 @@ All of a transaction's requests work in an amendment, for anyone, and an `ASSIGN
 
 **What the proofs assume.** They're about calls that return, so they don't rule out a panic, and they take the store's own claims on trust. Those about the saved data, the directory and the commands also need a sheet's key to read back from an index as itself. The prover can't show that for a key with a date in it, so it's tested (src/sheet_keys.stet). Nothing checks the rules again when the data is loaded.
 
-**Only tested:** that the checks and the planner accept a project that can be done, that a refusal leaves out no stuck cycle, the gaps, which spare is preferred and how long a move waits for it, the words `temporary` and `final`, a project's counts and dates, what an amendment begins with, when `changed` and `finished` are given and which projects `depends` names, the cursors, the protocol, that a refusal changes nothing, that old data loads, and that a confirmed project, cancellation or amendment survives a crash. src/model.tests compares random small offices, with cancellations and amendments, against an independent model. It judges their refusals by an exhaustive search, and by trying each stuck cycle in every gap. src/planner.tests looks for needless waits in random offices. src/state.tests breaks each check on purpose, src/main.tests covers races and disk faults, and the scripts in test/ run the built server at its largest sizes.
+**Only tested:** that the checks and the planner accept a project that can be done, that a refusal leaves out no stuck cycle, the gaps, which spare is preferred and how long a move waits for it, the words `temporary` and `final`, a project's counts and dates, what an amendment begins with, when `changed` and `finished` are given and which projects `depends` names, the cursors, the protocol, that a refusal changes nothing, that old data loads, and that a confirmed project, cancellation or amendment survives a crash. src/model.tests compares random small offices, with cancellations and amendments, against an independent model. It judges their refusals by an exhaustive search, and by trying each stuck cycle in every gap. src/planner.tests looks for needless waits in random offices. src/state.tests breaks each check on purpose, src/main.tests covers races and disk faults, and the scripts in test/ and slow/ run the built server at its largest sizes.
 
 ## The code
 - **main**, **talk**, **protocol** and **session** start the server, read requests and carry them out.

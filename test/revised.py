@@ -1,12 +1,17 @@
 #!/usr/bin/env python3
-"""Amends and cancels the largest project, with the longest names and needs and the most exceptions,
-on sheets that are nearly full. The amendment moves different people, which writes the most."""
+"""Amends and cancels the largest project, with the longest names and needs and the most exceptions.
+The amendment moves different people, which writes the most.
+
+The argument is how many projects come before it, which has to be odd. With 5, the sheets only have
+room for the new moves once the old ones are dropped. That's in slow/full_sheets.sh."""
 import datetime
+import sys
 from support.client import Client, server
 from support.office import commit, desk, load, person, stage, timed
 
 MOST = 20_000
 LAST = "z" * 64
+EARLIER = [f"p{i}" for i in range(int(sys.argv[1]) if sys.argv[1:] else 1)]
 everything = ",".join(f"{i:032}" for i in range(16))
 swaps = [(i, i ^ 1) for i in range(MOST)]
 home = [(i, i) for i in range(MOST)]
@@ -22,16 +27,15 @@ with server():
     load([f"DESK {desk(i)} {everything}" for i in range(2 * MOST + 1)])
     load([f"HIRE {person(i)} {desk(i)} {everything}" for i in range(2 * MOST)])
     client = Client()
-    for i in range(5):
-        needs = [everything] * MOST if i == 4 else None
-        commit(client, f"p{i}", home if i % 2 else swaps, 500, "2099-01-01", "OK moves=30000", needs)
+    for i, name in enumerate(EARLIER):
+        needs = [everything] * MOST if name == EARLIER[-1] else None
+        commit(client, name, home if i % 2 else swaps, 500, "2099-01-01", "OK moves=30000", needs)
 
     stage(client, LAST, home, 1, "2272-01-01", [everything] * MOST)
     client.run([f"CAPACITY 0 {night}" for night in holidays])
     expect(client, "COMMIT", "OK moves=30000")
-    expect(client, "CANCEL p0", f"ERR depends p1,p2,p3,p4,{LAST}")
+    expect(client, "CANCEL p0", "ERR depends " + ",".join(EARLIER[1:] + [LAST]))
 
-    # There's only room for the new moves once the old ones are dropped.
     expect(client, f"AMEND {LAST}", "OK")
     client.run(["START 2200-01-01"] + [f"UNASSIGN {person(i)}" for i in range(MOST)])
     client.run([f"ASSIGN {person(i)} {desk(i ^ 1)}" for i in range(MOST, 2 * MOST)])
