@@ -1,18 +1,19 @@
 # Notes
 
 ## Open questions
-- **Is someone still "at a temporary desk" once an amendment has left them there?** We say yes, for as long as the last move that they made is that project's `temporary` one. So if a later amendment gives them a move, `CANCEL` keeps it. The alternative is to count that desk as their own, and drop the move.
-- **May an amendment give new needs to someone whom another project is still moving?** We say yes, as a new project may. If they're assigned to the desk where that move ends, the needs begin when they arrive, and the line on its sheet stays as it is.
+- **What should `SHUT` do about moves that are already committed for that night?** The ticket doesn't say. We refuse it with `ERR booked` and the first such night, since accepting it would break rule 3, and shifting the moves would break rule 6. So a project with weekend moves has to be amended or canceled before `SHUT sat` is accepted, unless its Saturdays are each reopened. The alternative is to accept it and leave the moves, and then the directory would show people at desks that nobody took them to.
 
 ## Rules that must always hold
 1. Every morning, every employee has exactly one desk, and it has the equipment that they need.
 2. No desk ever has two occupants: it's emptied before anyone moves into it.
-3. No night has more moves than the movers can make.
+3. No night has more moves than the movers can make, so a shut night has none.
 4. Unless it's canceled, a project ends with everyone at the desk that its latest plan gave them, and nobody else is moved. Nobody changes desks without a move on a sheet.
 5. A cycle with no usable spare desk is refused, with its members named, and a refusal changes nothing.
 6. A confirmed project, cancellation or amendment is never lost or half saved: a project has its old plan or its new one. Another project never changes its moves.
 7. Canceling or amending never changes a made move, another project's moves or anyone's desk this morning, and every remaining move can still be made in order.
 8. `CANCEL` never leaves anyone stranded at a temporary desk.
+9. A confirmed `SHUT` or `REOPEN` survives a crash.
+10. With nothing shut, every plan is as it would be if there were no `SHUT`, and as fast.
 
 ## Other rules
 - A desk may be emptied and filled in the same night, since a sheet is worked in order.
@@ -36,8 +37,16 @@
 ### Canceling and amending
 - Both drop pending moves, which include tonight's. Whoever loses their moves keeps the desk and needs that they have just before them. Needs that were given without a move stay, unless they were waiting for a move that's dropped.
 - `CANCEL` keeps all of the project's moves for anyone whom it has at a temporary desk this morning, however long ago they got there, and for anyone who must empty a desk for a kept move. An amendment keeps none, and may leave someone at such a desk for good.
+- Someone is at a temporary desk for as long as the last move that they made is that project's `temporary` one, even if an amendment has left them there. So if a later amendment gives them a move, `CANCEL` keeps it.
+- An amendment may give new needs to someone whom another project is still moving, as a new project may. If they're assigned to the desk where that move ends, the needs begin when they arrive, and the line on its sheet stays as it is.
 - Both are refused if another project has a later move for someone whose moves are dropped, or to the desk where they'd stay. For an amendment that counts all of the old plan, even the moves that the new one would repeat.
 - An amendment is out of date once the project is amended or canceled, even by a `CANCEL` that drops nothing, or one of its moves is made. So it is if the clock goes back and a made move is pending again. If everyone with a pending move has left meanwhile, it gives `ERR finished`.
 - An amendment's first assignments are in the order of the sheets, with the needs as they were at `AMEND`.
 - A new line is numbered after the last that's left on its sheet, so it may get a dropped line's number.
 - Afterward `PROJECTS` counts the moves on the sheets that can still be read. A canceled project with none is removed, but an amended one stays, like a new project that moves nobody.
+
+### Shut nights
+- A plan treats a shut night as it would a capacity of 0, but the project doesn't save it as an exception. So an amendment may use a night that has been reopened since. `REOPEN` itself changes no committed move.
+- Tonight's moves are pending, so they keep tonight from being shut. Made moves don't count, and nor does a move on a reopened date when its day of the week is shut.
+- A `SHUT` that has no room gives `ERR full nights`, even if its night is booked too.
+- A date that either request has named takes up room until it has passed, even if it says the same as its day of the week.
