@@ -15,16 +15,40 @@ pub fn Capacity.on(self, night: Night) -> MoveCount {
   @exceptions.get(night) else @usual
 }
 
+pub type Weekday = mon | tue | wed | thu | fri | sat | sun
+
+pub fn weekday_of(night: Night) -> Weekday {
+  Weekday.all[(night.floor_mod(7) + 3) % 7]  // Night 0 is a Thursday.
+}
+
+// One day has to stay open, or a search for a night with room might never end.
+pub type ShutDays = Set<Weekday> where it.size < 7
+
+// What has been said of a night: whether the movers can work then.
+pub type Status = open | shut
+
+// The nights when the movers can't work, for any project.
+pub data Closures { days: ShutDays = Set(), dates: Map<Night, Status> = Map() }
+
+// What was said of a date holds over its day of the week.
+pub fn Closures.is_shut(self, night: Night) -> Bool {
+  match @dates.get(night) {
+    some(status) => status is :shut
+    none => @days.has(weekday_of(night))
+  }
+}
+
 // The moves that other projects have on one night, and the lowest capacity among those projects.
 pub data Load { moves: MoveCount, capacity: MoveCount }
 
 pub type Calendar {
   pub readonly capacity: Capacity,
+  pub readonly closures: Closures,
   pub readonly committed: Map<Night, Load>,
   pub readonly booked: Map<Night, Size> = Map(),
 
-  // Leads from a full night to a later one, past only full nights, so that a search doesn't visit
-  // them all again.
+  // Leads from a night with no room to a later one, past only such nights, so that a search doesn't
+  // visit them all again.
   shortcuts: Map<Night, Night> = Map(),
 }
   // **Capacity.** On a night when this project works, its moves and the committed ones together are
@@ -36,26 +60,35 @@ pub type Calendar {
       moves <= @capacity.on(night)
     }
   }
+  claim every night, _ in @booked { not @closures.is_shut(night) }
   claim every from, to in @shortcuts {
-    from < to and every night in from..to { room(@capacity, @committed, @booked, night) <= 0 }
+    from < to
+      and every night in from..to { room(@capacity, @closures, @committed, @booked, night) <= 0 }
   }
 
-pub fn Calendar.new(take capacity: Capacity, take committed: Map<Night, Load>) -> Calendar {
-  Calendar { capacity, committed }
+pub fn Calendar.new(
+  take capacity: Capacity,
+  take committed: Map<Night, Load>,
+  take closures: Closures = Closures {},
+) -> Calendar {
+  Calendar { capacity, closures, committed }
 }
 
 fn room(
   capacity: Capacity,
+  closures: Closures,
   committed: Map<Night, Load>,
   booked: Map<Night, Size>,
   night: Night,
 ) -> Int {
-  // A night has room exactly when one more move would be within everyone's capacity.
+  // A night has room exactly when it's open, and one more move would be within everyone's capacity.
   spec total = (committed.get(night)?.moves else 0) + (booked.get(night) else 0) + 1
   claim (result > 0)
-    == (total <= capacity.on(night)
+    == (not closures.is_shut(night)
+      and total <= capacity.on(night)
       and (committed.get(night) is not some(load) or total <= load.capacity))
 
+  if closures.is_shut(night) { return 0 }
   free = match committed.get(night) {
     some(load) => min(capacity.on(night), load.capacity) - load.moves
     none => capacity.on(night)
@@ -67,12 +100,15 @@ fn room(
 // Whether this is `was`, apart from what its searches have learned.
 pub spec fn Calendar.has_same_bookings(self, was: Calendar) -> Bool {
   identical(@capacity, was.capacity)
+    and identical(@closures, was.closures)
     and identical(@committed, was.committed)
     and identical(@booked, was.booked)
 }
 
 // Returns how many more moves fit on a night.
-fn Calendar.room_on(self, night: Night) -> Int { room(@capacity, @committed, @booked, night) }
+fn Calendar.room_on(self, night: Night) -> Int {
+  room(@capacity, @closures, @committed, @booked, night)
+}
 
 // Returns the first night with room, from `earliest` on.
 fn Calendar.first_open(edit self, earliest: Night) -> Night {
@@ -120,6 +156,7 @@ pub fn Calendar.book(edit self, earliest: Night) -> Night {
   }
 
   claim identical(@capacity, old @capacity) and identical(@committed, old @committed)
+  claim identical(@closures, old @closures)
 
   night = @first_open(earliest)
   @booked[night] = (@booked.get(night) else 0) + 1

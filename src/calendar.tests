@@ -1,3 +1,5 @@
+import time { Date }
+
 fn book_many(edit calendar: Calendar, earliest: Night, count: Size) -> List<Night> {
   var nights = List<Night>()
   for _ in 0..count { nights.push(calendar.book(earliest)) }
@@ -23,6 +25,22 @@ test "a shared night keeps to the lowest capacity" {
   expect book_many(edit calendar, 1, 4) == [1, 2, 2, 4]
 }
 
+test "a night's day of the week is its date's" (date: Date) {
+  expect weekday_of(date.day_number()) == Weekday.all[date.weekday() - 1]
+}
+
+// Night 2 is a Saturday.
+test "shut nights are passed over whatever their capacity, and a date holds over its day" {
+  closures = Closures {
+    days: Set.of([Weekday.sat, Weekday.sun]),
+    dates: Map.of_pairs([(4, Status.shut), (9, Status.open)]),
+  }
+
+  capacity = Capacity { usual: 1, exceptions: Map.of_pairs([(2, 5), (4, 5), (6, 0)]) }
+  var calendar = Calendar(capacity, Map(), closures)
+  expect book_many(edit calendar, 2, 5) == [5, 7, 8, 9, 11]
+}
+
 test "a long run of full nights is passed quickly" {
   var calendar = Calendar(Capacity { usual: 1 }, Map())
   expect book_many(edit calendar, 0, 50_000).last() == 49_999
@@ -33,6 +51,8 @@ type Few = Int where 0 <= it <= 4
 test "finish foretells the night of the last booking" (
   exceptions: List<(Few, Few)>,
   committed: List<(Few, Few, Few)>,
+  shut_days: List<Weekday>,
+  named: List<(Few, Status)>,
   earlier: List<Few>,
   earliest: Few,
   more: Few,
@@ -43,7 +63,12 @@ test "finish foretells the night of the last booking" (
   }
 
   loads = Map.of(committed, each => (Night(each.0), Load { moves: each.1, capacity: each.2 }))
-  var calendar = Calendar(capacity, loads)
+  closures = Closures {
+    days: Set.of(shut_days.first_items(6)),
+    dates: Map.of(named, each => (Night(each.0), each.1)),
+  }
+
+  var calendar = Calendar(capacity, loads, closures)
   for night in earlier { _ = calendar.book(night) }
 
   foretold = calendar.finish(earliest, more + 1)

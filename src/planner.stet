@@ -5,7 +5,7 @@
 // nothing but the movers. A cycle that borrows a gap between committed moves is a run of its own.
 part proofs/refusals
 
-import ./calendar { Calendar, Capacity, Load, MoveCount, Night }
+import ./calendar { Calendar, Capacity, Closures, Load, MoveCount, Night }
 import ./chains { Chain, Cycle, Tangle }
 import ./gaps { Gaps }
 import ./loans { Loan, Spare }
@@ -17,7 +17,12 @@ import ./turns { Turn }
 pub data Booking { night: Night, move: Move, capacity: MoveCount }
 
 // The moves have to lead from the floor's seating to another that keeps the rules.
-pub data Project { moves: List<Move>, start: Night, capacity: Capacity }
+pub data Project {
+  moves: List<Move>,
+  start: Night,
+  capacity: Capacity,
+  closures: Closures = Closures {},
+}
 
 // The bookings are in order. On a shared night they come after the committed ones.
 pub data Plan { bookings: List<Booking>, chains: Size, cycles: Size }
@@ -219,7 +224,7 @@ fn Schedule.new(project: Project, committed: [Booking]) -> Schedule {
     last_used[move.to.desk] = night
   }
 
-  calendar = Calendar(project.capacity, count_loads(committed))
+  calendar = Calendar(project.capacity, count_loads(committed), project.closures)
   Schedule { start: project.start, last_used, calendar, moves: proof_only(project.moves) }
 }
 

@@ -271,17 +271,21 @@ fn random_moves(floor: Floor, edit rng: Rng) -> List<Move> {
   moves.filter(move => move.from.desk != move.to.desk)
 }
 
+fn random_office(edit rng: Rng) -> Office {
+  people = 11 + rng.below(3)
+  desks = List.filled_by(14, i => {
+    items = ["-", "lamp", "phone", "lamp,phone"][rng.below(4)]
+    if i < people { "d{i} {items} p{i}" } else { "d{i} {items}" }
+  })
+
+  Office(desks.map(desk => desk[..]))
+}
+
 // Plans projects in random offices, and hands each that isn't refused to `check`.
 fn with_random_projects(seed: u64, check: fn(Outcome)) {
   var rng = random.new(seed)
   for _ in 0..5 {
-    people = 11 + rng.below(3)
-    desks = List.filled_by(14, i => {
-      items = ["-", "lamp", "phone", "lamp,phone"][rng.below(4)]
-      if i < people { "d{i} {items} p{i}" } else { "d{i} {items}" }
-    })
-
-    var office = Office(desks.map(desk => desk[..]))
+    var office = random_office(edit rng)
     for _ in 0..6 {
       before = copy office
       start = rng.below(20)
@@ -353,4 +357,35 @@ test "a chain only waits for a cycle that has no other spare on that night" (see
       })
     }
   })
+}
+
+// ## Shut nights
+
+// Returns a project's bookings, and the cycles that it's refused for.
+fn Office.attempt(edit self, project: Project) -> (List<Booking>, List<List<Name>>) {
+  bookings = @book(project) catch stuck { return ([], stuck.cycles) }
+  (bookings, [])
+}
+
+test "a shut night is planned around just as one with a capacity of 0 is" (seed: u64) {
+  var rng = random.new(seed), closures = Closures {}
+  for _ in 0..rng.below(7) { _ = closures.days.add(calendar.Weekday.all[rng.below(7)]) }
+  for _ in 0..rng.below(12) {
+    closures.dates[rng.below(40)] = if rng.below(2) == 0 { :open } else { :shut }
+  }
+
+  // No plan here lasts this long.
+  shut = List.filled_by(1_000, night => night).filter(night => closures.is_shut(night))
+  exceptions = Map.of(shut, night => (night, MoveCount(0)))
+  var office = random_office(edit rng), by_hand = copy office
+  for _ in 0..6 {
+    project = Project {
+      moves: random_moves(office.floor, edit rng),
+      start: rng.below(30),
+      capacity: Capacity { usual: 1 + rng.below(4) },
+    }
+
+    with_zeros = Project { ..project, capacity: Capacity { ..project.capacity, exceptions } }
+    expect office.attempt(Project { ..project, closures }) == by_hand.attempt(with_zeros)
+  }
 }
