@@ -1,5 +1,6 @@
 // Cursors, which page through a listing as it was when they were opened.
 import time { Date }
+import ./calendar { Weekday }
 import ./names { Name }
 import ./refusal { Refusal }
 import ./state { Entry, EntryKey, State }
@@ -12,6 +13,7 @@ pub type Listing =
   | desks(morning: Date?)
   | sheets(first: Date?, last: Date?)
   | projects
+  | closures
 
 // A listing, and the key of the last row that was fetched.
 type Position =
@@ -19,6 +21,7 @@ type Position =
   | desks(morning: Date, after: Name?)
   | sheets(first: Date, last: Date, after: EntryKey?)
   | projects(after: Name?)
+  | closures(days_left: List<Weekday>, after: Date?)
 
 pub type Cursor { state: Frozen<State>, position: Position }
 
@@ -34,6 +37,7 @@ pub fn Cursor.new(take state: State, listing: Listing) -> Cursor {
       :sheets(first, last, none)
     }
     :projects => :projects(none)
+    :closures => :closures(Weekday.all.filter(day => state.shut_days.has(day)), none)
   }
 
   Cursor { state: Frozen.of(state), position }
@@ -72,6 +76,17 @@ pub fn Cursor.fetch(edit self, count: PageSize) -> List<Text> {
       for (name, summary) in @state.projects.all().after(after).limit(count).to_list() {
         lines.push("{name} {summary.text()}")
         after = name
+      }
+    }
+    :closures(days_left, after) => {
+      while lines.size < count and not days_left.is_empty() {
+        lines.push("{days_left.remove(0).name} shut")
+      }
+
+      dates = @state.named_nights.all().from(@state.today).after(after).limit(count - lines.size)
+      for (night, status) in dates.to_list() {
+        lines.push("{night} {status.name}")
+        after = night
       }
     }
   }

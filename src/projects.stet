@@ -487,7 +487,7 @@ fn make_plan(state: State, draft: Draft, take moves: List<Move>) -> planner.Plan
   floor =
     state.floor(person => state.seats.get(person)) else panic("the final seating keeps the rules")
 
-  project = planner.Project { moves, start, capacity }
+  project = planner.Project { moves, start, capacity, closures: state.closures() }
   planner.plan(project, floor, pending_bookings(state)) catch stuck {
     fail Refusal(:cycle, stuck.cycles.map(members => members.join(",")).join(" "))
   }

@@ -1,6 +1,7 @@
 // Parses a line into a request. README.md describes the commands.
 import time { Date }
-import ./calendar { MoveCount, UsualCapacity }
+import ./calendar { MoveCount, Status, UsualCapacity, Weekday }
+import ./closures { Nights }
 import ./cursors { Listing, PageSize }
 import ./directory
 import ./names { Equipment, Name }
@@ -19,6 +20,7 @@ pub type Request =
   | commit
   | rollback
   | cancel(project: Name)
+  | mark(nights: Nights, status: Status)
   | open(cursor: Name, listing: Listing)
   | preview(cursor: Name, listing: Listing)
   | fetch(cursor: Name, count: PageSize)
@@ -41,6 +43,8 @@ const usages: List<Text> = [
   "COMMIT",
   "ROLLBACK",
   "CANCEL project",
+  "SHUT night",
+  "REOPEN night",
   "OPEN cursor listing",
   "PREVIEW cursor listing",
   "FETCH cursor count",
@@ -82,6 +86,8 @@ pub fn parse(line: [u8]) -> Request {
     ("COMMIT", []) => :commit
     ("ROLLBACK", []) => :rollback
     ("CANCEL", [project]) => :cancel(name(project))
+    ("SHUT", [night]) => :mark(nights(night), :shut)
+    ("REOPEN", [night]) => :mark(nights(night), :open)
     ("OPEN", [cursor, _, ..]) => :open(name(cursor), listing(words[2], words[3..]))
     ("PREVIEW", [cursor, _, ..]) => :preview(name(cursor), listing(words[2], words[3..]))
     ("FETCH", [cursor, count]) =>
@@ -101,9 +107,10 @@ fn listing(kind: Str, words: [Str]) -> Listing {
     ("DESKS", 0..=1) => :desks(dates.first())
     ("SHEET", 0..=2) => :sheets(dates.first(), dates.get(1))
     ("PROJECTS", 0) => :projects
+    ("CLOSURES", 0) => :closures
     else => fail Refusal(
       :usage,
-      "DIRECTORY [morning] | DESKS [morning] | SHEET [night [last]] | PROJECTS",
+      "DIRECTORY [morning] | DESKS [morning] | SHEET [night [last]] | PROJECTS | CLOSURES",
     )
   }
 }
@@ -113,6 +120,11 @@ fn assign(person: Str, desk: Str, take needs: Equipment?) -> Request {
 }
 
 fn date(word: Str) -> Date { Date.parse(word) else fail Refusal(:bad, "date") }
+
+fn nights(word: Str) -> Nights {
+  if Weekday.from_name(word.lower_ascii()) is some(day) { return :weekly(day) }
+  :date(Date.parse(word) else fail Refusal(:bad, "night"))
+}
 
 fn number(word: Str) -> Int { word.parse_digits(10) else fail Refusal(:bad, "number") }
 

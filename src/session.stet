@@ -5,6 +5,7 @@ import time { Date }
 import zone { Zone }
 import server/config
 import server/rules
+import ./closures
 import ./cursors { Cursor }
 import ./directory
 import ./names { Name }
@@ -58,6 +59,7 @@ pub fn Session.respond(edit self, request: Request) -> Text {
       done = change(@zone, state => revisions.cancel(edit state, project))
       return "OK dropped={done.dropped} kept={done.kept}"
     }
+    :mark(nights, status) => change(@zone, state => closures.mark(edit state, nights, status))
     :open(name, listing) => {
       @check_room_for_cursor(name)
       @cursors[name] = Cursor(@snapshot(), listing)

@@ -2,7 +2,7 @@
 import time { Date }
 import server/saved_state
 import server/store
-import ./calendar { Capacity, MoveCount }
+import ./calendar { Capacity, Closures, MoveCount, ShutDays, Status }
 import ./names { Equipment, Name }
 import ./refusal { Refusal }
 import ./safeguards
@@ -14,6 +14,7 @@ import ./timeline { is_at, is_move_of, morning_of, seat_at, uses_desk }
 pub const max_desks = 50_000
 pub const max_entries = 200_000
 pub const max_projects = 20_000
+pub const max_named_nights = 5_000
 
 // Old sheets and projects are forgotten, so that those quotas aren't used up for good.
 const days_of_history = 365
@@ -88,6 +89,11 @@ pub type State {
   // `rules` knows whose pending moves a change may drop.
   pub revisions: Int = 0,
   pub last_revised: Name? = none,
+
+  // The days of the week that are shut, and what SHUT or REOPEN last said of each date. A date may
+  // linger after it has passed.
+  pub shut_days: ShutDays = Set(),
+  pub named_nights: store.Table<Date, Status> = store.Table(max_rows: max_named_nights),
 }
 
 pub State is store.Tables
@@ -203,6 +209,16 @@ fn State.awaits_return(self, key: EntryKey) -> Bool {
     and @move_aside(entry.move.person, entry.project) == key
     and @pending_for_person(entry.move.person)
       .any(later => @sheets.get(later)?.project == entry.project)
+}
+
+// ## Shut nights
+
+// Returns what the planner has to pass over.
+pub fn State.closures(self) -> Closures {
+  var dates = Map<calendar.Night, Status>()
+  for row in @named_nights.all() { dates[row.key().day_number()] = row.value() }
+
+  Closures { days: @shut_days, dates }
 }
 
 // ## Desks and people
