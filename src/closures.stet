@@ -1,5 +1,8 @@
 // Shuts nights to every project, and reopens them. Each change edits a draft of the State, which is
 // discarded if it's refused.
+//
+// A night with a pending move can't be shut. The move would never be made, and only its own project
+// may give it another night.
 import time { Date }
 import ./calendar { ShutDays, Status, Weekday }
 import ./refusal { Refusal }
@@ -27,6 +30,7 @@ fn mark_date(edit state: State, night: Date, status: Status) {
     fail Refusal(:full, "nights")
   }
 
+  if status is :shut and state.is_booked(night) { fail Refusal(:booked, "{night}") }
   state.named_nights.put(night, status)
 }
 
@@ -38,4 +42,5 @@ fn mark_day(edit state: State, day: Weekday, status: Status) {
   }
 
   state.shut_days = ShutDays.of(days) else fail Refusal(:full, "nights")
+  if status is :shut and state.first_clash() is some(night) { fail Refusal(:booked, "{night}") }
 }

@@ -725,6 +725,48 @@ test "CLOSURES gives the days and then the dates from tonight on, a page at a ti
   })
 }
 
+test "a night can't be shut until its pending moves are amended or canceled" {
+  with_seven_desks(() => {
+    commit("p", ["ann x", "bob d1"], 1, "2040-03-09")
+    commit("q", ["cy d4"], 1, "2040-03-17")
+    sheets = rows("SHEET 2040-03-01 2040-04-01")
+    converse("a", [
+      ("SHUT 2040-03-09", "ERR booked 2040-03-09"),
+      ("SHUT sat", "ERR booked 2040-03-10"),
+      ("SHUT sun", "OK"),
+    ])
+
+    expect rows("CLOSURES") == ["sun shut"] and rows("SHEET 2040-03-01 2040-04-01") == sheets
+    run("a", ["AMEND p", "CAPACITY 0 2040-03-10"])
+    converse("a", [
+      ("SHUT sat", "ERR booked 2040-03-10"),
+      ("COMMIT", "OK moves=2 chains=1 cycles=0 first=2040-03-09 last=2040-03-12"),
+      ("SHUT sat", "ERR booked 2040-03-17"),
+      ("REOPEN 2040-03-17", "OK"),
+      ("SHUT sat", "OK"),
+      ("SHUT 2040-03-17", "ERR booked 2040-03-17"),
+      ("CANCEL q", "OK dropped=1 kept=0"),
+      ("SHUT 2040-03-17", "OK"),
+    ])
+  })
+}
+
+test "tonight's moves keep a night from being shut, and made ones don't" {
+  with_seven_desks(() => {
+    commit("p", ["ann x"], 1, "2040-03-10")
+    go_to("2040-03-10")
+    for night in ["sat", "2040-03-10"] {
+      expect send("a", "SHUT {night}") == "ERR booked 2040-03-10"
+    }
+
+    // The move doesn't become pending again when the clock goes back.
+    go_to("2040-03-11")
+    run("a", ["SHUT sat"])
+    go_to("2040-03-10")
+    expect send("a", "WHERE ann") == "OK x -"
+  })
+}
+
 // ## Races and failures
 
 test "when two planners commit at once, they take turns at the spare and the movers" {
@@ -867,5 +909,29 @@ test "whatever fails, a confirmed SHUT or REOPEN is kept" {
     sign_in("b")
     found = rows("CLOSURES", "b").join("; ")
     expect (found == closures and reply != "ERR unsaved") or (found == "sat shut" and reply != "OK")
+  })
+}
+
+test "when a night is shut as a project is committed, it's never both shut and booked" {
+  with_office(() => {
+    sign_in("b")
+    run("a", ["DESK s", "BEGIN p", "ASSIGN ann s", "CAPACITY 1"])
+    requests = [("a", "COMMIT"), ("b", each("SHUT fri", "SHUT 2027-01-08"))]
+    replies = simulate(only: [], () => tasks.map(requests, ((name, line)) => send(name, line)))
+    expect replies == ["OK moves=1 chains=1 cycles=0 first=2027-01-09 last=2027-01-09", "OK"]
+      or replies == [
+        "OK moves=1 chains=1 cycles=0 first=2027-01-08 last=2027-01-08",
+        "ERR booked 2027-01-08",
+      ]
+  })
+}
+
+test "when two planners shut the last two open days at once, only one succeeds" {
+  with_office(() => {
+    sign_in("b")
+    run("a", ["SHUT mon", "SHUT tue", "SHUT wed", "SHUT thu", "SHUT fri"])
+    requests = [("a", "SHUT sat"), ("b", "SHUT sun")]
+    replies = simulate(only: [], () => tasks.map(requests, ((name, line)) => send(name, line)))
+    expect replies.sorted() == ["ERR full nights", "OK"] and rows("CLOSURES").size == 6
   })
 }

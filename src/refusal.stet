@@ -8,7 +8,7 @@ pub type Reason =
   | unknown      // There's no such person, desk, project, assignment or cursor.
   | exists       // The name is in use.
   | occupied     // Someone else has the desk.
-  | booked       // A pending move uses the desk.
+  | booked       // A pending move uses the desk, or the night.
   | unsuitable   // The desk lacks equipment that the person needs.
   | conflict     // Two people are assigned to the same desk.
   | cycle        // A cycle has no usable spare desk.

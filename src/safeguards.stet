@@ -140,6 +140,23 @@ fn keeps_desk(before: State, after: State, person: Name) -> Bool {
   now.desk == was.desk
 }
 
+// No move is put on a shut night, and no night is shut that has one.
+pub fn shut_nights_are_kept(before: State, after: State) -> Bool {
+  if after.shut_days != before.shut_days { return after.first_clash() is none }
+
+  after.sheets.all_changes(
+    before.sheets,
+    ((night, _), _, now) => now is none or not is_still_shut(after, night),
+  )
+    and after.named_nights.all_changes(before.named_nights, (night, _, _) => {
+      not (is_still_shut(after, night) and after.is_booked(night))
+    })
+}
+
+fn is_still_shut(state: State, night: Date) -> Bool {
+  night >= state.today and state.is_shut(night)
+}
+
 // Replaying the moves visits the whole office, so it's skipped for a change that touches no pending
 // move, and no person or desk that has one.
 pub fn moves_can_be_made(before: State, after: State) -> Bool {

@@ -2,7 +2,7 @@
 import time { Date }
 import server/saved_state
 import server/store
-import ./calendar { Capacity, Closures, MoveCount, ShutDays, Status }
+import ./calendar { Capacity, Closures, MoveCount, ShutDays, Status, weekday_of }
 import ./names { Equipment, Name }
 import ./refusal { Refusal }
 import ./safeguards
@@ -112,6 +112,8 @@ pub State is saved_state.Stored {
     tx.guard_rule("every pending move can be made", can_be_made)
     desks_are_kept = safeguards.this_morning_is_kept(before, after)
     tx.guard_rule("nobody changes desks without a move", desks_are_kept)
+    shut_nights_are_kept = safeguards.shut_nights_are_kept(before, after)
+    tx.guard_rule("a shut night has no moves", shut_nights_are_kept)
 
     if not tx.skips_proof {
       // No command touches a committed move, unless it cancels or amends that move's project, or
@@ -212,6 +214,28 @@ fn State.awaits_return(self, key: EntryKey) -> Bool {
 }
 
 // ## Shut nights
+
+// What was said of a date holds over its day of the week.
+pub fn State.is_shut(self, night: Date) -> Bool {
+  match @named_nights.get(night) {
+    some(status) => status is :shut
+    none => @shut_days.has(weekday_of(night.day_number()))
+  }
+}
+
+pub fn State.is_booked(self, night: Date) -> Bool {
+  var lines = @sheets.all().under(night)
+  lines.next() is not none
+}
+
+// Returns the first night that's shut though it has a pending move. This visits all of those moves.
+pub fn State.first_clash(self) -> Date? {
+  for row in @sheets.all().from(@today) {
+    if @is_shut(row.key().0) { return row.key().0 }
+  }
+
+  none
+}
 
 // Returns what the planner has to pass over.
 pub fn State.closures(self) -> Closures {

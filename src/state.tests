@@ -171,3 +171,24 @@ test "a revision can't drop a made move, or leave a move that can't be made" {
     stop_at_d3(edit state)
   })
 }
+
+// The 7th is a Thursday.
+test "no move is put on a shut night, and no night is shut that has one" {
+  var weekends = office()
+  weekends.shut_days = Set.of([calendar.Weekday.sat, calendar.Weekday.sun])
+  weekends.named_nights.put(january(8), :shut)
+  weekends.named_nights.put(january(10), :open)
+  for (day, is_open) in [(7, true), (8, false), (9, false), (10, true), (17, false)] {
+    expect is_open == is_allowed(weekends, state => book(edit state, time.Day(day), "bob", "d3"))
+  }
+
+  book(edit weekends, 10, "bob", "d3")
+  expect not is_allowed(weekends, state => state.named_nights.remove(january(10)))
+  for (day, is_free) in [(7, false), (8, true), (9, false)] {
+    night = january(time.Day(day))
+    expect is_free == is_allowed(moving_office(), state => state.named_nights.put(night, :shut))
+    expect is_free == is_allowed(moving_office(), state => {
+      state.shut_days = Set.of([weekday_of(night.day_number())])
+    })
+  }
+}
