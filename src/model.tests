@@ -1,9 +1,11 @@
-// Runs random projects, revisions, hires, departures and days in a small office, and compares what
-// the cursors say with a model. The model is written from the spec, and shares no code with the
-// server.
+// Runs random projects, revisions, closures, hires, departures and days in a small office, and
+// compares what the cursors say with a model. The model is written from the spec, and shares no
+// code with the server.
 import random { Rng }
 import time { Date }
 import server/saved_state
+import ./calendar { Status, Weekday }
+import ./closures { Nights }
 import ./cursors { Cursor, Listing }
 import ./directory
 import ./names { Equipment }
@@ -27,6 +29,18 @@ type Model {
   made: List<Line> = [],
   arrivals: Map<Int, Line> = Map(),  // the last move that each employee has made
   terms: Map<Text, Terms> = Map(),   // of each project
+  said: Map<Text, Text> = Map(),     // "shut" or "open", by the date or the day of the week
+}
+
+const day_names: List<Text> = ["mon", "tue", "wed", "thu", "fri", "sat", "sun"]
+
+fn Model.is_shut(self, night: Int) -> Bool {
+  if @said.is_empty() { return false }
+  (@said.get("{date(night)}") else @said.get(day_names[date(night).weekday() - 1])) == "shut"
+}
+
+fn Model.capacity(self, terms: Terms, night: Int) -> Int {
+  if @is_shut(night) { 0 } else { terms.capacity(night) }
 }
 
 fn Line.project(self) -> Str { @text.cut_last(' ').1 else panic("a bad line") }
@@ -67,6 +81,7 @@ fn Model.places_on(self, morning: Int) -> Map<Int, Place> {
     expect places[line.person].desk == line.from
     expect places.all((_, place) => place.desk != line.to.desk) and @fits(line.to)
     expect @lines.count(other => other.night == line.night) <= line.capacity
+    expect not @is_shut(line.night)
     places[line.person] = line.to
   }
 
@@ -126,7 +141,7 @@ fn Model.book(edit self, terms: Terms, earliest: Int, person: Int, from: Int, to
   var night = earliest
   loop {
     sheet = @lines.filter(line => line.night == night)
-    if sheet.size < terms.capacity(night) and sheet.all(line => sheet.size < line.capacity) {
+    if sheet.size < @capacity(terms, night) and sheet.all(line => sheet.size < line.capacity) {
       break
     }
 
@@ -389,7 +404,7 @@ fn commit(
   // With nothing in its way, a project fills every night but its last.
   if before.lines.is_empty() {
     for night in start..(model.lines.last()?.night else start) {
-      expect model.lines.count(line => line.night == night) == terms.capacity(night)
+      expect model.lines.count(line => line.night == night) == model.capacity(terms, night)
     }
   }
 
@@ -433,7 +448,7 @@ test "the sheets and directories agree with the model" (seed: u64) {
 // Random offices seldom have a cycle that needs a gap. Here people 0 to 3 change places and need
 // equipment, while 4 and 5 come and go at the only other desks that may have it. Returns how many
 // people needed a gap, and how many of those were refused.
-fn run_crowded_office(seed: u64) -> (Size, Size) {
+fn run_crowded_office(seed: u64, has_closures: Bool = false) -> (Size, Size) {
   var rng = random.new(seed), state = State { today: date(0) }
   var model = Model { equipment: List.filled(desk_count, 0) }
   for desk, bits in [3, 3, 3, 3, 0, 1 + rng.below(3), 1 + rng.below(3)] {
@@ -455,6 +470,7 @@ fn run_crowded_office(seed: u64) -> (Size, Size) {
       (moves[one], moves[other]) = (places[other], places[one])
     }
 
+    if has_closures { _ = mark_random_night(edit state, edit model, edit rng) }
     start += rng.below(5)
     expect run_project(edit state, edit model, "p{step}", moves, random_terms(start, edit rng))
       .is_empty()
@@ -612,7 +628,7 @@ fn amend(edit state: State, edit model: Model, edit rng: Rng, project: Str) -> T
 }
 
 // The movers are slow and the days are single, so that projects are caught partway.
-fn run_revised_office(seed: u64) -> List<Text> {
+fn run_revised_office(seed: u64, has_closures: Bool = false) -> List<Text> {
   var rng = random.new(seed), state = State { today: date(0) }, outcomes = List<Text>()
   var model = Model { equipment: List.filled(desk_count, 0) }
   for desk in 0..desk_count {
@@ -623,7 +639,18 @@ fn run_revised_office(seed: u64) -> List<Text> {
     hire(edit state, edit model, person, Place { desk: person, needs: 0 })
   }
 
+  // It's hard to shut most of the week once there are moves.
+  if has_closures {
+    for _ in 0..rng.below(25) {
+      outcomes.push(mark_random_night(edit state, edit model, edit rng))
+    }
+  }
+
   for step in 0..30 {
+    if has_closures {
+      outcomes.push(mark_random_night(edit state, edit model, edit rng))
+    }
+
     project = if rng.below(8) > 0 and rng.choice(model.lines) is some(line) {
       "{line.project()}"
     } else {
@@ -682,6 +709,71 @@ test "the revised offices have each kind of cancellation and amendment" {
     "amend finished",
     "amend depends",
     "amend cycle",
+  ] {
+    expect outcomes.count(outcome => outcome == kind) >= 5
+  }
+}
+
+// ## Shut nights
+
+// Shuts or reopens a date or a day of the week, and returns a word for what happened.
+fn mark_random_night(edit state: State, edit model: Model, edit rng: Rng) -> Text {
+  day = day_names[rng.below(7)]
+  night = model.today - 1 + rng.below(14)
+  is_weekly = rng.below(2) == 0
+  status: Status = if rng.below(4) == 0 { :open } else { :shut }
+
+  var after = copy model
+  after.said[if is_weekly { day } else { "{date(night)}" }] = status.name
+  expected: Text? = if not is_weekly and night < model.today {
+    "ERR past {date(model.today)}"
+  } else if day_names.all(name => after.said.get(name) == "shut") {
+    "ERR full nights"
+  } else {
+    after.lines
+      .first_where(line => after.is_shut(line.night))
+      .map(line => "ERR booked {date(line.night)}")
+  }
+
+  nights: Nights = if is_weekly {
+    :weekly(Weekday.from_name(day) else panic("a bad day"))
+  } else {
+    :date(date(night))
+  }
+
+  refusal = attempt(edit state, next => closures.mark(edit next, nights, status))
+  expect refusal?.reply() == expected
+  if refusal is none { model = after }
+
+  days = day_names.filter(name => model.said.get(name) == "shut")
+  dates =
+    model.said.keys().filter(name => not day_names.has(name) and name >= "{date(model.today)}")
+  expect rows(state, :closures) == (days + dates.sorted()).map(name => "{name} {model.said[name]}")
+  "{if is_weekly { "day" } else { "date" }} {refusal?.reason.name else status.name}"
+}
+
+test "offices whose nights are shut and reopened agree with the model" (seed: u64) {
+  set_time_limit(120s)
+  _ = run_revised_office(seed, has_closures: true)
+  _ = run_crowded_office(seed, has_closures: true)
+}
+
+test "those offices have each answer to SHUT and REOPEN" {
+  set_time_limit(120s)
+  outcomes = List
+    .filled_by(100, seed => run_revised_office(u64(seed), has_closures: true))
+    .flat_map(each => each)
+  for kind in [
+    "day shut",
+    "day open",
+    "day booked",
+    "day full",
+    "date shut",
+    "date open",
+    "date booked",
+    "date past",
+    "amended",
+    "amended from a spare",
   ] {
     expect outcomes.count(outcome => outcome == kind) >= 5
   }
