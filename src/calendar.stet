@@ -60,7 +60,10 @@ pub type Calendar {
       moves <= @capacity.on(night)
     }
   }
+
+  // **Nothing is booked on a shut night.**
   claim every night, _ in @booked { not @closures.is_shut(night) }
+
   claim every from, to in @shortcuts {
     from < to
       and every night in from..to { room(@capacity, @closures, @committed, @booked, night) <= 0 }

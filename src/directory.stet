@@ -19,6 +19,9 @@ pub type Edit =
 
 pub fn apply(edit state: State, change: Edit) {
   claim safeguards.is_draft_of(state, old state) and state.today == old state.today
+  claim if succeeds and sheet_keys.read_back() {
+    timeline.passes_over_shut_nights(old state, state)
+  }
 
   // **The replay has nothing to catch.** Each of these leaves a State valid by itself.
   claim if succeeds and timeline.is_valid(old state) {

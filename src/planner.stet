@@ -125,6 +125,11 @@ pub fn plan(project: Project, floor: Floor, committed: [Booking]) -> Plan fails 
     }
   }
 
+  // **Shut nights are passed over.**
+  claim if succeeds {
+    every booking in result.bookings { not project.closures.is_shut(booking.night) }
+  }
+
   // **No usable spare.** Each name in a refusal is in one of the project's cycles, which is named
   // whole, and couldn't be broken except in a gap between committed moves.
   claim if fails NoSpare { cycles: named } {
@@ -215,6 +220,7 @@ fn empty_desks(floor: Floor) -> List<Name> {
 
 fn Schedule.new(project: Project, committed: [Booking]) -> Schedule {
   claim result.start == project.start and identical(result.calendar.capacity, project.capacity)
+  claim identical(result.calendar.closures, project.closures)
   claim are_loads_of(result.calendar.committed, committed)
     and identical(result.moves, project.moves)
 
@@ -261,6 +267,7 @@ spec fn Schedule.has_same_limits(self, was: Schedule) -> Bool {
   identical(@moves, was.moves)
     and @start == was.start
     and identical(@calendar.capacity, was.calendar.capacity)
+    and identical(@calendar.closures, was.calendar.closures)
     and identical(@calendar.committed, was.calendar.committed)
 }
 

@@ -119,6 +119,11 @@ pub fn commit(edit state: State, draft: Draft) -> Summary {
     timeline.keeps_sheets(old state, state) and timeline.final_seating_works(state)
   }
 
+  // **Shut nights are passed over,** whatever the draft's CAPACITY and exceptions say.
+  claim if succeeds and timeline.is_valid(old state) {
+    timeline.passes_over_shut_nights(old state, state)
+  }
+
   if draft.amendment is not none { amend(edit state, draft) } else { add(edit state, draft) }
 }
 
@@ -126,6 +131,7 @@ fn add(edit state: State, draft: Draft) -> Summary {
   claim safeguards.is_draft_of(state, old state)
   claim state.today == old state.today and identical(state.desks, old state.desks)
 
+  claim if succeeds { timeline.passes_over_shut_nights(old state, state) }
   claim if succeeds {
     timeline.keeps_sheets(old state, state) and state.revised_since(old state) is none
   }
@@ -163,6 +169,9 @@ fn add(edit state: State, draft: Draft) -> Summary {
 
 fn amend(edit state: State, draft: Draft) -> Summary {
   claim safeguards.is_draft_of(state, old state) and state.today == old state.today
+  claim if succeeds and timeline.is_valid(old state) {
+    timeline.passes_over_shut_nights(old state, state)
+  }
 
   // **Only this project's pending moves are replaced.**
   claim if succeeds and timeline.is_valid(old state) {
@@ -254,6 +263,7 @@ fn book(edit state: State, draft: Draft) -> Summary {
   claim safeguards.is_draft_of(state, old state)
   claim state.today == old state.today and identical(state.desks, old state.desks)
   claim state.revisions == old state.revisions and state.last_revised == old state.last_revised
+  claim if succeeds { timeline.passes_over_shut_nights(old state, state) }
   claim if succeeds and timeline.final_seating_works(old state) {
     timeline.final_seating_works(state)
   }
@@ -298,6 +308,7 @@ fn book(edit state: State, draft: Draft) -> Summary {
   for done, change in changes {
     invariant safeguards.is_draft_of(state, old state)
     invariant state.today == old state.today and identical(state.desks, old state.desks)
+    invariant timeline.has_same_closures(old state, state)
     invariant every key: EntryKey {
       timeline.is_same_move((old state).sheets.row(key), state.sheets.row(key))
     }
@@ -334,6 +345,7 @@ fn book(edit state: State, draft: Draft) -> Summary {
   for planner.Booking { night, move, capacity } in plan.bookings {
     invariant safeguards.is_draft_of(state, old state)
     invariant identical(state, State { ..seated, sheets: state.sheets })
+    invariant timeline.passes_over_shut_nights(old state, state)
     invariant every key: EntryKey {
       state.sheets.row(key) == seated.sheets.row(key)
         or (seated.sheets.row(key) is none and key.0 >= state.today)
@@ -457,6 +469,14 @@ fn make_plan(state: State, draft: Draft, take moves: List<Move>) -> planner.Plan
       booking.night >= state.today.day_number()
         and draft.allows(booking.night, booking.capacity)
         and planner.is_mover(moves, booking.move.person)
+    }
+  }
+
+  claim if succeeds {
+    every booking in result.bookings {
+      every night: Date {
+        night.day_number() != booking.night or not timeline.is_shut(state, night)
+      }
     }
   }
 

@@ -20,6 +20,7 @@ pub data Cancellation { dropped: Size, kept: Size }
 
 pub fn cancel(edit state: State, project: Name) -> Cancellation {
   claim safeguards.is_draft_of(state, old state) and state.today == old state.today
+  claim timeline.has_same_closures(old state, state)
 
   // **The replay has nothing to catch,** and nobody's desk changes this morning.
   claim if succeeds and timeline.is_valid(old state) {
@@ -137,6 +138,7 @@ pub fn Amendment.is_current(self, state: State, project: Name) -> Bool {
 pub fn drop_plan(edit state: State, project: Name) {
   claim safeguards.is_draft_of(state, old state)
   claim state.today == old state.today and identical(state.desks, old state.desks)
+  claim timeline.has_same_closures(old state, state)
   claim if succeeds {
     state.revisions > old state.revisions and state.last_revised == project
   }
@@ -244,6 +246,7 @@ fn drop_moves(
   proved require are_pending_lines(state, project, lines) and are_halts(state, project, halts)
   claim safeguards.is_draft_of(state, old state)
   claim state.today == old state.today and identical(state.desks, old state.desks)
+  claim timeline.has_same_closures(old state, state)
   claim if succeeds {
     state.revisions > old state.revisions and state.last_revised == project
   }

@@ -121,6 +121,12 @@ pub State is saved_state.Stored {
       proved require if timeline.is_valid(before) { timeline.keeps_sheets(before, after) }
       proved require if timeline.is_valid(before) { timeline.final_seating_works(after) }
 
+      // **Nobody is left waiting for movers who aren't coming.** No command puts a move on a shut
+      // night, or shuts a night that has one.
+      proved require if timeline.is_valid(before) and timeline.shut_nights_are_empty(before) {
+        timeline.shut_nights_are_empty(after)
+      }
+
       // **Only valid States are saved,** whatever the planner does. This relies on the guard above
       // to refuse a change unless `can_be_made`, which state.tests checks.
       proved require if timeline.is_valid(before) and can_be_made { timeline.is_valid(after) }
@@ -217,6 +223,8 @@ fn State.awaits_return(self, key: EntryKey) -> Bool {
 
 // What was said of a date holds over its day of the week.
 pub fn State.is_shut(self, night: Date) -> Bool {
+  claim result == timeline.is_shut(self, night)
+
   match @named_nights.get(night) {
     some(status) => status is :shut
     none => @shut_days.has(weekday_of(night.day_number()))
@@ -224,13 +232,26 @@ pub fn State.is_shut(self, night: Date) -> Bool {
 }
 
 pub fn State.is_booked(self, night: Date) -> Bool {
+  claim result == any key: EntryKey { key.0 == night and @sheets.row(key) is not none }
+
+  proof sheet_keys.go_by_night(night)
   var lines = @sheets.all().under(night)
   lines.next() is not none
 }
 
 // Returns the first night that's shut though it has a pending move. This visits all of those moves.
 pub fn State.first_clash(self) -> Date? {
+  claim (result is none) == timeline.shut_nights_are_empty(self)
+
+  proof sheet_keys.go_by_night(@today)
   for row in @sheets.all().from(@today) {
+    invariant every key: EntryKey {
+      key.0 < @today
+        or @sheets.row(key) is none
+        or _rest.rows_left().has(key)
+        or not timeline.is_shut(self, key.0)
+    }
+
     if @is_shut(row.key().0) { return row.key().0 }
   }
 
@@ -239,8 +260,19 @@ pub fn State.first_clash(self) -> Date? {
 
 // Returns what the planner has to pass over.
 pub fn State.closures(self) -> Closures {
+  claim every night: Date {
+    result.is_shut(night.day_number()) == timeline.is_shut(self, night)
+  }
+
   var dates = Map<calendar.Night, Status>()
-  for row in @named_nights.all() { dates[row.key().day_number()] = row.value() }
+  for row in @named_nights.all() {
+    invariant every night: Date {
+      dates.get(night.day_number())
+        == if _rest.rows_left().has(night) { none } else { @named_nights.row(night) }
+    }
+
+    dates[row.key().day_number()] = row.value()
+  }
 
   Closures { days: @shut_days, dates }
 }

@@ -3,6 +3,7 @@
 part proofs/timeline
 
 import time { Date }
+import ./calendar { weekday_of }
 import ./names { Name }
 import ./seating { Move, Seat }
 import ./sheet_keys
@@ -195,6 +196,40 @@ pub spec fn is_valid(state: State) -> Bool {
 // `State.rules` proves that each change which is saved keeps it so.
 pub proof fn a_new_state_is_valid() {
   claim if sheet_keys.read_back() { is_valid(State {}) }
+}
+
+// ## Shut nights
+
+pub spec fn is_shut(state: State, night: Date) -> Bool {
+  said = state.named_nights.row(night)
+  said == :shut or (said is none and state.shut_days.has(weekday_of(night.day_number())))
+}
+
+// `State.rules` proves that each change keeps it so.
+pub spec fn shut_nights_are_empty(state: State) -> Bool {
+  every key: EntryKey {
+    key.0 < state.today or state.sheets.row(key) is none or not is_shut(state, key.0)
+  }
+}
+
+pub proof fn weekdays_follow_the_calendar(night: Date) {
+  claim Int(weekday_of(night.day_number())) + 1 == night.weekday()
+}
+
+pub proof fn a_new_state_has_nothing_shut(night: Date) { claim not is_shut(State {}, night) }
+
+pub spec fn has_same_closures(before: State, after: State) -> Bool {
+  identical(after.shut_days, before.shut_days)
+    and identical(after.named_nights, before.named_nights)
+}
+
+// Nothing is shut or reopened, and no line is added to a shut night's sheet.
+pub spec fn passes_over_shut_nights(before: State, after: State) -> Bool {
+  has_same_closures(before, after) and every key: EntryKey {
+    after.sheets.row(key) is none
+      or before.sheets.row(key) is not none
+      or not is_shut(before, key.0)
+  }
 }
 
 // ## Changes
