@@ -127,8 +127,10 @@ proof fn seating_still_works(
       }
     }
   } by {
-    // Each is where they would have been, at this point or at their halt.
+    // The first is where they would have been, at this point or at their halt.
     stops_at_halt(before, after, project, halts, person, at)
+
+    // So is the other.
     stops_at_halt(before, after, project, halts, other, at)
     if other != person {
       if timeline.is_in_order(reached(halts, person, at), reached(halts, other, at)) {
