@@ -54,6 +54,22 @@ Names are made of ASCII letters, digits and `-_.@`, begin with a letter or a dig
 | `LEAVE person` | Removes an employee, and their pending moves |
 | `WHERE person [morning]` | Replies `OK desk needs` |
 
+**Shut nights.** These take effect at once too, and `ROLLBACK` doesn't undo them. Here `night` is a date, or a day of the week from `mon` to `sun` in any case, which means every such night. What was last said of a date holds over its day of the week, whichever came first. Repeating either request is harmless.
+
+| Request | What it does |
+|-|-|
+| `SHUT night` | Says that the movers can't work then, for any project |
+| `REOPEN night` | Says that they can |
+
+`PLAN`, `PREVIEW` and `COMMIT` pass over the nights that are shut at that moment, whatever `CAPACITY` says. `START` may be a shut night.
+
+| Refusal | Why |
+|-|-|
+| `ERR booked 2040-03-10` | `SHUT` would shut a night that has a pending move, and that's the first. `SHEET` shows whose it is. Cancel that project, or amend it with a `CAPACITY` of 0 on those nights, and try again. To keep one Saturday's moves and shut the other Saturdays, `REOPEN` its date first |
+| `ERR past 2040-03-01` | The date is before tonight's, which is the one given |
+| `ERR bad night` | It's neither a date nor a day of the week |
+| `ERR full nights` | 5,000 dates from tonight on have been named already, or it's the last open day of the week |
+
 **Transactions.** Nothing that's staged is saved, locked or seen by others until `COMMIT`. A refusal changes nothing, and leaves the transaction open.
 
 | Request | What it does |
@@ -62,7 +78,7 @@ Names are made of ASCII letters, digits and `-_.@`, begin with a letter or a dig
 | `ASSIGN person desk [needs]` | Stages a person's final desk, and their new needs if they change |
 | `UNASSIGN person` | Takes that back |
 | `CAPACITY moves` | Sets the number of moves possible each night. It's required |
-| `CAPACITY moves night` | Makes an exception, such as 0 for a holiday |
+| `CAPACITY moves night` | Makes an exception, such as 0 for a night that this project mustn't use |
 | `START night` | Sets the earliest night, which may be tonight. It's tomorrow's by default |
 | `PLAN` | Replies as `COMMIT` would now, but saves nothing |
 | `COMMIT` | Plans and saves the project. Replies `OK moves=… chains=… cycles=… first=… last=…` |
@@ -91,8 +107,9 @@ All of a transaction's requests work in an amendment, for anyone, and an `ASSIGN
 | `DIRECTORY [morning]` | `person desk needs` |
 | `DESKS [morning]` | `desk equipment occupant` |
 | `PROJECTS` | `project moves=… chains=… cycles=… first=… last=…` |
+| `CLOSURES` | `sat shut` for each shut day from `mon` to `sun`, and then `date shut` or `date open` for each date from tonight on that's been named, in order |
 
-**Errors.** `ERR cycle ann,bob cy,dee,eve` names the members of each cycle that has no usable spare, and src/refusal.stet explains the other refusals. `ERR unsaved` means that a write couldn't be saved. After `ERR uncertain`, or no reply, it may have been. It's safe to commit the project again under the same name, since that gives `ERR exists` if it was saved, or `ERR changed` for an amendment. It's safe to repeat a `CANCEL` too.
+**Errors.** `ERR cycle ann,bob cy,dee,eve` names the members of each cycle that has no usable spare, and src/refusal.stet explains the other refusals. `ERR unsaved` means that a write couldn't be saved. After `ERR uncertain`, or no reply, it may have been. It's safe to commit the project again under the same name, since that gives `ERR exists` if it was saved, or `ERR changed` for an amendment. It's safe to repeat a `CANCEL`, a `SHUT` or a `REOPEN` too.
 
 **A cycle may be refused though another arrangement of gaps would work.** A gap is a desk that's only empty until a committed project fills it, and the server tries one way of handing them out. It may help to reorder the `ASSIGN` lines, or to commit the refused cycle first by itself. A new spare desk that suits one of its members always does.
 
@@ -100,8 +117,10 @@ All of a transaction's requests work in an amendment, for anyone, and an `ASSIGN
 
 **Data from before `CANCEL` and `AMEND`** loads as it is, with two limits. Amending one of its projects needs `CAPACITY` and any exceptions typed again. And if the old build had already forgotten a move to a temporary desk, because it was over a year old, `CANCEL` can't tell that the person is waiting there, so use `AMEND`. Once this build has saved a project or a cancellation, going back to the old one takes a backup.
 
+**Data from before `SHUT`** loads with nothing shut. Once this build has saved a `SHUT` or a `REOPEN`, going back takes a backup too.
+
 ## What's proved, checked and tested
-**Checked on every change,** and nothing is saved if a check fails (src/safeguards.stet). If the change touches a pending move, or a person or desk that has one, all the pending moves are replayed, and each night's are counted. Everyone also has to keep the desk that they have this morning. That's what makes a plan safe, since the planner isn't proved to book every move, or to put them in an order that works. `PLAN` and `PREVIEW` save nothing, so they don't get this check.
+**Checked on every change,** and nothing is saved if a check fails (src/safeguards.stet). If the change touches a pending move, or a person or desk that has one, all the pending moves are replayed, and each night's are counted. Everyone also has to keep the desk that they have this morning, and no pending move may be on a shut night. That's what makes a plan safe, since the planner isn't proved to book every move, or to put them in an order that works. `PLAN` and `PREVIEW` save nothing, so they don't get this check.
 
 **Proved of the saved data** (src/timeline.stet). A new store follows these rules, and so does every change that passes the check, whether the replay ran or was skipped:
 - From this morning on, before and after every line of every sheet, each employee has exactly one desk, it has all that they need, and nobody shares it. Every move goes to a desk that's already empty.
@@ -113,22 +132,24 @@ All of a transaction's requests work in an amendment, for anyone, and an `ASSIGN
 **Proved of every command,** with no help from the checks, though the first two are checked as well:
 - The date never goes back, and no final desk is unsuitable or shared.
 - No move is added to the past. A committed move keeps its night, its line, its person and its desks. It's only dropped if it's over a year old, or if it's pending and its person leaves or its own project is canceled or amended.
+- No pending move is ever on a shut night: no project or amendment puts one there, and no `SHUT` is accepted that would leave one there.
+- From tonight on, `SHUT` and `REOPEN` of a date decide just that night. Those of a day of the week decide just its nights whose dates haven't been named. They change no desk, seat, move or project. When they're accepted is only tested.
 - `DESK`, `RETIRE`, `HIRE` and `LEAVE` keep all the rules of the saved data. Unless it can't be saved, a `RETIRE` is accepted just when the desk exists and nobody has it or is going to use it, a `HIRE` when the person is new and such a desk suits them, and a `LEAVE` when they're an employee. When `DESK` is accepted is only tested.
 - A new project gives everyone in it the final desk and needs that were staged, and changes nobody else's. It adds moves only for those who change desks, none before `START`, and saves each with that night's `CAPACITY`.
 - `CANCEL` keeps all the rules of the saved data, and changes no line but to drop its project's pending ones. Anyone whose last made move was to that project's temporary desk, and who's still there, keeps all their moves and their final seat. Everyone else either does too, or loses all their pending moves in it and ends at the seat where those began. That nobody stays in the way of a kept move is checked on every call. That no more moves are kept than need be is only tested, as is remembering a temporary move for over a year.
 - An amendment gives everyone in it the final desk and needs that were staged. Anyone else ends where their dropped moves began, or else where they would have. The project's pending moves are then all for people in the amendment, none before its `START`, and each saved with that night's `CAPACITY`. If it gives someone new needs at a desk that another project is moving them to, those are saved with that move, as a new project's would be.
 
 **Proved of the planner:**
-- It's told of every pending move on the stored sheets. On each night that it uses, its moves and those together are within its own capacity and theirs. The calendar books a move on the first night with room, from the night that it's asked for.
+- It's told of every pending move on the stored sheets, and of just the nights that are shut. On each night that it uses, its moves and those together are within its own capacity and theirs. The calendar books a move on the first night that isn't shut and has room, from the night that it's asked for.
 - Every move is in exactly one chain or cycle. Apart from a gap, a borrowed desk is chosen to suit the member who waits there, and each of a broken cycle's moves after the first fills the desk that the one before it emptied.
 - A refusal for lack of a spare names whole cycles of the project. No member suits any desk that's empty after the committed moves, or that the project's other moves would empty, apart from the desks of cycles that are stuck in the same way. So only a gap between committed moves could have helped. Whether one does (src/gaps.stet) is only tested.
 
 **What the proofs assume.** They're about calls that return, so they don't rule out a panic, and they take the store's own claims on trust. Those about the saved data, the directory and the commands also need a sheet's key to read back from an index as itself. The prover can't show that for a key with a date in it, so it's tested (src/sheet_keys.stet). Nothing checks the rules again when the data is loaded.
 
-**Only tested:** that the checks and the planner accept a project that can be done, that a refusal leaves out no stuck cycle, the gaps, which spare is preferred and how long a move waits for it, the words `temporary` and `final`, a project's counts and dates, what an amendment begins with, when `changed` and `finished` are given and which projects `depends` names, the cursors, the protocol, that a refusal changes nothing, that old data loads, and that a confirmed project, cancellation or amendment survives a crash. src/model.tests compares random small offices, with cancellations and amendments, against an independent model. It judges their refusals by an exhaustive search, and by trying each stuck cycle in every gap. src/planner.tests looks for needless waits in random offices. src/state.tests breaks each check on purpose, src/main.tests covers races and disk faults, and the scripts in test/ and slow/ run the built server at its largest sizes.
+**Only tested:** that the checks and the planner accept a project that can be done, that a refusal leaves out no stuck cycle, the gaps, which spare is preferred and how long a move waits for it, the words `temporary` and `final`, a project's counts and dates, what an amendment begins with, when `changed` and `finished` are given and which projects `depends` names, the cursors, the protocol, that a refusal changes nothing, that old data loads, that shut nights change a plan just as capacities of 0 would, and that a confirmed project, cancellation, amendment, `SHUT` or `REOPEN` survives a crash. src/model.tests compares random small offices, with cancellations, amendments and shut nights, against an independent model. It judges their refusals by an exhaustive search, and by trying each stuck cycle in every gap. src/planner.tests looks for needless waits in random offices. src/state.tests breaks each check on purpose, src/main.tests covers races and disk faults, and the scripts in test/ and slow/ run the built server at its largest sizes.
 
 ## The code
 - **main**, **talk**, **protocol** and **session** start the server, read requests and carry them out.
-- **directory**, **projects** and **cursors** are the three groups of commands. **revisions** drops a project's moves, to cancel or amend it. **state** has the stored tables.
+- **directory**, **closures**, **projects** and **cursors** are the four groups of commands. **revisions** drops a project's moves, to cancel or amend it. **state** has the stored tables.
 - **planner** makes the bookings. It uses **chains** to find chains and cycles, **loans** and **gaps** to find spare desks in a **catalog**, **turns** to settle when each cycle begins, and **calendar** to find nights.
 - **seating** is the floor on which **safeguards** replays the moves. **timeline** and **sheet_keys** define the terms for claims, and src/proofs/ has the lemmas.
