@@ -120,33 +120,43 @@ All of a transaction's requests work in an amendment, for anyone, and an `ASSIGN
 **Data from before `SHUT`** loads with nothing shut. Once this build has saved a `SHUT` or a `REOPEN`, going back takes a backup too.
 
 ## What's proved, checked and tested
-**Checked on every change,** and nothing is saved if a check fails (src/safeguards.stet). If the change touches a pending move, or a person or desk that has one, all the pending moves are replayed, and each night's are counted. Everyone also has to keep the desk that they have this morning, and no pending move may be on a shut night. That's what makes a plan safe, since the planner isn't proved to book every move, or to put them in an order that works. `PLAN` and `PREVIEW` save nothing, so they don't get this check.
+**Checked on every change,** and nothing is saved if a check fails (src/safeguards.stet). If the change touches a pending move, or a person or desk that has one, all the pending moves are replayed, and each night's are counted. Everyone also has to keep the desk that they have this morning, and no pending move may be on a shut night. That's what makes a plan safe, since the planning code isn't proved to book every move, or to put them in an order that works. `PLAN` and `PREVIEW` don't get these checks, so the next two parts don't cover what they show.
 
-**Proved of the saved data** (src/timeline.stet). A new store follows these rules, and so does every change that passes the check, whether the replay ran or was skipped:
+**Proved of the saved data** (src/timeline.stet). An empty office follows these rules, and every change that passes the checks keeps them:
 - From this morning on, before and after every line of every sheet, each employee has exactly one desk, it has all that they need, and nobody shares it. Every move goes to a desk that's already empty.
-- No night from tonight on has more moves than any of its projects allows.
+- No night from tonight on has more moves than is allowed by any project that has a move on it.
 - A change leaves every remaining employee at the desk that they have this morning, so it takes a move on a sheet to get anyone to another.
 
-**Proved of the directory.** In such data, `State.seat_on` gives every employee a suitable desk of their own on each morning from today's on. Between two mornings, a person goes where their last move in between takes them, or else stays put, and they end at their final seat. `State.occupant_on` gives just the person who's at that desk on that morning. `WHERE` and the cursors read those two, but paging and printing the answers are only tested.
+**Proved of the directory.** Looking up an employee for any morning from today's on gives a suitable desk of their own. They stay there until a move takes them elsewhere, and after their last move they're at their final desk. Looking up a desk gives just the person who's there that morning. Paging and printing those answers, for `WHERE` and the cursors, are only tested.
 
-**Proved of every command,** with no help from the checks, though the first two are checked as well:
-- The date never goes back, and no final desk is unsuitable or shared.
-- No move is added to the past. A committed move keeps its night, its line, its person and its desks. It's only dropped if it's over a year old, or if it's pending and its person leaves or its own project is canceled or amended.
+**Proved of the commands,** with no help from the checks. That a transaction holds just what you typed, such as each `ASSIGN`, `CAPACITY` and `START`, is only tested, and so is the default `START`.
+- The date never goes back before that of the latest change, and no final desk is unsuitable or shared.
+- No move is added to the past. A committed move keeps its night, its line, its person and its desks, though a later project or amendment may change what that person needs on arriving. It's only dropped if it's over a year old, or if it's pending and its person leaves or its own project is canceled or amended.
 - No pending move is ever on a shut night: no project or amendment puts one there, and no `SHUT` is accepted that would leave one there.
-- From tonight on, `SHUT` and `REOPEN` of a date decide just that night. Those of a day of the week decide just its nights whose dates haven't been named. They change no desk, seat, move or project. When they're accepted is only tested.
-- `DESK`, `RETIRE`, `HIRE` and `LEAVE` keep all the rules of the saved data. Unless it can't be saved, a `RETIRE` is accepted just when the desk exists and nobody has it or is going to use it, a `HIRE` when the person is new and such a desk suits them, and a `LEAVE` when they're an employee. When `DESK` is accepted is only tested.
-- A new project gives everyone in it the final desk and needs that were staged, and changes nobody else's. It adds moves only for those who change desks, none before `START`, and saves each with that night's `CAPACITY`.
-- `CANCEL` keeps all the rules of the saved data, and changes no line but to drop its project's pending ones. Anyone whose last made move was to that project's temporary desk, and who's still there, keeps all their moves and their final seat. Everyone else either does too, or loses all their pending moves in it and ends at the seat where those began. That nobody stays in the way of a kept move is checked on every call. That no more moves are kept than need be is only tested, as is remembering a temporary move for over a year.
-- An amendment gives everyone in it the final desk and needs that were staged. Anyone else ends where their dropped moves began, or else where they would have. The project's pending moves are then all for people in the amendment, none before its `START`, and each saved with that night's `CAPACITY`. If it gives someone new needs at a desk that another project is moving them to, those are saved with that move, as a new project's would be.
+- `SHUT` or `REOPEN` of a date decides just that night. For a day of the week, it decides just the nights on that day whose dates haven't been named. Neither changes a desk, a seat, a move or a project. When they're accepted is only tested, and so is that a date stays named through later requests.
+- `DESK`, `RETIRE`, `HIRE` and `LEAVE` keep all the rules of the saved data. As long as it can be saved, `RETIRE` is accepted just for a desk that nobody has or is going to use, `HIRE` just for a new person at such a desk that suits them, and `LEAVE` just for an employee. When `DESK` is accepted is only tested.
+- A new project gives everyone in it the final desk and needs that were staged, and changes nobody else's. It adds moves only for those who change desks, none before `START`, and saves each with that night's `CAPACITY`. That holds when it's committed: canceling or amending another project may later undo an assignment that needed no move of its own.
+- An amendment gives everyone in it the final desk and needs that were staged. Anyone else whose moves it drops stays where those began, and the rest end where they would have. The project's pending moves are then all for people in the amendment, none before its `START`, and each saved with that night's `CAPACITY`.
+- `CANCEL` keeps all the rules of the saved data, and changes no line but to drop its project's pending ones. Each person keeps all of their pending moves in it, or loses them all and stays where those began. That nobody stays in the way of a kept move is checked on every call. That no more moves are kept than need be is only tested.
+- `CANCEL` keeps the moves of anyone who's at one of the project's temporary desks, as long as the server remembers the move that took them there. That's proved for a year. Beyond that it's only tested, and it's known to fail for someone whom an amendment left there with no move (bug 3 in REVIEWS.md).
 
-**Proved of the planner:**
-- It's told of every pending move on the stored sheets, and of just the nights that are shut. On each night that it uses, its moves and those together are within its own capacity and theirs. The calendar books a move on the first night that isn't shut and has room, from the night that it's asked for.
-- Every move is in exactly one chain or cycle. Apart from a gap, a borrowed desk is chosen to suit the member who waits there, and each of a broken cycle's moves after the first fills the desk that the one before it emptied.
-- A refusal for lack of a spare names whole cycles of the project. No member suits any desk that's empty after the committed moves, or that the project's other moves would empty, apart from the desks of cycles that are stuck in the same way. So only a gap between committed moves could have helped. Whether one does (src/gaps.stet) is only tested.
+**Proved of planning:**
+- A plan counts every committed move that's pending. On each night that it uses, its moves and those together are within its own capacity and theirs.
+- Once the earliest night for a move has been chosen, the move gets the first night from then on that's open and has room. Choosing that night is only tested, and a cycle is known to wait too long in one case (bug 1 in REVIEWS.md).
+- Every move is in exactly one chain or cycle. After one of a cycle's members steps aside, each of its moves fills the desk that the one before it emptied. The borrowed desk is chosen to suit that member, though for a gap that's only checked.
+- `ERR cycle` names whole cycles of the project. None of their members, with their new needs, could use a desk that's empty after the committed moves, or one that the project's other moves would empty. That leaves out gaps, and the desks of cycles that have no such spare either. Whether a gap would do is only tested.
 
-**What the proofs assume.** They're about calls that return, so they don't rule out a panic, and they take the store's own claims on trust. Those about the saved data, the directory and the commands also need a sheet's key to read back from an index as itself. The prover can't show that for a key with a date in it, so it's tested (src/sheet_keys.stet). Nothing checks the rules again when the data is loaded.
+**What the proofs assume.** They don't rule out a panic, and they trust the storage library. Those about the saved data, the directory and the commands also assume that the library's indexes give back a line's night and number unchanged, which is tested (src/sheet_keys.stet). Nothing checks the rules again when the data is loaded.
 
-**Only tested:** that the checks and the planner accept a project that can be done, that a refusal leaves out no stuck cycle, the gaps, which spare is preferred and how long a move waits for it, the words `temporary` and `final`, a project's counts and dates, what an amendment begins with, when `changed` and `finished` are given and which projects `depends` names, the cursors, the protocol, that a refusal changes nothing, that old data loads, that shut nights change a plan just as capacities of 0 would, and that a confirmed project, cancellation, amendment, `SHUT` or `REOPEN` survives a crash. src/model.tests compares random small offices, with cancellations, amendments and shut nights, against an independent model. It judges their refusals by an exhaustive search, and by trying each stuck cycle in every gap. src/planner.tests looks for needless waits in random offices. src/state.tests breaks each check on purpose, src/main.tests covers races and disk faults, and the scripts in test/ and slow/ run the built server at its largest sizes.
+**Also only tested:**
+- That a project that can be done is accepted, that a refusal leaves out no stuck cycle, and that it changes nothing.
+- Which spare is chosen, the words `temporary` and `final`, and a project's counts and dates.
+- What an amendment begins with, when `changed` and `finished` are given, and which projects `depends` names.
+- That shut nights change a plan just as capacities of 0 would.
+- The protocol, the cursors, and working out today's date.
+- That old data loads, and that a confirmed project, cancellation, amendment, `SHUT` or `REOPEN` survives a crash.
+
+src/model.tests compares random small offices, with cancellations, amendments and shut nights, against an independent model. It judges their refusals by an exhaustive search, and by trying each stuck cycle in every gap. src/planner.tests looks for needless waits in random offices. src/state.tests breaks each check on purpose, src/main.tests covers races and disk faults, and the scripts in test/ and slow/ run the built server at its largest sizes.
 
 ## The code
 - **main**, **talk**, **protocol** and **session** start the server, read requests and carry them out.
