@@ -510,6 +510,31 @@ test "an amendment keeps the needs that people would have ended with, unless it 
   })
 }
 
+test "an amendment keeps needs that were committed while it was open, unless it types others" {
+  with_server(() => {
+    for connection in ["a", "b"] { sign_in(connection) }
+
+    run("a", ["DESK d1", "DESK d2 standing", "HIRE ann d1"])
+    commit("spring", ["ann d2"], 9, "2040-03-05")
+    run("a", ["AMEND spring", "START 2040-03-06"])
+    (typed, needs, stripping) = each(
+      ("CAPACITY 9", "standing", "ERR unsuitable d2 ann"),
+      ("ASSIGN ann d2", "standing", "ERR unsuitable d2 ann"),
+      ("ASSIGN ann d2 -", "-", "OK"),
+    )
+
+    run("a", [typed])
+    run("b", ["BEGIN fit", "ASSIGN ann d2 standing", "CAPACITY 9"])
+    converse("b", [("COMMIT", "OK moves=0 chains=0 cycles=0 first=- last=-")])
+    expect rows("DIRECTORY 2040-03-07", verb: "PREVIEW") == ["ann d2 {needs}"]
+    converse("a", [
+      ("COMMIT", "OK moves=1 chains=1 cycles=0 first=2040-03-06 last=2040-03-06"),
+      ("WHERE ann 2040-03-07", "OK d2 {needs}"),
+      ("DESK d2 -", stripping),
+    ])
+  })
+}
+
 test "an amendment is judged again when it's planned" {
   with_seven_desks(() => {
     commit("p", ["ann x"], 1, "2040-03-05")
