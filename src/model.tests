@@ -600,6 +600,16 @@ fn amend(edit state: State, edit model: Model, edit rng: Rng, project: Str) -> T
   }
 
   expect model.refusal(project, movers) is none
+
+  // Another planner may give one of them new needs meanwhile.
+  if rng.below(3) == 0 and rng.choice(movers) is some(person) {
+    desk = model.places_on(999)[person].desk
+    refit = Map.of_pairs([(person, Place { desk, needs: model.equipment[desk] & rng.below(4) })])
+    name = "fit{rng.below(1 << 40)}"
+    expect run_project(edit state, edit model, name, refit, random_terms(model.today, edit rng))
+      .is_empty()
+  }
+
   ends = model.places_on(999)
   var after = model.without(project, movers), targets = Map.of(movers, it => (it, ends[it]))
   var terms = Terms { ..model.terms[project], start: model.pending(project)[0].night }

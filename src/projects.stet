@@ -36,13 +36,21 @@ pub type Draft {
   amendment: Amendment? = none,
 }
 
+pub spec fn Draft.new_needs(self, person: Name) -> Equipment? { @assignments.get(person)?.needs }
+
 pub fn Draft.new(state: State, name: Name) -> Draft {
+  claim if succeeds { result.assignments.is_empty() }
+
   check_name_is_free(state, name)
   Draft { name }
 }
 
 // Returns a draft that would replace a project's pending moves, and begins as they would end.
 pub fn Draft.amending(state: State, name: Name) -> Draft {
+  claim if succeeds {
+    every person: Name { result.new_needs(person) is none }
+  }
+
   (amendment, people) = revisions.begin_amendment(state, name)
   var draft = Draft { name, start: amendment.first, amendment }
   for person in people {
@@ -71,6 +79,17 @@ fn check_name_is_free(state: State, name: Name) {
 // Mistakes that are plain already are refused here, but the State may change, so `commit` looks for
 // them again.
 pub fn Draft.stage(edit self, state: State, staging: Staging) {
+  // **A draft only has needs that were typed,** since it begins with none.
+  claim if succeeds {
+    every person: Name {
+      @new_needs(person) == match staging {
+        :assign(named, assignment) if named == person => assignment.needs
+        :unassign(named) if named == person => none
+        else => (old self).new_needs(person)
+      }
+    }
+  }
+
   match staging {
     :assign(person, assignment) => {
       _ = move_for(state, person, assignment)
@@ -122,6 +141,15 @@ pub fn commit(edit state: State, draft: Draft) -> Summary {
   // **Shut nights are passed over,** whatever the draft's CAPACITY and exceptions say.
   claim if succeeds and timeline.is_valid(old state) {
     timeline.passes_over_shut_nights(old state, state)
+  }
+
+  // **No need is lost.** Whoever is assigned without new needs ends with those that they'd have
+  // ended with just before this commit.
+  claim if succeeds and timeline.is_valid(old state) {
+    every person, _ in draft.assignments {
+      draft.new_needs(person) is not none
+        or state.seats.row(person)?.needs == (old state).seats.row(person)?.needs
+    }
   }
 
   if draft.amendment is not none { amend(edit state, draft) } else { add(edit state, draft) }
