@@ -14,6 +14,7 @@
 8. `CANCEL` never leaves anyone stranded at a temporary desk.
 9. A confirmed `SHUT` or `REOPEN` survives a crash.
 10. With nothing shut, every plan is as it would be if there were no `SHUT`, and as fast.
+11. An amendment never changes the final needs of someone who's assigned in it, unless new needs were typed for them there.
 
 ## Other rules
 - A desk may be emptied and filled in the same night, since a sheet is worked in order.
@@ -41,7 +42,7 @@
 - An amendment may give new needs to someone whom another project is still moving, as a new project may. If they're assigned to the desk where that move ends, the needs begin when they arrive, and the line on its sheet stays as it is.
 - Both are refused if another project has a later move for someone whose moves are dropped, or to the desk where they'd stay. For an amendment that counts all of the old plan, even the moves that the new one would repeat.
 - An amendment is out of date once the project is amended or canceled, even by a `CANCEL` that drops nothing, or one of its moves is made. So it is if the clock goes back and a made move is pending again. If everyone with a pending move has left meanwhile, it gives `ERR finished`.
-- An amendment's first assignments are in the order of the sheets, with the needs as they were at `AMEND`.
+- An amendment's first assignments are in the order of the sheets.
 - A new line is numbered after the last that's left on its sheet, so it may get a dropped line's number.
 - Afterward `PROJECTS` counts the moves on the sheets that can still be read. A canceled project with none is removed, but an amended one stays, like a new project that moves nobody.
 

@@ -89,9 +89,9 @@ Names are made of ASCII letters, digits and `-_.@`, begin with a letter or a dig
 | Request | What it does |
 |-|-|
 | `CANCEL project` | Drops the moves at once, even inside a transaction. It keeps those of anyone whom the project has at a temporary desk this morning, and of anyone who must empty a desk for a kept move. Replies `OK dropped=… kept=…`. If the project then has no move on any sheet, it's removed and its name is free |
-| `AMEND project` | Opens a transaction to replace all of the moves. It begins with their people assigned to the desks and needs that they'd have ended with, the project's `CAPACITY` and exceptions, and a `START` on the night of the first |
+| `AMEND project` | Opens a transaction to replace all of the moves. It begins with their people assigned to the desks that they'd have ended at, the project's `CAPACITY` and exceptions, and a `START` on the night of the first |
 
-All of a transaction's requests work in an amendment, for anyone, and an `ASSIGN` without needs keeps those that the person would have ended with. `COMMIT` plans the assignments afresh from where the old moves would have begun, so someone who's unassigned while at a temporary desk stays there. Its reply counts the new plan alone. After either request, `PROJECTS` gives the moves, first and last that the sheets have, made moves included, and the chains and cycles of the latest plan.
+All of a transaction's requests work in an amendment, for anyone. Unless you type needs for someone who's assigned, they keep those that they'd have ended with at the moment of `PLAN`, `PREVIEW` or `COMMIT`, even if another planner has changed them since `AMEND`. `COMMIT` plans the assignments afresh from where the old moves would have begun, so someone who's unassigned while at a temporary desk stays there. Its reply counts the new plan alone. After either request, `PROJECTS` gives the moves, first and last that the sheets have, made moves included, and the chains and cycles of the latest plan.
 
 | Refusal | Why |
 |-|-|
@@ -136,7 +136,7 @@ All of a transaction's requests work in an amendment, for anyone, and an `ASSIGN
 - `SHUT` or `REOPEN` of a date decides just that night. For a day of the week, it decides just the nights on that day whose dates haven't been named. Neither changes a desk, a seat, a move or a project. When they're accepted is only tested, and so is that a date stays named through later requests.
 - `DESK`, `RETIRE`, `HIRE` and `LEAVE` keep all the rules of the saved data. As long as it can be saved, `RETIRE` is accepted just for a desk that nobody has or is going to use, `HIRE` just for a new person at such a desk that suits them, and `LEAVE` just for an employee. When `DESK` is accepted is only tested.
 - A new project gives everyone in it the final desk and needs that were staged, and changes nobody else's. It adds moves only for those who change desks, none before `START`, and saves each with that night's `CAPACITY`. That holds when it's committed: canceling or amending another project may later undo an assignment that needed no move of its own.
-- An amendment gives everyone in it the final desk and needs that were staged. Anyone else whose moves it drops stays where those began, and the rest end where they would have. The project's pending moves are then all for people in the amendment, none before its `START`, and each saved with that night's `CAPACITY`.
+- An amendment gives everyone in it the final desk that was staged. It changes their final needs only if new ones were staged for them, and then to those. Anyone else whose moves it drops stays where those began, and the rest end where they would have. The project's pending moves are then all for people in the amendment, none before its `START`, and each saved with that night's `CAPACITY`.
 - `CANCEL` keeps all the rules of the saved data, and changes no line but to drop its project's pending ones. Each person keeps all of their pending moves in it, or loses them all and stays where those began. That nobody stays in the way of a kept move is checked on every call. That no more moves are kept than need be is only tested.
 - `CANCEL` keeps the moves of anyone who's at one of the project's temporary desks, as long as the server remembers the move that took them there. That's proved for a year. Beyond that it's only tested, and it's known to fail for someone whom an amendment left there with no move (bug 3 in REVIEWS.md).
 
@@ -151,7 +151,7 @@ All of a transaction's requests work in an amendment, for anyone, and an `ASSIGN
 **Also only tested:**
 - That a project that can be done is accepted, that a refusal leaves out no stuck cycle, and that it changes nothing.
 - Which spare is chosen, the words `temporary` and `final`, and a project's counts and dates.
-- What an amendment begins with, when `changed` and `finished` are given, and which projects `depends` names.
+- Which people, desks and terms an amendment begins with, when `changed` and `finished` are given, and which projects `depends` names.
 - That shut nights change a plan just as capacities of 0 would.
 - The protocol, the cursors, and working out today's date.
 - That old data loads, and that a confirmed project, cancellation, amendment, `SHUT` or `REOPEN` survives a crash.

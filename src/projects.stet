@@ -17,7 +17,7 @@ const max_exceptions = 5_000
 // The last night that has a morning after it.
 const last_night = Date { year: 9999, month: 12, day: 30 }
 
-// With no `needs`, the person keeps the ones that they have.
+// With no `needs`, the person keeps the ones that they'd end with when it's planned.
 pub data Assignment { desk: Name, needs: Equipment? }
 
 pub type Staging =
@@ -54,8 +54,7 @@ pub fn Draft.amending(state: State, name: Name) -> Draft {
   (amendment, people) = revisions.begin_amendment(state, name)
   var draft = Draft { name, start: amendment.first, amendment }
   for person in people {
-    Seat { desk, needs } = state.final_seat(person)
-    draft.assignments[person] = Assignment { desk, needs }
+    draft.assignments[person] = Assignment { desk: state.final_seat(person).desk, needs: none }
   }
 
   if state.capacities.get(name) is some(Capacity { usual, exceptions }) {
