@@ -593,6 +593,44 @@ test "CANCEL doesn't take someone who was hired again for still being at their t
   })
 }
 
+// An amendment has left Ann at x, where she went on 2040-03-05. Cy is to move in June 2041.
+fn with_ann_left_aside(scenario: fn()) {
+  with_office(() => {
+    run("a", ["DESK x"])
+    commit("s", ["ann d2", "bob d1"], 1, "2040-03-05")
+    go_to("2040-03-06")
+    run("a", ["DESK y", "AMEND s", "UNASSIGN ann", "UNASSIGN bob", "ASSIGN cy y"])
+    run("a", ["START 2041-06-03"])
+    converse("a", [("COMMIT", "OK moves=1 chains=1 cycles=0 first=2041-06-03 last=2041-06-03")])
+    scenario()
+  })
+}
+
+test "CANCEL keeps the move back for someone who was left at a temporary desk, however long ago" {
+  with_ann_left_aside(() => {
+    go_to(each("2041-03-05", "2041-03-06", "2041-06-03"))
+    if each(false, true) { commit("tidy", [], 1, "2042-01-01") }
+    run("a", ["AMEND s", "ASSIGN ann d1"])
+    expect send("a", "COMMIT").starts_with("OK moves=2")
+    converse("a", [("CANCEL s", "OK dropped=1 kept=1"), ("WHERE ann 2042-01-01", "OK d1 -")])
+  })
+}
+
+test "a project doesn't inherit those whom an earlier one of its name left at a temporary desk" {
+  with_ann_left_aside(() => {
+    go_to("2041-03-06")
+    if each(false, true) {
+      converse("a", [("CANCEL s", "OK dropped=1 kept=0")])
+    } else {
+      go_to("2043-01-01")
+      commit("tidy", [], 1, "2043-01-01")
+    }
+
+    commit("s", ["ann d1"], 1, "2044-01-01")
+    converse("a", [("CANCEL s", "OK dropped=1 kept=0")])
+  })
+}
+
 fn expect_changed(connection: Str, project: Str) {
   run(connection, ["OPEN taken PROJECTS", "START 2020-01-01"])
   for request in ["PLAN", "PREVIEW taken PROJECTS", "COMMIT"] {
