@@ -159,9 +159,8 @@ fn add(edit state: State, draft: Draft) -> Summary {
   claim state.today == old state.today and identical(state.desks, old state.desks)
 
   claim if succeeds { timeline.passes_over_shut_nights(old state, state) }
-  claim if succeeds {
-    timeline.keeps_sheets(old state, state) and state.revised_since(old state) is none
-  }
+  claim if succeeds { state.revised_since(old state) is none }
+  claim if succeeds and sheet_keys.read_back() { timeline.keeps_sheets(old state, state) }
 
   claim if succeeds and timeline.final_seating_works(old state) {
     timeline.final_seating_works(state)

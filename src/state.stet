@@ -182,6 +182,13 @@ pub fn State.forget_history(edit self) {
     }
   }
 
+  // **Nobody at a temporary desk is forgotten.**
+  claim if sheet_keys.read_back() {
+    every key: EntryKey {
+      @sheets.row(key) == (old @sheets).row(key) or timeline.may_be_forgotten(old self, key)
+    }
+  }
+
   oldest = @oldest_night()
   proof sheet_keys.go_by_night(oldest)
 

@@ -246,15 +246,24 @@ pub spec fn is_same_move(was: Entry?, now: Entry?) -> Bool {
     and kept.capacity == entry.capacity
 }
 
+// Whether a move is over a year old, and isn't how CANCEL would know that someone is at one of a
+// project's temporary desks.
+pub spec fn may_be_forgotten(state: State, key: EntryKey) -> Bool {
+  state.today.day_number() - key.0.day_number() > 365
+    and (state.sheets.row(key) is not some(entry)
+      or state.projects.row(entry.project) is none
+      or not is_move_aside(state, key, entry.move.person, entry.project))
+}
+
 // No move is added to the past. One that's there keeps its night, its line and its desks, unless
-// it's over a year old, or it's pending and its person has left or its project is being revised.
+// it may be forgotten, or it's pending and its person has left or its project is being revised.
 pub spec fn keeps_sheets(before: State, after: State) -> Bool {
   every key: EntryKey {
     match (before.sheets.row(key), after.sheets.row(key)) {
       (none, now) => now is none or key.0 >= after.today
       (some(entry), now) if key.0 >= after.today and after.revised_since(before) == entry.project =>
         now is none or now?.project == entry.project
-      (some(entry), none) => after.today.day_number() - key.0.day_number() > 365
+      (some(entry), none) => may_be_forgotten(State { ..before, today: after.today }, key)
         or (key.0 >= after.today and after.seats.row(entry.move.person) is none)
       (was, now) => is_same_move(was, now)
     }
