@@ -11,7 +11,7 @@
 5. A cycle with no usable spare desk is refused, with its members named, and a refusal changes nothing.
 6. A confirmed project, cancellation or amendment is never lost or half saved: a project has its old plan or its new one. Another project never changes its moves.
 7. Canceling or amending never changes a made move, another project's moves or anyone's desk this morning, and every remaining move can still be made in order.
-8. `CANCEL` never leaves anyone stranded at a temporary desk.
+8. `CANCEL` never leaves anyone stranded at a temporary desk, however long they've been there.
 9. A confirmed `SHUT` or `REOPEN` survives a crash.
 10. With nothing shut, every plan is as it would be if there were no `SHUT`, and as fast.
 11. An amendment never changes the final needs of someone who's assigned in it, unless new needs were typed for them there.
@@ -38,7 +38,7 @@
 ### Canceling and amending
 - Both drop pending moves, which include tonight's. Whoever loses their moves keeps the desk and needs that they have just before them. Needs that were given without a move stay, unless they were waiting for a move that's dropped.
 - `CANCEL` keeps all of the project's moves for anyone whom it has at a temporary desk this morning, however long ago they got there, and for anyone who must empty a desk for a kept move. An amendment keeps none, and may leave someone at such a desk for good.
-- Someone is at a temporary desk for as long as the last move that they made is that project's `temporary` one, even if an amendment has left them there. So if a later amendment gives them a move, `CANCEL` keeps it.
+- Someone is at a temporary desk for as long as the last move that they made is that project's `temporary` one, even if an amendment has left them there. So if a later amendment gives them a move, `CANCEL` keeps it. Another project doesn't count them as waiting, even if it has the same name.
 - An amendment may give new needs to someone whom another project is still moving, as a new project may. If they're assigned to the desk where that move ends, the needs begin when they arrive, and the line on its sheet stays as it is.
 - Both are refused if another project has a later move for someone whose moves are dropped, or to the desk where they'd stay. For an amendment that counts all of the old plan, even the moves that the new one would repeat.
 - An amendment is out of date once the project is amended or canceled, even by a `CANCEL` that drops nothing, or one of its moves is made. So it is if the clock goes back and a made move is pending again. If everyone with a pending move has left meanwhile, it gives `ERR finished`.

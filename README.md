@@ -115,7 +115,9 @@ All of a transaction's requests work in an amendment, for anyone. Unless you typ
 
 **Limits.** There's room for 50,000 desks, 200,000 moves and 20,000 projects. A transaction has up to 20,000 assignments and 5,000 exceptions, a session 16 cursors, and a fetch 1,000 rows. A name has up to 64 bytes, a list 16 items of 32 bytes, and a line 4,096 bytes. A capacity is at most a million. At these limits a commit takes about 5 seconds, during which other writes wait. A `CANCEL` takes less, and committing an amendment up to twice as long. A project that's contrived to make spares hard to find can take far longer: 10,000 swaps that each borrow from the one before, with 15 needs a person, take 40 seconds. The server uses about 700 MB, or 1.4 GB if everyone has the longest list of needs, and each open preview of a large project adds tens of megabytes. A project's exceptions are saved with it, and take about 50 bytes each. Only memory limits their total.
 
-**Data from before `CANCEL` and `AMEND`** loads as it is, with two limits. Amending one of its projects needs `CAPACITY` and any exceptions typed again. And if the old build had already forgotten a move to a temporary desk, because it was over a year old, `CANCEL` can't tell that the person is waiting there, so use `AMEND`. Once this build has saved a project or a cancellation, going back to the old one takes a backup.
+**Data from an older build** loads as it is, with its moves. If that build had already forgotten a move to a temporary desk, because it was over a year old, `CANCEL` can't tell that the person is waiting there, so use `AMEND`.
+
+**Data from before `CANCEL` and `AMEND`** has no capacities, so amending one of its projects needs `CAPACITY` and any exceptions typed again. Once this build has saved a project or a cancellation, going back to the old one takes a backup.
 
 **Data from before `SHUT`** loads with nothing shut. Once this build has saved a `SHUT` or a `REOPEN`, going back takes a backup too.
 
@@ -138,7 +140,7 @@ All of a transaction's requests work in an amendment, for anyone. Unless you typ
 - A new project gives everyone in it the final desk and needs that were staged, and changes nobody else's. It adds moves only for those who change desks, none before `START`, and saves each with that night's `CAPACITY`. That holds when it's committed: canceling or amending another project may later undo an assignment that needed no move of its own.
 - An amendment gives everyone in it the final desk that was staged. It changes their final needs only if new ones were staged for them, and then to those. Anyone else whose moves it drops stays where those began, and the rest end where they would have. The project's pending moves are then all for people in the amendment, none before its `START`, and each saved with that night's `CAPACITY`.
 - `CANCEL` keeps all the rules of the saved data, and changes no line but to drop its project's pending ones. Each person keeps all of their pending moves in it, or loses them all and stays where those began. That nobody stays in the way of a kept move is checked on every call. That no more moves are kept than need be is only tested.
-- `CANCEL` keeps the moves of anyone who's at one of the project's temporary desks, as long as the server remembers the move that took them there. That's proved for a year. Beyond that it's only tested, and it's known to fail for someone whom an amendment left there with no move (bug 3 in REVIEWS.md).
+- `CANCEL` keeps the moves of anyone who's at one of the project's temporary desks, however long they've been there. The move that took them there isn't forgotten while they stay and the project is listed.
 
 **Proved of planning:**
 - A plan counts every committed move that's pending. On each night that it uses, its moves and those together are within its own capacity and theirs.

@@ -214,16 +214,20 @@ pub fn State.forget_history(edit self) {
   }
 }
 
-// Whether this move's person is still at its temporary desk, and its project has more moves for
-// them.
+// Whether this move's person is still at its temporary desk, and its project is still listed. They
+// needn't have a move back, since an amendment may yet give them one.
 fn State.awaits_return(self, key: EntryKey) -> Bool {
   claim if result { @sheets.row(key)?.stay == :temporary }
+  claim if sheet_keys.read_back() and @sheets.row(key) is some(entry) {
+    result
+      == (@projects.row(entry.project) is not none
+        and timeline.is_move_aside(self, key, entry.move.person, entry.project))
+  }
 
   entry = @sheets.get(key) else return false
   entry.stay is :temporary
+    and @projects.has(entry.project)
     and @move_aside(entry.move.person, entry.project) == key
-    and @pending_for_person(entry.move.person)
-      .any(later => @sheets.get(later)?.project == entry.project)
 }
 
 // ## Shut nights
