@@ -12,6 +12,7 @@ import ./names { Equipment }
 import ./projects { Assignment, Draft }
 import ./refusal { Refusal }
 import ./revisions
+import ./safeguards
 import ./seating { Seat }
 import ./state { State }
 
@@ -254,17 +255,25 @@ fn attempt(edit state: State, change: fn(edit State) fails Refusal) -> Refusal? 
   none
 }
 
+// These come by the thousand, so none may take a replay of the whole office to check.
+fn edit_directory(edit state: State, change: directory.Edit) -> Refusal? {
+  before = copy state
+  refusal = attempt(edit state, draft => directory.apply(edit draft, change))
+  expect safeguards.needs_no_replay(before, state)
+  refusal
+}
+
 fn hire(edit state: State, edit model: Model, person: Int, place: Place) {
   is_free = model.places.all((_, other) => other.desk != place.desk)
     and model.lines.all(line => line.to.desk != place.desk)
   seat = Seat { desk: "{place.desk}", needs: items(place.needs) }
-  refusal = attempt(edit state, draft => directory.apply(edit draft, :hire("{person}", seat)))
+  refusal = edit_directory(edit state, :hire("{person}", seat))
   expect (refusal is none) == (is_free and model.fits(place) and not model.places.has(person))
   if refusal is none { model.places[person] = place }
 }
 
 fn leave(edit state: State, edit model: Model, person: Int) {
-  refusal = attempt(edit state, draft => directory.apply(edit draft, :leave("{person}")))
+  refusal = edit_directory(edit state, :leave("{person}"))
   expect (refusal is none) == (model.places.swap_remove(person) is not none)
   model.lines.retain(line => line.person != person)
   _ = model.arrivals.swap_remove(person)
@@ -273,8 +282,7 @@ fn leave(edit state: State, edit model: Model, person: Int) {
 fn equip(edit state: State, edit model: Model, desk: Int, bits: Int) {
   var changed = copy model
   changed.equipment[desk] = bits
-  refusal =
-    attempt(edit state, draft => directory.apply(edit draft, :put_desk("{desk}", items(bits))))
+  refusal = edit_directory(edit state, :put_desk("{desk}", items(bits)))
   expect (refusal is none)
     == (model.places.all((_, place) => changed.fits(place))
       and model.lines.all(line => changed.fits(line.to)))

@@ -165,7 +165,7 @@ pub fn moves_can_be_made(before: State, after: State) -> Bool {
     timeline.pending_moves_work(after) and timeline.nights_fit(after)
   }
 
-  if is_unrelated(before, after) {
+  if needs_no_replay(before, after) {
     proof if is_ready_to_check(before, after) {
       unrelated_change_is_safe(before, after)
       nights_still_fit(before, after)
@@ -185,7 +185,7 @@ pub spec fn is_ready_to_check(before: State, after: State) -> Bool {
     and timeline.final_seating_works(after)
 }
 
-fn is_unrelated(before: State, after: State) -> Bool {
+pub fn needs_no_replay(before: State, after: State) -> Bool {
   claim if result and is_draft_of(after, before) and sheet_keys.read_back() {
     leaves_pending_moves_alone(before, after)
   }
