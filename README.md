@@ -113,7 +113,7 @@ All of a transaction's requests work in an amendment, for anyone. Unless you typ
 
 **A cycle may be refused though another arrangement of gaps would work.** A gap is a desk that's only empty until a committed project fills it, and the server tries one way of handing them out. It may help to reorder the `ASSIGN` lines, or to commit the refused cycle first by itself. A new spare desk that suits one of its members always does.
 
-**Limits.** There's room for 50,000 desks, 200,000 moves and 20,000 projects. A transaction has up to 20,000 assignments and 5,000 exceptions, a session 16 cursors, and a fetch 1,000 rows. A name has up to 64 bytes, a list 16 items of 32 bytes, and a line 4,096 bytes. A capacity is at most a million. At these limits a commit takes about 5 seconds, during which other writes wait. A `CANCEL` takes less, and committing an amendment up to twice as long. A project that's contrived to make spares hard to find can take far longer: 10,000 swaps that each borrow from the one before, with 15 needs a person, take 40 seconds. The server uses about 700 MB, or 1.4 GB if everyone has the longest list of needs, and each open preview of a large project adds tens of megabytes. A project's exceptions are saved with it, and take about 50 bytes each. Only memory limits their total.
+**Limits.** There's room for 50,000 desks, 200,000 moves and 20,000 projects. A transaction has up to 20,000 assignments and 5,000 exceptions, a session 16 cursors, and a fetch 1,000 rows. A name has up to 64 bytes, a list 16 items of 32 bytes, and a line 4,096 bytes. A capacity is at most a million. At these limits a commit takes about 5 seconds, during which other writes wait. A `CANCEL` takes less, and committing an amendment up to twice as long. Thousands of `DESK` or `LEAVE` requests take a few seconds in all, however many other moves are pending. A project that's contrived to make spares hard to find can take far longer: 10,000 swaps that each borrow from the one before, with 15 needs a person, take 40 seconds. The server uses about 700 MB, or 1.4 GB if everyone has the longest list of needs, and each open preview of a large project adds tens of megabytes. A project's exceptions are saved with it, and take about 50 bytes each. Only memory limits their total.
 
 **Data from an older build** loads as it is, with its moves. If that build had already forgotten a move to a temporary desk, because it was over a year old, `CANCEL` can't tell that the person is waiting there, so use `AMEND`.
 
@@ -122,7 +122,7 @@ All of a transaction's requests work in an amendment, for anyone. Unless you typ
 **Data from before `SHUT`** loads with nothing shut. Once this build has saved a `SHUT` or a `REOPEN`, going back takes a backup too.
 
 ## What's proved, checked and tested
-**Checked on every change,** and nothing is saved if a check fails (src/safeguards.stet). If the change touches a pending move, or a person or desk that has one, all the pending moves are replayed, and each night's are counted. Everyone also has to keep the desk that they have this morning, and no pending move may be on a shut night. That's what makes a plan safe, since the planning code isn't proved to book every move, or to put them in an order that works. `PLAN` and `PREVIEW` don't get these checks, so the next two parts don't cover what they show.
+**Checked on every change,** and nothing is saved if a check fails (src/safeguards.stet). If the change adds, alters or drops a pending move, all of those are replayed, and each night's are counted. `DESK`, `RETIRE`, `HIRE` and `LEAVE` only need a look at their own desk's or person's moves. Everyone also has to keep the desk that they have this morning, and no pending move may be on a shut night. That's what makes a plan safe, since the planning code isn't proved to book every move, or to put them in an order that works. `PLAN` and `PREVIEW` don't get these checks, so the next two parts don't cover what they show.
 
 **Proved of the saved data** (src/timeline.stet). An empty office follows these rules, and every change that passes the checks keeps them:
 - From this morning on, before and after every line of every sheet, each employee has exactly one desk, it has all that they need, and nobody shares it. Every move goes to a desk that's already empty.

@@ -45,7 +45,7 @@ pub fn mark(edit state: State, nights: Nights, status: Status) {
   }
 
   proof if timeline.is_valid(old state) {
-    safeguards.unrelated_change_keeps_it_valid(old state, state)
+    safeguards.harmless_change_keeps_it_valid(old state, state)
   }
 }
 

@@ -1,15 +1,12 @@
 // Changes to the directory that need no movers. Each edits a draft of the State, which is discarded
 // if the change is refused.
-part proofs/directory
-
-import time { Date }
 import ./names { Equipment, Name }
 import ./refusal { Refusal }
 import ./safeguards
 import ./seating { Seat }
 import ./sheet_keys
 import ./state { Desk, Entry, EntryKey, max_desks, State }
-import ./timeline { just_after, just_before, lines_on, next_move, Point, seat_at }
+import ./timeline
 
 pub type Edit =
   | put_desk(desk: Name, equipment: Equipment)
@@ -57,7 +54,9 @@ fn put_desk(edit state: State, desk: Name, equipment: Equipment) {
     state.check_suitable(move.person, move.from)
   }
 
-  proof if timeline.is_valid(old state) { equipping_keeps_it_valid(old state, state, desk) }
+  proof if timeline.is_valid(old state) {
+    safeguards.harmless_change_keeps_it_valid(old state, state)
+  }
 }
 
 fn retire(edit state: State, desk: Name) {
@@ -70,7 +69,7 @@ fn retire(edit state: State, desk: Name) {
   check_unused(state, desk)
   state.desks.remove(desk)
   proof if timeline.is_valid(old state) {
-    safeguards.unrelated_change_keeps_it_valid(old state, state)
+    safeguards.harmless_change_keeps_it_valid(old state, state)
   }
 }
 
@@ -92,7 +91,7 @@ fn hire(edit state: State, person: Name, seat: Seat) {
   state.check_suitable(person, seat)
   state.seats.insert(person, seat)
   proof if timeline.is_valid(old state) {
-    safeguards.unrelated_change_keeps_it_valid(old state, state)
+    safeguards.harmless_change_keeps_it_valid(old state, state)
   }
 }
 
@@ -115,7 +114,9 @@ fn leave(edit state: State, person: Name) {
   }
 
   state.seats.remove(person)
-  proof if timeline.is_valid(old state) { leaving_keeps_it_valid(old state, state, person) }
+  proof if timeline.is_valid(old state) {
+    safeguards.harmless_change_keeps_it_valid(old state, state)
+  }
 }
 
 // The person and their pending moves are gone, and nothing else is.

@@ -238,7 +238,7 @@ fn amend(edit state: State, draft: Draft) -> Summary {
   completed = draft.with_needs_from(state)
   state.forget_history()
   proof if timeline.is_valid(old state) {
-    safeguards.unrelated_change_keeps_it_valid(old state, state)
+    safeguards.harmless_change_keeps_it_valid(old state, state)
   }
 
   prove every person: Name {

@@ -157,8 +157,8 @@ fn is_still_shut(state: State, night: Date) -> Bool {
   night >= state.today and state.is_shut(night)
 }
 
-// Replaying the moves visits the whole office, so it's skipped for a change that touches no pending
-// move, and no person or desk that has one.
+// Replaying the moves visits the whole office, so it's skipped where a look at the changed rows
+// will do.
 pub fn moves_can_be_made(before: State, after: State) -> Bool {
   // **The skip is safe.** With a replay or without one, this only passes if the moves work.
   claim if result and is_ready_to_check(before, after) {
@@ -167,7 +167,7 @@ pub fn moves_can_be_made(before: State, after: State) -> Bool {
 
   if needs_no_replay(before, after) {
     proof if is_ready_to_check(before, after) {
-      unrelated_change_is_safe(before, after)
+      harmless_change_is_safe(before, after)
       nights_still_fit(before, after)
     }
 
@@ -187,15 +187,30 @@ pub spec fn is_ready_to_check(before: State, after: State) -> Bool {
 
 pub fn needs_no_replay(before: State, after: State) -> Bool {
   claim if result and is_draft_of(after, before) and sheet_keys.read_back() {
-    leaves_pending_moves_alone(before, after)
+    is_harmless(before, after)
   }
 
-  after.sheets.all_changes(before.sheets, ((night, _), _, _) => night < after.today)
-    and changed_names(before.desks, after.desks).all(desk => is_settled(after, desk))
+  after.sheets.all_changes(before.sheets, ((night, _), was, now) => {
+    night < after.today
+      or (now is none and was is some(entry) and has_left(before, after, entry.move.person))
+  })
+    and changed_names(before.desks, after.desks).all(desk => suits_its_movers(after, desk))
     and changed_names(before.seats, after.seats).all(person => {
       after.pending_for_person(person).is_empty()
         and (after.seats.get(person) is not some(seat) or is_settled(after, seat.desk))
     })
+}
+
+fn has_left(before: State, after: State, person: Name) -> Bool {
+  before.seats.has(person) and not after.seats.has(person)
+}
+
+// Everyone who'll sit at a desk, apart from its final occupant, has a move that takes them away.
+fn suits_its_movers(state: State, desk: Name) -> Bool {
+  claim if result and sheet_keys.read_back() { suits_those_leaving(state, desk) }
+
+  state.pending_at_desk(desk)
+    .all(((_, entry)) => entry.move.from.desk != desk or is_suitable(state, entry.move.from))
 }
 
 fn is_settled(state: State, desk: Name) -> Bool {

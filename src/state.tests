@@ -84,6 +84,26 @@ test "a desk stays suitable for someone who only passes through" {
   expect not is_allowed(moving_office(), state => state.desks.remove("d1"))
 }
 
+test "a desk's equipment may change, so long as it suits everyone who'll sit there" {
+  desk = each("d1", "d3", "d4")
+  for (equipment, is_suitable) in [("lamp,phone", true), ("lamp", false)] {
+    changed = Desk { equipment: names.parse_equipment(equipment) else panic("bad equipment") }
+    expect is_suitable == is_allowed(moving_office(), state => state.desks.put(desk, changed))
+  }
+}
+
+test "someone who leaves takes all of their pending moves, and nobody else's" {
+  var busy = moving_office()
+  book(edit busy, 8, "bob", "d1")
+  (first, second, bobs) = (each(false, true), each(false, true), each(false, true))
+  expect (first and second and not bobs) == is_allowed(busy, state => {
+    state.seats.remove("ann")
+    for (day, is_dropped) in [(7, first), (9, second), (8, bobs)] {
+      if is_dropped { state.sheets.remove((january(time.Day(day)), 1)) }
+    }
+  })
+}
+
 test "a person's moves join up, and end at their final seat" {
   expect not is_allowed(moving_office(), state => book(edit state, 8, "ann", "d1"))
   expect not is_allowed(moving_office(), state => state.seats.put("ann", seat("d4")))
