@@ -400,6 +400,23 @@ test "a project is canceled after those that depend on it, and then its name and
   })
 }
 
+test "a swap only ties its project to another if no unused desk would do" {
+  with_server(() => {
+    sign_in("a")
+    run("a", ["DESK d1", "DESK d2", "DESK d3", "DESK d4"])
+    run("a", ["HIRE ann d1", "HIRE cy d3", "HIRE dee d4"])
+    (spare, amending, canceling) =
+      each(("x", "OK", "OK dropped=1 kept=0"), ("d1", "ERR depends fall", "ERR depends fall"))
+
+    run("a", ["DESK {spare}"])
+    commit("spring", ["ann d2"], 9, "2040-03-05")
+    run("a", ["BEGIN fall", "ASSIGN cy d4", "ASSIGN dee d3", "CAPACITY 9", "START 2040-09-03"])
+    converse("a", [("COMMIT", "OK moves=3 chains=0 cycles=1 first=2040-09-03 last=2040-09-03")])
+    expect rows("SHEET 2040-09-03")[0] == "2040-09-03 1 cy d3 {spare} temporary fall"
+    converse("a", [("AMEND spring", amending), ("CANCEL spring", canceling)])
+  })
+}
+
 test "dropped moves free their night, and other lines and open cursors stay as they were" {
   with_seven_desks(() => {
     commit("spring", ["ann d4"], 2, "2040-03-05")
