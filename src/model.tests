@@ -344,6 +344,17 @@ fn run_project(
   commit(edit state, edit model, draft, name, targets, terms)
 }
 
+// Returns the desks that nobody has or is going to use, and that suit someone in a person's cycle.
+fn Model.unused_desks_for(self, person: Int, targets: Map<Int, Place>) -> List<Int> {
+  cycle = cycle_from(person, @places_on(999), targets)
+  List.filled_by(desk_count, desk => desk).filter(desk => {
+    @places.all((_, place) => place.desk != desk)
+      and @lines.all(line => not line.uses_desk(desk))
+      and targets.all((_, place) => place.desk != desk)
+      and cycle.any(member => @fits(Place { ..targets[member], desk }))
+  })
+}
+
 // Commits a draft that has these targets and terms, and returns the people that a refusal named.
 fn commit(
   edit state: State,
@@ -393,6 +404,10 @@ fn commit(
   })
 
   expect before.lines.all(line => model.lines.has(line))
+  for line in model.pending(name).filter(each => each.to.desk != targets[each.person].desk) {
+    unused = before.unused_desks_for(line.person, targets)
+    expect unused.is_empty() or unused.has(line.to.desk)
+  }
 
   // Those who stay put get their new needs when they arrive, or now if they're there already.
   var expected = before.places_on(999)

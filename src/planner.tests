@@ -225,7 +225,7 @@ test "a cycle that lends a desk to another waits for a spare with no deadline" {
 // These projects have more movers than they can use, so a move that waits needs another reason.
 
 // A project's bookings, with the moves that were committed before it and the seating after those.
-data Outcome { start: Night, floor: Floor, committed: List<Booking>, bookings: List<Booking> }
+data Outcome { project: Project, floor: Floor, committed: List<Booking>, bookings: List<Booking> }
 
 fn Booking.uses_desk(self, desk: Name) -> Bool { @move.from.desk == desk or @move.to.desk == desk }
 
@@ -290,11 +290,9 @@ fn with_random_projects(seed: u64, check: fn(Outcome)) {
       before = copy office
       start = rng.below(20)
       moves = random_moves(office.floor, edit rng)
-      bookings = office.book(Project { moves, start, capacity: Capacity { usual: 999 } }) catch _ {
-        continue
-      }
-
-      check(Outcome { start, floor: before.floor, committed: before.committed, bookings })
+      project = Project { moves, start, capacity: Capacity { usual: 999 } }
+      bookings = office.book(project) catch _ { continue }
+      check(Outcome { project, floor: before.floor, committed: before.committed, bookings })
     }
   }
 }
@@ -309,7 +307,7 @@ test "a cycle takes one night, and only waits for its spare, its members and its
 
       // A gap may have gone to another cycle first.
       is_in_gap = outcome.committed.any(each => each.uses_desk(move.to.desk) and each.night > night)
-      expect night == outcome.start
+      expect night == outcome.project.start
         or is_in_gap
         or outcome.is_vacated_on(move.to.desk, night)
         or outcome.bookings[first..=last].any(
@@ -344,7 +342,7 @@ test "a chain only waits for a cycle that has no other spare on that night" (see
     stays = outcome.stays()
     for i, Booking { night, move, .. } in outcome.bookings {
       is_in_cycle = stays.any(stay => stay.0 <= i <= stay.1)
-      is_on_time = night == outcome.start
+      is_on_time = night == outcome.project.start
         or outcome.is_released_on(move.from.desk, night)
         or outcome.is_released_on(move.to.desk, night)
         or outcome.is_vacated_on(move.to.desk, night)
@@ -355,6 +353,37 @@ test "a chain only waits for a cycle that has no other spare on that night" (see
           and outcome.bookings[first].night == night
           and not outcome.had_another_spare(first, last)
       })
+    }
+  })
+}
+
+// ## The choice of spare
+
+fn Booking.is_in(self, cycle: Cycle) -> Bool { cycle.any(move => move.person == @move.person) }
+
+fn Outcome.cycles(self) -> List<Cycle> { chains.untangle(@project.moves).cycles }
+
+// Returns the move to a cycle's spare.
+fn Outcome.opening(self, cycle: Cycle) -> Booking {
+  @bookings.first_where(booking => booking.is_in(cycle)) else panic("it wasn't booked")
+}
+
+fn Outcome.desks_suiting(self, cycle: Cycle) -> List<Name> {
+  @floor.desks.keys()
+    .filter(desk => cycle.any(move => seating.suits(@floor.desks[desk], move.to.needs)))
+}
+
+fn Outcome.is_unused(self, desk: Name) -> Bool {
+  not @floor.occupants.has(desk)
+    and not @committed.any(booking => booking.uses_desk(desk))
+    and @project.moves.all(move => move.to.desk != desk)
+}
+
+test "a cycle borrows an unused desk, if one suits any of its members" (seed: u64) {
+  with_random_projects(seed, outcome => {
+    for cycle in outcome.cycles() {
+      unused = outcome.desks_suiting(cycle).filter(desk => outcome.is_unused(desk))
+      expect unused.is_empty() or unused.has(outcome.opening(cycle).move.to.desk)
     }
   })
 }
