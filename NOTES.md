@@ -15,6 +15,7 @@
 9. A confirmed `SHUT` or `REOPEN` survives a crash.
 10. With nothing shut, every plan is as it would be if there were no `SHUT`, and as fast.
 11. An amendment never changes the final needs of someone who's assigned in it, unless new needs were typed for them there.
+12. A cycle never borrows a desk that another project uses, if an unused desk would do.
 
 ## Other rules
 - A desk may be emptied and filled in the same night, since a sheet is worked in order.

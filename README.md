@@ -111,6 +111,8 @@ All of a transaction's requests work in an amendment, for anyone. Unless you typ
 
 **Errors.** `ERR cycle ann,bob cy,dee,eve` names the members of each cycle that has no usable spare, and src/refusal.stet explains the other refusals. `ERR unsaved` means that a write couldn't be saved. After `ERR uncertain`, or no reply, it may have been. It's safe to commit the project again under the same name, since that gives `ERR exists` if it was saved, or `ERR changed` for an amendment. It's safe to repeat a `CANCEL`, a `SHUT` or a `REOPEN` too.
 
+**Spare desks.** A desk is unused if it's empty, no other project's pending move uses it, and this project assigns nobody to it. If an unused desk suits one of a cycle's members, the cycle borrows such a desk. Otherwise it may borrow one that another project empties, and then it depends on that project.
+
 **A cycle may be refused though another arrangement of gaps would work.** A gap is a desk that's only empty until a committed project fills it, and the server tries one way of handing them out. It may help to reorder the `ASSIGN` lines, or to commit the refused cycle first by itself. A new spare desk that suits one of its members always does.
 
 **Limits.** There's room for 50,000 desks, 200,000 moves and 20,000 projects. A transaction has up to 20,000 assignments and 5,000 exceptions, a session 16 cursors, and a fetch 1,000 rows. A name has up to 64 bytes, a list 16 items of 32 bytes, and a line 4,096 bytes. A capacity is at most a million. At these limits a commit takes about 5 seconds, during which other writes wait. A `CANCEL` takes less, and committing an amendment up to twice as long. Thousands of `DESK` or `LEAVE` requests take a few seconds in all, however many other moves are pending. A project that's contrived to make spares hard to find can take far longer: 10,000 swaps that each borrow from the one before, with 15 needs a person, take 40 seconds. The server uses about 700 MB, or 1.4 GB if everyone has the longest list of needs, and each open preview of a large project adds tens of megabytes. A project's exceptions are saved with it, and take about 50 bytes each. Only memory limits their total.
@@ -152,7 +154,8 @@ All of a transaction's requests work in an amendment, for anyone. Unless you typ
 
 **Also only tested:**
 - That a project that can be done is accepted, that a refusal leaves out no stuck cycle, and that it changes nothing.
-- Which spare is chosen, the words `temporary` and `final`, and a project's counts and dates.
+- Which spare is chosen, including that an unused desk comes first.
+- The words `temporary` and `final`, and a project's counts and dates.
 - Which people, desks and terms an amendment begins with, when `changed` and `finished` are given, and which projects `depends` names.
 - That shut nights change a plan just as capacities of 0 would.
 - The protocol, the cursors, and working out today's date.

@@ -287,13 +287,15 @@ fn Schedule.ready_for_all(self, moves: [Move]) -> Night {
 }
 
 // Returns the desks that are empty or that a chain will empty, the earliest first. In a tie, a desk
-// that nobody is waiting for comes first.
+// that nobody is waiting for comes first. The unused ones lead the list, since borrowing a desk
+// that another project empties would keep that project from being canceled.
 fn Schedule.spares(self, floor: Floor, chains: [Chain]) -> List<Spare> {
   claim has_every_spare(result, floor, chains)
 
   heads = Set.of(chains.map(chain => chain[0].to.desk))
   unwanted = empty_desks(floor).filter(desk => not heads.has(desk))
   var spares = unwanted.map(desk => Spare { desk, ready: @ready(desk) })
+  spares.sort_by(spare => @last_used.has(spare.desk))
   prove every desk, _ in floor.desks {
     floor.occupants.has(desk) or heads.has(desk) or loans.has_desk(spares, desk)
   }
