@@ -141,6 +141,20 @@ test "a cycle doesn't wait behind a chain that another cycle has to hold up" {
   ]
 }
 
+test "a cycle whose spare is held up takes the next one to be emptied" {
+  var office = Office([
+    "h tall", "c phone cy", "s phone sam", "t -", "x0 - ann", "x1 tall", "x2 tall bob",
+    "y1 phone dee", "y2 phone eve",
+  ])
+
+  expect office.commit(["sam t"], start: 2) == ["2 sam s t"]
+  expect office.commit(["ann x1 tall"], start: 9) == ["9 ann x0 x1"]
+  expect office.commit(["cy h", "ann x2 tall", "bob x1 tall", "dee y2 phone", "eve y1 phone"]) == [
+    "2 dee y1 s", "2 eve y2 y1", "2 dee s y2", "9 ann x1 h", "9 bob x2 x1", "9 ann h x2",
+    "9 cy c h",
+  ]
+}
+
 test "a cycle waits for its borrower's borrower too" {
   var office = Office([
     "d1 - ann", "l1 lamp bob", "l2 lamp cy", "l3 lamp,phone dee", "p1 phone eve", "d2 - fay",
