@@ -402,6 +402,123 @@ test "a cycle borrows an unused desk, if one suits any of its members" (seed: u6
   })
 }
 
+// Returns the first night on which the project may move all of a cycle's members.
+fn Outcome.ready(self, cycle: Cycle) -> Night {
+  last = @committed.last_where(booking => cycle.any(move => booking.uses_desk(move.from.desk)))
+  max(@project.start, last?.night else @project.start)
+}
+
+// Returns the cycles that borrow a desk partway through this one, and their borrowers in turn.
+fn Outcome.borrowers(self, cycle: Cycle) -> List<Cycle> {
+  direct = @cycles().filter(other => {
+    Booking { night, move, .. } = @opening(other)
+    cycle.any(own => own.from.desk == move.to.desk) and not @is_wanted_after(move.to.desk, night)
+  })
+
+  direct + direct.flat_map(other => @borrowers(other))
+}
+
+fn Outcome.is_wanted_after(self, desk: Name, night: Night) -> Bool {
+  @committed.any(booking => booking.night > night and booking.uses_desk(desk))
+}
+
+// Returns the desks where a cycle could have begun at the end of a night's sheet, and finished
+// before any other move needs them.
+fn Outcome.idle_desks(self, cycle: Cycle, night: Night) -> List<Name> {
+  others = (@committed + @bookings.filter(each => not each.is_in(cycle))).sorted_by(it => it.night)
+  var end = night, left = cycle.size + 1
+  loop {
+    sheet = others.filter(booking => booking.night == end)
+    room = (sheet.map(it => it.capacity) + [@project.capacity.on(end)]).min() else panic("none")
+    if end == night and sheet.size >= room { return [] }
+    left -= max(room - sheet.size, 0)
+    if left <= 0 { break }
+    end += 1
+  }
+
+  @desks_suiting(cycle).filter(desk => {
+    if cycle.any(move => move.from.desk == desk) { return false }
+    visits = others.filter(booking => booking.uses_desk(desk))
+    match (visits.first_where(booking => booking.night > night), visits.last()) {
+      (some(next), _) => next.move.to.desk == desk and next.night > end
+      (none, some(last)) => last.move.from.desk == desk
+      (none, none) => not @floor.occupants.has(desk)
+    }
+  })
+}
+
+// Returns swaps for most of the employees, and moves to empty desks for a few.
+fn random_swaps(floor: Floor, edit rng: Rng) -> List<Move> {
+  var people = floor.seats.keys(), targets = List<(Name, Name)>()
+  rng.shuffle(edit people)
+  for desk in empty_desks(floor) {
+    if rng.below(3) == 0 and people.pop() is some(person) { targets.push((person, desk)) }
+  }
+
+  while people.pop() is some(one) and people.pop() is some(other) {
+    targets.extend([(one, floor.seats[other].desk), (other, floor.seats[one].desk)])
+  }
+
+  targets.map(((person, desk)) => {
+    to = Seat { desk, needs: floor.desks[desk].filter(_ => rng.below(6) > 0) }
+    Move { person, from: floor.seats[person], to }
+  })
+}
+
+// A few people move at scattered times, which leaves gaps, and then nearly everyone moves. Each
+// desk has two of four items, so that few spares suit any one cycle.
+fn with_random_restacks(seed: u64, capacity: Int, check: fn(Outcome)) {
+  var rng = random.new(seed)
+  for _ in 0..50 {
+    people = 10 + rng.below(3)
+    desks = List.filled_by(14, i => {
+      "d{i} {rng.below(4)},{rng.below(4)} {if i < people { "p{i}" } else { "" }}"
+    })
+
+    var office = Office(desks.map(desk => desk[..]))
+    for _ in 0..1 + rng.below(6) {
+      person = "p{rng.below(people)}"
+      desk = rng.choice(empty_desks(office.floor)) else panic("no desk is empty")
+      _ = office.commit(["{person} {desk}"], start: rng.below(30))
+    }
+
+    before = copy office
+    moves = random_swaps(office.floor, edit rng)
+    project = Project { moves, start: rng.below(5), capacity: Capacity { usual: capacity } }
+    bookings = office.book(project) catch _ { continue }
+    check(Outcome { project, floor: before.floor, committed: before.committed, bookings })
+  }
+}
+
+test "no cycle waits while a desk that suits it stands idle, unless it lends a desk" (seed: u64) {
+  set_time_limit(120s)
+  with_random_restacks(seed, each(2, 9), outcome => {
+    for cycle in outcome.cycles() {
+      // A lender waits for its borrowers, and can't use a gap.
+      borrowers = outcome.borrowers(cycle)
+      ready = (borrowers + [cycle]).map(it => outcome.ready(it)).max() else panic("no cycle")
+      for night in ready..outcome.opening(cycle).night {
+        expect outcome.idle_desks(cycle, night)
+          .all(desk => not borrowers.is_empty() and outcome.is_wanted_after(desk, night))
+      }
+    }
+  })
+}
+
+test "a cycle only waits to lend a desk if its borrower has no gap on that night" (seed: u64) {
+  set_time_limit(120s)
+  with_random_restacks(seed, 9, outcome => {
+    for cycle in outcome.cycles() {
+      (ready, night) = (outcome.ready(cycle), outcome.opening(cycle).night)
+      if ready == night or outcome.idle_desks(cycle, ready).is_empty() { continue }
+      for borrower in outcome.borrowers(cycle).filter(it => outcome.borrowers(it).is_empty()) {
+        expect outcome.idle_desks(borrower, night)
+          .all(desk => not outcome.is_wanted_after(desk, night))
+      }
+    }
+  })
+}
+
 // ## Shut nights
 
 // Returns a project's bookings, and the cycles that it's refused for.
