@@ -25,9 +25,10 @@
 - A project starts from the seating that the committed ones end with. So a person's new moves come after their committed ones, and nobody is assigned into a desk before the last committed move that uses it. Moves that depend on neither go ahead sooner, unless they wait for a borrower as described below.
 - If two projects assign the same person, the one that's committed later has the last word.
 - A chain's members move once. A cycle takes one extra move, for the member who waits at the spare, and doesn't begin until all its members are free of committed moves, and so are those of any cycle that borrows one of its desks.
-- A spare is an empty desk, or one that stands empty partway through one of the project's chains. A cycle takes one that lets it begin soonest. Only if none suits does it borrow a desk partway through another cycle, so it may wait months for a desk that a committed move will empty.
+- A spare is an empty desk, or one that stands empty partway through one of the project's chains. A cycle takes one that lets it begin soonest, counting any wait by that chain. Only if none suits does it borrow a desk partway through another cycle, so it may wait months for a desk that a committed move will empty. It takes the first such desk, without asking which lender would mind least.
 - A chain waits for a cycle that borrows one of its desks, but only if no other suitable spare is idle on the night that the cycle can begin. A gap between committed moves doesn't count for that.
-- A desk that a committed project will fill is borrowed only if the whole cycle ends on an earlier night. Such gaps are handed out one cycle at a time, first to the cycles that have no other spare, and without trying other arrangements, so the order of the `ASSIGN` lines may decide which cycle is refused. A cycle in one lends no desk to another cycle.
+- A desk that a committed project will fill is borrowed only if the whole cycle ends on an earlier night. Such gaps are handed out one cycle at a time, first to the cycles that have no other spare, and without trying other arrangements, so the order of the `ASSIGN` lines may decide which cycle is refused. Those that would only be waiting for another cycle choose last.
+- A cycle takes a gap if it can begin sooner there. One that would borrow from another cycle also takes a gap on the same night, if that cycle or its own lender would be kept waiting. Once nobody borrows from a cycle, it may take a gap too.
 - A night that a project closes with a capacity of 0 is closed to that project alone.
 - Someone who's assigned to the desk they have isn't moved. Their new needs begin at once, or when they reach that desk.
 - A desk's equipment has no dates, so a change has to suit everyone who's going to sit there.

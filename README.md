@@ -113,7 +113,9 @@ All of a transaction's requests work in an amendment, for anyone. Unless you typ
 
 **Spare desks.** A desk is unused if it's empty, no other project's pending move uses it, and this project assigns nobody to it. If an unused desk suits one of a cycle's members, the cycle borrows such a desk. Otherwise it may borrow one that another project empties, and then it depends on that project.
 
-**A cycle may be refused though another arrangement of gaps would work.** A gap is a desk that's only empty until a committed project fills it, and the server tries one way of handing them out. It may help to reorder the `ASSIGN` lines, or to commit the refused cycle first by itself. A new spare desk that suits one of its members always does.
+A cycle doesn't wait for a later spare, or for another cycle's desk, while a desk that suits one of its members stands idle. That may be a gap, which is a desk that's only empty until a committed project fills it, if the whole cycle ends on an earlier night. It may still lose a gap to another cycle, or wait because it has to lend one of its own desks, since a cycle in a gap lends none.
+
+**A cycle may be refused though another arrangement of gaps would work.** The server tries one way of handing them out. It may help to reorder the `ASSIGN` lines, or to commit the refused cycle first by itself. A new spare desk that suits one of its members always does.
 
 **Limits.** There's room for 50,000 desks, 200,000 moves and 20,000 projects. A transaction has up to 20,000 assignments and 5,000 exceptions, a session 16 cursors, and a fetch 1,000 rows. A name has up to 64 bytes, a list 16 items of 32 bytes, and a line 4,096 bytes. A capacity is at most a million. At these limits a commit takes about 5 seconds, during which other writes wait. A `CANCEL` takes less, and committing an amendment up to twice as long. Thousands of `DESK` or `LEAVE` requests take a few seconds in all, however many other moves are pending. A project that's contrived to make spares hard to find can take far longer: 10,000 swaps that each borrow from the one before, with 15 needs a person, take 40 seconds. The server uses about 700 MB, or 1.4 GB if everyone has the longest list of needs, and each open preview of a large project adds tens of megabytes. A project's exceptions are saved with it, and take about 50 bytes each. Only memory limits their total.
 
@@ -146,7 +148,7 @@ All of a transaction's requests work in an amendment, for anyone. Unless you typ
 
 **Proved of planning:**
 - A plan counts every committed move that's pending. On each night that it uses, its moves and those together are within its own capacity and theirs.
-- Once the earliest night for a move has been chosen, the move gets the first night from then on that's open and has room. Choosing that night is only tested, and a cycle is known to wait too long in one case (bug 1 in REVIEWS.md).
+- Once the earliest night for a move has been chosen, the move gets the first night from then on that's open and has room. Choosing that night is only tested.
 - Every move is in exactly one chain or cycle. After one of a cycle's members steps aside, each of its moves fills the desk that the one before it emptied. The borrowed desk is chosen to suit that member, though for a gap that's only checked.
 - `ERR cycle` names whole cycles of the project. None of their members, with their new needs, could use a desk that's empty after the committed moves, or one that the project's other moves would empty. That leaves out gaps, and the desks of cycles that have no such spare either. Whether a gap would do is only tested.
 
@@ -154,14 +156,14 @@ All of a transaction's requests work in an amendment, for anyone. Unless you typ
 
 **Also only tested:**
 - That a project that can be done is accepted, that a refusal leaves out no stuck cycle, and that it changes nothing.
-- Which spare is chosen, including that an unused desk comes first.
+- Which spare is chosen, including that an unused desk comes first, and that no cycle waits while a suitable desk is idle.
 - The words `temporary` and `final`, and a project's counts and dates.
 - Which people, desks and terms an amendment begins with, when `changed` and `finished` are given, and which projects `depends` names.
 - That shut nights change a plan just as capacities of 0 would.
 - The protocol, the cursors, and working out today's date.
 - That old data loads, and that a confirmed project, cancellation, amendment, `SHUT` or `REOPEN` survives a crash.
 
-src/model.tests compares random small offices, with cancellations, amendments and shut nights, against an independent model. It judges their refusals by an exhaustive search, and by trying each stuck cycle in every gap. src/planner.tests looks for needless waits in random offices. src/state.tests breaks each check on purpose, src/main.tests covers races and disk faults, and the scripts in test/ and slow/ run the built server at its largest sizes.
+src/model.tests compares random small offices, with cancellations, amendments and shut nights, against an independent model. It judges their refusals by an exhaustive search, and by trying each stuck cycle in every gap. src/planner.tests looks for needless waits, and for unused desks that were passed over, in random offices. src/state.tests breaks each check on purpose, src/main.tests covers races and disk faults, and the scripts in test/ and slow/ run the built server at its largest sizes.
 
 ## The code
 - **main**, **talk**, **protocol** and **session** start the server, read requests and carry them out.

@@ -8,14 +8,15 @@ import ./planner { Booking }
 
 const moves_in_a_swap = 3  // No cycle takes fewer.
 
-// A desk is empty from the end of one night's sheet, until a committed move fills it. New moves go
-// at the end of a sheet, so a borrower has to be gone before that night.
-data Gap {
-  desk: Name,
-  from: Night,
-  until: Night,
-  too_many: Size? = none,  // The fewest moves that have been tried here, and didn't fit.
-}
+// A desk is empty from the end of one night's sheet, until a booked move fills it. New moves go at
+// the end of a sheet, so a borrower has to be gone before that night.
+data Spell { from: Night, until: Night }
+
+// `spells` is what's left of it before, between and after its loans, in order.
+data Gap { desk: Name, spells: List<Spell> }
+
+// Where a cycle fits: the positions of a gap, of its spell, and of the member who waits there.
+data Fit { gap: Size, spell: Size, member: Size, begin: Night }
 
 // The gaps are in the order of `openings`, which has each one's first night before any was lent.
 pub type Gaps {
@@ -23,27 +24,39 @@ pub type Gaps {
   openings: List<Night>,
   catalog: Catalog,
   last_ready: Night,  // When the last cycle to be offered was ready.
+
+  // For each gap, the fewest moves that have been tried there, and didn't fit. A long cycle reads
+  // all of these for each of its members, which is faster if they're apart from the gaps.
+  too_many: List<Size?>,
+
+  // By each cycle's first desk, the last deadline that it was offered with. A search may be slow,
+  // and gaps only shrink, so it takes a later deadline to search again.
+  deadlines: Map<Name, Night> = Map(),
 }
 
 pub fn Gaps.new(desks: Map<Name, Equipment>, committed: [Booking], start: Night) -> Gaps {
   var all = List<Gap>(), emptied = Map<Name, Night>()
   for Booking { night, move, .. } in committed {
     from = max(start, emptied.get(move.to.desk) else start)
-    if from < night { all.push(Gap { desk: move.to.desk, from, until: night }) }
+    if from < night {
+      all.push(Gap { desk: move.to.desk, spells: [Spell { from, until: night }] })
+    }
+
     emptied[move.from.desk] = night
   }
 
-  all.sort_by(gap => gap.from)
+  all.sort_by(gap => gap.spells[0].from)
   Gaps {
-    openings: all.map(gap => gap.from),
+    openings: all.map(gap => gap.spells[0].from),
     catalog: Catalog(all.map(gap => desks[gap.desk])),
+    too_many: List.filled(all.size, none),
     all,
     last_ready: start,
   }
 }
 
-// Takes the first gap that a cycle fits in, if it begins from `ready` on but before `deadline`. The
-// caller has to book the cycle's moves next.
+// Takes the gap that lets a cycle begin soonest, if that's from `ready` on but before `deadline`.
+// The caller has to book the cycle's moves next.
 //
 // Nights only fill up, so what didn't fit in a gap isn't tried there again, until a cycle comes
 // that's ready sooner. For speed, offer those that are ready soonest first.
@@ -57,44 +70,81 @@ pub fn Gaps.lend(
   claim calendar.has_same_bookings(old calendar)
   claim if result is some(loan) { loan.spare.ready >= ready }
 
-  if ready >= deadline { return none }
+  if deadline <= (@deadlines.get(cycle[0].from.desk) else ready) { return none }
+  @deadlines[cycle[0].from.desk] = deadline
+
   if ready < @last_ready { @forget_trials() }
   @last_ready = ready
+
+  // The first gap to open is the soonest, unless the cycle would wait there for another borrower.
+  var best = try @first_fit(edit calendar, cycle, ready, deadline)
+  while best.begin > calendar.finish(max(@openings[best.gap], ready), 1)
+      and @first_fit(edit calendar, cycle, ready, best.begin) is some(sooner) {
+    best = sooner
+  }
+
+  edit gap = @all[best.gap]
+  from = gap.spells[best.spell].from
+  gap.spells[best.spell].from = calendar.finish(best.begin, cycle.size + 1)
+  if from < best.begin {
+    gap.spells.insert(best.spell, Spell { from, until: best.begin })
+  }
+
+  Loan { spare: Spare { desk: gap.desk, ready: best.begin }, member: best.member }
+}
+
+fn Gaps.first_fit(
+  edit self,
+  edit calendar: Calendar,
+  cycle: Cycle,
+  ready: Night,
+  deadline: Night,
+) -> Fit? {
+  claim calendar.has_same_bookings(old calendar)
+  claim if result is some(fit) { fit.begin >= ready }
 
   count = cycle.size + 1
   end = @openings.partition_point(night => night < deadline)
 
   var used_up = List<Size>(), trial_begin = ready, trial_finish = calendar.finish(ready, count)
+  var spell: Size = 0  // That of the last gap to be accepted, which is the one that's found.
   found = loans.first_for_any(@catalog, cycle, end, index => {
-    edit gap = @all[index]
-    begin = max(gap.from, ready)
-    if begin >= deadline or (gap.too_many is some(limit) and count >= limit) { return false }
+    if @too_many[index] is some(limit) and count >= limit { return false }
 
-    // A trial visits every night of a long cycle. Beginning later can't end sooner, so one trial
-    // rules out many gaps.
-    if begin < trial_begin or trial_finish < gap.until {
-      trial_begin = begin
-      trial_finish = calendar.finish(begin, count)
+    gap = @all[index]
+    var has_room = false
+    for at in gap.spells.partition_point(each => each.until <= ready)..gap.spells.size {
+      Spell { from, until } = gap.spells[at]
+      begin = max(from, ready)
+      if begin >= deadline { return false }
+
+      // A trial visits every night of a long cycle. Beginning later can't end sooner, so one trial
+      // rules out many gaps.
+      if begin < trial_begin or trial_finish < until {
+        trial_begin = begin
+        trial_finish = calendar.finish(begin, count)
+      }
+
+      if trial_finish < until {
+        spell = at
+        return true
+      }
+
+      has_room = has_room or calendar.finish(begin, moves_in_a_swap) < until
     }
 
-    if trial_finish < gap.until { return true }
-
-    gap.too_many = count
-    if calendar.finish(begin, moves_in_a_swap) >= gap.until { used_up.push(index) }
+    @too_many[index] = count
+    if not has_room { used_up.push(index) }
     false
   })
 
   for index in used_up { @catalog.remove(index) }
 
-  (index, member) = try found
-  edit gap = @all[index]
-  begin = max(gap.from, ready)
-  gap.from = calendar.finish(begin, count)
-  Loan { spare: Spare { desk: gap.desk, ready: begin }, member }
+  (gap, member) = try found
+  Fit { gap, spell, member, begin: max(@all[gap].spells[spell].from, ready) }
 }
 
 fn Gaps.forget_trials(edit self) {
-  for edit gap in @all { gap.too_many = none }
-
+  @too_many = List.filled(@all.size, none)
   @catalog.restore_all()
 }

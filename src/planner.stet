@@ -9,9 +9,9 @@ import ./calendar { Calendar, Capacity, Closures, Load, MoveCount, Night }
 import ./chains { Chain, Cycle, Tangle }
 import ./gaps { Gaps }
 import ./loans { Loan, Spare }
-import ./names { Name }
+import ./names { Equipment, Name }
 import ./seating { Floor, Move }
-import ./turns { Turn }
+import ./turns { Bid, Turn }
 
 // `capacity` is what the move's project allows on that night.
 pub data Booking { night: Night, move: Move, capacity: MoveCount }
@@ -151,7 +151,8 @@ pub fn plan(project: Project, floor: Floor, committed: [Booking]) -> Plan fails 
   proof the_rest_are_deadlocked(project.moves, floor, whole, cycles, spares, arranged)
 
   prove every cycle in cycles { are_all_movers(project.moves, cycle) }
-  done = schedule.use_gaps(Gaps(floor.desks, committed, project.start), cycles, arranged)
+  var gaps = Gaps(floor.desks, committed, project.start)
+  done = schedule.use_gaps(edit gaps, cycles, arranged)
 
   var waiting = List<Turn>(), stuck = List<List<Name>>()
   for i, cycle in cycles {
@@ -160,8 +161,8 @@ pub fn plan(project: Project, floor: Floor, committed: [Booking]) -> Plan fails 
     if done.has(i) { continue }
     match arranged[i] {
       some(loan) => {
-        night = max(loan.spare.ready, schedule.ready_for_all(cycle))
-        waiting.push(Turn { cycle, loan, night })
+        ready = schedule.ready_for_all(cycle)
+        waiting.push(Turn { cycle, loan, ready, night: max(loan.spare.ready, ready) })
       }
       none => {
         members = cycle.map(move => move.person).sorted()
@@ -173,9 +174,7 @@ pub fn plan(project: Project, floor: Floor, committed: [Booking]) -> Plan fails 
 
   if not stuck.is_empty() { fail NoSpare { cycles: stuck.sorted() } }
 
-  turns.wait_for_borrowers(edit waiting)
-  turns.prefer_idle_spares(edit waiting, floor.desks, spares, tangle.chains)
-  var borrowers = line_up(waiting)
+  var borrowers = line_up(schedule.settle(waiting, edit gaps, floor.desks, spares, tangle.chains))
   heads = Map.of(tangle.chains, chain => (chain[0].to.desk, chain))
   prove every _, chain in heads { are_all_movers(project.moves, chain) }
   for desk in empty_desks(floor) {
@@ -198,7 +197,7 @@ fn line_up(waiting: [Turn]) -> Map<Name, List<BrokenCycle>> {
   }
 
   var borrowers = Map<Name, List<BrokenCycle>>()
-  for Turn { cycle, loan, night } in waiting.sorted_by(turn => turn.night) {
+  for Turn { cycle, loan, night, .. } in waiting.sorted_by(turn => turn.night) {
     invariant every moves: List<Move> {
       if are_movers_turns(moves, waiting) { are_movers_cycles(moves, borrowers) }
     }
@@ -322,7 +321,7 @@ fn Schedule.spares(self, floor: Floor, chains: [Chain]) -> List<Spare> {
 
 // Books each cycle that has no spare, or would have to wait for it, if there's a gap that it fits
 // in. Returns their positions.
-fn Schedule.use_gaps(edit self, take gaps: Gaps, cycles: [Cycle], arranged: [Loan?]) -> Set<Size> {
+fn Schedule.use_gaps(edit self, edit gaps: Gaps, cycles: [Cycle], arranged: [Loan?]) -> Set<Size> {
   proved require every cycle in cycles { are_all_movers(@moves, cycle) }
   claim @has_same_limits(old self)
 
@@ -335,14 +334,73 @@ fn Schedule.use_gaps(edit self, take gaps: Gaps, cycles: [Cycle], arranged: [Loa
     if cycles[i].any(move => lent.has(move.from.desk)) { continue }
 
     deadline = arranged[i]?.spare.ready else Int.max_value()
-    Loan { spare, member } =
-      gaps.lend(edit @calendar, cycles[i], @ready_for_all(cycles[i]), deadline) else continue
-    for move in loans.break_cycle(cycles[i], member, spare.desk) { _ = @book(move, spare.ready) }
-
-    _ = done.add(i)
+    if @use_gap(edit gaps, cycles[i], deadline) { _ = done.add(i) }
   }
 
   done
+}
+
+// Books a cycle if there's a gap that it fits in, and could begin in before `deadline`.
+fn Schedule.use_gap(edit self, edit gaps: Gaps, cycle: Cycle, deadline: Night) -> Bool {
+  proved require are_all_movers(@moves, cycle)
+  claim @has_same_limits(old self)
+
+  Loan { spare, member } =
+    gaps.lend(edit @calendar, cycle, @ready_for_all(cycle), deadline) else return false
+  for move in loans.break_cycle(cycle, member, spare.desk) { _ = @book(move, spare.ready) }
+
+  true
+}
+
+// Works out when each cycle's turn would really come, once it has waited for other cycles too, and
+// books those that do better in the gaps that are left. Returns the others' turns.
+fn Schedule.settle(
+  edit self,
+  take waiting: List<Turn>,
+  edit gaps: Gaps,
+  desks: Map<Name, Equipment>,
+  spares: [Spare],
+  runs: [Chain],
+) -> List<Turn> {
+  proved require are_movers_turns(@moves, waiting)
+  claim @has_same_limits(old self) and are_movers_turns(@moves, result)
+
+  loop {
+    invariant @has_same_limits(old self) and are_movers_turns(@moves, waiting)
+
+    var settled = copy waiting
+    turns.wait_for_borrowers(edit settled)
+    turns.prefer_idle_spares(edit settled, desks, spares, runs)
+
+    // When a borrower takes a gap, its lender may go sooner, which changes the chains that wait and
+    // so other cycles' nights. When any other cycle takes one, the rest stay as they are.
+    var done = Set<Size>(), lending = Set<Size>(), is_unsettled = false
+    for Bid { turn, lender, deadline } in turns.bids(settled) {
+      invariant @has_same_limits(old self)
+
+      if lender is none and is_unsettled { break }
+      if not lending.has(turn) and @use_gap(edit gaps, settled[turn].cycle, deadline) {
+        _ = done.add(turn)
+        is_unsettled = lender is not none
+      } else if lender is some(other) {
+        _ = lending.add(other)
+      }
+    }
+
+    if not is_unsettled { return without(settled, done) }
+    waiting = without(waiting, done)
+  }
+}
+
+fn without(waiting: [Turn], done: Set<Size>) -> List<Turn> {
+  claim every turn in result { waiting.has(turn) }
+
+  var left = List<Turn>()
+  for i, turn in waiting {
+    if not done.has(i) { left.push(turn) }
+  }
+
+  left
 }
 
 // A move, and the first night that would suit it.

@@ -212,6 +212,43 @@ test "a gap that's too early for one cycle is still offered to another that's re
     == ["1 ann d1 p1", "1 bob d2 d1", "1 ann p1 d2", "5 cy p1 p3", "5 dee p2 p1", "5 cy p3 p2"]
 }
 
+// Ann and Bob can only swap by way of g, once Ann has arrived. Cy and Dee could wait for u instead.
+fn swap_around_a_loan(arrival: Night, capacity: Int) -> List<Text> {
+  var office = Office([
+    "g phone,tall", "h phone", "u phone uma", "v - val", "t - ann", "a1 tall", "a2 tall bob",
+    "b1 phone cy", "b2 phone dee",
+  ])
+
+  _ = office.commit(["uma g", "val h"], start: 20)
+  _ = office.commit(["ann a1"], start: arrival)
+  office.commit(["ann a2 tall", "bob a1 tall", "cy b2 phone", "dee b1 phone"], capacity)
+}
+
+test "a gap is still lent for the nights before another cycle borrows it" {
+  expect swap_around_a_loan(arrival: 9, capacity: 9)
+    == ["1 cy b1 g", "1 dee b2 b1", "1 cy g b2", "9 ann a1 g", "9 bob a2 a1", "9 ann g a2"]
+}
+
+test "a cycle doesn't wait for another to finish with a gap, if a second is free" {
+  expect swap_around_a_loan(arrival: 2, capacity: 2)
+    == ["1 cy b1 h", "1 dee b2 b1", "2 ann a1 g", "3 bob a2 a1", "3 ann g a2", "4 cy h b2"]
+}
+
+test "a late borrower and its own borrower take a gap, so that their lender needn't wait" {
+  var office = Office([
+    "d1 - ann", "l1 lamp bob", "l2 lamp", "l3 lamp,phone dee", "p1 phone eve", "p2 phone", "s -",
+    "d2 - cy", "d3 - fay", "d4 - uma", "g lamp,phone",
+  ])
+
+  _ = office.commit(["uma g"], start: 20)
+  _ = office.commit(["cy l2", "fay p2"], start: 5)
+  swaps = ["ann l1", "bob d1", "cy l3 lamp", "dee l2 lamp", "eve p2 phone", "fay p1 phone"]
+  expect office.commit(swaps) == [
+    "1 ann d1 s", "1 bob l1 d1", "1 ann s l1", "5 eve p1 g", "5 fay p2 p1", "5 eve g p2",
+    "5 cy l2 g", "5 dee l3 l2", "5 cy g l3",
+  ]
+}
+
 test "a desk isn't borrowed while a committed project has someone waiting there" {
   var office = Office(["d1 - ann", "d2 - bob", "d3 - cy", "d4 - dee", "s -"])
   expect office.commit(["ann d2", "bob d1"], capacity: 1).size == 3

@@ -6,24 +6,30 @@ import ./chains { Chain, Cycle }
 import ./loans { Loan, Spare }
 import ./names { Equipment, Name }
 
-// `night` is the first on which the cycle may begin.
-pub data Turn { cycle: Cycle, loan: Loan, night: Night }
+// The cycle's members are free to move from `ready` on, and `night` is the first on which it may
+// begin.
+pub data Turn { cycle: Cycle, loan: Loan, ready: Night, night: Night }
+
+// Returns the position of the turn that each one borrows a desk from, if it does.
+fn lenders_of(turns: [Turn]) -> List<Size?> {
+  var owners = Map<Name, Size>()
+  for i, turn in turns {
+    for move in turn.cycle { owners[move.from.desk] = i }
+  }
+
+  turns.map(turn => owners.get(turn.loan.spare.desk))
+}
 
 // Puts off each cycle that lends a desk until its borrowers can begin, and theirs in turn.
 // Otherwise one of its members would spend that time at a spare, which no other cycle could use.
 pub fn wait_for_borrowers(edit turns: [Turn]) {
   claim every i, turn in turns { turn.cycle == (old turns)[i].cycle }
 
-  var lenders = Map<Name, Size>()
-  for i, turn in turns {
-    for move in turn.cycle { lenders[move.from.desk] = i }
-  }
-
+  lenders = lenders_of(turns)
   for i in latest_first(turns) {
     night = turns[i].night
     var borrower = i
-    while lenders.get(turns[borrower].loan.spare.desk) is some(lender)
-        and turns[lender].night < night {
+    while lenders[borrower] is some(lender) and turns[lender].night < night {
       turns[lender].night = night
       borrower = lender
     }
@@ -31,7 +37,8 @@ pub fn wait_for_borrowers(edit turns: [Turn]) {
 }
 
 // Gives a cycle another spare if its own isn't idle on its night, and another is. Failing that, the
-// chain that needs its spare has to wait for it. `spares` has the earliest first.
+// chain that needs its spare has to wait for it, and so may the cycles that borrow from that chain.
+// Each of those goes as soon as any spare lets it. `spares` has the earliest first.
 pub fn prefer_idle_spares(
   edit turns: [Turn],
   desks: Map<Name, Equipment>,
@@ -50,18 +57,54 @@ pub fn prefer_idle_spares(
   catalog = Catalog(spares.map(spare => desks[spare.desk]))
   var vacancies = Vacancies(spares, chains)
   for i in latest_first(turns) {
-    Turn { cycle, loan, night } = turns[i]
+    Turn { cycle, loan, night: earliest, .. } = turns[i]
 
     // A cycle only borrows from another if none of `spares` suits it.
     own = vacancies.positions.get(loan.spare.desk) else continue
-    if vacancies.is_idle(own, night) { continue }
+    if vacancies.is_idle(own, earliest) { continue }
 
+    night = vacancies.first_night(catalog, cycle, own, earliest)
     end = spares.partition_point(spare => spare.ready <= night)
-    match loans.first_for_any(catalog, cycle, end, at => vacancies.is_idle(at, night)) {
-      some((at, member)) => turns[i].loan = Loan { spare: spares[at], member }
-      none => vacancies.hold(own, night)
-    }
+    (at, member) = loans.first_for_any(catalog, cycle, end, at => vacancies.is_idle(at, night))
+      else loans.first_for_any(catalog, cycle, end, at => vacancies.all[at].from <= night)
+      else panic("a spare is empty by its first night")
+
+    vacancies.hold(at, night)
+    turns[i].loan = Loan { spare: spares[at], member }
+    turns[i].night = night
   }
+}
+
+// A turn's claim on a gap, which is worth taking if it could begin there before `deadline`.
+pub data Bid { turn: Size, lender: Size?, deadline: Night }
+
+// Returns a bid for each of the settled turns. Borrowers come before their lenders, and the turns
+// that borrow from no other are last.
+pub fn bids(turns: [Turn]) -> List<Bid> {
+  lenders = lenders_of(turns)
+  borrowers = List.filled_by(turns.size, i => i).group_by(i => lenders[i])
+
+  // A borrower begins when its lender does, whatever its own turn says.
+  var nights = turns.map(turn => turn.night), bids = List<Bid>()
+  var level =
+    (borrowers.get(none) else []).map(turn => Bid { turn, lender: none, deadline: nights[turn] })
+  while not level.is_empty() {
+    var next = List<Bid>()
+    for Bid { turn: lender, deadline, .. } in level {
+      // If the lender is kept waiting, a gap on that same night may let it go sooner.
+      night = nights[lender]
+      latest = if turns[lender].ready < night { night + 1 } else { deadline }
+      for turn in borrowers.get(lender) else [] {
+        nights[turn] = night
+        next.push(Bid { turn, lender, deadline: latest })
+      }
+    }
+
+    bids.extend(level.reversed())
+    level = next.sorted_by(bid => bid.turn)
+  }
+
+  bids.reversed()
 }
 
 // In this order, nothing is put off twice.
@@ -91,6 +134,24 @@ fn Vacancies.new(spares: [Spare], chains: [Chain]) -> Vacancies {
 // Whether a cycle could borrow a spare on this night, without waiting or holding up a chain.
 fn Vacancies.is_idle(self, at: Size, night: Night) -> Bool {
   @all[at].from <= night and (@all[at].next is not some(next) or @all[next].from >= night)
+}
+
+// Returns the first night, from `earliest` on, by which a spare that suits a cycle has been
+// emptied. Its `own` is one of those.
+fn Vacancies.first_night(
+  self,
+  catalog: Catalog,
+  cycle: Cycle,
+  own: Size,
+  earliest: Night,
+) -> Night {
+  var first = @all[own].from
+  _ = loans.first_for_any(catalog, cycle, @all.size, at => {
+    first = min(first, @all[at].from)
+    first <= earliest
+  })
+
+  max(first, earliest)
 }
 
 // Keeps a spare empty until this night, which puts off the rest of its chain.
