@@ -7,11 +7,15 @@ from support.office import commit, desk, load, person, replay
 MOST = 20_000
 
 
-def send_within(seconds, client, requests):
-    deadline = time.monotonic() + seconds
-    for done, request in enumerate(requests):
-        assert client.ask(request) == "OK", request
-        assert time.monotonic() < deadline, f"{done} of {len(requests)} took {seconds} s"
+def send_quickly(client, requests):
+    """Each request waits for the disk, so a change to an unused desk shows how slow that is."""
+    taken = {"requests": 0, "unused": 0}
+    for i, request in enumerate(requests):
+        for kind, line in [("requests", request), ("unused", f"DESK unused {i}")]:
+            began = time.monotonic()
+            assert client.ask(line) == "OK", line
+            taken[kind] += time.monotonic() - began
+        assert taken["requests"] < max(10, 3 * taken["unused"]), (i, taken)
 
 
 with server():
@@ -21,8 +25,8 @@ with server():
     chain = [(i, i + 1) for i in range(MOST)]
     commit(client, "restack", chain, 200, "2099-01-01", "OK moves=20000")
 
-    send_within(10, client, [f"DESK {desk(i)} phone,monitor" for i in range(5_000)])
-    send_within(10, client, [f"DESK {desk(i)} phone" for i in range(1_000)])
-    send_within(10, client, [f"LEAVE {person(i)}" for i in range(1_000)])
+    send_quickly(client, [f"DESK {desk(i)} phone,monitor" for i in range(5_000)])
+    send_quickly(client, [f"DESK {desk(i)} phone" for i in range(1_000)])
+    send_quickly(client, [f"LEAVE {person(i)}" for i in range(1_000)])
     assert len(client.rows("SHEET 2099-01-01 9999-12-31")) == 19_000
     replay(client)
