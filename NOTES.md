@@ -1,13 +1,13 @@
 # Notes
 
 ## Open questions
-- **What should `SHUT` do about moves that are already committed for that night?** The ticket doesn't say. We refuse it with `ERR booked` and the first such night, since accepting it would break rule 3, and shifting the moves would break rule 6. So a project with weekend moves has to be amended or canceled before `SHUT sat` is accepted, unless its Saturdays are each reopened. The alternative is to accept it and leave the moves, and then the directory would show people at desks that nobody took them to.
+None.
 
 ## Rules that must always hold
 1. Every morning, every employee has exactly one desk, and it has the equipment that they need.
 2. No desk ever has two occupants: it's emptied before anyone moves into it.
 3. No night has more moves than the movers can make, so a shut night has none.
-4. Unless it's canceled, a project ends with everyone at the desk that its latest plan gave them, and nobody else is moved. Nobody changes desks without a move on a sheet.
+4. Unless it's canceled, a project ends with everyone at the desk that its latest plan gave them, and nobody else is moved. The exception is someone who needed no move in it, if another project's move to that desk is dropped later. Nobody changes desks without a move on a sheet.
 5. A cycle with no usable spare desk is refused, with its members named, and a refusal changes nothing.
 6. A confirmed project, cancellation or amendment is never lost or half saved: a project has its old plan or its new one. Another project never changes its moves.
 7. Canceling or amending never changes a made move, another project's moves or anyone's desk this morning, and every remaining move can still be made in order.

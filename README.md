@@ -65,7 +65,7 @@ Names are made of ASCII letters, digits and `-_.@`, begin with a letter or a dig
 
 | Refusal | Why |
 |-|-|
-| `ERR booked 2040-03-10` | `SHUT` would shut a night that has a pending move, and that's the first. `SHEET` shows whose it is. Cancel that project, or amend it with a `CAPACITY` of 0 on those nights, and try again. To keep one Saturday's moves and shut the other Saturdays, `REOPEN` its date first |
+| `ERR booked 2040-03-10` | `SHUT` would shut a night that has a pending move, and that's the first. `SHEET` shows whose it is. Cancel that project, or amend it with a `CAPACITY` of 0 on those nights, and try again. If other projects depend on it, they have to be canceled first, even for one night. To keep one Saturday's moves and shut the other Saturdays, `REOPEN` its date first |
 | `ERR past 2040-03-01` | The date is before tonight's, which is the one given |
 | `ERR bad night` | It's neither a date nor a day of the week |
 | `ERR full nights` | 5,000 dates from tonight on have been named already, or it's the last open day of the week |
@@ -99,6 +99,10 @@ All of a transaction's requests work in an amendment, for anyone. Unless you typ
 | `ERR finished project` | It has no pending move |
 | `ERR changed project` | Since `AMEND`, it has been amended or canceled, or one of its moves has been made. Roll back, and amend it again |
 
+**Only moves make one project depend on another.** So dropping someone's move also undoes another project's assignment of them to the desk where it ended, with its needs. The later request has the last word. If `spring` moves ann to d2, and `fall` has `ASSIGN ann d2 standing`, then `CANCEL spring` is accepted, and she keeps her old desk and needs.
+
+**An amendment that changes nothing may be refused, or come out later.** It's planned afresh, around the projects that have been committed since. One of those may have turned its spare into a gap, and a cycle in a gap lends no desk to another (see "Spare desks" below). `PLAN` shows what would happen, and `ROLLBACK` keeps the old plan.
+
 **Cursors.** `OPEN cursor listing` opens a cursor on what's committed at that moment, and `PREVIEW cursor listing` on what there would be if the open transaction were committed too. `FETCH cursor count` replies `OK n` and n rows, and n is less than the count only at the end. `CLOSE cursor` frees it. A date that's left out is today.
 
 | Listing | Each row |
@@ -117,7 +121,7 @@ A cycle doesn't wait for a later spare, or for another cycle's desk, while a des
 
 **A cycle may be refused though another arrangement of gaps would work.** The server tries one way of handing them out. It may help to reorder the `ASSIGN` lines, or to commit the refused cycle first by itself. A new spare desk that suits one of its members always does.
 
-**Limits.** There's room for 50,000 desks, 200,000 moves and 20,000 projects. A transaction has up to 20,000 assignments and 5,000 exceptions, a session 16 cursors, and a fetch 1,000 rows. A name has up to 64 bytes, a list 16 items of 32 bytes, and a line 4,096 bytes. A capacity is at most a million. At these limits a commit takes about 5 seconds, during which other writes wait. A `CANCEL` takes less, and committing an amendment up to twice as long. Thousands of `DESK` or `LEAVE` requests take a few seconds in all, however many other moves are pending. A project that's contrived to make spares hard to find can take far longer: 10,000 swaps that each borrow from the one before, with 15 needs a person, take 40 seconds. The server uses about 700 MB, or 1.4 GB if everyone has the longest list of needs, and each open preview of a large project adds tens of megabytes. A project's exceptions are saved with it, and take about 50 bytes each. Only memory limits their total.
+**Limits.** There's room for 50,000 desks, 200,000 moves and 20,000 projects. A transaction has up to 20,000 assignments and 5,000 exceptions, a session 16 cursors, and a fetch 1,000 rows. A name has up to 64 bytes, a list 16 items of 32 bytes, and a line 4,096 bytes. A capacity is at most a million. At these limits a commit takes about 5 seconds, during which other writes wait. A `CANCEL` takes less, and committing an amendment up to twice as long. Thousands of `DESK` or `LEAVE` requests take a few seconds in all, however many other moves are pending. A very large cycle behind very many pending moves can take about 15 seconds to commit. A project that's contrived to make spares hard to find can take far longer: 10,000 swaps that each borrow from the one before, with 15 needs a person, take 40 seconds. The server uses about 700 MB, or 1.4 GB if everyone has the longest list of needs, and each open preview of a large project adds tens of megabytes. A project's exceptions are saved with it, and take about 50 bytes each. Only memory limits their total.
 
 **Data from an older build** loads as it is, with its moves. If that build had already forgotten a move to a temporary desk, because it was over a year old, `CANCEL` can't tell that the person is waiting there, so use `AMEND`.
 

@@ -1,4 +1,5 @@
 # Reviews
+Bugs 1 to 4 below have since been fixed, and the owner has settled questions 1 to 6. README.md says what holds now.
 
 ## 2027-01-07, at f4fb61a
 Three bugs. None puts two people at a desk, or a move on a shut night.

@@ -515,6 +515,18 @@ test "needs that began without a move outlast their project" {
   })
 }
 
+test "dropping a move undoes another project's assignment to the desk where it ended" {
+  with_seven_desks(() => {
+    commit("spring", ["ann d4"], 9, "2040-03-05")
+    commit("fall", ["ann d4 standing", "bob x"], 9, "2040-09-03")
+    converse("a", [
+      ("CANCEL spring", "OK dropped=1 kept=0"),
+      ("WHERE ann 2041-01-01", "OK d1 -"),
+      ("WHERE bob 2041-01-01", "OK x -"),
+    ])
+  })
+}
+
 // ## Amending
 
 test "an amendment begins as its project would end, and changes nothing until it's committed" {
