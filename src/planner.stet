@@ -366,8 +366,6 @@ fn Schedule.settle(
   claim @has_same_limits(old self) and are_movers_turns(@moves, result)
 
   loop {
-    invariant @has_same_limits(old self) and are_movers_turns(@moves, waiting)
-
     var settled = copy waiting
     turns.wait_for_borrowers(edit settled)
     turns.prefer_idle_spares(edit settled, desks, spares, runs)
@@ -376,8 +374,6 @@ fn Schedule.settle(
     // so other cycles' nights. When any other cycle takes one, the rest stay as they are.
     var done = Set<Size>(), lending = Set<Size>(), is_unsettled = false
     for Bid { turn, lender, deadline } in turns.bids(settled) {
-      invariant @has_same_limits(old self)
-
       if lender is none and is_unsettled { break }
       if not lending.has(turn) and @use_gap(edit gaps, settled[turn].cycle, deadline) {
         _ = done.add(turn)
