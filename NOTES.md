@@ -1,7 +1,7 @@
 # Notes
 
 ## Open questions
-None.
+- Should someone who leaves while at a temporary desk, and is hired again at that same desk, still count as waiting there? Today they do, so if an amendment of that project gives them a move, `CANCEL` keeps it, and those that make way for it. Hired at any other desk, they don't. To tell them from someone who never left, the server would have to save the date of each hire.
 
 ## Rules that must always hold
 1. Every morning, every employee has exactly one desk, and it has the equipment that they need.

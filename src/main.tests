@@ -707,6 +707,14 @@ test "a project doesn't inherit those whom an earlier one of its name left at a 
   })
 }
 
+test "someone who's hired again at the temporary desk that they left still counts as waiting" {
+  with_ann_left_aside(() => {
+    run("a", ["LEAVE ann", "HIRE ann x", "AMEND s", "ASSIGN ann d1"])
+    expect send("a", "COMMIT").starts_with("OK moves=2")
+    converse("a", [("CANCEL s", "OK dropped=1 kept=1"), ("WHERE ann 2042-01-01", "OK d1 -")])
+  })
+}
+
 fn expect_changed(connection: Str, project: Str) {
   run(connection, ["OPEN taken PROJECTS", "START 2020-01-01"])
   for request in ["PLAN", "PREVIEW taken PROJECTS", "COMMIT"] {

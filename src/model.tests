@@ -28,7 +28,7 @@ type Model {
   places: Map<Int, Place> = Map(),  // as of this morning
   lines: List<Line> = [],           // from tonight on
   made: List<Line> = [],
-  arrivals: Map<Int, Line> = Map(),  // the last move that each employee has made
+  arrivals: Map<Int, Line> = Map(),  // the last move that was made under each name
   terms: Map<Text, Terms> = Map(),   // of each project
   said: Map<Text, Text> = Map(),     // "shut" or "open", by the date or the day of the week
 }
@@ -276,7 +276,6 @@ fn leave(edit state: State, edit model: Model, person: Int) {
   refusal = edit_directory(edit state, :leave("{person}"))
   expect (refusal is none) == (model.places.swap_remove(person) is not none)
   model.lines.retain(line => line.person != person)
-  _ = model.arrivals.swap_remove(person)
 }
 
 fn equip(edit state: State, edit model: Model, desk: Int, bits: Int) {
@@ -566,7 +565,9 @@ fn Model.movers(self, project: Str) -> List<Int> {
 }
 
 fn Model.is_waiting(self, project: Str, person: Int) -> Bool {
-  @arrivals.get(person) is some(line) and line.text.ends_with(" temporary {project}")
+  @arrivals.get(person) is some(line)
+    and line.text.ends_with(" temporary {project}")
+    and @places[person].desk == line.to.desk
 }
 
 // Compares a project's row with its moves on the sheets, and the made moves with the model's.
