@@ -4,45 +4,20 @@ import time { Date }
 import server/scenarios {
   checkpoint, close, move_clock, power_loss, send_sigterm, set_disk_fault, start, wait, write_bytes,
 }
+import ./scenes/steps {
+  commit, converse, go_to, restart, rows, run, send, sign_in, stage_swap, swap_summary, with_office,
+  with_seven_desks, with_swaps_begun,
+}
 
 with scenarios
 
 const noon_in_tokyo = Date { year: 2027, month: 1, day: 7 }.start_of_day() + 3h
-const token = "0123456789abcdef"
+pub const token = "0123456789abcdef"
 
-fn with_server(scenario: fn()) {
+pub fn with_server(scenario: fn()) {
   settings = ["--listen", "127.0.0.1:8090", "--zone", "Asia/Tokyo", "PLANNERS=pat:{token}"]
   scenarios.run(main, settings: settings.map(each => each[..]), () => {
     move_clock(noon_in_tokyo - Clock.now())
-    scenario()
-  })
-}
-
-// Sends lines on the named connection, which stays open. Returns the replies, if there are any.
-fn send(connection: Str, lines: Str) -> Text {
-  write_bytes(connection, "{lines}\n", 10s).bytes().utf8_lossy().trim_end()
-}
-
-fn sign_in(connection: Str) { expect send(connection, "LOGIN {token}") == "OK" }
-
-// Sends each request in turn, and checks its reply. A reply's lines are separated by "; ".
-fn converse(connection: Str, exchanges: [(Str, Str)]) {
-  for (request, reply) in exchanges {
-    expect (request, send(connection, request).replace("\n", "; ")) == (request, reply)
-  }
-}
-
-// Sends requests that have to succeed.
-fn run(connection: Str, requests: [Str]) {
-  converse(connection, requests.map(line => (line, "OK")))
-}
-
-// Starts the server, with connection "a" signed in. Ann, Bob and Cy are at d1, d2 and d3, and there
-// are no other desks.
-fn with_office(scenario: fn()) {
-  with_server(() => {
-    sign_in("a")
-    run("a", ["DESK d1", "DESK d2", "DESK d3", "HIRE ann d1", "HIRE bob d2", "HIRE cy d3"])
     scenario()
   })
 }
@@ -138,12 +113,6 @@ test "when two planners fill the same desk at once, only one succeeds" {
 }
 
 // ## Transactions
-
-const swap_summary = "OK moves=3 chains=0 cycles=1 first=2027-01-08 last=2027-01-09"
-
-fn stage_swap(connection: Str, project: Str = "swap") {
-  run(connection, ["BEGIN {project}", "ASSIGN ann d2", "ASSIGN bob d1", "CAPACITY 2"])
-}
 
 test "a cycle is refused until it has a spare, and the transaction stays open" {
   with_office(() => {
@@ -374,51 +343,6 @@ test "a cursor's commands are checked" {
 }
 
 // ## Canceling
-
-// Stages a project from "person desk" pairs, and commits it.
-fn commit(project: Str, assignments: [Str], capacity: Int, start: Str) {
-  run("a", ["BEGIN {project}", "CAPACITY {capacity}", "START {start}"])
-  for assignment in assignments { run("a", ["ASSIGN {assignment}"]) }
-
-  expect send("a", "COMMIT").starts_with("OK moves=")
-}
-
-// Returns all the rows of a listing.
-fn rows(listing: Str, connection: Str = "a", verb: Str = "OPEN") -> List<Text> {
-  run(connection, ["{verb} rows {listing}"])
-  reply = send(connection, "FETCH rows 1000")
-  run(connection, ["CLOSE rows"])
-  reply.lines()[1..].map(line => "{line}")
-}
-
-fn go_to(date: Str) {
-  move_clock((Date.parse(date) else panic("a bad date")).start_of_day() + 3h - Clock.now())
-}
-
-fn restart() {
-  power_loss()
-  start([])
-  close("a")
-  sign_in("a")
-}
-
-// The office of the ticket's cases 1 to 6.
-fn with_seven_desks(scenario: fn()) {
-  with_office(() => {
-    run("a", ["DESK d4 standing", "DESK d5", "DESK d6 standing", "DESK x", "HIRE dee d5"])
-    scenario()
-  })
-}
-
-// That of its cases 7 and 8. Ann has moved to x, and Bob is to move to d1 tonight.
-fn with_swaps_begun(scenario: fn()) {
-  with_office(() => {
-    run("a", ["DESK d4", "DESK x", "HIRE dee d4"])
-    commit("swaps", ["ann d2", "bob d1", "cy d4", "dee d3"], 1, "2040-03-05")
-    go_to("2040-03-06")
-    scenario()
-  })
-}
 
 test "a project is canceled after those that depend on it, and then its name and desks are free" {
   with_seven_desks(() => {
@@ -916,6 +840,15 @@ test "tonight's moves keep a night from being shut, and made ones don't" {
 
 // ## Races and failures
 
+// Returns the reply to a request, and then cuts the power and restarts the server. Its test runs
+// many times, each with a different fault during the request: a crash, a power loss, a full disk or
+// a failed sync, at each write and sync in turn.
+fn send_and_crash(request: Str) -> Text {
+  reply = simulate(() => send("a", request))
+  restart()
+  reply
+}
+
 test "when two planners commit at once, they take turns at the spare and the movers" {
   with_office(() => {
     sign_in("b")
@@ -951,19 +884,13 @@ test "a commit that can't be saved can be tried again" {
   })
 }
 
-// This runs many times, each with a different fault inside `simulate`: a crash, a power loss, a
-// full disk or a failed sync, at each write and sync in turn.
 test "whatever fails, a project is saved whole or not at all, and a confirmed one is kept" {
   with_office(() => {
     run("a", ["DESK s"])
     stage_swap("a")
-    reply = simulate(() => send("a", "COMMIT"))
-    power_loss()
-    start([])
-
-    sign_in("b")
+    reply = send_and_crash("COMMIT")
     found =
-      send("b", "WHERE ann 2027-01-09\nWHERE ann 2027-01-10\nWHERE bob 2027-01-10\nBEGIN swap")
+      send("a", "WHERE ann 2027-01-09\nWHERE ann 2027-01-10\nWHERE bob 2027-01-10\nBEGIN swap")
     was_saved = found == "OK s -\nOK d2 -\nOK d1 -\nERR exists project swap"
     was_dropped = found == "OK d1 -\nOK d1 -\nOK d2 -\nOK"
     expect (was_saved and reply != "ERR unsaved") or (was_dropped and reply != swap_summary)
@@ -989,13 +916,9 @@ test "whatever fails, a cancellation is saved whole or not at all, and a confirm
     run("a", ["DESK s"])
     stage_swap("a")
     expect send("a", "COMMIT") == swap_summary
-    reply = simulate(() => send("a", "CANCEL swap"))
-    power_loss()
-    start([])
-
-    sign_in("b")
+    reply = send_and_crash("CANCEL swap")
     found =
-      send("b", "WHERE ann 2027-01-09\nWHERE ann 2027-01-10\nWHERE bob 2027-01-10\nBEGIN swap")
+      send("a", "WHERE ann 2027-01-09\nWHERE ann 2027-01-10\nWHERE bob 2027-01-10\nBEGIN swap")
     was_saved = found == "OK d1 -\nOK d1 -\nOK d2 -\nOK"
     was_lost = found == "OK s -\nOK d2 -\nOK d1 -\nERR exists project swap"
     expect (was_saved and reply != "ERR unsaved") or (was_lost and reply != "OK dropped=3 kept=0")
@@ -1008,12 +931,8 @@ test "whatever fails, a project has its old plan or its new one, and a confirmed
     stage_swap("a")
     expect send("a", "COMMIT") == swap_summary
     run("a", ["AMEND swap", "UNASSIGN bob", "ASSIGN ann s", "START 2027-01-09"])
-    reply = simulate(() => send("a", "COMMIT"))
-    power_loss()
-    start([])
-
-    sign_in("b")
-    found = rows("SHEET 2027-01-08 2027-01-09", "b") + rows("PROJECTS", "b")
+    reply = send_and_crash("COMMIT")
+    found = rows("SHEET 2027-01-08 2027-01-09") + rows("PROJECTS")
     summary = "moves=1 chains=1 cycles=0 first=2027-01-09 last=2027-01-09"
     was_saved = found == ["2027-01-09 1 ann d1 s final swap", "swap {summary}"]
     was_lost = found == [
@@ -1049,12 +968,8 @@ test "whatever fails, a confirmed SHUT or REOPEN is kept" {
       ("REOPEN 2040-03-10", "sat shut; 2040-03-10 open"),
     )
 
-    reply = simulate(() => send("a", request))
-    power_loss()
-    start([])
-
-    sign_in("b")
-    found = rows("CLOSURES", "b").join("; ")
+    reply = send_and_crash(request)
+    found = rows("CLOSURES").join("; ")
     expect (found == closures and reply != "ERR unsaved") or (found == "sat shut" and reply != "OK")
   })
 }
