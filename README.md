@@ -167,7 +167,7 @@ A cycle doesn't wait for a later spare, or for another cycle's desk, while a des
 - The protocol, the cursors, and working out today's date.
 - That old data loads, and that a confirmed project, cancellation, amendment, `SHUT` or `REOPEN` survives a crash.
 
-src/model.tests compares random small offices, with cancellations, amendments and shut nights, against an independent model. It judges their refusals by an exhaustive search, and by trying each stuck cycle in every gap. src/planner.tests looks for needless waits, and for unused desks that were passed over, in random offices. src/state.tests breaks each check on purpose, src/main.tests covers races and disk faults, and the scripts in test/ and slow/ run the built server at its largest sizes.
+src/model.tests compares random small offices, with cancellations, amendments and shut nights, against an independent model. It judges their refusals by an exhaustive search, and by trying each stuck cycle in every gap. src/planner.tests looks for needless waits, and for unused desks that were passed over, in random offices. src/state.tests breaks each check on purpose, src/scenes/ covers races and disk faults, and the scripts in test/ and slow/ run the built server at its largest sizes.
 
 ## The code
 - **main**, **talk**, **protocol** and **session** start the server, read requests and carry them out.
