@@ -36,6 +36,19 @@ test "a planner may be silent for longer than a stranger" {
   })
 }
 
+test "a planner who's silent for an hour is disconnected, and loses the open transaction" {
+  with_server(() => {
+    sign_in("a")
+    expect send("a", "BEGIN p") == "OK"
+    wait(59m)
+    expect send("a", "CAPACITY 1") == "OK"
+    wait(61m)
+    expect write_bytes("a", "", 1s).is_closed()
+    sign_in("b")
+    expect send("b", "BEGIN p") == "OK"
+  })
+}
+
 test "a mistake in a command is explained, and the connection stays open" {
   with_server(() => {
     sign_in("a")

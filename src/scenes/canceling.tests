@@ -167,3 +167,15 @@ test "someone who's hired again at the temporary desk that they left still count
     converse("a", [("CANCEL s", "OK dropped=1 kept=1"), ("WHERE ann 2042-01-01", "OK d1 -")])
   })
 }
+
+test "CANCEL leaves someone at the desk where another project's amendment left them" {
+  with_office(() => {
+    run("a", ["DESK x"])
+    commit("s", ["ann d2", "bob d1"], 1, "2040-03-05")
+    go_to("2040-03-06")
+    run("a", ["AMEND s", "UNASSIGN ann", "UNASSIGN bob"])
+    converse("a", [("COMMIT", "OK moves=0 chains=0 cycles=0 first=- last=-")])
+    commit("back", ["ann d1"], 1, "2040-04-02")
+    converse("a", [("CANCEL back", "OK dropped=1 kept=0"), ("WHERE ann 2041-01-01", "OK x -")])
+  })
+}

@@ -1,6 +1,6 @@
 // DESK, RETIRE, HIRE, LEAVE and WHERE.
 import server/scenarios { move_clock }
-import ./steps { converse, run, send, with_office }
+import ./steps { commit, converse, rows, run, send, with_office }
 
 with scenarios
 
@@ -46,5 +46,20 @@ test "the date turns at the office's midnight, and setting the clock back doesn'
 
     move_clock(-1h)
     expect send("a", "WHERE ann") == "OK s -"
+  })
+}
+
+test "those who leave change no line's number, and no project's counts" {
+  with_office(() => {
+    run("a", ["DESK d4", "DESK d5", "DESK d6"])
+    commit("p", ["ann d4", "bob d5", "cy d6"], 9, "2040-03-05")
+    run("a", ["LEAVE ann", "LEAVE cy"])
+    expect rows("SHEET 2040-03-05") == ["2040-03-05 2 bob d2 d5 final p"]
+    expect rows("PROJECTS") == ["p moves=3 chains=3 cycles=0 first=2040-03-05 last=2040-03-05"]
+
+    run("a", ["HIRE dee d1"])
+    commit("q", ["dee d4"], 9, "2040-03-05")
+    expect rows("SHEET 2040-03-05")
+      == ["2040-03-05 2 bob d2 d5 final p", "2040-03-05 3 dee d1 d4 final q"]
   })
 }

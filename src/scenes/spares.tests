@@ -68,3 +68,39 @@ test "a swap only ties its project to another if no unused desk would do" {
     converse("a", [("AMEND spring", amending), ("CANCEL spring", canceling)])
   })
 }
+
+// Ann and Bob need tall desks, and Cy and Dee need phones. Only g is empty, and Uma needs nothing.
+fn with_two_pairs(g_equipment: Str, a1_equipment: Str, scenario: fn()) {
+  with_server(() => {
+    sign_in("a")
+    run("a", ["DESK g {g_equipment}", "DESK a1 {a1_equipment}", "DESK a2 tall"])
+    run("a", ["DESK b1 phone", "DESK b2 phone", "DESK u", "HIRE ann a1 tall", "HIRE bob a2 tall"])
+    run("a", ["HIRE cy b1 phone", "HIRE dee b2 phone", "HIRE uma u"])
+    scenario()
+  })
+}
+
+test "the order of the assignments decides who gets the only gap" {
+  with_two_pairs("tall,phone", "tall", () => {
+    commit("soon", ["uma g"], 9, "2040-03-06")
+    (tall, phone) = (["ASSIGN ann a2", "ASSIGN bob a1"], ["ASSIGN cy b2", "ASSIGN dee b1"])
+    (first, second, refused) = each((tall, phone, "cy,dee"), (phone, tall, "ann,bob"))
+    run("a", ["BEGIN p", first[0], first[1], second[0], second[1]])
+    run("a", ["CAPACITY 3", "START 2040-03-05"])
+    converse("a", [
+      ("PLAN", "ERR cycle {refused}"),
+      ("CAPACITY 6", "OK"),
+      ("PLAN", "OK moves=6 chains=0 cycles=2 first=2040-03-05 last=2040-03-05"),
+    ])
+  })
+}
+
+test "an amendment that changes nothing is refused, if its lender's spare has become a gap" {
+  with_two_pairs("tall", "tall,phone", () => {
+    commit("main", ["ann a2", "bob a1", "cy b2", "dee b1"], 9, "2040-03-05")
+    commit("dec", ["uma g"], 9, "2040-12-03")
+    sheet = rows("SHEET 2040-03-05")
+    converse("a", [("AMEND main", "OK"), ("COMMIT", "ERR cycle cy,dee"), ("ROLLBACK", "OK")])
+    expect sheet.size == 6 and rows("SHEET 2040-03-05") == sheet
+  })
+}

@@ -1,5 +1,7 @@
 // Staging a project, and committing it.
+import time { Date }
 import server/scenarios { close }
+import ../main { with_server }
 import ./steps { converse, run, send, sign_in, stage_swap, swap_summary, with_office }
 
 with scenarios
@@ -66,5 +68,32 @@ test "a commit sees what has changed since the assignments were staged" {
       run("b", [change])
       expect send("a", "COMMIT") == reply
     }
+  })
+}
+
+test "the last word in a transaction holds" {
+  with_server(() => {
+    sign_in("a")
+    run("a", ["DESK d1", "DESK d2", "DESK d3 standing", "DESK d4", "HIRE ann d1", "HIRE bob d2"])
+    run("a", ["BEGIN p", "ASSIGN ann d3 standing", "ASSIGN ann d4", "ASSIGN bob d1"])
+    run("a", ["CAPACITY 9", "CAPACITY 1", "CAPACITY 5 2040-03-06", "CAPACITY 0 2040-03-06"])
+    run("a", ["START 2040-04-02", "START 2040-03-05"])
+    converse("a", [
+      ("COMMIT", "OK moves=2 chains=1 cycles=0 first=2040-03-05 last=2040-03-07"),
+      ("WHERE ann 2040-03-08", "OK d4 -"),
+    ])
+  })
+}
+
+test "a transaction has room for 5,000 exceptions" {
+  with_office(() => {
+    run("a", ["BEGIN p"])
+    first = Date { year: 2040, month: 1, day: 1 }.day_number()
+    requests = List.filled_by(5_000, i => "CAPACITY 0 {Date.from_day_number(first + i)}")
+    for batch in requests.chunks(500) {
+      expect send("a", batch.join("\n")) == batch.map(_ => "OK").join("\n")
+    }
+
+    converse("a", [("CAPACITY 0 2060-01-01", "ERR full nights"), ("CAPACITY 3 2040-01-01", "OK")])
   })
 }

@@ -6,13 +6,16 @@ import subprocess
 
 TOKEN = "0123456789abcdef"
 PORT = int(os.environ["PORT"])
+ENVIRONMENT = {**os.environ, "PLANNERS": f"pat:{TOKEN}"}
+
+
+def command(port=PORT):
+    return [os.environ["PROGRAM"], "--listen", f"127.0.0.1:{port}", "--data", "data"]
 
 
 @contextlib.contextmanager
 def server():
-    command = [os.environ["PROGRAM"], "--listen", f"127.0.0.1:{PORT}", "--data", "data"]
-    environment = {**os.environ, "PLANNERS": f"pat:{TOKEN}"}
-    process = subprocess.Popen(command, env=environment, stdout=subprocess.PIPE)
+    process = subprocess.Popen(command(), env=ENVIRONMENT, stdout=subprocess.PIPE)
     try:
         assert process.stdout.readline().startswith(b"listening"), "the server didn't start"
         yield process
