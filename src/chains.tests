@@ -1,12 +1,8 @@
-import ./seating { Seat }
+import ./helpers { seat }
 
 // Each person is named after the desk that they leave.
 fn move(from: Int, to: Int) -> Move {
-  Move {
-    person: "{from}",
-    from: Seat { desk: "{from}", needs: [] },
-    to: Seat { desk: "{to}", needs: [] },
-  }
+  Move { person: "{from}", from: seat("{from}"), to: seat("{to}") }
 }
 
 fn people(moves: [Move]) -> Text { moves.map(each => each.person).join(" ") }

@@ -1,5 +1,7 @@
+import ./helpers { seat }
+
 fn move(person: Name, from: Name, to: Name, needs: Equipment = []) -> Move {
-  Move { person, from: Seat { desk: from, needs: [] }, to: Seat { desk: to, needs } }
+  Move { person, from: seat(from), to: seat(to, needs) }
 }
 
 // Two people swap desks {prefix}1 and {prefix}2.

@@ -3,11 +3,11 @@
 // code with the server.
 import random { Rng }
 import time { Date }
-import server/saved_state
 import ./calendar { Status, Weekday }
 import ./closures { Nights }
 import ./cursors { Cursor, Listing }
 import ./directory
+import ./helpers { attempt }
 import ./names { Equipment }
 import ./projects { Assignment, Draft }
 import ./refusal { Refusal }
@@ -242,17 +242,6 @@ fn compare(state: State, model: Model) {
       "{desk} {listed(model.equipment[desk])} {here.first() else "-"}"
     })
   }
-}
-
-// Makes a change as the store does, and returns its refusal. The store's rules must never be
-// needed.
-fn attempt(edit state: State, change: fn(edit State) fails Refusal) -> Refusal? {
-  var after = copy state, tx = saved_state.fake_tx("", Moment.epoch())
-  change(edit after) catch refusal { return refusal }
-  saved_state.run_rules(state, after, edit tx)
-  expect tx.broken_rule is none
-  state = after
-  none
 }
 
 // These come by the thousand, so none may take a replay of the whole office to check.

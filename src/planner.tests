@@ -1,8 +1,5 @@
 import random { Rng }
-import ./names { Equipment }
-import ./seating { Seat }
-
-fn equipment(word: Str) -> Equipment { names.parse_equipment(word) else panic("bad equipment") }
+import ./helpers { equipment, seat }
 
 // `floor` is the seating after the committed moves.
 type Office { original: Floor, floor: Floor, committed: List<Booking> = [] }
@@ -12,7 +9,7 @@ fn Office.new(desks: [Str]) -> Office {
   rows = desks.map(desk => desk.words().list())
   var floor = Floor(Map.of(rows, row => (Name(row[0]), equipment(row[1]))))
   for row in rows {
-    if row is [desk, _, person] { expect floor.add(person, Seat { desk, needs: [] }) }
+    if row is [desk, _, person] { expect floor.add(person, seat(desk)) }
   }
 
   Office { original: floor, floor }
@@ -23,7 +20,7 @@ fn Office.new(desks: [Str]) -> Office {
 fn Office.commit(edit self, assignments: [Str], capacity: Int = 9, start: Night = 1) -> List<Text> {
   moves = assignments.map(assignment => {
     words = assignment.words().list()
-    to = Seat { desk: words[1], needs: equipment(words.get(2) else "-") }
+    to = seat(words[1], equipment(words.get(2) else "-"))
     Move { person: words[0], from: @floor.seats[words[0]], to }
   })
 
@@ -314,7 +311,7 @@ fn random_moves(floor: Floor, edit rng: Rng) -> List<Move> {
     is_chain = not empty.is_empty() and (group.size == 1 or rng.below(3) == 0)
     desks.push(if is_chain { empty.remove(0) } else { floor.seats[group[0]].desk })
     for i, person in group {
-      to = Seat { desk: desks[i], needs: floor.desks[desks[i]].filter(_ => rng.below(6) > 0) }
+      to = seat(desks[i], floor.desks[desks[i]].filter(_ => rng.below(6) > 0))
       moves.push(Move { person, from: floor.seats[person], to })
     }
   }
@@ -497,7 +494,7 @@ fn random_swaps(floor: Floor, edit rng: Rng) -> List<Move> {
   }
 
   targets.map(((person, desk)) => {
-    to = Seat { desk, needs: floor.desks[desk].filter(_ => rng.below(6) > 0) }
+    to = seat(desk, floor.desks[desk].filter(_ => rng.below(6) > 0))
     Move { person, from: floor.seats[person], to }
   })
 }

@@ -1,8 +1,6 @@
-import server/saved_state
 import ./directory
+import ./helpers { attempt, january, seat }
 import ./revisions
-
-fn january(day: time.Day) -> Date { Date { year: 2027, month: 1, day } }
 
 // It's the 7th. Ann, Bob and Cy are at d1, d2 and d3, and s is empty. Only d2 has a phone.
 fn office() -> State {
@@ -11,7 +9,7 @@ fn office() -> State {
 
   directory.apply(edit state, :put_desk("d2", ["phone"]))
   for (person, desk) in [("ann", "d1"), ("bob", "d2"), ("cy", "d3")] {
-    directory.apply(edit state, :hire(person, Seat { desk, needs: [] }))
+    directory.apply(edit state, :hire(person, seat(desk)))
   }
 
   state
@@ -23,21 +21,16 @@ fn assign(person: Name, desk: Name, needs: Equipment? = none) -> Staging {
 
 // Stages and commits a project, with a capacity of 2 unless it gives another.
 fn run(edit state: State, stagings: [Staging]) -> Text {
-  var after = copy state, tx = saved_state.fake_tx("", Moment.epoch())
-  summary = {
-    var draft = Draft(state, "p{state.projects.size()}")
-    draft.stage(state, :capacity(2))
-    for staging in stagings { draft.stage(state, staging) }
+  var summary = ""
+  refusal = attempt(edit state, next => {
+    var draft = Draft(next, "p{next.projects.size()}")
+    draft.stage(next, :capacity(2))
+    for staging in stagings { draft.stage(next, staging) }
 
-    commit(edit after, draft)
-  } catch refusal {
-    return refusal.reply()
-  }
+    summary = commit(edit next, draft).text()
+  })
 
-  saved_state.run_rules(state, after, edit tx)
-  expect tx.broken_rule is none
-  state = after
-  summary.text()
+  refusal?.reply() else summary
 }
 
 test "a project begins tomorrow night, unless it says otherwise" {

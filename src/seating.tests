@@ -1,4 +1,4 @@
-fn seat(desk: Name, needs: Equipment = []) -> Seat { Seat { desk, needs } }
+import ./helpers { seat }
 
 // Ann is at d1 and Bob is at d2. Only d3 has a phone.
 fn small_floor() -> Floor {

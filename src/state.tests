@@ -1,6 +1,5 @@
 // These tests break each rule in `State.rules` on purpose, which the commands never do.
-
-fn seat(desk: Name, needs: Equipment = []) -> Seat { Seat { desk, needs } }
+import ./helpers { broken_rule, january, seat }
 
 // Ann is at d1, and needs its phone. Bob is at d2, and d3 and d4 are empty.
 fn office() -> State {
@@ -10,8 +9,6 @@ fn office() -> State {
   state.seats.put("bob", seat("d2"))
   state
 }
-
-fn january(day: time.Day) -> Date { Date { year: 2027, month: 1, day } }
 
 // Books a move as a project would, but with no checks.
 fn book(edit state: State, day: time.Day, person: Name, desk: Name, capacity: MoveCount = 9) {
@@ -33,10 +30,9 @@ fn moving_office() -> State {
 }
 
 fn is_allowed(before: State, make_edit: fn(edit State)) -> Bool {
-  var after = copy before, tx = saved_state.fake_tx("", Moment.epoch())
+  var after = copy before
   make_edit(edit after)
-  saved_state.run_rules(before, after, edit tx)
-  tx.broken_rule is none
+  broken_rule(before, after) is none
 }
 
 test "nobody is left without a suitable desk" {
@@ -87,7 +83,7 @@ test "a desk stays suitable for someone who only passes through" {
 test "a desk's equipment may change, so long as it suits everyone who'll sit there" {
   desk = each("d1", "d3", "d4")
   for (equipment, is_suitable) in [("lamp,phone", true), ("lamp", false)] {
-    changed = Desk { equipment: names.parse_equipment(equipment) else panic("bad equipment") }
+    changed = Desk { equipment: helpers.equipment(equipment) }
     expect is_suitable == is_allowed(moving_office(), state => state.desks.put(desk, changed))
   }
 }

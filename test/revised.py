@@ -7,7 +7,7 @@ room for the new moves once the old ones are dropped. That's in slow/full_sheets
 import datetime
 import sys
 from support.client import Client, server
-from support.office import commit, desk, load, person, stage, timed
+from support.office import commit, desk, expect, load, person, stage
 
 MOST = 20_000
 LAST = "z" * 64
@@ -16,11 +16,6 @@ everything = ",".join(f"{i:032}" for i in range(16))
 swaps = [(i, i ^ 1) for i in range(MOST)]
 home = [(i, i) for i in range(MOST)]
 holidays = [datetime.date(2200, 1, 2) + datetime.timedelta(2 * i) for i in range(5_000)]
-
-
-def expect(client, request, reply):
-    answer = timed(request, lambda: client.ask(request))
-    assert answer.startswith(reply), answer[:200]
 
 
 with server():
@@ -33,7 +28,8 @@ with server():
 
     stage(client, LAST, home, 1, "2272-01-01", [everything] * MOST)
     client.run([f"CAPACITY 0 {night}" for night in holidays])
-    expect(client, "COMMIT", "OK moves=30000")
+    end = datetime.date(2272, 1, 1) + datetime.timedelta(30_000 - 1)
+    expect(client, "COMMIT", f"OK moves=30000 chains=0 cycles=10000 first=2272-01-01 last={end}")
     expect(client, "CANCEL p0", "ERR depends " + ",".join(EARLIER[1:] + [LAST]))
 
     expect(client, f"AMEND {LAST}", "OK")

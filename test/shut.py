@@ -2,7 +2,7 @@
 """Plans the largest projects with six days of the week shut, and the most dates named."""
 import datetime
 from support.client import Client, server
-from support.office import commit, desk, load, person, replay, timed
+from support.office import commit, desk, expect, load, person, replay, timed
 
 MOST, DATES = 20_000, 5_000
 DAYS = ["mon", "tue", "wed", "thu", "fri", "sat"]
@@ -10,10 +10,6 @@ DAYS = ["mon", "tue", "wed", "thu", "fri", "sat"]
 
 def sunday(week):
     return datetime.date(2099, 1, 4) + datetime.timedelta(weeks=week)
-
-
-def expect(client, request, reply):
-    assert timed(request, lambda: client.ask(request)) == reply
 
 
 with server():

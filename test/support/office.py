@@ -19,6 +19,12 @@ def timed(label, work):
     return result
 
 
+def expect(client, request, reply):
+    """Times a request, and checks its whole reply."""
+    answer = timed(request, lambda: client.ask(request))
+    assert answer == reply, answer[:200]
+
+
 def load(requests):
     with ThreadPoolExecutor(64) as pool:
         list(pool.map(lambda i: Client().run(requests[i::64]), range(64)))
