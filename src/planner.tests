@@ -268,14 +268,32 @@ test "a cycle that lends a desk to another waits for a spare with no deadline" {
     == ["2 cy p3 d2", "2 ann p1 p3", "2 bob p2 p1", "2 ann p3 p2", "2 dee d1 p3", "2 cy d2 d1"]
 }
 
-// ## Waiting
-//
-// These projects have more movers than they can use, so a move that waits needs another reason.
+// ## What a plan did
 
 // A project's bookings, with the moves that were committed before it and the seating after those.
-data Outcome { project: Project, floor: Floor, committed: List<Booking>, bookings: List<Booking> }
+data Outcome {
+  project: Project,
+  cycles: List<Cycle>,
+  floor: Floor,
+  committed: List<Booking>,
+  bookings: List<Booking>,
+}
+
+// Commits a project, unless it's refused.
+fn Office.outcome_of(edit self, project: Project) -> Outcome? {
+  Office { floor, committed, .. } = copy self
+  bookings = @book(project) catch _ { return none }
+  Outcome { project, cycles: chains.untangle(project.moves).cycles, floor, committed, bookings }
+}
 
 fn Booking.uses_desk(self, desk: Name) -> Bool { @move.from.desk == desk or @move.to.desk == desk }
+
+fn Booking.is_in(self, cycle: Cycle) -> Bool { cycle.any(move => move.person == @move.person) }
+
+// Whether a committed move uses a desk on a later night, so that it's at most a gap on this one.
+fn Outcome.is_wanted_after(self, desk: Name, night: Night) -> Bool {
+  @committed.any(booking => booking.night > night and booking.uses_desk(desk))
+}
 
 // Whether committed moves keep the project from a desk until this night.
 fn Outcome.is_released_on(self, desk: Name, night: Night) -> Bool {
@@ -288,16 +306,66 @@ fn Outcome.is_vacated_on(self, desk: Name, night: Night) -> Bool {
   @bookings.first_where(booking => booking.move.person == occupant)?.night == night
 }
 
-// Returns the positions of each move to a spare desk, and of that person's move on from it.
-fn Outcome.stays(self) -> List<(Size, Size)> {
-  var stays = List<(Size, Size)>()
-  for first, booking in @bookings {
-    last = @bookings.find_last_where(each => each.move.person == booking.move.person) else first
-    if first < last { stays.push((first, last)) }
+fn Outcome.is_unused(self, desk: Name) -> Bool {
+  not @floor.occupants.has(desk)
+    and not @committed.any(booking => booking.uses_desk(desk))
+    and @project.moves.all(move => move.to.desk != desk)
+}
+
+// Returns the first night on which the project may move all of a cycle's members.
+fn Outcome.ready(self, cycle: Cycle) -> Night {
+  last = @committed.last_where(booking => cycle.any(move => booking.uses_desk(move.from.desk)))
+  max(@project.start, last?.night else @project.start)
+}
+
+// Returns the move to a cycle's spare.
+fn Outcome.opening(self, cycle: Cycle) -> Booking {
+  @bookings.first_where(booking => booking.is_in(cycle)) else panic("it wasn't booked")
+}
+
+// Returns the cycles that borrow a desk partway through this one, and their borrowers in turn.
+fn Outcome.borrowers(self, cycle: Cycle) -> List<Cycle> {
+  direct = @cycles.filter(other => {
+    Booking { night, move, .. } = @opening(other)
+    cycle.any(own => own.from.desk == move.to.desk) and not @is_wanted_after(move.to.desk, night)
+  })
+
+  direct + direct.flat_map(other => @borrowers(other))
+}
+
+fn Outcome.desks_suiting(self, cycle: Cycle) -> List<Name> {
+  @floor.desks.keys()
+    .filter(desk => cycle.any(move => seating.suits(@floor.desks[desk], move.to.needs)))
+}
+
+// Returns the desks where a cycle could have begun at the end of a night's sheet, and finished
+// before any other move needs them.
+fn Outcome.idle_desks(self, cycle: Cycle, night: Night) -> List<Name> {
+  others = (@committed + @bookings.filter(each => not each.is_in(cycle))).sorted_by(it => it.night)
+  var end = night, left = cycle.size + 1
+  loop {
+    sheet = others.filter(booking => booking.night == end)
+    room = (sheet.map(it => it.capacity) + [@project.capacity.on(end)]).min() else panic("none")
+    if end == night and sheet.size >= room { return [] }
+    left -= max(room - sheet.size, 0)
+    if left <= 0 { break }
+    end += 1
   }
 
-  stays
+  @desks_suiting(cycle).filter(desk => {
+    if cycle.any(move => move.from.desk == desk) { return false }
+    visits = others.filter(booking => booking.uses_desk(desk))
+    match (visits.first_where(booking => booking.night > night), visits.last()) {
+      (some(next), _) => next.move.to.desk == desk and next.night > end
+      (none, some(last)) => last.move.from.desk == desk
+      (none, none) => not @floor.occupants.has(desk)
+    }
+  })
 }
+
+// ## Random projects
+
+const plenty_of_movers = 999
 
 // Returns chains and cycles of up to three people, for a few of the employees or for most.
 fn random_moves(floor: Floor, edit rng: Rng) -> List<Move> {
@@ -329,156 +397,19 @@ fn random_office(edit rng: Rng) -> Office {
   Office(desks.map(desk => desk[..]))
 }
 
-// Plans projects in random offices, and hands each that isn't refused to `check`.
+// Plans projects in random offices, and hands each that isn't refused to `check`. They have more
+// movers than they can use, so a move that waits needs another reason.
 fn with_random_projects(seed: u64, check: fn(Outcome)) {
   var rng = random.new(seed)
   for _ in 0..5 {
     var office = random_office(edit rng)
     for _ in 0..6 {
-      before = copy office
       start = rng.below(20)
       moves = random_moves(office.floor, edit rng)
-      project = Project { moves, start, capacity: Capacity { usual: 999 } }
-      bookings = office.book(project) catch _ { continue }
-      check(Outcome { project, floor: before.floor, committed: before.committed, bookings })
+      project = Project { moves, start, capacity: Capacity { usual: plenty_of_movers } }
+      if office.outcome_of(project) is some(outcome) { check(outcome) }
     }
   }
-}
-
-test "a cycle takes one night, and only waits for its spare, its members and its borrowers" (
-  seed: u64,
-) {
-  with_random_projects(seed, outcome => {
-    for (first, last) in outcome.stays() {
-      Booking { night, move, .. } = outcome.bookings[first]
-      expect outcome.bookings[last].night == night
-
-      // A gap may have gone to another cycle first.
-      is_in_gap = outcome.committed.any(each => each.uses_desk(move.to.desk) and each.night > night)
-      expect night == outcome.project.start
-        or is_in_gap
-        or outcome.is_vacated_on(move.to.desk, night)
-        or outcome.bookings[first..=last].any(
-          each => outcome.is_released_on(each.move.to.desk, night)
-        )
-    }
-  })
-}
-
-// Whether a desk is empty when a night's sheet is done, and no committed move uses it later.
-fn Outcome.is_idle_on(self, desk: Name, night: Night) -> Bool {
-  if @committed.any(booking => booking.uses_desk(desk) and booking.night > night) { return false }
-  match @bookings.last_where(booking => booking.uses_desk(desk) and booking.night <= night) {
-    some(booking) => booking.move.from.desk == desk
-    none => not @floor.occupants.has(desk)
-  }
-}
-
-// Whether some member of the cycle that makes this stay could have waited at an idle desk.
-fn Outcome.had_another_spare(self, first: Size, last: Size) -> Bool {
-  night = @bookings[first].night
-  borrowers = @stays().filter(stay => first < stay.0 and stay.1 < last)
-  any i in first..=last {
-    not borrowers.any(stay => stay.0 <= i <= stay.1) and @floor.desks.any((desk, items) => {
-      @is_idle_on(desk, night) and seating.suits(items, @bookings[i].move.to.needs)
-    })
-  }
-}
-
-test "a chain only waits for a cycle that has no other spare on that night" (seed: u64) {
-  with_random_projects(seed, outcome => {
-    stays = outcome.stays()
-    for i, Booking { night, move, .. } in outcome.bookings {
-      is_in_cycle = stays.any(stay => stay.0 <= i <= stay.1)
-      is_on_time = night == outcome.project.start
-        or outcome.is_released_on(move.from.desk, night)
-        or outcome.is_released_on(move.to.desk, night)
-        or outcome.is_vacated_on(move.to.desk, night)
-      if is_in_cycle or is_on_time { continue }
-
-      expect stays.any(((first, last)) => {
-        outcome.bookings[first].move.to.desk == move.to.desk
-          and outcome.bookings[first].night == night
-          and not outcome.had_another_spare(first, last)
-      })
-    }
-  })
-}
-
-// ## The choice of spare
-
-fn Booking.is_in(self, cycle: Cycle) -> Bool { cycle.any(move => move.person == @move.person) }
-
-fn Outcome.cycles(self) -> List<Cycle> { chains.untangle(@project.moves).cycles }
-
-// Returns the move to a cycle's spare.
-fn Outcome.opening(self, cycle: Cycle) -> Booking {
-  @bookings.first_where(booking => booking.is_in(cycle)) else panic("it wasn't booked")
-}
-
-fn Outcome.desks_suiting(self, cycle: Cycle) -> List<Name> {
-  @floor.desks.keys()
-    .filter(desk => cycle.any(move => seating.suits(@floor.desks[desk], move.to.needs)))
-}
-
-fn Outcome.is_unused(self, desk: Name) -> Bool {
-  not @floor.occupants.has(desk)
-    and not @committed.any(booking => booking.uses_desk(desk))
-    and @project.moves.all(move => move.to.desk != desk)
-}
-
-test "a cycle borrows an unused desk, if one suits any of its members" (seed: u64) {
-  with_random_projects(seed, outcome => {
-    for cycle in outcome.cycles() {
-      unused = outcome.desks_suiting(cycle).filter(desk => outcome.is_unused(desk))
-      expect unused.is_empty() or unused.has(outcome.opening(cycle).move.to.desk)
-    }
-  })
-}
-
-// Returns the first night on which the project may move all of a cycle's members.
-fn Outcome.ready(self, cycle: Cycle) -> Night {
-  last = @committed.last_where(booking => cycle.any(move => booking.uses_desk(move.from.desk)))
-  max(@project.start, last?.night else @project.start)
-}
-
-// Returns the cycles that borrow a desk partway through this one, and their borrowers in turn.
-fn Outcome.borrowers(self, cycle: Cycle) -> List<Cycle> {
-  direct = @cycles().filter(other => {
-    Booking { night, move, .. } = @opening(other)
-    cycle.any(own => own.from.desk == move.to.desk) and not @is_wanted_after(move.to.desk, night)
-  })
-
-  direct + direct.flat_map(other => @borrowers(other))
-}
-
-fn Outcome.is_wanted_after(self, desk: Name, night: Night) -> Bool {
-  @committed.any(booking => booking.night > night and booking.uses_desk(desk))
-}
-
-// Returns the desks where a cycle could have begun at the end of a night's sheet, and finished
-// before any other move needs them.
-fn Outcome.idle_desks(self, cycle: Cycle, night: Night) -> List<Name> {
-  others = (@committed + @bookings.filter(each => not each.is_in(cycle))).sorted_by(it => it.night)
-  var end = night, left = cycle.size + 1
-  loop {
-    sheet = others.filter(booking => booking.night == end)
-    room = (sheet.map(it => it.capacity) + [@project.capacity.on(end)]).min() else panic("none")
-    if end == night and sheet.size >= room { return [] }
-    left -= max(room - sheet.size, 0)
-    if left <= 0 { break }
-    end += 1
-  }
-
-  @desks_suiting(cycle).filter(desk => {
-    if cycle.any(move => move.from.desk == desk) { return false }
-    visits = others.filter(booking => booking.uses_desk(desk))
-    match (visits.first_where(booking => booking.night > night), visits.last()) {
-      (some(next), _) => next.move.to.desk == desk and next.night > end
-      (none, some(last)) => last.move.from.desk == desk
-      (none, none) => not @floor.occupants.has(desk)
-    }
-  })
 }
 
 // Returns swaps for most of the employees, and moves to empty desks for a few.
@@ -516,18 +447,65 @@ fn with_random_restacks(seed: u64, capacity: Int, check: fn(Outcome)) {
       _ = office.commit(["{person} {desk}"], start: rng.below(30))
     }
 
-    before = copy office
     moves = random_swaps(office.floor, edit rng)
     project = Project { moves, start: rng.below(5), capacity: Capacity { usual: capacity } }
-    bookings = office.book(project) catch _ { continue }
-    check(Outcome { project, floor: before.floor, committed: before.committed, bookings })
+    if office.outcome_of(project) is some(outcome) { check(outcome) }
   }
+}
+
+// ## The choice of spare
+
+test "a cycle borrows an unused desk, if one suits any of its members" (seed: u64) {
+  with_random_projects(seed, outcome => {
+    for cycle in outcome.cycles {
+      unused = outcome.desks_suiting(cycle).filter(desk => outcome.is_unused(desk))
+      expect unused.is_empty() or unused.has(outcome.opening(cycle).move.to.desk)
+    }
+  })
+}
+
+test "a cycle takes one night, and only waits for its spare, its members and its borrowers" (
+  seed: u64,
+) {
+  with_random_projects(seed, outcome => {
+    for cycle in outcome.cycles {
+      Booking { night, move, .. } = outcome.opening(cycle)
+      expect outcome.bookings.all(booking => not booking.is_in(cycle) or booking.night == night)
+
+      together = outcome.borrowers(cycle) + [cycle]
+      bookings = outcome.bookings.filter(booking => together.any(each => booking.is_in(each)))
+      expect night == outcome.project.start
+        or outcome.is_wanted_after(move.to.desk, night)  // Another cycle may have had it first.
+        or outcome.is_vacated_on(move.to.desk, night)
+        or bookings.any(booking => outcome.is_released_on(booking.move.to.desk, night))
+    }
+  })
+}
+
+test "a chain only waits for a cycle that has no other spare on that night" (seed: u64) {
+  with_random_projects(seed, outcome => {
+    for booking in outcome.bookings {
+      Booking { night, move, .. } = booking
+      is_on_time = night == outcome.project.start
+        or outcome.is_released_on(move.from.desk, night)
+        or outcome.is_released_on(move.to.desk, night)
+        or outcome.is_vacated_on(move.to.desk, night)
+      if is_on_time or outcome.cycles.any(cycle => booking.is_in(cycle)) { continue }
+
+      expect outcome.cycles.any(cycle => {
+        opening = outcome.opening(cycle)
+        opening.move.to.desk == move.to.desk
+          and opening.night == night
+          and outcome.idle_desks(cycle, night).all(desk => outcome.is_wanted_after(desk, night))
+      })
+    }
+  })
 }
 
 test "no cycle waits while a desk that suits it stands idle, unless it lends a desk" (seed: u64) {
   set_time_limit(120s)
   with_random_restacks(seed, each(2, 9), outcome => {
-    for cycle in outcome.cycles() {
+    for cycle in outcome.cycles {
       // A lender waits for its borrowers, and can't use a gap.
       borrowers = outcome.borrowers(cycle)
       ready = (borrowers + [cycle]).map(it => outcome.ready(it)).max() else panic("no cycle")
@@ -542,7 +520,7 @@ test "no cycle waits while a desk that suits it stands idle, unless it lends a d
 test "a cycle only waits to lend a desk if its borrower has no gap on that night" (seed: u64) {
   set_time_limit(120s)
   with_random_restacks(seed, 9, outcome => {
-    for cycle in outcome.cycles() {
+    for cycle in outcome.cycles {
       (ready, night) = (outcome.ready(cycle), outcome.opening(cycle).night)
       if ready == night or outcome.idle_desks(cycle, ready).is_empty() { continue }
       for borrower in outcome.borrowers(cycle).filter(it => outcome.borrowers(it).is_empty()) {
