@@ -17,10 +17,26 @@ import ./seating { Seat }
 import ./state { State }
 
 const desk_count = 7
+const end_of_time = 999  // No office here has a move on this day, or later.
 
 // People, desks and days are numbers, and equipment is a pair of bits.
 data Place { desk: Int, needs: Int }
-data Line { night: Int, person: Int, from: Int, to: Place, capacity: Int, text: Text }
+
+// A move on a sheet. One that the model is only trying out has no number, stay or project.
+data Line {
+  night: Int,
+  person: Int,
+  from: Int,
+  to: Place,
+  capacity: Int,
+  number: Int = 0,
+  stay: Text = "",
+  project: Text = "",
+}
+
+fn Line.row(self) -> Text {
+  "{date(@night)} {@number} {@person} {@from} {@to.desk} {@stay} {@project}"
+}
 
 type Model {
   today: Int = 0,
@@ -43,8 +59,6 @@ fn Model.is_shut(self, night: Int) -> Bool {
 fn Model.capacity(self, terms: Terms, night: Int) -> Int {
   if @is_shut(night) { 0 } else { terms.capacity(night) }
 }
-
-fn Line.project(self) -> Str { @text.cut_last(' ').1 else panic("a bad line") }
 
 fn Model.advance_to(edit self, morning: Int) {
   @places = @places_on(morning)
@@ -89,9 +103,11 @@ fn Model.places_on(self, morning: Int) -> Map<Int, Place> {
   places
 }
 
+fn Model.final_places(self) -> Map<Int, Place> { @places_on(end_of_time) }
+
 // Tries every order of moves, and returns the movers who can never reach their new desks.
 fn Model.stuck_people(self, targets: Map<Int, Place>) -> List<Int> {
-  before = @places_on(999)
+  before = @final_places()
   people = before.keys()
   first = people.map(person => before[person].desk)
   var seen = Set.of([first]), queue: List<List<Int>> = [first]
@@ -150,7 +166,7 @@ fn Model.book(edit self, terms: Terms, earliest: Int, person: Int, from: Int, to
   }
 
   at = @lines.count(line => line.night <= night)
-  @lines.insert(at, Line { night, person, from, to, capacity: terms.capacity(night), text: "" })
+  @lines.insert(at, Line { night, person, from, to, capacity: terms.capacity(night) })
   night
 }
 
@@ -165,7 +181,7 @@ fn Model.is_empty_after(self, night: Int, desk: Int) -> Bool {
 // Returns the office after each way of booking a cycle in a gap, with its first member waiting. It
 // tries every desk, from every night on which that desk or the cycle becomes free.
 fn Model.ways_to_borrow(self, terms: Terms, cycle: [Int], targets: Map<Int, Place>) -> List<Model> {
-  places = @places_on(999)
+  places = @final_places()
   busy = @lines.filter(line => cycle.any(person => line.uses_desk(places[person].desk)))
   ready = max(terms.start, busy.last()?.night else terms.start)
   var ways = List<Model>()
@@ -201,7 +217,7 @@ fn Model.could_leave(
   targets: Map<Int, Place>,
 ) -> Bool {
   if stuck.is_empty() { return true }
-  places = @places_on(999)
+  places = @final_places()
   stuck.any(person => {
     cycle = cycle_from(person, places, targets)
     rest = stuck.filter(other => not cycle.has(other))
@@ -229,10 +245,10 @@ fn rows(state: State, listing: Listing) -> List<Text> {
   }
 }
 
-fn sheets(state: State) -> List<Text> { rows(state, :sheets(none, date(999))) }
+fn sheets(state: State) -> List<Text> { rows(state, :sheets(none, date(end_of_time))) }
 
 fn compare(state: State, model: Model) {
-  expect sheets(state) == model.lines.map(line => line.text)
+  expect sheets(state) == model.lines.map(line => line.row())
   for morning in model.today..=(model.lines.last()?.night else model.today) + 1 {
     places = model.places_on(morning)
     expect rows(state, :directory(date(morning)))
@@ -279,7 +295,7 @@ fn equip(edit state: State, edit model: Model, desk: Int, bits: Int) {
 
 // Shuffles some people among their own desks, and sometimes the empty ones too.
 fn random_targets(model: Model, edit rng: Rng) -> Map<Int, Place> {
-  places = model.places_on(999)
+  places = model.final_places()
   people = places.keys().filter(_ => rng.below(4) > 0)
   var desks = people.map(person => places[person].desk), targets = Map<Int, Place>()
   for desk in 0..desk_count {
@@ -334,7 +350,7 @@ fn run_project(
 
 // Returns the desks that nobody has or is going to use, and that suit someone in a person's cycle.
 fn Model.unused_desks_for(self, person: Int, targets: Map<Int, Place>) -> List<Int> {
-  cycle = cycle_from(person, @places_on(999), targets)
+  cycle = cycle_from(person, @final_places(), targets)
   List.filled_by(desk_count, desk => desk).filter(desk => {
     @places.all((_, place) => place.desk != desk)
       and @lines.all(line => not line.uses_desk(desk))
@@ -362,7 +378,7 @@ fn commit(
     expect refusal.reason is :cycle and named.size >= 2 and named.all(person => stuck.has(person))
     expect named == stuck or not model.lines.is_empty()
     expect model.could_leave(named, stuck, terms, targets)
-    places = model.places_on(999)
+    places = model.final_places()
     for members in refusal.about.words() {
       cycle = members.split(',').map(number)
       expect cycle == cycle_from(cycle[0], places, targets).sorted()
@@ -375,9 +391,10 @@ fn commit(
 
   model.terms[name] = terms
   before = copy model
-  model.lines = sheets(state).map(text => {
-    if before.lines.first_where(line => line.text == text) is some(line) { return line }
-    [day, _, person, from, to, stay, project] = text.words().list() else panic("a bad line")
+  old_lines = Map.of(before.lines, line => (line.row(), line))
+  model.lines = sheets(state).map(row => {
+    if old_lines.get(row) is some(line) { return line }
+    [day, position, person, from, to, stay, project] = row.words().list() else panic("a bad line")
     night = time.days_between(date(0), Date.parse(day) else panic("a bad date"))
     target = targets[number(person)]
     expect project == name and night >= start and (stay == "final") == (number(to) == target.desk)
@@ -387,7 +404,9 @@ fn commit(
       from: number(from),
       to: Place { ..target, desk: number(to) },
       capacity: terms.capacity(night),
-      text,
+      number: number(position),
+      stay,
+      project,
     }
   })
 
@@ -398,7 +417,7 @@ fn commit(
   }
 
   // Those who stay put get their new needs when they arrive, or now if they're there already.
-  var expected = before.places_on(999)
+  var expected = before.final_places()
   for person, target in targets {
     moves = model.lines.count(line => line.person == person and not before.lines.has(line))
     expect if target.desk == expected[person].desk { moves == 0 } else { 1 <= moves <= 2 }
@@ -410,7 +429,7 @@ fn commit(
     expected[person] = target
   }
 
-  expect model.places_on(999) == expected
+  expect model.final_places() == expected
 
   // With nothing in its way, a project fills every night but its last.
   if before.lines.is_empty() {
@@ -424,14 +443,26 @@ fn commit(
 
 fn number(word: Str) -> Int { word.to_int() else panic("a bad number") }
 
-fn run_office(seed: u64) {
-  var rng = random.new(seed), state = State { today: date(0) }
-  var model = Model { equipment: List.filled(desk_count, 0) }
-  for desk in 0..desk_count { equip(edit state, edit model, desk, rng.below(4)) }
-  for person in 0..5 + rng.below(2) {
+// Returns an office whose desks have this equipment. Each person is at the desk of their number.
+fn new_office(equipment: [Int], people: Int) -> (State, Model) {
+  var state = State { today: date(0) }, model = Model { equipment: List.filled(desk_count, 0) }
+  for desk, bits in equipment { equip(edit state, edit model, desk, bits) }
+  for person in 0..people {
     hire(edit state, edit model, person, Place { desk: person, needs: 0 })
   }
 
+  (state, model)
+}
+
+fn pass_days(edit state: State, edit model: Model, days: Int) {
+  model.advance_to(model.today + days)
+  state.advance_to(date(model.today))
+}
+
+fn run_office(seed: u64) {
+  var rng = random.new(seed)
+  equipment = List.filled_by(desk_count, _ => rng.below(4))
+  var (state, model) = new_office(equipment, people: 5 + rng.below(2))
   for step in 0..20 {
     match rng.below(10) {
       0 => leave(edit state, edit model, rng.below(9))
@@ -440,10 +471,7 @@ fn run_office(seed: u64) {
         needs: rng.below(2),
       })
       3 => equip(edit state, edit model, rng.below(desk_count), rng.below(4))
-      4..=6 => {
-        model.advance_to(model.today + 1 + rng.below(5))
-        state.advance_to(date(model.today))
-      }
+      4..=6 => pass_days(edit state, edit model, 1 + rng.below(5))
       else => run_random_project(edit state, edit model, edit rng, "p{step}")
     }
 
@@ -460,16 +488,8 @@ test "the sheets and directories agree with the model" (seed: u64) {
 // equipment, while 4 and 5 come and go at the only other desks that may have it. Returns how many
 // people needed a gap, and how many of those were refused.
 fn run_crowded_office(seed: u64, has_closures: Bool = false) -> (Size, Size) {
-  var rng = random.new(seed), state = State { today: date(0) }
-  var model = Model { equipment: List.filled(desk_count, 0) }
-  for desk, bits in [3, 3, 3, 3, 0, 1 + rng.below(3), 1 + rng.below(3)] {
-    equip(edit state, edit model, desk, bits)
-  }
-
-  for person in 0..6 {
-    hire(edit state, edit model, person, Place { desk: person, needs: 0 })
-  }
-
+  var rng = random.new(seed)
+  var (state, model) = new_office([3, 3, 3, 3, 0, 1 + rng.below(3), 1 + rng.below(3)], people: 6)
   var start = 0
   for step in 0..4 {
     var desks: List<Int> = if step == 3 { [5, 6] } else { [4, 5, 6] }
@@ -477,7 +497,7 @@ fn run_crowded_office(seed: u64, has_closures: Bool = false) -> (Size, Size) {
     var moves = Map.of([4, 5], person => (person, Place { desk: desks[person - 4], needs: 0 }))
     if step < 3 and rng.below(4) == 0 {
       (one, other) = (rng.below(2), 2 + rng.below(2))
-      places = model.places_on(999)
+      places = model.final_places()
       (moves[one], moves[other]) = (places[other], places[one])
     }
 
@@ -487,7 +507,7 @@ fn run_crowded_office(seed: u64, has_closures: Bool = false) -> (Size, Size) {
       .is_empty()
   }
 
-  places = model.places_on(999)
+  places = model.final_places()
   order =
     rng.choice([[1, 0, 3, 2], [2, 3, 0, 1], [1, 2, 0, 3], [1, 2, 3, 0]]) else panic("no order")
   var targets = Map<Int, Place>()
@@ -523,20 +543,20 @@ test "the crowded offices have cycles that fit, that don't, and that compete" {
 // ## Canceling and amending
 
 fn Model.pending(self, project: Str) -> List<Line> {
-  @lines.filter(line => line.project() == project)
+  @lines.filter(line => line.project == project)
 }
 
 // Returns the office without these people's moves in a project.
 fn Model.without(self, project: Str, people: [Int]) -> Model {
   var after = copy self
-  after.lines.retain(line => line.project() != project or not people.has(line.person))
+  after.lines.retain(line => line.project != project or not people.has(line.person))
   after
 }
 
 // Returns the moves that would find their person elsewhere or their desk taken, if this person
 // stopped just before their first move in the project.
 fn Model.blocked_by(self, project: Str, person: Int) -> List<Line> {
-  first = @lines.find_where(line => line.project() == project and line.person == person)
+  first = @lines.find_where(line => line.project == project and line.person == person)
     else panic("they have no move")
   @lines[first..].filter(line => line.person == person or line.to.desk == @lines[first].from)
 }
@@ -545,7 +565,7 @@ fn Model.refusal(self, project: Str, dropped: [Int]) -> Text? {
   if not @terms.has(project) { return "ERR unknown project {project}" }
   if @pending(project).is_empty() { return "ERR finished {project}" }
   blocked = dropped.flat_map(person => @blocked_by(project, person))
-  others = Set.of(blocked.map(line => "{line.project()}")).keys().filter(name => name != project)
+  others = Set.of(blocked.map(line => line.project)).keys().filter(name => name != project)
   if others.is_empty() { none } else { "ERR depends {others.sorted().join(",")}" }
 }
 
@@ -555,15 +575,17 @@ fn Model.movers(self, project: Str) -> List<Int> {
 
 fn Model.is_waiting(self, project: Str, person: Int) -> Bool {
   @arrivals.get(person) is some(line)
-    and line.text.ends_with(" temporary {project}")
+    and line.stay == "temporary"
+    and line.project == project
     and @places[person].desk == line.to.desk
 }
 
 // Compares a project's row with its moves on the sheets, and the made moves with the model's.
 fn compare_history(state: State, model: Model, project: Str) {
-  expect rows(state, :sheets(date(0), date(999))) == (model.made + model.lines).map(it => it.text)
+  expect rows(state, :sheets(date(0), date(end_of_time)))
+    == (model.made + model.lines).map(it => it.row())
   nights = (model.made + model.lines)
-    .filter(line => line.project() == project)
+    .filter(line => line.project == project)
     .map(line => "{date(line.night)}")
   row = rows(state, :projects).first_where(each => each.starts_with("{project} "))
   expect (row is not none) == model.terms.has(project)
@@ -578,7 +600,7 @@ fn cancel(edit state: State, edit model: Model, project: Str) -> Text {
   var dropped = model.movers(project).filter(person => not model.is_waiting(project, person))
   while dropped.find_where(person => {
     model.blocked_by(project, person)
-      .any(line => line.project() == project and not dropped.has(line.person))
+      .any(line => line.project == project and not dropped.has(line.person))
   }) is some(at) {
     _ = dropped.remove(at)
   }
@@ -592,7 +614,7 @@ fn cancel(edit state: State, edit model: Model, project: Str) -> Text {
   model = before.without(project, dropped)
   kept = model.pending(project).size
   expect counts == revisions.Cancellation { dropped: before.lines.size - model.lines.size, kept }
-  if (model.made + model.lines).all(line => line.project() != project) {
+  if (model.made + model.lines).all(line => line.project != project) {
     _ = model.terms.swap_remove(project)
   }
 
@@ -600,7 +622,7 @@ fn cancel(edit state: State, edit model: Model, project: Str) -> Text {
 
   // Nobody is stranded: whoever was going to leave a temporary desk still does.
   var end = copy model
-  end.advance_to(999)
+  end.advance_to(end_of_time)
   expect before.movers(project).all(person => not end.is_waiting(project, person))
   if kept == 0 { "dropped" } else if dropped.is_empty() { "kept" } else { "some kept" }
 }
@@ -616,14 +638,14 @@ fn amend(edit state: State, edit model: Model, edit rng: Rng, project: Str) -> T
 
   // Another planner may give one of them new needs meanwhile.
   if rng.below(3) == 0 and rng.choice(movers) is some(person) {
-    desk = model.places_on(999)[person].desk
+    desk = model.final_places()[person].desk
     refit = Map.of_pairs([(person, Place { desk, needs: model.equipment[desk] & rng.below(4) })])
     name = "fit{rng.below(1 << 40)}"
     expect run_project(edit state, edit model, name, refit, random_terms(model.today, edit rng))
       .is_empty()
   }
 
-  ends = model.places_on(999)
+  ends = model.final_places()
   var after = model.without(project, movers), targets = Map.of(movers, it => (it, ends[it]))
   var terms = Terms { ..model.terms[project], start: model.pending(project)[0].night }
   if rng.below(2) == 0 {
@@ -652,15 +674,9 @@ fn amend(edit state: State, edit model: Model, edit rng: Rng, project: Str) -> T
 
 // The movers are slow and the days are single, so that projects are caught partway.
 fn run_revised_office(seed: u64, has_closures: Bool = false) -> List<Text> {
-  var rng = random.new(seed), state = State { today: date(0) }, outcomes = List<Text>()
-  var model = Model { equipment: List.filled(desk_count, 0) }
-  for desk in 0..desk_count {
-    equip(edit state, edit model, desk, rng.below(4) | rng.below(4))
-  }
-
-  for person in 0..5 + rng.below(2) {
-    hire(edit state, edit model, person, Place { desk: person, needs: 0 })
-  }
+  var rng = random.new(seed), outcomes = List<Text>()
+  equipment = List.filled_by(desk_count, _ => rng.below(4) | rng.below(4))
+  var (state, model) = new_office(equipment, people: 5 + rng.below(2))
 
   // It's hard to shut most of the week once there are moves.
   if has_closures {
@@ -675,7 +691,7 @@ fn run_revised_office(seed: u64, has_closures: Bool = false) -> List<Text> {
     }
 
     project = if rng.below(8) > 0 and rng.choice(model.lines) is some(line) {
-      "{line.project()}"
+      line.project
     } else {
       "p{rng.below(step + 1)}"
     }
@@ -688,10 +704,7 @@ fn run_revised_office(seed: u64, has_closures: Bool = false) -> List<Text> {
           hire(edit state, edit model, person, Place { desk, needs: 0 })
         }
       }
-      1..=4 => {
-        model.advance_to(model.today + 1)
-        state.advance_to(date(model.today))
-      }
+      1..=4 => pass_days(edit state, edit model, 1)
       5 | 6 => outcomes.push(cancel(edit state, edit model, project))
       7 | 8 => outcomes.push(amend(edit state, edit model, edit rng, project))
       else => {
