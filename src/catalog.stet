@@ -114,10 +114,16 @@ pub fn Catalog.remove(edit self, index: Size) {
   @listed[index / 64] &= ~bit(index)
 }
 
-// Returns the first desk below `end` that meets the needs and that `accept` returns true for.
-pub fn Catalog.find(self, needs: Equipment, end: Size, accept: fn(Size) -> Bool) -> Size? {
-  claim if result is some(index) { index < end and @offers(index, needs) }
-  claim every index in 0..(result else end) { not (@offers(index, needs) and accept(index)) }
+// Returns the first desk in `start..end` that meets the needs and that `accept` returns true for.
+pub fn Catalog.find(
+  self,
+  needs: Equipment,
+  start: Size,
+  end: Size,
+  accept: fn(Size) -> Bool,
+) -> Size? {
+  claim if result is some(index) { start <= index < end and @offers(index, needs) }
+  claim every index in start..(result else end) { not (@offers(index, needs) and accept(index)) }
 
   var ids = List<Size>()
   for done, item in needs {
@@ -126,8 +132,8 @@ pub fn Catalog.find(self, needs: Equipment, end: Size, accept: fn(Size) -> Bool)
     ids.push(try @holders.ids.get(item))
   }
 
-  for block in 0..end.ceil_div(64) {
-    invariant every index in 0..min(block * 64, end) {
+  for block in start / 64..end.ceil_div(64) {
+    invariant every index in start..min(block * 64, end) {
       not (@offers(index, needs) and accept(index))
     }
 
@@ -137,13 +143,13 @@ pub fn Catalog.find(self, needs: Equipment, end: Size, accept: fn(Size) -> Bool)
     }
 
     while suitable != 0 {
-      invariant every index in block * 64..min(block * 64 + 64, end) {
+      invariant every index in max(start, block * 64)..min(block * 64 + 64, end) {
         has_bit(suitable, index % 64) or not (@offers(index, needs) and accept(index))
       }
 
       index = block * 64 + suitable.trailing_zeros()
       if index >= end { return none }
-      if accept(index) { return index }
+      if index >= start and accept(index) { return index }
       suitable &= ~bit(index)
     }
   }

@@ -14,10 +14,11 @@ test "a search finds what trying each desk in turn would" (seed: u64, count: u8)
   for _ in 0..20 {
     needs = random_equipment(edit rng)
     (first, end) = (rng.below(desks.size + 1), rng.below(desks.size + 1))
+    start = rng.below(end + 1) * rng.below(2)
     expected = List.filled_by(end, i => i).find_where(i => {
-      i >= first and not removed.has(i) and needs.all(item => desks[i].has(item))
+      i >= max(start, first) and not removed.has(i) and needs.all(item => desks[i].has(item))
     })
 
-    expect catalog.find(needs, end, i => i >= first) == expected
+    expect catalog.find(needs, start, end, i => i >= first) == expected
   }
 }

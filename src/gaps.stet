@@ -103,48 +103,64 @@ fn Gaps.first_fit(
   claim calendar.has_same_bookings(old calendar)
   claim if result is some(fit) { fit.begin >= ready }
 
-  count = cycle.size + 1
+  moves = cycle.size + 1
   end = @openings.partition_point(night => night < deadline)
+  var trial = Trial { moves, ready, deadline, begin: ready, finish: calendar.finish(ready, moves) }
+  var used_up = List<Size>()
+  found = loans.first_for_any(@catalog, cycle, end, gap => {
+    if @too_many[gap] is some(limit) and moves >= limit { return false }
 
-  var used_up = List<Size>(), trial_begin = ready, trial_finish = calendar.finish(ready, count)
-  var spell: Size = 0  // That of the last gap to be accepted, which is the one that's found.
-  found = loans.first_for_any(@catalog, cycle, end, index => {
-    if @too_many[index] is some(limit) and count >= limit { return false }
-
-    gap = @all[index]
-    var has_room = false
-    for at in gap.spells.partition_point(each => each.until <= ready)..gap.spells.size {
-      Spell { from, until } = gap.spells[at]
-      begin = max(from, ready)
-      if begin >= deadline { return false }
-
-      // A trial visits every night of a long cycle. Beginning later can't end sooner, so one trial
-      // rules out many gaps.
-      if begin < trial_begin or trial_finish < until {
-        trial_begin = begin
-        trial_finish = calendar.finish(begin, count)
-      }
-
-      if trial_finish < until {
-        spell = at
-        return true
-      }
-
-      has_room = has_room or calendar.finish(begin, moves_in_a_swap) < until
-    }
-
-    @too_many[index] = count
-    if not has_room { used_up.push(index) }
-    false
+    verdict = trial.judge(edit calendar, @all[gap].spells)
+    if verdict is :too_short | :used_up { @too_many[gap] = moves }
+    if verdict is :used_up { used_up.push(gap) }
+    verdict is :fits(_)
   })
 
-  for index in used_up { @catalog.remove(index) }
+  for gap in used_up { @catalog.remove(gap) }
 
   (gap, member) = try found
+  :fits(spell) = trial.judge(edit calendar, @all[gap].spells) else panic("it has just fitted")
   Fit { gap, spell, member, begin: max(@all[gap].spells[spell].from, ready) }
 }
 
 fn Gaps.forget_trials(edit self) {
   @too_many = List.filled(@all.size, none)
   @catalog.restore_all()
+}
+
+// Tries one cycle in gap after gap. It has to begin from `ready` on, but before `deadline`. `begin`
+// and `finish` are the nights of its first and last moves, where it was last tried.
+data Trial { moves: Size, ready: Night, deadline: Night, begin: Night, finish: Night }
+
+type Verdict =
+  | fits(spell: Size)  // This is the first spell that it fits in.
+  | too_late           // It fits in none that begins before the deadline.
+  | too_short          // It fits in none, though a shorter cycle might.
+  | used_up            // Not even a swap would fit.
+
+fn Trial.judge(edit self, edit calendar: Calendar, spells: [Spell]) -> Verdict {
+  claim calendar.has_same_bookings(old calendar)
+
+  var has_room = false
+  for at in spells.partition_point(spell => spell.until <= @ready)..spells.size {
+    Spell { from, until } = spells[at]
+    begin = max(from, @ready)
+    if begin >= @deadline { return :too_late }
+    if @ends_before(edit calendar, begin, until) { return :fits(at) }
+    has_room = has_room or calendar.finish(begin, moves_in_a_swap) < until
+  }
+
+  if has_room { :too_short } else { :used_up }
+}
+
+// Finding the finish visits every night of a long cycle. Beginning later can't end sooner, so one
+// finish rules out many gaps.
+fn Trial.ends_before(edit self, edit calendar: Calendar, begin: Night, until: Night) -> Bool {
+  claim calendar.has_same_bookings(old calendar)
+
+  if begin < @begin or (begin > @begin and @finish < until) {
+    (@begin, @finish) = (begin, calendar.finish(begin, @moves))
+  }
+
+  @finish < until
 }

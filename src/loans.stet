@@ -164,7 +164,7 @@ pub fn first_for_any(
 
   var best: (Size, Size)? = none
   for member, move in cycle {
-    if catalog.find(move.to.needs, best?.0 else end, accept) is some(index) {
+    if catalog.find(move.to.needs, 0, best?.0 else end, accept) is some(index) {
       best = (index, member)
     }
   }

@@ -146,10 +146,15 @@ fn Vacancies.first_night(
   earliest: Night,
 ) -> Night {
   var first = @all[own].from
-  _ = loans.first_for_any(catalog, cycle, @all.size, at => {
-    first = min(first, @all[at].from)
-    first <= earliest
-  })
+  for move in cycle {
+    var start: Size = 0
+    while first > earliest
+        and catalog.find(move.to.needs, start, @all.size, at => @all[at].from < first)
+          is some(sooner) {
+      first = @all[sooner].from
+      start = sooner + 1
+    }
+  }
 
   max(first, earliest)
 }
