@@ -68,7 +68,7 @@ pub fn Gaps.lend(
   deadline: Night,
 ) -> Loan? {
   claim calendar.has_same_bookings(old calendar)
-  claim if result is some(loan) { loan.spare.ready >= ready }
+  claim if result is some(loan) { loan.spare.empty_from >= ready }
 
   if deadline <= (@deadlines.get(cycle[0].from.desk) else ready) { return none }
   @deadlines[cycle[0].from.desk] = deadline
@@ -90,7 +90,7 @@ pub fn Gaps.lend(
     gap.spells.insert(best.spell, Spell { from, until: best.begin })
   }
 
-  Loan { spare: Spare { desk: gap.desk, ready: best.begin }, member: best.member }
+  Loan { spare: Spare { desk: gap.desk, empty_from: best.begin }, member: best.member }
 }
 
 fn Gaps.first_fit(

@@ -8,8 +8,8 @@ import ./chains { Cycle }
 import ./names { Equipment, Name }
 import ./seating { Move, Seat }
 
-// A desk that will be empty for a while, though not before `ready`.
-pub data Spare { desk: Name, ready: Night }
+// A desk that will be empty for a while.
+pub data Spare { desk: Name, empty_from: Night }
 
 // `member` is the position in the cycle of the person who waits.
 pub data Loan { spare: Spare, member: Size }

@@ -22,7 +22,7 @@ fn lent(cycles: [Cycle], spares: [Name]) -> List<Text> {
     ("b2", ["lamp"]),
   ])
 
-  arrange(desks, cycles, spares.map(desk => Spare { desk, ready: 0 })).map(loan => match loan {
+  arrange(desks, cycles, spares.map(desk => Spare { desk, empty_from: 0 })).map(loan => match loan {
     some(Loan { spare, member }) => "{spare.desk} to {member}"
     none => "none"
   })

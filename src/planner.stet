@@ -30,9 +30,8 @@ pub data Plan { bookings: List<Booking>, chains: Size, cycles: Size }
 // The members of each cycle that can't be broken.
 pub data NoSpare { cycles: List<List<Name>> }
 
-// A cycle's moves, beginning with the one to its spare and ending with the one back. Nobody steps
-// aside before `ready`, when the rest can follow.
-data BrokenCycle { moves: List<Move>, ready: Night }
+// A move, and the first night that would suit it.
+data Step { move: Move, earliest: Night }
 
 type Schedule {
   start: Night,
@@ -62,9 +61,9 @@ spec fn are_movers_turns(moves: [Move], waiting: [Turn]) -> Bool {
   every turn in waiting { are_all_movers(moves, turn.cycle) }
 }
 
-spec fn are_movers_cycles(moves: [Move], borrowers: Map<Name, List<BrokenCycle>>) -> Bool {
-  every _, cycles in borrowers {
-    every cycle in cycles { are_all_movers(moves, cycle.moves) }
+spec fn are_movers_steps(moves: [Move], borrowers: Map<Name, List<Step>>) -> Bool {
+  every _, steps in borrowers {
+    every step in steps { is_mover(moves, step.move.person) }
   }
 }
 
@@ -162,7 +161,7 @@ pub fn plan(project: Project, floor: Floor, committed: [Booking]) -> Plan fails 
     match arranged[i] {
       some(loan) => {
         ready = schedule.ready_for_all(cycle)
-        waiting.push(Turn { cycle, loan, ready, night: max(loan.spare.ready, ready) })
+        waiting.push(Turn { cycle, loan, ready, begin: max(loan.spare.empty_from, ready) })
       }
       none => {
         members = cycle.map(move => move.person).sorted()
@@ -178,7 +177,7 @@ pub fn plan(project: Project, floor: Floor, committed: [Booking]) -> Plan fails 
   heads = Map.of(tangle.chains, chain => (chain[0].to.desk, chain))
   prove every _, chain in heads { are_all_movers(project.moves, chain) }
   for desk in empty_desks(floor) {
-    invariant schedule.has_same_limits(unbooked) and are_movers_cycles(project.moves, borrowers)
+    invariant schedule.has_same_limits(unbooked) and are_movers_steps(project.moves, borrowers)
 
     schedule.run(desk, heads.get(desk) else [], edit borrowers)
   }
@@ -190,24 +189,22 @@ pub fn plan(project: Project, floor: Floor, committed: [Booking]) -> Plan fails 
   Plan { bookings, chains: tangle.chains.size, cycles: cycles.size }
 }
 
-// Returns the cycles that borrow each desk. One that has to wait mustn't hold up one that's ready.
-fn line_up(waiting: [Turn]) -> Map<Name, List<BrokenCycle>> {
+// Returns the steps of the cycles that borrow each desk, in order. Nobody steps aside before the
+// rest can follow, and a cycle that has to wait doesn't hold up one that can begin.
+fn line_up(waiting: [Turn]) -> Map<Name, List<Step>> {
   claim every moves: List<Move> {
-    if are_movers_turns(moves, waiting) { are_movers_cycles(moves, result) }
+    if are_movers_turns(moves, waiting) { are_movers_steps(moves, result) }
   }
 
-  var borrowers = Map<Name, List<BrokenCycle>>()
-  for Turn { cycle, loan, night, .. } in waiting.sorted_by(turn => turn.night) {
+  var borrowers = Map<Name, List<Step>>()
+  for Turn { cycle, loan, begin, .. } in waiting.sorted_by(turn => turn.begin) {
     invariant every moves: List<Move> {
-      if are_movers_turns(moves, waiting) { are_movers_cycles(moves, borrowers) }
+      if are_movers_turns(moves, waiting) { are_movers_steps(moves, borrowers) }
     }
 
-    broken = BrokenCycle {
-      moves: loans.break_cycle(cycle, loan.member, loan.spare.desk),
-      ready: night,
-    }
-
-    borrowers.get_or_insert(loan.spare.desk, []).push(broken)
+    broken = loans.break_cycle(cycle, loan.member, loan.spare.desk)
+    steps = broken.map(move => Step { move, earliest: begin })
+    borrowers.get_or_insert(loan.spare.desk, []).append(steps)
   }
 
   borrowers
@@ -293,7 +290,7 @@ fn Schedule.spares(self, floor: Floor, chains: [Chain]) -> List<Spare> {
 
   heads = Set.of(chains.map(chain => chain[0].to.desk))
   unwanted = empty_desks(floor).filter(desk => not heads.has(desk))
-  var spares = unwanted.map(desk => Spare { desk, ready: @ready(desk) })
+  var spares = unwanted.map(desk => Spare { desk, empty_from: @ready(desk) })
   spares.sort_by(spare => @last_used.has(spare.desk))
   prove every desk, _ in floor.desks {
     floor.occupants.has(desk) or heads.has(desk) or loans.has_desk(spares, desk)
@@ -305,17 +302,17 @@ fn Schedule.spares(self, floor: Floor, chains: [Chain]) -> List<Spare> {
         and every move in earlier { loans.has_desk(spares, move.from.desk) }
     }
 
-    var ready = @ready(chain[0].to.desk)
-    spares.push(Spare { desk: chain[0].to.desk, ready })
+    var empty_from = @ready(chain[0].to.desk)
+    spares.push(Spare { desk: chain[0].to.desk, empty_from })
     for at, move in chain {
       invariant every earlier in chain[..at] { loans.has_desk(spares, earlier.from.desk) }
 
-      ready = max(ready, @ready(move.from.desk))
-      spares.push(Spare { desk: move.from.desk, ready })
+      empty_from = max(empty_from, @ready(move.from.desk))
+      spares.push(Spare { desk: move.from.desk, empty_from })
     }
   }
 
-  spares.sort_by(spare => spare.ready)
+  spares.sort_by(spare => spare.empty_from)
   spares
 }
 
@@ -333,7 +330,7 @@ fn Schedule.use_gaps(edit self, edit gaps: Gaps, cycles: [Cycle], arranged: [Loa
     // The cycles that borrow from this one might keep it from finishing in time.
     if cycles[i].any(move => lent.has(move.from.desk)) { continue }
 
-    deadline = arranged[i]?.spare.ready else Int.max_value()
+    deadline = arranged[i]?.spare.empty_from else Int.max_value()
     if @use_gap(edit gaps, cycles[i], deadline) { _ = done.add(i) }
   }
 
@@ -347,7 +344,7 @@ fn Schedule.use_gap(edit self, edit gaps: Gaps, cycle: Cycle, deadline: Night) -
 
   Loan { spare, member } =
     gaps.lend(edit @calendar, cycle, @ready_for_all(cycle), deadline) else return false
-  for move in loans.break_cycle(cycle, member, spare.desk) { _ = @book(move, spare.ready) }
+  for move in loans.break_cycle(cycle, member, spare.desk) { _ = @book(move, spare.empty_from) }
 
   true
 }
@@ -360,7 +357,7 @@ fn Schedule.settle(
   edit gaps: Gaps,
   desks: Map<Name, Equipment>,
   spares: [Spare],
-  runs: [Chain],
+  chains: [Chain],
 ) -> List<Turn> {
   proved require are_movers_turns(@moves, waiting)
   claim @has_same_limits(old self) and are_movers_turns(@moves, result)
@@ -368,7 +365,7 @@ fn Schedule.settle(
   loop {
     var settled = copy waiting
     turns.wait_for_borrowers(edit settled)
-    turns.prefer_idle_spares(edit settled, desks, spares, runs)
+    turns.prefer_idle_spares(edit settled, desks, spares, chains)
 
     // When a borrower takes a gap, its lender may go sooner, which changes the chains that wait and
     // so other cycles' nights. When any other cycle takes one, the rest stay as they are.
@@ -399,35 +396,23 @@ fn without(waiting: [Turn], done: Set<Size>) -> List<Turn> {
   left
 }
 
-// A move, and the first night that would suit it.
-data Step { move: Move, ready: Night }
-
 // Books the chain that begins at an empty desk, if there is one. Whenever a desk is empty, the
 // cycles that borrow it go first.
-fn Schedule.run(
-  edit self,
-  desk: Name,
-  chain: [Move],
-  edit borrowers: Map<Name, List<BrokenCycle>>,
-) {
-  proved require are_all_movers(@moves, chain) and are_movers_cycles(@moves, borrowers)
-  claim @has_same_limits(old self) and are_movers_cycles(@moves, borrowers)
+fn Schedule.run(edit self, desk: Name, chain: [Move], edit borrowers: Map<Name, List<Step>>) {
+  proved require are_all_movers(@moves, chain) and are_movers_steps(@moves, borrowers)
+  claim @has_same_limits(old self) and are_movers_steps(@moves, borrowers)
 
   // The next step is the last.
-  var steps = chain.reversed().map(move => Step { move, ready: @ready(move.from.desk) })
+  var steps = chain.reversed().map(move => Step { move, earliest: @ready(move.from.desk) })
   var emptied = copy desk, night = @ready(desk)
   loop {
-    invariant @has_same_limits(old self)
-      and are_movers_cycles(@moves, borrowers)
-      and night >= @start
+    invariant @has_same_limits(old self) and are_movers_steps(@moves, borrowers) and night >= @start
     invariant every step in steps { is_mover(@moves, step.move.person) }
 
-    for cycle in reverse (borrowers.swap_remove(emptied) else []) {
-      for move in reverse cycle.moves { steps.push(Step { move, ready: cycle.ready }) }
-    }
+    for step in reverse (borrowers.swap_remove(emptied) else []) { steps.push(step) }
 
     step = steps.pop() else return
-    night = @book(step.move, max(night, step.ready))
+    night = @book(step.move, max(night, step.earliest))
     emptied = step.move.from.desk
   }
 }

@@ -6,9 +6,9 @@ import ./chains { Chain, Cycle }
 import ./loans { Loan, Spare }
 import ./names { Equipment, Name }
 
-// The cycle's members are free to move from `ready` on, and `night` is the first on which it may
-// begin.
-pub data Turn { cycle: Cycle, loan: Loan, ready: Night, night: Night }
+// Committed moves leave the cycle's members free from `ready` on. It may also have to wait for its
+// spare or its borrowers, so `begin` is the first night on which it can use the loan.
+pub data Turn { cycle: Cycle, loan: Loan, ready: Night, begin: Night }
 
 // Returns the position of the turn that each one borrows a desk from, if it does.
 fn lenders_of(turns: [Turn]) -> List<Size?> {
@@ -27,10 +27,10 @@ pub fn wait_for_borrowers(edit turns: [Turn]) {
 
   lenders = lenders_of(turns)
   for i in latest_first(turns) {
-    night = turns[i].night
+    night = turns[i].begin
     var borrower = i
-    while lenders[borrower] is some(lender) and turns[lender].night < night {
-      turns[lender].night = night
+    while lenders[borrower] is some(lender) and turns[lender].begin < night {
+      turns[lender].begin = night
       borrower = lender
     }
   }
@@ -57,21 +57,21 @@ pub fn prefer_idle_spares(
   catalog = Catalog(spares.map(spare => desks[spare.desk]))
   var vacancies = Vacancies(spares, chains)
   for i in latest_first(turns) {
-    Turn { cycle, loan, night: earliest, .. } = turns[i]
+    Turn { cycle, loan, begin: earliest, .. } = turns[i]
 
     // A cycle only borrows from another if none of `spares` suits it.
     own = vacancies.positions.get(loan.spare.desk) else continue
     if vacancies.is_idle(own, earliest) { continue }
 
     night = vacancies.first_night(catalog, cycle, own, earliest)
-    end = spares.partition_point(spare => spare.ready <= night)
+    end = spares.partition_point(spare => spare.empty_from <= night)
     (at, member) = loans.first_for_any(catalog, cycle, end, at => vacancies.is_idle(at, night))
       else loans.first_for_any(catalog, cycle, end, at => vacancies.all[at].from <= night)
       else panic("a spare is empty by its first night")
 
     vacancies.hold(at, night)
     turns[i].loan = Loan { spare: spares[at], member }
-    turns[i].night = night
+    turns[i].begin = night
   }
 }
 
@@ -85,7 +85,7 @@ pub fn bids(turns: [Turn]) -> List<Bid> {
   borrowers = List.filled_by(turns.size, i => i).group_by(i => lenders[i])
 
   // A borrower begins when its lender does, whatever its own turn says.
-  var nights = turns.map(turn => turn.night), bids = List<Bid>()
+  var nights = turns.map(turn => turn.begin), bids = List<Bid>()
   var level =
     (borrowers.get(none) else []).map(turn => Bid { turn, lender: none, deadline: nights[turn] })
   while not level.is_empty() {
@@ -109,7 +109,7 @@ pub fn bids(turns: [Turn]) -> List<Bid> {
 
 // In this order, nothing is put off twice.
 fn latest_first(turns: [Turn]) -> List<Int> {
-  List.filled_by(turns.size, i => i).sorted_by(i => -turns[i].night)
+  List.filled_by(turns.size, i => i).sorted_by(i => -turns[i].begin)
 }
 
 // A spare is empty from one night, until a chain's move fills it and so empties the `next`.
@@ -119,7 +119,7 @@ data Vacancy { from: Night, next: Size? = none }
 type Vacancies { all: List<Vacancy>, positions: Map<Name, Size> }
 
 fn Vacancies.new(spares: [Spare], chains: [Chain]) -> Vacancies {
-  var all = spares.map(spare => Vacancy { from: spare.ready }), positions = Map<Name, Size>()
+  var all = spares.map(spare => Vacancy { from: spare.empty_from }), positions = Map<Name, Size>()
   for at, spare in spares { positions[spare.desk] = at }
 
   for chain in chains {

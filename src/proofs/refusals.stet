@@ -1,9 +1,9 @@
 // Why the cycles that get no loan are deadlocked.
 part of planner
 
-spec fn has_every_spare(spares: [Spare], floor: Floor, runs: [Chain]) -> Bool {
+spec fn has_every_spare(spares: [Spare], floor: Floor, chains: [Chain]) -> Bool {
   (every desk, _ in floor.desks { floor.occupants.has(desk) or loans.has_desk(spares, desk) })
-    and every chain in runs {
+    and every chain in chains {
       every move in chain { loans.has_desk(spares, move.from.desk) }
     }
 }
