@@ -3,7 +3,7 @@
 // All of the work is done in runs. A run begins at an empty desk and follows the vacancy: each move
 // fills the desk that the last one emptied, unless a cycle borrows that desk first. Runs share
 // nothing but the movers. A cycle that borrows a gap between committed moves is a run of its own.
-part proofs/refusals
+part spares, proofs/refusals
 
 import ./calendar { Calendar, Capacity, Closures, Load, MoveCount, Night }
 import ./chains { Chain, Cycle, Tangle }
@@ -140,40 +140,7 @@ pub fn plan(project: Project, floor: Floor, committed: [Booking]) -> Plan fails 
   var schedule = Schedule(project, committed)
   spec unbooked = schedule
   tangle = chains.untangle(project.moves)
-  spec whole = tangle
-
-  // The gaps are searched fastest in this order.
-  cycles = tangle.cycles.sorted_by(cycle => schedule.ready_for_all(cycle))
-  spares = schedule.spares(floor, tangle.chains)
-  arranged = loans.arrange(floor.desks, cycles, spares)
-  spec blocked = without_loans(cycles, arranged)
-  proof the_rest_are_deadlocked(project.moves, floor, whole, cycles, spares, arranged)
-
-  prove every cycle in cycles { are_all_movers(project.moves, cycle) }
-  var gaps = Gaps(floor.desks, committed, project.start)
-  done = schedule.use_gaps(edit gaps, cycles, arranged)
-
-  var waiting = List<Turn>(), stuck = List<List<Name>>()
-  for i, cycle in cycles {
-    invariant are_among(stuck, blocked) and are_movers_turns(project.moves, waiting)
-
-    if done.has(i) { continue }
-    match arranged[i] {
-      some(loan) => {
-        ready = schedule.ready_for_all(cycle)
-        waiting.push(Turn { cycle, loan, ready, begin: max(loan.spare.empty_from, ready) })
-      }
-      none => {
-        members = cycle.map(move => move.person).sorted()
-        prove blocked.has(cycle) and are_members_of(members, cycle)
-        stuck.push(members)
-      }
-    }
-  }
-
-  if not stuck.is_empty() { fail NoSpare { cycles: stuck.sorted() } }
-
-  var borrowers = line_up(schedule.settle(waiting, edit gaps, floor.desks, spares, tangle.chains))
+  var borrowers = line_up(schedule.choose_spares(floor, committed, tangle))
   heads = Map.of(tangle.chains, chain => (chain[0].to.desk, chain))
   prove every _, chain in heads { are_all_movers(project.moves, chain) }
   for desk in empty_desks(floor) {
@@ -186,7 +153,7 @@ pub fn plan(project: Project, floor: Floor, committed: [Booking]) -> Plan fails 
   bookings = schedule.bookings.sorted_by(booking => booking.night)
   prove every night: Night { moves_on(bookings, night) == moves_on(unsorted, night) }
   prove every booking in bookings { moves_on(bookings, booking.night) > 0 }
-  Plan { bookings, chains: tangle.chains.size, cycles: cycles.size }
+  Plan { bookings, chains: tangle.chains.size, cycles: tangle.cycles.size }
 }
 
 // Returns the steps of the cycles that borrow each desk, in order. Nobody steps aside before the
@@ -202,9 +169,11 @@ fn line_up(waiting: [Turn]) -> Map<Name, List<Step>> {
       if are_movers_turns(moves, waiting) { are_movers_steps(moves, borrowers) }
     }
 
-    broken = loans.break_cycle(cycle, loan.member, loan.spare.desk)
+    Loan { spare, member } =
+      loan else panic("a cycle with no loan has taken a gap, or been refused")
+    broken = loans.break_cycle(cycle, member, spare.desk)
     steps = broken.map(move => Step { move, earliest: begin })
-    borrowers.get_or_insert(loan.spare.desk, []).append(steps)
+    borrowers.get_or_insert(spare.desk, []).append(steps)
   }
 
   borrowers
@@ -280,120 +249,6 @@ fn Schedule.ready_for_all(self, moves: [Move]) -> Night {
   }
 
   night
-}
-
-// Returns the desks that are empty or that a chain will empty, the earliest first. In a tie, a desk
-// that nobody is waiting for comes first. The unused ones lead the list, since borrowing a desk
-// that another project empties would keep that project from being canceled.
-fn Schedule.spares(self, floor: Floor, chains: [Chain]) -> List<Spare> {
-  claim has_every_spare(result, floor, chains)
-
-  heads = Set.of(chains.map(chain => chain[0].to.desk))
-  unwanted = empty_desks(floor).filter(desk => not heads.has(desk))
-  var spares = unwanted.map(desk => Spare { desk, empty_from: @ready(desk) })
-  spares.sort_by(spare => @last_used.has(spare.desk))
-  prove every desk, _ in floor.desks {
-    floor.occupants.has(desk) or heads.has(desk) or loans.has_desk(spares, desk)
-  }
-
-  for done, chain in chains {
-    invariant every earlier in chains[..done] {
-      loans.has_desk(spares, earlier[0].to.desk)
-        and every move in earlier { loans.has_desk(spares, move.from.desk) }
-    }
-
-    var empty_from = @ready(chain[0].to.desk)
-    spares.push(Spare { desk: chain[0].to.desk, empty_from })
-    for at, move in chain {
-      invariant every earlier in chain[..at] { loans.has_desk(spares, earlier.from.desk) }
-
-      empty_from = max(empty_from, @ready(move.from.desk))
-      spares.push(Spare { desk: move.from.desk, empty_from })
-    }
-  }
-
-  spares.sort_by(spare => spare.empty_from)
-  spares
-}
-
-// Books each cycle that has no spare, or would have to wait for it, if there's a gap that it fits
-// in. Returns their positions.
-fn Schedule.use_gaps(edit self, edit gaps: Gaps, cycles: [Cycle], arranged: [Loan?]) -> Set<Size> {
-  proved require every cycle in cycles { are_all_movers(@moves, cycle) }
-  claim @has_same_limits(old self)
-
-  lent = Set.of(arranged.filter_map(loan => loan?.spare.desk))
-  var done = Set<Size>()
-
-  // Those with no other spare choose first.
-  for i in List.filled_by(cycles.size, i => i).sorted_by(i => arranged[i] is not none) {
-    // The cycles that borrow from this one might keep it from finishing in time.
-    if cycles[i].any(move => lent.has(move.from.desk)) { continue }
-
-    deadline = arranged[i]?.spare.empty_from else Int.max_value()
-    if @use_gap(edit gaps, cycles[i], deadline) { _ = done.add(i) }
-  }
-
-  done
-}
-
-// Books a cycle if there's a gap that it fits in, and could begin in before `deadline`.
-fn Schedule.use_gap(edit self, edit gaps: Gaps, cycle: Cycle, deadline: Night) -> Bool {
-  proved require are_all_movers(@moves, cycle)
-  claim @has_same_limits(old self)
-
-  Loan { spare, member } =
-    gaps.lend(edit @calendar, cycle, @ready_for_all(cycle), deadline) else return false
-  for move in loans.break_cycle(cycle, member, spare.desk) { _ = @book(move, spare.empty_from) }
-
-  true
-}
-
-// Works out when each cycle's turn would really come, once it has waited for other cycles too, and
-// books those that do better in the gaps that are left. Returns the others' turns.
-fn Schedule.settle(
-  edit self,
-  take waiting: List<Turn>,
-  edit gaps: Gaps,
-  desks: Map<Name, Equipment>,
-  spares: [Spare],
-  chains: [Chain],
-) -> List<Turn> {
-  proved require are_movers_turns(@moves, waiting)
-  claim @has_same_limits(old self) and are_movers_turns(@moves, result)
-
-  loop {
-    var settled = copy waiting
-    turns.wait_for_borrowers(edit settled)
-    turns.prefer_idle_spares(edit settled, desks, spares, chains)
-
-    // When a borrower takes a gap, its lender may go sooner, which changes the chains that wait and
-    // so other cycles' nights. When any other cycle takes one, the rest stay as they are.
-    var done = Set<Size>(), lending = Set<Size>(), is_unsettled = false
-    for Bid { turn, lender, deadline } in turns.bids(settled) {
-      if lender is none and is_unsettled { break }
-      if not lending.has(turn) and @use_gap(edit gaps, settled[turn].cycle, deadline) {
-        _ = done.add(turn)
-        is_unsettled = lender is not none
-      } else if lender is some(other) {
-        _ = lending.add(other)
-      }
-    }
-
-    if not is_unsettled { return without(settled, done) }
-    waiting = without(waiting, done)
-  }
-}
-
-fn without(waiting: [Turn], done: Set<Size>) -> List<Turn> {
-  claim every turn in result { waiting.has(turn) }
-
-  var left = List<Turn>()
-  for i, turn in waiting {
-    if not done.has(i) { left.push(turn) }
-  }
-
-  left
 }
 
 // Books the chain that begins at an empty desk, if there is one. Whenever a desk is empty, the

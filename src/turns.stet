@@ -1,14 +1,24 @@
-// Settles when and where each cycle takes its turn at a spare. A cycle that has to wait for
-// committed moves also keeps waiting whoever needs the desk that it borrows.
+// Works out when each cycle would take its turn at its spare, and what a gap would have to offer
+// it. spares.stet has the order in which these are used.
 import ./calendar { Night }
 import ./catalog { Catalog }
 import ./chains { Chain, Cycle }
 import ./loans { Loan, Spare }
 import ./names { Equipment, Name }
 
-// Committed moves leave the cycle's members free from `ready` on. It may also have to wait for its
-// spare or its borrowers, so `begin` is the first night on which it can use the loan.
-pub data Turn { cycle: Cycle, loan: Loan, ready: Night, begin: Night }
+const no_night = Int.max_value()
+
+// A cycle that's still to be booked. Committed moves leave its members free from `ready` on. It may
+// also have to wait for its spare or its borrowers, so `begin` is when it can use its loan.
+pub data Turn { cycle: Cycle, ready: Night, loan: Loan?, begin: Night }
+
+// Until it's settled, a turn takes no account of the others.
+pub fn Turn.new(take cycle: Cycle, ready: Night, take loan: Loan?) -> Turn {
+  begin = max(ready, loan?.spare.empty_from else no_night)
+  Turn { cycle, ready, loan, begin }
+}
+
+// ## Who lends
 
 // Returns the position of the turn that each one borrows a desk from, if it does.
 fn lenders_of(turns: [Turn]) -> List<Size?> {
@@ -17,13 +27,93 @@ fn lenders_of(turns: [Turn]) -> List<Size?> {
     for move in turn.cycle { owners[move.from.desk] = i }
   }
 
-  turns.map(turn => owners.get(turn.loan.spare.desk))
+  turns.map(turn => owners.get((try turn.loan).spare.desk))
+}
+
+// Returns the positions of the turns that borrow from each.
+fn borrowers_of(lenders: [Size?]) -> List<List<Size>> {
+  var borrowers = List.filled(lenders.size, List<Size>())
+  for i, lender in lenders {
+    if lender is some(at) { borrowers[at].push(i) }
+  }
+
+  borrowers
+}
+
+// ## Bidding for gaps
+
+// A turn would take a gap where it could begin before `deadline`, once all of its `borrowers` have
+// taken gaps themselves.
+pub data Bid { turn: Size, deadline: Night, borrowers: List<Size> = [] }
+
+// Each turn that lends no desk bids to begin sooner. Those with no loan come first.
+pub fn bids_of_non_lenders(turns: [Turn]) -> List<Bid> {
+  borrowers = borrowers_of(lenders_of(turns))
+  List
+    .filled_by(turns.size, turn => Bid { turn, deadline: turns[turn].begin })
+    .filter(bid => borrowers[bid.turn].is_empty())
+    .sorted_by(bid => turns[bid.turn].loan is not none)
+}
+
+// A turn, and how many lenders there are above it.
+data Descendant { turn: Size, depth: Size, deadline: Night }
+
+// Each settled turn that borrows from another bids to begin before the lender at the top does,
+// since they all go together. If that would keep any of its lenders waiting, a gap on the same
+// night is worth taking too. The deepest come first, so that each is before its lender.
+pub fn bids_of_borrowers(turns: [Turn]) -> List<Bid> {
+  lenders = lenders_of(turns)
+  borrowers = borrowers_of(lenders)
+  var bidders = List<Descendant>()
+  for top, Turn { begin, .. } in turns {
+    if lenders[top] is not none { continue }
+
+    var stack: List<Descendant> = [Descendant { turn: top, depth: 0, deadline: begin }]
+    while stack.pop() is some(lender) {
+      deadline = if turns[lender.turn].ready < begin { begin + 1 } else { lender.deadline }
+      for turn in borrowers[lender.turn] {
+        borrower = Descendant { turn, depth: lender.depth + 1, deadline }
+        bidders.push(borrower)
+        stack.push(borrower)
+      }
+    }
+  }
+
+  bidders.sort_by(each => (-each.depth, each.turn))
+  bidders.map(each => Bid {
+    turn: each.turn,
+    deadline: each.deadline,
+    borrowers: borrowers[each.turn],
+  })
+}
+
+// ## Settling
+
+// Returns the turns as they'd really come, once each has waited for the others. A cycle that has to
+// wait for committed moves also keeps waiting whoever needs the desk that it borrows.
+pub fn settle(
+  turns: [Turn],
+  desks: Map<Name, Equipment>,
+  spares: [Spare],
+  chains: [Chain],
+) -> List<Turn> {
+  claim are_same_cycles(result, turns)
+
+  var settled = copy turns
+  wait_for_borrowers(edit settled)
+  prefer_idle_spares(edit settled, desks, spares, chains)
+  settled
+}
+
+pub spec fn are_same_cycles(now: [Turn], were: [Turn]) -> Bool {
+  now.size == were.size
+    and every i, turn in now { turn.cycle == were[i].cycle and turn.ready == were[i].ready }
 }
 
 // Puts off each cycle that lends a desk until its borrowers can begin, and theirs in turn.
 // Otherwise one of its members would spend that time at a spare, which no other cycle could use.
-pub fn wait_for_borrowers(edit turns: [Turn]) {
-  claim every i, turn in turns { turn.cycle == (old turns)[i].cycle }
+fn wait_for_borrowers(edit turns: [Turn]) {
+  claim are_same_cycles(turns, old turns)
 
   lenders = lenders_of(turns)
   for i in latest_first(turns) {
@@ -39,19 +129,20 @@ pub fn wait_for_borrowers(edit turns: [Turn]) {
 // Gives a cycle another spare if its own isn't idle on its night, and another is. Failing that, the
 // chain that needs its spare has to wait for it, and so may the cycles that borrow from that chain.
 // Each of those goes as soon as any spare lets it. `spares` has the earliest first.
-pub fn prefer_idle_spares(
+fn prefer_idle_spares(
   edit turns: [Turn],
   desks: Map<Name, Equipment>,
   spares: [Spare],
   chains: [Chain],
 ) {
-  claim every i, turn in turns { turn.cycle == (old turns)[i].cycle }
+  claim are_same_cycles(turns, old turns)
 
   // A new loan suits the member who waits there.
   claim every i, turn in turns {
     turn.loan == (old turns)[i].loan
-      or (turn.loan.member < turn.cycle.size
-        and loans.would_suit(desks, turn.loan.spare.desk, turn.cycle[turn.loan.member]))
+      or (turn.loan is some(Loan { spare, member })
+        and member < turn.cycle.size
+        and loans.would_suit(desks, spare.desk, turn.cycle[member]))
   }
 
   catalog = Catalog(spares.map(spare => desks[spare.desk]))
@@ -59,8 +150,9 @@ pub fn prefer_idle_spares(
   for i in latest_first(turns) {
     Turn { cycle, loan, begin: earliest, .. } = turns[i]
 
-    // A cycle only borrows from another if none of `spares` suits it.
-    own = vacancies.positions.get(loan.spare.desk) else continue
+    // A cycle only borrows from another, or has no loan, if none of `spares` suits it.
+    Loan { spare: borrowed, .. } = loan else continue
+    own = vacancies.positions.get(borrowed.desk) else continue
     if vacancies.is_idle(own, earliest) { continue }
 
     night = vacancies.first_night(catalog, cycle, own, earliest)
@@ -73,38 +165,6 @@ pub fn prefer_idle_spares(
     turns[i].loan = Loan { spare: spares[at], member }
     turns[i].begin = night
   }
-}
-
-// A turn's claim on a gap, which is worth taking if it could begin there before `deadline`.
-pub data Bid { turn: Size, lender: Size?, deadline: Night }
-
-// Returns a bid for each of the settled turns. Borrowers come before their lenders, and the turns
-// that borrow from no other are last.
-pub fn bids(turns: [Turn]) -> List<Bid> {
-  lenders = lenders_of(turns)
-  borrowers = List.filled_by(turns.size, i => i).group_by(i => lenders[i])
-
-  // A borrower begins when its lender does, whatever its own turn says.
-  var nights = turns.map(turn => turn.begin), bids = List<Bid>()
-  var level =
-    (borrowers.get(none) else []).map(turn => Bid { turn, lender: none, deadline: nights[turn] })
-  while not level.is_empty() {
-    var next = List<Bid>()
-    for Bid { turn: lender, deadline, .. } in level {
-      // If the lender is kept waiting, a gap on that same night may let it go sooner.
-      night = nights[lender]
-      latest = if turns[lender].ready < night { night + 1 } else { deadline }
-      for turn in borrowers.get(lender) else [] {
-        nights[turn] = night
-        next.push(Bid { turn, lender, deadline: latest })
-      }
-    }
-
-    bids.extend(level.reversed())
-    level = next.sorted_by(bid => bid.turn)
-  }
-
-  bids.reversed()
 }
 
 // In this order, nothing is put off twice.
