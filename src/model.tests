@@ -7,9 +7,10 @@ import ./calendar { Status, Weekday }
 import ./closures { Nights }
 import ./cursors { Cursor, Listing }
 import ./directory
+import ./drafts { Assignment, Draft }
 import ./helpers { attempt }
 import ./names { Equipment }
-import ./projects { Assignment, Draft }
+import ./projects
 import ./refusal { Refusal }
 import ./revisions
 import ./safeguards

@@ -1,6 +1,8 @@
+import time { Date }
 import ./directory
+import ./drafts { Assignment, Staging }
 import ./helpers { attempt, january, seat }
-import ./revisions
+import ./planning { last_night }
 
 // It's the 7th. Ann, Bob and Cy are at d1, d2 and d3, and s is empty. Only d2 has a phone.
 fn office() -> State {

@@ -4,8 +4,8 @@ import ./calendar { MoveCount, Status, UsualCapacity, Weekday }
 import ./closures { Nights }
 import ./cursors { Listing, PageSize }
 import ./directory
+import ./drafts { Assignment, Staging }
 import ./names { Equipment, Name }
-import ./projects { Assignment, Staging }
 import ./refusal { Refusal }
 import ./seating { Seat }
 

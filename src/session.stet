@@ -8,8 +8,9 @@ import server/rules
 import ./closures
 import ./cursors { Cursor }
 import ./directory
+import ./drafts { Draft }
 import ./names { Name }
-import ./projects { Draft }
+import ./projects
 import ./protocol { Request }
 import ./refusal { Refusal }
 import ./revisions
