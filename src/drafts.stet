@@ -85,7 +85,7 @@ pub fn Draft.stage(edit self, state: State, staging: Staging) {
 
   match staging {
     :assign(person, assignment) => {
-      _ = move_for(state, person, assignment)
+      _ = assignment.change(state, state, person)
       if @assignments.size >= max_assignments and not @assignments.has(person) {
         fail Refusal(:full, "assignments")
       }
@@ -107,52 +107,46 @@ pub fn Draft.stage(edit self, state: State, staging: Staging) {
   }
 }
 
-// The move begins where the committed projects leave the person.
-pub fn move_for(state: State, person: Name, assignment: Assignment) -> Move {
+// ## What a draft asks for
+
+// Returns each assignment as a move from the person's final seat, even if it's to the same desk.
+// Needs that weren't typed are those that they end with in `before`.
+pub fn Draft.changes(self, state: State, before: State) -> List<Move> {
+  claim if succeeds { @asks_for(result, state) }
+  claim if succeeds {
+    every change in result {
+      (@new_needs(change.person) else before.seats.row(change.person)?.needs) == change.to.needs
+    }
+  }
+
+  @assignments.map((person, assignment) => assignment.change(state, before, person))
+}
+
+fn Assignment.change(self, state: State, before: State, person: Name) -> Move {
   claim if succeeds {
     result.person == person
       and state.seats.row(person) == result.from
-      and result.to.desk == assignment.desk
-      and result.to.needs == (assignment.needs else result.from.needs)
+      and result.to.desk == @desk
+      and (@needs else before.seats.row(person)?.needs) == result.to.needs
       and timeline.is_suitable(state, result.to)
   }
 
   from = state.final_seat(person)
-  to = Seat { desk: assignment.desk, needs: assignment.needs else from.needs }
+  to = Seat { desk: @desk, needs: @needs else before.final_seat(person).needs }
   state.check_suitable(person, to)
   Move { person, from, to }
 }
 
-// Gives each assignment that has no needs the ones that its person is going to end with.
-pub fn Draft.with_needs_from(self, state: State) -> Draft {
-  claim identical(result, Draft { ..self, assignments: result.assignments })
-  claim every person: Name {
-    result.assignments.get(person) == @completed_assignment(state, person)
+// Whether each assignment has a change, from that person's final seat to a suitable one at its
+// desk.
+pub spec fn Draft.asks_for(self, changes: [Move], state: State) -> Bool {
+  assigned = @assignments.entry_list()
+  changes.size == assigned.size and every i, change in changes {
+    change.person == assigned[i].key
+      and state.seats.row(change.person) == change.from
+      and change.to.desk == assigned[i].value.desk
+      and timeline.is_suitable(state, change.to)
   }
-
-  var completed = copy self
-  for person, Assignment { desk, needs } in @assignments {
-    invariant every other: Name {
-      completed.assignments.get(other)
-        == if _rest.has(other) {
-          @assignments.get(other)
-        } else {
-          @completed_assignment(state, other)
-        }
-    }
-
-    completed.assignments[person] = Assignment {
-      desk,
-      needs: needs else state.seats.get(person)?.needs,
-    }
-  }
-
-  completed
-}
-
-pub spec fn Draft.completed_assignment(self, state: State, person: Name) -> Assignment? {
-  given = try @assignments.get(person)
-  Assignment { ..given, needs: given.needs else state.seats.row(person)?.needs }
 }
 
 pub fn Draft.given_capacity(self) -> Capacity {

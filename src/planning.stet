@@ -129,7 +129,7 @@ fn pending_bookings(state: State) -> List<planner.Booking> {
   bookings
 }
 
-spec fn is_booking_of(booking: planner.Booking, key: EntryKey, entry: Entry) -> Bool {
+pub spec fn is_booking_of(booking: planner.Booking, key: EntryKey, entry: Entry) -> Bool {
   booking.night == key.0.day_number()
     and booking.move == entry.move
     and booking.capacity == entry.capacity

@@ -1,11 +1,12 @@
 // Commits a draft, as a new project or as an amendment.
 import ./drafts { changes_desk, Draft, has_one_to_a_desk, is_on_its_terms, seat_after }
 import ./names { Equipment, Name }
-import ./planner
+import ./planner { Booking, Plan }
 import ./planning { date_of }
 import ./refusal { Refusal }
 import ./revisions
 import ./safeguards
+import ./seating { Move }
 import ./sheet_keys
 import ./state { Entry, EntryKey, max_projects, State, Stay, Summary }
 import ./timeline
@@ -69,7 +70,8 @@ fn add(edit state: State, draft: Draft) -> Summary {
   state.forget_history()
   if state.projects.size() >= max_projects { fail Refusal(:full, "projects") }
 
-  summary = book(edit state, draft)
+  changes = draft.changes(state, before: state)
+  summary = plan_and_save(edit state, draft, changes)
   state.projects.insert(draft.name, summary)
   summary
 }
@@ -114,9 +116,9 @@ fn amend(edit state: State, draft: Draft) -> Summary {
   }
 
   draft.check_current(state)
+  before = copy state  // Dropping the old plan takes back the needs that people would end with.
 
-  // Both of these read the moves that are about to be dropped.
-  completed = draft.with_needs_from(state)
+  // This has to come first, since it reads the moves that are about to be dropped.
   state.forget_history()
   proof if timeline.is_valid(old state) {
     safeguards.harmless_change_keeps_it_valid(old state, state)
@@ -128,13 +130,15 @@ fn amend(edit state: State, draft: Draft) -> Summary {
   }
 
   revisions.drop_plan(edit state, draft.name)
-  summary = book(edit state, completed)
+  changes = draft.changes(state, before)
+  summary = plan_and_save(edit state, draft, changes)
   state.projects.put(draft.name, revisions.recount(state, draft.name, summary))
   summary
 }
 
-// Plans the assignments, and adds their moves and final seats to the State.
-fn book(edit state: State, draft: Draft) -> Summary {
+// Plans a draft's changes, and adds their moves and final seats to the State.
+fn plan_and_save(edit state: State, draft: Draft, changes: [Move]) -> Summary {
+  proved require draft.asks_for(changes, state)
   claim safeguards.is_draft_of(state, old state)
   claim state.today == old state.today and identical(state.desks, old state.desks)
   claim state.revisions == old state.revisions and state.last_revised == old state.last_revised
@@ -143,12 +147,7 @@ fn book(edit state: State, draft: Draft) -> Summary {
     timeline.final_seating_works(state)
   }
 
-  claim if succeeds {
-    every person: Name {
-      state.seats.row(person) == seat_after(old state, draft, person)
-    }
-  }
-
+  claim if succeeds { is_reseated(old state, state, changes) }
   claim if succeeds {
     every key: EntryKey {
       if (old state).sheets.row(key) is none and state.sheets.row(key) is some(entry) {
@@ -161,41 +160,51 @@ fn book(edit state: State, draft: Draft) -> Summary {
     }
   }
 
-  changes =
-    draft.assignments.map((person, assignment) => drafts.move_for(state, person, assignment))
-  spec assigned = draft.assignments.entry_list()
-  prove changes.size == assigned.size and every i, change in changes {
-    change.person == assigned[i].key
-      and state.seats.row(change.person) == change.from
-      and change.to.desk == assigned[i].value.desk
-      and change.to.needs == (assigned[i].value.needs else change.from.needs)
-  }
-
-  prove every person, _ in draft.assignments {
-    seat_after(state, draft, person) is some(seat) and timeline.is_suitable(state, seat)
-  }
-
   drafts.check_one_to_a_desk(state, draft)
   prove planning.are_from_final_seats(state, changes)
   plan = planning.make_plan(state, draft, changes.filter(move => move.from.desk != move.to.desk))
-
   prove every booking in plan.bookings { changes_desk(old state, draft, booking.move.person) }
+
+  reseat(edit state, changes)
+  proof if timeline.final_seating_works(old state) {
+    final_seats_still_work(old state, state, draft, changes)
+  }
+
+  write_sheets(edit state, draft, plan.bookings)
+  state.capacities.put(draft.name, draft.given_capacity())
+  summarize(state, plan)
+}
+
+// Whether each change's person has the final seat that it ends at, and everyone else's is as it
+// was.
+spec fn is_reseated(before: State, after: State, changes: [Move]) -> Bool {
+  (every change in changes { after.seats.row(change.person) == change.to }) and every person: Name {
+    planner.is_mover(changes, person) or after.seats.row(person) == before.seats.row(person)
+  }
+}
+
+proof fn final_seats_still_work(before: State, after: State, draft: Draft, changes: [Move]) {
+  require timeline.final_seating_works(before), identical(after.desks, before.desks)
+  require has_one_to_a_desk(before, draft), draft.asks_for(changes, before)
+  require is_reseated(before, after, changes)
+
+  claim timeline.final_seating_works(after)
+}
+
+fn reseat(edit state: State, changes: [Move]) {
+  proved require changes.all_distinct(change => change.person)
+  claim identical(state, State { ..old state, seats: state.seats, sheets: state.sheets })
+  claim safeguards.is_draft_of(state, old state)
+  claim is_reseated(old state, state, changes)
+  claim every key: EntryKey {
+    timeline.is_same_move((old state).sheets.row(key), state.sheets.row(key))
+  }
 
   for done, change in changes {
     invariant safeguards.is_draft_of(state, old state)
-    invariant state.today == old state.today and identical(state.desks, old state.desks)
-    invariant timeline.has_same_closures(old state, state)
+    invariant is_reseated(old state, state, changes[..done])
     invariant every key: EntryKey {
       timeline.is_same_move((old state).sheets.row(key), state.sheets.row(key))
-    }
-
-    invariant every earlier in changes[..done] { state.seats.row(earlier.person) == earlier.to }
-    invariant every person: Name {
-      draft.assignments.has(person) or state.seats.row(person) == (old state).seats.row(person)
-    }
-
-    invariant every key: EntryKey {
-      (old state).sheets.row(key) is not none or state.sheets.row(key) is none
     }
 
     if change.from.desk == change.to.desk {
@@ -204,65 +213,6 @@ fn book(edit state: State, draft: Draft) -> Summary {
 
     state.seats.put(change.person, change.to)
   }
-
-  prove every person: Name {
-    state.seats.row(person) == seat_after(old state, draft, person)
-  } by {
-    if changes.first_where(change => change.person == person) is some(change) {
-      prove state.seats.row(person) == change.to
-    }
-  }
-
-  proof if timeline.final_seating_works(old state) {
-    final_seats_still_work(old state, state, draft)
-  }
-
-  spec seated = state
-  for planner.Booking { night, move, capacity } in plan.bookings {
-    invariant safeguards.is_draft_of(state, old state)
-    invariant identical(state, State { ..seated, sheets: state.sheets })
-    invariant timeline.passes_over_shut_nights(old state, state)
-    invariant every key: EntryKey {
-      state.sheets.row(key) == seated.sheets.row(key)
-        or (seated.sheets.row(key) is none and key.0 >= state.today)
-    }
-
-    invariant every key: EntryKey {
-      if (old state).sheets.row(key) is none and state.sheets.row(key) is some(entry) {
-        changes_desk(old state, draft, entry.move.person) and is_on_its_terms(draft, key.0, entry)
-      }
-    }
-
-    stay: Stay = if move.to.desk == draft.assignments[move.person].desk {
-      :final
-    } else {
-      :temporary
-    }
-
-    state.add_entry(date_of(night), Entry { move, stay, project: draft.name, capacity })
-  }
-
-  state.capacities.put(draft.name, draft.given_capacity())
-  Summary {
-    committed: state.today,
-    moves: plan.bookings.size,
-    chains: plan.chains,
-    cycles: plan.cycles,
-    first: plan.bookings.first().map(booking => date_of(booking.night)),
-    last: plan.bookings.last().map(booking => date_of(booking.night)),
-    revision: state.revisions,
-  }
-}
-
-proof fn final_seats_still_work(before: State, after: State, draft: Draft) {
-  require timeline.final_seating_works(before), identical(after.desks, before.desks)
-  require has_one_to_a_desk(before, draft)
-  require every person: Name { after.seats.row(person) == seat_after(before, draft, person) }
-  require every person, _ in draft.assignments {
-    seat_after(before, draft, person) is some(seat) and timeline.is_suitable(before, seat)
-  }
-
-  claim timeline.final_seating_works(after)
 }
 
 // Someone who keeps their desk may not have reached it yet. Their new needs begin when they do.
@@ -275,4 +225,47 @@ fn amend_arrival(edit state: State, person: Name, needs: Equipment) {
 
   key = state.pending_for_person(person).last() else return
   _ = state.sheets.update(key, entry => { entry.move.to.needs = needs })
+}
+
+// Puts each booking at the end of its night's sheet.
+fn write_sheets(edit state: State, draft: Draft, bookings: [Booking]) {
+  claim identical(state, State { ..old state, sheets: state.sheets })
+    and state.sheets.has_same_origin(old state.sheets)
+  claim only_adds(old state, state, draft.name, bookings)
+
+  for Booking { night, move, capacity } in bookings {
+    invariant state.sheets.has_same_origin(old state.sheets)
+    invariant only_adds(old state, state, draft.name, bookings)
+
+    stay: Stay = if move.to.desk == draft.assignments[move.person].desk {
+      :final
+    } else {
+      :temporary
+    }
+
+    state.add_entry(date_of(night), Entry { move, stay, project: draft.name, capacity })
+  }
+}
+
+// Whether every line is as it was, or is a new one for one of a project's bookings.
+spec fn only_adds(was: State, now: State, project: Name, bookings: [Booking]) -> Bool {
+  every key: EntryKey {
+    now.sheets.row(key) == was.sheets.row(key)
+      or (was.sheets.row(key) is none
+        and now.sheets.row(key) is some(entry)
+        and entry.project == project
+        and any booking in bookings { planning.is_booking_of(booking, key, entry) })
+  }
+}
+
+fn summarize(state: State, plan: Plan) -> Summary {
+  Summary {
+    committed: state.today,
+    moves: plan.bookings.size,
+    chains: plan.chains,
+    cycles: plan.cycles,
+    first: plan.bookings.first().map(booking => date_of(booking.night)),
+    last: plan.bookings.last().map(booking => date_of(booking.night)),
+    revision: state.revisions,
+  }
 }
