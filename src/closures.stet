@@ -44,9 +44,7 @@ pub fn mark(edit state: State, nights: Nights, status: Status) {
     :weekly(day) => mark_day(edit state, day, status)
   }
 
-  proof if timeline.is_valid(old state) {
-    safeguards.harmless_change_keeps_it_valid(old state, state)
-  }
+  proof if timeline.is_valid(old state) { safeguards.stays_valid_with_no_replay(old state, state) }
 }
 
 spec fn decides(state: State, nights: Nights, night: Date) -> Bool {

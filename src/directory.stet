@@ -31,6 +31,8 @@ pub fn apply(edit state: State, change: Edit) {
     :hire(person, seat) => hire(edit state, person, seat)
     :leave(person) => leave(edit state, person)
   }
+
+  proof if timeline.is_valid(old state) { safeguards.stays_valid_with_no_replay(old state, state) }
 }
 
 // Adds a desk, or changes its equipment.
@@ -38,7 +40,6 @@ fn put_desk(edit state: State, desk: Name, equipment: Equipment) {
   claim identical(state, State { ..old state, desks: state.desks })
     and state.desks.differs_only_at(old state.desks, desk)
   claim if succeeds { state.desks.row(desk)?.equipment == equipment }
-  claim if succeeds and timeline.is_valid(old state) { timeline.is_valid(state) }
 
   if not state.desks.has(desk) and state.desks.size() >= max_desks { fail Refusal(:full, "desks") }
   state.desks.put(desk, Desk { equipment })
@@ -53,10 +54,6 @@ fn put_desk(edit state: State, desk: Name, equipment: Equipment) {
 
     state.check_suitable(move.person, move.from)
   }
-
-  proof if timeline.is_valid(old state) {
-    safeguards.harmless_change_keeps_it_valid(old state, state)
-  }
 }
 
 fn retire(edit state: State, desk: Name) {
@@ -64,13 +61,9 @@ fn retire(edit state: State, desk: Name) {
     and state.desks.differs_only_at(old state.desks, desk)
   claim if sheet_keys.read_back() { succeeds == is_unused(old state, desk) }
   claim if succeeds { state.desks.row(desk) is none }
-  claim if succeeds and timeline.is_valid(old state) { timeline.is_valid(state) }
 
   check_unused(state, desk)
   state.desks.remove(desk)
-  proof if timeline.is_valid(old state) {
-    safeguards.harmless_change_keeps_it_valid(old state, state)
-  }
 }
 
 fn hire(edit state: State, person: Name, seat: Seat) {
@@ -84,15 +77,11 @@ fn hire(edit state: State, person: Name, seat: Seat) {
   }
 
   claim if succeeds { state.seats.row(person) == seat }
-  claim if succeeds and timeline.is_valid(old state) { timeline.is_valid(state) }
 
   if state.seats.has(person) { fail Refusal(:exists, "person {person}") }
   check_unused(state, seat.desk)
   state.check_suitable(person, seat)
   state.seats.insert(person, seat)
-  proof if timeline.is_valid(old state) {
-    safeguards.harmless_change_keeps_it_valid(old state, state)
-  }
 }
 
 // Dropping someone's moves only leaves desks empty, so everyone else's can still be made.
@@ -100,7 +89,6 @@ fn leave(edit state: State, person: Name) {
   claim safeguards.is_draft_of(state, old state) and state.today == old state.today
   claim if succeeds and sheet_keys.read_back() { has_left(old state, state, person) }
   claim succeeds == ((old state).seats.row(person) is not none)
-  claim if succeeds and timeline.is_valid(old state) { timeline.is_valid(state) }
 
   _ = state.final_seat(person)
   keys = state.pending_for_person(person)
@@ -114,9 +102,6 @@ fn leave(edit state: State, person: Name) {
   }
 
   state.seats.remove(person)
-  proof if timeline.is_valid(old state) {
-    safeguards.harmless_change_keeps_it_valid(old state, state)
-  }
 }
 
 // The person and their pending moves are gone, and nothing else is.

@@ -120,9 +120,7 @@ fn amend(edit state: State, draft: Draft) -> Summary {
 
   // This has to come first, since it reads the moves that are about to be dropped.
   state.forget_history()
-  proof if timeline.is_valid(old state) {
-    safeguards.harmless_change_keeps_it_valid(old state, state)
-  }
+  proof if timeline.is_valid(old state) { safeguards.stays_valid_with_no_replay(old state, state) }
 
   prove every person: Name {
     revisions.first_move(state, draft.name, person)

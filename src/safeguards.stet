@@ -1,6 +1,6 @@
 // The checks that every change to the stored data has to pass. They don't trust the planner or the
 // commands, so a bug in those can refuse a request, but can't save a seating that doesn't work.
-part proofs/replay, proofs/skip
+part proofs/replay, proofs/no_replay
 
 import time { Date }
 import server/store
@@ -157,17 +157,17 @@ fn is_still_shut(state: State, night: Date) -> Bool {
   night >= state.today and state.is_shut(night)
 }
 
-// Replaying the moves visits the whole office, so it's skipped where a look at the changed rows
-// will do.
+// Replaying the moves visits the whole office, so a change needs no replay if a look at the
+// changed rows will do.
 pub fn moves_can_be_made(before: State, after: State) -> Bool {
-  // **The skip is safe.** With a replay or without one, this only passes if the moves work.
+  // With a replay or without one, this only passes if the moves work.
   claim if result and is_ready_to_check(before, after) {
     timeline.pending_moves_work(after) and timeline.nights_fit(after)
   }
 
   if needs_no_replay(before, after) {
     proof if is_ready_to_check(before, after) {
-      harmless_change_is_safe(before, after)
+      moves_still_work(before, after)
       nights_still_fit(before, after)
     }
 
@@ -187,7 +187,7 @@ pub spec fn is_ready_to_check(before: State, after: State) -> Bool {
 
 pub fn needs_no_replay(before: State, after: State) -> Bool {
   claim if result and is_draft_of(after, before) and sheet_keys.read_back() {
-    is_harmless(before, after)
+    timeline.needs_no_replay(before, after)
   }
 
   after.sheets.all_changes(before.sheets, ((night, _), was, now) => {
@@ -207,7 +207,7 @@ fn has_left(before: State, after: State, person: Name) -> Bool {
 
 // Everyone who'll sit at a desk, apart from its final occupant, has a move that takes them away.
 fn suits_its_movers(state: State, desk: Name) -> Bool {
-  claim if result and sheet_keys.read_back() { suits_those_leaving(state, desk) }
+  claim if result and sheet_keys.read_back() { timeline.suits_those_leaving(state, desk) }
 
   state.pending_at_desk(desk)
     .all(((_, entry)) => entry.move.from.desk != desk or is_suitable(state, entry.move.from))

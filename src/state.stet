@@ -162,74 +162,6 @@ pub fn State.oldest_night(self) -> Date {
   @today.plus_days(-days_of_history) else panic("today is never before 1970")
 }
 
-// Someone may wait at a temporary desk for over a year. The move that took them there is kept
-// meanwhile, though no cursor shows it, since it's how CANCEL knows not to strand them.
-pub fn State.forget_history(edit self) {
-  claim identical(self, State {
-    ..old self,
-    sheets: @sheets,
-    projects: @projects,
-    capacities: @capacities,
-  })
-
-  claim @sheets.has_same_origin(old @sheets)
-  claim every key: EntryKey {
-    was = (old @sheets).row(key)
-    if @today.day_number() - key.0.day_number() > 365 {
-      @sheets.row(key) is none or (@sheets.row(key) == was and was?.stay == :temporary)
-    } else {
-      @sheets.row(key) == was
-    }
-  }
-
-  // **Nobody at a temporary desk is forgotten.**
-  claim if sheet_keys.read_back() {
-    every key: EntryKey {
-      @sheets.row(key) == (old @sheets).row(key) or timeline.may_be_forgotten(old self, key)
-    }
-  }
-
-  oldest = @oldest_night()
-  proof sheet_keys.go_by_night(oldest)
-
-  keys = @sheets.all().before(oldest).keys().filter(key => not @awaits_return(key))
-  prove every key: EntryKey {
-    if key.0 < oldest and @sheets.row(key) is some(entry) {
-      keys.has(key) or entry.stay is :temporary
-    } else {
-      not keys.has(key)
-    }
-  }
-
-  for done, key in keys {
-    invariant every other: EntryKey {
-      @sheets.row(other) == if keys[..done].has(other) { none } else { (old @sheets).row(other) }
-    }
-
-    @sheets.remove(key)
-  }
-
-  for (name, summary) in @projects.all().to_list() {
-    if (summary.last else summary.committed) < oldest { @remove_project(name) }
-  }
-}
-
-// Whether this move's person is still at its temporary desk, and its project is still listed. They
-// needn't have a move back, since an amendment may yet give them one.
-fn State.awaits_return(self, key: EntryKey) -> Bool {
-  claim if result { @sheets.row(key)?.stay == :temporary }
-  claim if sheet_keys.read_back() and @sheets.row(key) is some(entry) {
-    result
-      == (@projects.row(entry.project) is not none
-        and timeline.is_move_aside(self, key, entry.move.person, entry.project))
-  }
-
-  entry = @sheets.get(key) else return false
-  entry.stay is :temporary
-    and @projects.has(entry.project)
-    and @move_aside(entry.move.person, entry.project) == key
-}
-
 // ## Shut nights
 
 // What was said of a date holds over its day of the week.
@@ -478,6 +410,19 @@ pub fn State.keys_of(self, project: Name, night: Date) -> List<EntryKey> {
   keys
 }
 
+// Says that this change cancels or amends a project.
+pub fn State.revise(edit self, project: Name) {
+  @revisions += 1
+  @last_revised = project
+}
+
+// Returns the project that the change from `before` canceled or amended, if it did.
+pub fn State.revised_since(self, before: State) -> Name? {
+  if @revisions == before.revisions { none } else { @last_revised }
+}
+
+// ## Temporary desks
+
 // If a project has this person at a temporary desk this morning, returns the move to that desk.
 pub fn State.move_aside(self, person: Name, project: Name) -> EntryKey? {
   claim if sheet_keys.read_back() {
@@ -496,13 +441,72 @@ pub fn State.move_aside(self, person: Name, project: Name) -> EntryKey? {
   if @seat_on(person, @today)?.desk == entry.move.to.desk { last.key() } else { none }
 }
 
-// Says that this change cancels or amends a project.
-pub fn State.revise(edit self, project: Name) {
-  @revisions += 1
-  @last_revised = project
+// Whether this move's person is still at its temporary desk, and its project is still listed. That
+// counts someone with no move back, since an amendment may yet give them one.
+fn State.is_current_move_aside(self, key: EntryKey) -> Bool {
+  claim if result { @sheets.row(key)?.stay == :temporary }
+  claim if sheet_keys.read_back() and @sheets.row(key) is some(entry) {
+    result
+      == (@projects.row(entry.project) is not none
+        and timeline.is_move_aside(self, key, entry.move.person, entry.project))
+  }
+
+  entry = @sheets.get(key) else return false
+  entry.stay is :temporary
+    and @projects.has(entry.project)
+    and @move_aside(entry.move.person, entry.project) == key
 }
 
-// Returns the project that the change from `before` canceled or amended, if it did.
-pub fn State.revised_since(self, before: State) -> Name? {
-  if @revisions == before.revisions { none } else { @last_revised }
+// ## Forgetting
+
+// Someone may wait at a temporary desk for over a year. The move that took them there is kept
+// meanwhile, though no cursor shows it, since it's how CANCEL knows not to strand them.
+pub fn State.forget_history(edit self) {
+  claim identical(self, State {
+    ..old self,
+    sheets: @sheets,
+    projects: @projects,
+    capacities: @capacities,
+  })
+
+  claim @sheets.has_same_origin(old @sheets)
+  claim every key: EntryKey {
+    was = (old @sheets).row(key)
+    if @today.day_number() - key.0.day_number() > 365 {
+      @sheets.row(key) is none or (@sheets.row(key) == was and was?.stay == :temporary)
+    } else {
+      @sheets.row(key) == was
+    }
+  }
+
+  // **Nobody at a temporary desk is forgotten.**
+  claim if sheet_keys.read_back() {
+    every key: EntryKey {
+      @sheets.row(key) == (old @sheets).row(key) or timeline.may_be_forgotten(old self, key)
+    }
+  }
+
+  oldest = @oldest_night()
+  proof sheet_keys.go_by_night(oldest)
+
+  keys = @sheets.all().before(oldest).keys().filter(key => not @is_current_move_aside(key))
+  prove every key: EntryKey {
+    if key.0 < oldest and @sheets.row(key) is some(entry) {
+      keys.has(key) or entry.stay is :temporary
+    } else {
+      not keys.has(key)
+    }
+  }
+
+  for done, key in keys {
+    invariant every other: EntryKey {
+      @sheets.row(other) == if keys[..done].has(other) { none } else { (old @sheets).row(other) }
+    }
+
+    @sheets.remove(key)
+  }
+
+  for (name, summary) in @projects.all().to_list() {
+    if (summary.last else summary.committed) < oldest { @remove_project(name) }
+  }
 }

@@ -282,6 +282,36 @@ pub spec fn keeps_desk(before: State, after: State, person: Name) -> Bool {
   now.desk == was.desk
 }
 
+// No pending move changes, unless it's dropped because its person has left. A desk that changes
+// still suits those who'll move on from it. And whoever's final seat changes has no pending move,
+// and has left or is at a desk that none uses.
+pub spec fn needs_no_replay(before: State, after: State) -> Bool {
+  (every key: EntryKey {
+    key.0 < after.today
+      or after.sheets.row(key) == before.sheets.row(key)
+      or (after.sheets.row(key) is none
+        and before.sheets.row(key) is some(entry)
+        and before.seats.row(entry.move.person) is not none
+        and after.seats.row(entry.move.person) is none)
+  })
+    and (every desk: Name {
+      after.desks.row(desk) == before.desks.row(desk) or suits_those_leaving(after, desk)
+    })
+    and every person: Name {
+      after.seats.row(person) == before.seats.row(person)
+        or (has_no_pending_move(after, person)
+          and (after.seats.row(person) is not some(seat) or is_settled(after, seat.desk)))
+    }
+}
+
+pub spec fn suits_those_leaving(state: State, desk: Name) -> Bool {
+  every key: EntryKey {
+    if key.0 >= state.today and state.sheets.row(key) is some(entry) {
+      entry.move.from.desk != desk or is_suitable(state, entry.move.from)
+    }
+  }
+}
+
 // ## What a planner can rely on
 
 // **One suitable desk each, and none shared,** on every morning from today's on.

@@ -1,39 +1,9 @@
-// Why a harmless change needs no replay.
+// Why a change that needs no replay keeps a State valid.
 part of safeguards
 
-// No pending move changes, unless it's dropped because its person has left. A desk that changes
-// still suits those who'll move on from it. And whoever's final seat changes has no pending move,
-// and has left or is at a desk that none uses.
-pub spec fn is_harmless(before: State, after: State) -> Bool {
-  (every key: EntryKey {
-    key.0 < after.today
-      or after.sheets.row(key) == before.sheets.row(key)
-      or (after.sheets.row(key) is none
-        and before.sheets.row(key) is some(entry)
-        and before.seats.row(entry.move.person) is not none
-        and after.seats.row(entry.move.person) is none)
-  })
-    and (every desk: Name {
-      after.desks.row(desk) == before.desks.row(desk) or suits_those_leaving(after, desk)
-    })
-    and every person: Name {
-      after.seats.row(person) == before.seats.row(person)
-        or (timeline.has_no_pending_move(after, person)
-          and (after.seats.row(person) is not some(seat) or timeline.is_settled(after, seat.desk)))
-    }
-}
-
-pub spec fn suits_those_leaving(state: State, desk: Name) -> Bool {
-  every key: EntryKey {
-    if key.0 >= state.today and state.sheets.row(key) is some(entry) {
-      entry.move.from.desk != desk or timeline.is_suitable(state, entry.move.from)
-    }
-  }
-}
-
-proof fn harmless_change_is_safe(before: State, after: State) {
+proof fn moves_still_work(before: State, after: State) {
   require timeline.pending_moves_work(before), timeline.final_seating_works(after)
-  require after.today >= before.today, is_harmless(before, after)
+  require after.today >= before.today, timeline.needs_no_replay(before, after)
 
   claim timeline.pending_moves_work(after)
 
@@ -54,7 +24,7 @@ proof fn harmless_change_is_safe(before: State, after: State) {
 
 proof fn nights_still_fit(before: State, after: State) {
   require timeline.nights_fit(before)
-  require after.today >= before.today, is_harmless(before, after)
+  require after.today >= before.today, timeline.needs_no_replay(before, after)
 
   claim timeline.nights_fit(after)
 
@@ -69,7 +39,7 @@ proof fn nights_still_fit(before: State, after: State) {
 
 proof fn move_still_works(before: State, after: State, key: EntryKey, move: Move) {
   require timeline.move_works(before, key, move), after.sheets.row(key)?.move == move
-  require key.0 >= after.today, is_harmless(before, after)
+  require key.0 >= after.today, timeline.needs_no_replay(before, after)
 
   claim timeline.move_works(after, key, move)
 
@@ -83,7 +53,7 @@ proof fn move_still_works(before: State, after: State, key: EntryKey, move: Move
 
 proof fn seating_still_works(before: State, after: State, at: Point) {
   require timeline.seating_works(before, at), timeline.final_seating_works(after)
-  require at.night >= after.today, is_harmless(before, after)
+  require at.night >= after.today, timeline.needs_no_replay(before, after)
 
   claim timeline.seating_works(after, at)
 
@@ -105,7 +75,7 @@ proof fn seating_still_works(before: State, after: State, at: Point) {
 // Each person is where they were, unless they've been put at a desk that no pending move uses. And
 // whoever is at such a desk is there for good.
 proof fn same_or_settled(before: State, after: State, person: Name, at: Point) {
-  require at.night >= after.today, is_harmless(before, after)
+  require at.night >= after.today, timeline.needs_no_replay(before, after)
 
   claim if after.seats.row(person) == before.seats.row(person) {
     seat_at(after, person, at) == seat_at(before, person, at)
@@ -118,12 +88,12 @@ proof fn same_or_settled(before: State, after: State, person: Name, at: Point) {
   }
 }
 
-pub proof fn harmless_change_keeps_it_valid(before: State, after: State) {
+pub proof fn stays_valid_with_no_replay(before: State, after: State) {
   require timeline.is_valid(before), timeline.final_seating_works(after)
-  require after.today >= before.today, is_harmless(before, after)
+  require after.today >= before.today, timeline.needs_no_replay(before, after)
 
   claim timeline.is_valid(after)
 
-  harmless_change_is_safe(before, after)
+  moves_still_work(before, after)
   nights_still_fit(before, after)
 }
