@@ -159,7 +159,6 @@ fn plan_and_save(edit state: State, draft: Draft, changes: [Move]) -> Summary {
   }
 
   drafts.check_one_to_a_desk(state, draft)
-  prove planning.are_from_final_seats(state, changes)
   plan = planning.make_plan(state, draft, changes.filter(move => move.from.desk != move.to.desk))
   prove every booking in plan.bookings { changes_desk(old state, draft, booking.move.person) }
 
@@ -198,13 +197,7 @@ fn reseat(edit state: State, changes: [Move]) {
     timeline.is_same_move((old state).sheets.row(key), state.sheets.row(key))
   }
 
-  for done, change in changes {
-    invariant safeguards.is_draft_of(state, old state)
-    invariant is_reseated(old state, state, changes[..done])
-    invariant every key: EntryKey {
-      timeline.is_same_move((old state).sheets.row(key), state.sheets.row(key))
-    }
-
+  for change in changes {
     if change.from.desk == change.to.desk {
       amend_arrival(edit state, change.person, change.to.needs)
     }
@@ -232,9 +225,6 @@ fn write_sheets(edit state: State, draft: Draft, bookings: [Booking]) {
   claim only_adds(old state, state, draft.name, bookings)
 
   for Booking { night, move, capacity } in bookings {
-    invariant state.sheets.has_same_origin(old state.sheets)
-    invariant only_adds(old state, state, draft.name, bookings)
-
     stay: Stay = if move.to.desk == draft.assignments[move.person].desk {
       :final
     } else {

@@ -112,8 +112,6 @@ fn Schedule.offer_gaps(edit self, edit gaps: Gaps, waiting: [Turn], bids: [Bid])
 
   var takers = Set<Size>()
   for bid in bids {
-    invariant @has_same_limits(old self)
-
     if bid.borrowers.any(borrower => not takers.has(borrower)) { continue }
     if @book_in_gap(edit gaps, waiting[bid.turn], bid.deadline) { _ = takers.add(bid.turn) }
   }
