@@ -1,6 +1,6 @@
 // Chooses where each cycle's member waits, and when. This is the whole order of preference.
 //
-// First each cycle is given a loan, which has no deadline:
+// First each cycle is given a loan, of a desk that no committed move is still to use by then:
 //   1. An unused desk.
 //   2. Else whichever desk is empty soonest, counting those partway through the project's chains.
 //      It changes to another of these if that keeps it or a chain from waiting.
@@ -11,7 +11,8 @@
 // taken for good, one at a time, and are offered in this order:
 //   a. To the cycles with no loan. If one of those fits in no gap, the project is refused.
 //   b. To those that would wait for their loan's desk to be emptied.
-//   c. To borrowers that would wait for their lenders, or keep them waiting.
+//   c. To borrowers that would wait for their lenders, or keep them waiting, and so to each
+//      lender in turn once its own borrowers have taken gaps.
 //   d. To the rest, which by now may be waiting for other cycles.
 //
 // In a tie, the cycle that's ready first chooses first, and then the one that was assigned first.

@@ -55,8 +55,9 @@ pub fn bids_of_non_lenders(turns: [Turn]) -> List<Bid> {
     .sorted_by(bid => turns[bid.turn].loan is not none)
 }
 
-// A turn, and how many lenders there are above it.
-data Descendant { turn: Size, depth: Size, deadline: Night }
+// A turn in a line of loans, with the number of lenders above it and the deadline that they give
+// it.
+data Link { turn: Size, depth: Size, deadline: Night }
 
 // Each settled turn that borrows from another bids to begin before the lender at the top does,
 // since they all go together. If that would keep any of its lenders waiting, a gap on the same
@@ -64,15 +65,15 @@ data Descendant { turn: Size, depth: Size, deadline: Night }
 pub fn bids_of_borrowers(turns: [Turn]) -> List<Bid> {
   lenders = lenders_of(turns)
   borrowers = borrowers_of(lenders)
-  var bidders = List<Descendant>()
+  var bidders = List<Link>()
   for top, Turn { begin, .. } in turns {
     if lenders[top] is not none { continue }
 
-    var stack: List<Descendant> = [Descendant { turn: top, depth: 0, deadline: begin }]
+    var stack: List<Link> = [Link { turn: top, depth: 0, deadline: begin }]
     while stack.pop() is some(lender) {
       deadline = if turns[lender.turn].ready < begin { begin + 1 } else { lender.deadline }
       for turn in borrowers[lender.turn] {
-        borrower = Descendant { turn, depth: lender.depth + 1, deadline }
+        borrower = Link { turn, depth: lender.depth + 1, deadline }
         bidders.push(borrower)
         stack.push(borrower)
       }
