@@ -6,7 +6,7 @@
 part spares, proofs/refusals
 
 import ./calendar { Calendar, Capacity, Closures, Load, MoveCount, Night }
-import ./chains { Chain, Cycle, Tangle }
+import ./chains { Chain, Cycle, is_cycle_of, Tangle }
 import ./gaps { Gaps }
 import ./loans { Loan, Spare }
 import ./names { Equipment, Name }
@@ -75,7 +75,7 @@ pub spec fn moves_on(bookings: [Booking], night: Night) -> Int {
 // does any desk that would be emptied if all of the project's other moves were made.
 pub spec fn is_deadlock(blocked: [Cycle], moves: [Move], floor: Floor) -> Bool {
   every cycle in blocked {
-    chains.is_cycle_of(cycle, moves) and every desk: Name {
+    is_cycle_of(cycle, moves) and every desk: Name {
       if not floor.occupants.has(desk) or is_emptied_outside(blocked, moves, desk) {
         loans.suits_nobody(floor.desks, desk, cycle)
       }
@@ -140,7 +140,9 @@ pub fn plan(project: Project, floor: Floor, committed: [Booking]) -> Plan fails 
   var schedule = Schedule(project, committed)
   spec unbooked = schedule
   tangle = chains.untangle(project.moves)
-  var borrowers = line_up(schedule.choose_spares(floor, committed, tangle))
+  cycle_count = tangle.cycles.size
+  waiting = schedule.choose_spares(floor, committed, tangle.chains, take tangle.cycles)
+  var borrowers = line_up(waiting)
   heads = Map.of(tangle.chains, chain => (chain[0].to.desk, chain))
   prove every _, chain in heads { are_all_movers(project.moves, chain) }
   for desk in empty_desks(floor) {
@@ -153,7 +155,7 @@ pub fn plan(project: Project, floor: Floor, committed: [Booking]) -> Plan fails 
   bookings = schedule.bookings.sorted_by(booking => booking.night)
   prove every night: Night { moves_on(bookings, night) == moves_on(unsorted, night) }
   prove every booking in bookings { moves_on(bookings, booking.night) > 0 }
-  Plan { bookings, chains: tangle.chains.size, cycles: tangle.cycles.size }
+  Plan { bookings, chains: tangle.chains.size, cycles: cycle_count }
 }
 
 // Returns the steps of the cycles that borrow each desk, in order. Nobody steps aside before the
@@ -171,9 +173,10 @@ fn line_up(waiting: [Turn]) -> Map<Name, List<Step>> {
 
     Loan { spare, member } =
       loan else panic("a cycle with no loan has taken a gap, or been refused")
-    broken = loans.break_cycle(cycle, member, spare.desk)
-    steps = broken.map(move => Step { move, earliest: begin })
-    borrowers.get_or_insert(spare.desk, []).append(steps)
+    edit steps = borrowers.get_or_insert(spare.desk, [])
+    for move in take loans.break_cycle(cycle, member, spare.desk) {
+      steps.push(Step { move, earliest: begin })
+    }
   }
 
   borrowers

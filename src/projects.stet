@@ -135,7 +135,7 @@ fn amend(edit state: State, draft: Draft) -> Summary {
 }
 
 // Plans a draft's changes, and adds their moves and final seats to the State.
-fn plan_and_save(edit state: State, draft: Draft, changes: [Move]) -> Summary {
+fn plan_and_save(edit state: State, draft: Draft, take changes: List<Move>) -> Summary {
   proved require draft.asks_for(changes, state)
   claim safeguards.is_draft_of(state, old state)
   claim state.today == old state.today and identical(state.desks, old state.desks)
@@ -145,7 +145,7 @@ fn plan_and_save(edit state: State, draft: Draft, changes: [Move]) -> Summary {
     timeline.final_seating_works(state)
   }
 
-  claim if succeeds { is_reseated(old state, state, changes) }
+  claim if succeeds { is_reseated(old state, state, old changes) }
   claim if succeeds {
     every key: EntryKey {
       if (old state).sheets.row(key) is none and state.sheets.row(key) is some(entry) {
@@ -164,7 +164,7 @@ fn plan_and_save(edit state: State, draft: Draft, changes: [Move]) -> Summary {
 
   reseat(edit state, changes)
   proof if timeline.final_seating_works(old state) {
-    final_seats_still_work(old state, state, draft, changes)
+    final_seats_still_work(old state, state, draft, old changes)
   }
 
   write_sheets(edit state, draft, plan.bookings)
@@ -188,16 +188,16 @@ proof fn final_seats_still_work(before: State, after: State, draft: Draft, chang
   claim timeline.final_seating_works(after)
 }
 
-fn reseat(edit state: State, changes: [Move]) {
+fn reseat(edit state: State, take changes: List<Move>) {
   proved require changes.all_distinct(change => change.person)
   claim identical(state, State { ..old state, seats: state.seats, sheets: state.sheets })
   claim safeguards.is_draft_of(state, old state)
-  claim is_reseated(old state, state, changes)
+  claim is_reseated(old state, state, old changes)
   claim every key: EntryKey {
     timeline.is_same_move((old state).sheets.row(key), state.sheets.row(key))
   }
 
-  for change in changes {
+  for change in take changes {
     if change.from.desk == change.to.desk {
       amend_arrival(edit state, change.person, change.to.needs)
     }

@@ -23,10 +23,11 @@ fn Schedule.choose_spares(
   edit self,
   floor: Floor,
   committed: [Booking],
-  tangle: Tangle,
+  chains: [Chain],
+  take unsorted: List<Cycle>,
 ) -> List<Turn> fails NoSpare {
-  proved require every cycle in tangle.cycles { chains.is_cycle_of(cycle, @moves) }
-  proved require every move in @moves { tangle.has(move) }
+  proved require every cycle in unsorted { is_cycle_of(cycle, @moves) }
+  proved require every move in @moves { Tangle { chains, cycles: unsorted }.has(move) }
   claim @has_same_limits(old self)
   claim if succeeds { are_movers_turns(@moves, result) }
   claim if fails NoSpare { cycles: named } {
@@ -36,13 +37,13 @@ fn Schedule.choose_spares(
   }
 
   // 1 to 3. The gaps are searched fastest if the cycles are in this order.
-  cycles = tangle.cycles.sorted_by(cycle => @ready_for_all(cycle))
-  spares = @spares(floor, tangle.chains)
+  spec tangle = Tangle { chains, cycles: unsorted }
+  cycles = unsorted.sorted_by(cycle => @ready_for_all(cycle))
+  spares = @spares(floor, chains)
   arranged = loans.arrange(floor.desks, cycles, spares)
   spec blocked = without_loans(cycles, arranged)
   proof the_rest_are_deadlocked(@moves, floor, tangle, cycles, spares, arranged)
-  var waiting =
-    List.filled_by(cycles.size, i => Turn(cycles[i], @ready_for_all(cycles[i]), arranged[i]))
+  var waiting = @first_turns(cycles, arranged)
 
   // a and b.
   var gaps = Gaps(floor.desks, committed, @start)
@@ -56,7 +57,7 @@ fn Schedule.choose_spares(
 
     // c. A borrower that takes a gap may let its lender go sooner. That changes which chains wait,
     // and so other cycles' nights, so the turns are settled again from the start.
-    settled = turns.settle(waiting, floor.desks, spares, tangle.chains)
+    settled = turns.settle(waiting, floor.desks, spares, chains)
     takers = @offer_gaps(edit gaps, settled, turns.bids_of_borrowers(settled))
     if takers.is_empty() {
       // d. These leave the other turns as they are.
@@ -100,6 +101,20 @@ fn Schedule.spares(self, floor: Floor, chains: [Chain]) -> List<Spare> {
 
   spares.sort_by(spare => spare.empty_from)
   spares
+}
+
+fn Schedule.first_turns(self, take cycles: List<Cycle>, arranged: [Loan?]) -> List<Turn> {
+  claim result.size == (old cycles).size and every i, turn in result {
+    turn.cycle == (old cycles)[i] and turn.loan == arranged[i] and turn.ready >= @start
+  }
+
+  var waiting = List<Turn>()
+  for i, cycle in take cycles {
+    ready = @ready_for_all(cycle)
+    waiting.push(Turn(cycle, ready, arranged[i]))
+  }
+
+  waiting
 }
 
 spec fn Schedule.can_book(self, waiting: [Turn]) -> Bool {
