@@ -25,23 +25,26 @@ These are the ones that neither SPEC.md nor README.md gives.
 ### Choosing a spare
 - A cycle doesn't begin until its members are free of committed moves, and so are those of any cycle that borrows one of its desks.
 - Among the desks that are empty or that stand empty partway through one of the project's chains, a cycle takes one that lets it begin soonest, so it may wait months for a committed move to empty one. A chain waits for it only if no other such desk suits it and is idle that night. If none suits at all, the cycle borrows the first desk that does partway through another cycle, without asking which lender would mind least.
-- A cycle that lends no desk takes a gap instead, if it has no other spare or can begin sooner there. A borrower also takes one on the same night, if that keeps a lender from waiting, and a lender may take one once nobody borrows from it. Cycles with no other spare choose first, and those that would only be waiting for another cycle choose last.
+- A cycle that lends no desk takes a gap instead, if it has no other spare or can begin sooner there. So it doesn't wait while a desk that suits it stands idle, unless it lends a desk or loses the gap to another cycle. A borrower also takes one on the same night, if that keeps a lender from waiting, and a lender may take one once nobody borrows from it. Cycles with no other spare choose first, and those that would only be waiting for another cycle choose last.
 
 ### The directory
 - A desk's equipment has no dates, so a change has to suit everyone who's going to sit there.
 - When someone leaves, the other lines on their sheets keep their numbers, and `PROJECTS` keeps its counts until the project is canceled or amended.
 - The directory can't be read for a past morning. Sheets can be read for 365 days, and the first commit after that forgets them, and frees their project's name.
+- The date never goes back before that of the latest change, even if the clock does.
 - A planner who's silent for an hour is disconnected, and loses the open transaction and cursors.
 
 ### Canceling and amending
 - Needs that were given without a move outlast their project, unless they were waiting for a move that's dropped.
 - Someone is at a project's temporary desk for as long as the last move that they made is its `temporary` one and they sit there, even if its amendment has left them there for good. So if a later amendment gives them a move, `CANCEL` keeps it. Another project doesn't count them as waiting, even if it has the same name.
-- For `ERR depends`, an amendment counts all of the old plan as dropped, even the moves that the new one would repeat.
+- An amendment is judged for `ERR depends` at `AMEND`, and again at `PLAN`, `PREVIEW` and `COMMIT`. All of the old plan counts as dropped, even the moves that the new one would repeat.
+- An amendment plans from where the old moves would have begun. Needs that weren't typed are those that the person would have ended with at the moment of `PLAN`, `PREVIEW` or `COMMIT`, even if another planner has changed them since `AMEND`.
 - An amendment is out of date even after a `CANCEL` that drops nothing, or if the clock goes back and a made move is pending again. If everyone with a pending move has left meanwhile, it gives `ERR finished`.
 - An amendment's first assignments are in the order of the sheets.
-- Afterward `PROJECTS` counts only the moves on the sheets that can still be read. An amended project with none stays listed, like a new project that moves nobody.
+- An amendment's reply counts the new plan alone. After either request, `PROJECTS` gives the moves, first and last of the sheets that can still be read, made moves included, and the chains and cycles of the latest plan. An amended project with no moves stays listed, like a new project that moves nobody.
 
 ### Shut nights
 - A plan treats a shut night as it would a capacity of 0, but the project doesn't save it as an exception. So an amendment may use a night that has been reopened since.
-- Tonight's moves keep tonight from being shut. Made moves don't count, and nor does a move on a reopened date when its day of the week is shut.
+- `ERR booked` gives the first night that's in the way. Tonight's moves keep tonight from being shut. Made moves don't count, and nor does a move on a reopened date when its day of the week is shut.
+- Days of the week ignore case, and `CLOSURES` lists them from `mon` to `sun`, and then the dates in order.
 - A date that either request has named takes up room until it has passed, even if it says the same as its day of the week. A `SHUT` that has no room gives `ERR full nights`, even if its night is booked too.

@@ -1,109 +1,85 @@
 # Office Move Sequencer
-A desk directory server that turns a transaction's final seating into nightly moves. It finds the chains and cycles, breaks each cycle with a suitable spare desk, and fits the moves around the movers' capacity and the projects that are committed already.
+This server is for a facilities team that knows where everyone should end up, when most of those desks are still occupied. You give it the final seating and the number of moves that the movers can make in a night. It gives you a move sheet for each night, and the directory for any future morning.
+
+Every morning, everyone has one desk with the equipment that they need, and no desk has two occupants. When people trade desks in a circle, which is called a cycle, one of them waits at a spare desk while the others move.
+
+## Plan your first move
+Build the server and start it:
 
     stet build
     PLANNERS=pat:0123456789abcdef tmp/main --listen 127.0.0.1:7400 --data data --zone Europe/Berlin
 
-`PLANNERS` is a list of `name:token` pairs, separated by commas. Make each real token from 16 random bytes. There's no TLS, so use a tunnel on a network that you don't trust. `--zone` says when the date turns, and is UTC by default.
-
-**The server trusts its clock.** One write while the clock is far ahead counts every move until that date as made, for good, and no project can start before it. The only way back is a backup.
-
-## An example
-Connect with any line-based TCP client, such as `nc 127.0.0.1 7400`, and type the lines marked `>`. Replies of just `OK` are left out.
+Connect with a line-based TCP client, such as `nc 127.0.0.1 7400`, and type the lines marked `>`, without the mark. Here ann and bob swap desks, by way of a spare.
 
     > LOGIN 0123456789abcdef
+    OK
     > DESK d1
+    OK
     > DESK d2 standing
-    > HIRE ann d1
-    > HIRE bob d2
-    > BEGIN spring
-    > ASSIGN ann d2 standing
-    > ASSIGN bob d1
-    > CAPACITY 2
-    > START 2040-03-05
-    > COMMIT
-    ERR cycle ann,bob
+    OK
     > DESK spare
+    OK
+    > HIRE ann d1
+    OK
+    > HIRE bob d2
+    OK
+    > BEGIN spring
+    OK
+    > ASSIGN ann d2 standing
+    OK
+    > ASSIGN bob d1
+    OK
+    > CAPACITY 2
+    OK
+    > START 2040-03-05
+    OK
     > COMMIT
     OK moves=3 chains=0 cycles=1 first=2040-03-05 last=2040-03-06
     > OPEN moves SHEET 2040-03-05 2040-03-06
+    OK
     > FETCH moves 10
     OK 3
     2040-03-05 1 bob d2 spare temporary spring
     2040-03-05 2 ann d1 d2 final spring
     2040-03-06 1 bob spare d1 final spring
-    > OPEN people DIRECTORY 2040-03-06
-    > FETCH people 10
-    OK 2
-    ann d2 standing
-    bob spare -
+    > WHERE bob 2040-03-06
+    OK spare -
     > QUIT
+    OK
 
-## The protocol
-A request is one line of words, and the reply is `OK …` or `ERR reason …`. The first line has to be `LOGIN token`, or the server answers `ERR login` and hangs up. `QUIT` ends the session.
+The movers work down each night's sheet in order. A night has the date of its evening, so its moves show in the next date's directory. Until then they're pending.
 
-Names are made of ASCII letters, digits and `-_.@`, begin with a letter or a digit, and ignore case. Equipment and needs are lists such as `standing,phone`, or `-` for none. Dates are `yyyy-mm-dd`. A night has the date of its evening, so its moves show in the next date's directory. The movers work down a night's sheet in order.
+## Everyday requests
+A request is one line, and its reply begins with `OK` or `ERR`. A session begins with `LOGIN token` and ends with `QUIT`. Names are made of ASCII letters, digits and `-_.@`, begin with a letter or a digit, and ignore case. Equipment and needs are lists such as `standing,phone`, or `-` for none. Dates are `yyyy-mm-dd`.
 
-**The directory.** These take effect at once, even inside a transaction.
+### Keep the directory
+These take effect at once, even inside a transaction.
 
 | Request | What it does |
 |-|-|
 | `DESK desk [equipment]` | Adds a desk, or replaces its equipment |
 | `RETIRE desk` | Removes a desk that nobody has or is going to use |
-| `HIRE person desk [needs]` | Seats a new employee at such a desk |
+| `HIRE person desk [needs]` | Seats a new employee at such a desk, if it suits them |
 | `LEAVE person` | Removes an employee, and their pending moves |
-| `WHERE person [morning]` | Replies `OK desk needs` |
+| `WHERE person [morning]` | Replies with their desk and needs |
 
-**Shut nights.** These take effect at once too, and `ROLLBACK` doesn't undo them. Here `night` is a date, or a day of the week from `mon` to `sun` in any case, which means every such night. What was last said of a date holds over its day of the week, whichever came first. Repeating either request is harmless.
-
-| Request | What it does |
-|-|-|
-| `SHUT night` | Says that the movers can't work then, for any project |
-| `REOPEN night` | Says that they can |
-
-`PLAN`, `PREVIEW` and `COMMIT` pass over the nights that are shut at that moment, whatever `CAPACITY` says. `START` may be a shut night.
-
-| Refusal | Why |
-|-|-|
-| `ERR booked 2040-03-10` | `SHUT` would shut a night that has a pending move, and that's the first. `SHEET` shows whose it is. Cancel that project, or amend it with a `CAPACITY` of 0 on those nights, and try again. If other projects depend on it, they have to be canceled first, even for one night. To keep one Saturday's moves and shut the other Saturdays, `REOPEN` its date first |
-| `ERR past 2040-03-01` | The date is before tonight's, which is the one given |
-| `ERR bad night` | It's neither a date nor a day of the week |
-| `ERR full nights` | 5,000 dates from tonight on have been named already, or it's the last open day of the week |
-
-**Transactions.** Nothing that's staged is saved, locked or seen by others until `COMMIT`. A refusal changes nothing, and leaves the transaction open.
+### Plan a project
+You stage a project in a transaction. Nothing in it is saved, locked or seen by others until you commit, and a refusal leaves it open.
 
 | Request | What it does |
 |-|-|
 | `BEGIN project` | Opens a transaction, under a name that no committed project has |
 | `ASSIGN person desk [needs]` | Stages a person's final desk, and their new needs if they change |
 | `UNASSIGN person` | Takes that back |
-| `CAPACITY moves` | Sets the number of moves possible each night. It's required |
-| `CAPACITY moves night` | Makes an exception, such as 0 for a night that this project mustn't use |
-| `START night` | Sets the earliest night, which may be tonight. It's tomorrow's by default |
+| `CAPACITY moves` | Sets the number of moves possible each night, which is required |
+| `CAPACITY moves night` | Makes an exception for one night, which may be 0 |
+| `START night` | Sets the earliest night, which is tomorrow's by default and may be tonight |
 | `PLAN` | Replies as `COMMIT` would now, but saves nothing |
-| `COMMIT` | Plans and saves the project. Replies `OK moves=… chains=… cycles=… first=… last=…` |
+| `COMMIT` | Plans the project around those that are committed already, and saves it |
 | `ROLLBACK` | Drops the transaction, as closing the connection does |
 
-**Canceling and amending.** Both drop a committed project's pending moves, which include tonight's. Someone whose moves are dropped and not replaced keeps the desk and needs that they have just before them. Other lines keep their nights and numbers.
-
-| Request | What it does |
-|-|-|
-| `CANCEL project` | Drops the moves at once, even inside a transaction. It keeps those of anyone whom the project has at a temporary desk this morning, and of anyone who must empty a desk for a kept move. Replies `OK dropped=… kept=…`. If the project then has no move on any sheet, it's removed and its name is free |
-| `AMEND project` | Opens a transaction to replace all of the moves. It begins with their people assigned to the desks that they'd have ended at, the project's `CAPACITY` and exceptions, and a `START` on the night of the first |
-
-All of a transaction's requests work in an amendment, for anyone. Unless you type needs for someone who's assigned, they keep those that they'd have ended with at the moment of `PLAN`, `PREVIEW` or `COMMIT`, even if another planner has changed them since `AMEND`. `COMMIT` plans the assignments afresh from where the old moves would have begun, so someone who's unassigned while at a temporary desk stays there. Its reply counts the new plan alone. After either request, `PROJECTS` gives the moves, first and last that the sheets have, made moves included, and the chains and cycles of the latest plan.
-
-| Refusal | Why |
-|-|-|
-| `ERR depends fall,zed` | Those projects have a later move for someone whose moves would be dropped, or to the desk where they'd stay. Cancel those first. An amendment is judged at `AMEND`, and again at `PLAN`, `PREVIEW` and `COMMIT` |
-| `ERR finished project` | It has no pending move |
-| `ERR changed project` | Since `AMEND`, it has been amended or canceled, or one of its moves has been made. Roll back, and amend it again |
-
-**Only moves make one project depend on another.** So dropping someone's move also undoes another project's assignment of them to the desk where it ended, with its needs. The later request has the last word. If `spring` moves ann to d2, and `fall` has `ASSIGN ann d2 standing`, then `CANCEL spring` is accepted, and she keeps her old desk and needs.
-
-**An amendment that changes nothing may be refused, or come out later.** It's planned afresh, around the projects that have been committed since. One of those may have turned its spare into a gap, and a cycle in a gap lends no desk to another (see "Spare desks" below). `PLAN` shows what would happen, and `ROLLBACK` keeps the old plan.
-
-**Cursors.** `OPEN cursor listing` opens a cursor on what's committed at that moment, and `PREVIEW cursor listing` on what there would be if the open transaction were committed too. `FETCH cursor count` replies `OK n` and n rows, and n is less than the count only at the end. `CLOSE cursor` frees it. A date that's left out is today.
+### Read the sheets and the directory
+`OPEN cursor listing` opens a cursor on what's committed at that moment. `PREVIEW cursor listing` includes your open transaction too. `FETCH cursor count` replies `OK n` and n rows, and n is less than the count only at the end. `CLOSE cursor` frees it. A date that's left out is today.
 
 | Listing | Each row |
 |-|-|
@@ -111,66 +87,110 @@ All of a transaction's requests work in an amendment, for anyone. Unless you typ
 | `DIRECTORY [morning]` | `person desk needs` |
 | `DESKS [morning]` | `desk equipment occupant` |
 | `PROJECTS` | `project moves=… chains=… cycles=… first=… last=…` |
-| `CLOSURES` | `sat shut` for each shut day from `mon` to `sun`, and then `date shut` or `date open` for each date from tonight on that's been named, in order |
+| `CLOSURES` | `sat shut` for each shut day of the week, then `date shut` or `date open` for each named date from tonight on |
 
-**Errors.** `ERR cycle ann,bob cy,dee,eve` names the members of each cycle that has no usable spare, and src/refusal.stet explains the other refusals. `ERR unsaved` means that a write couldn't be saved. After `ERR uncertain`, or no reply, it may have been. It's safe to commit the project again under the same name, since that gives `ERR exists` if it was saved, or `ERR changed` for an amendment. It's safe to repeat a `CANCEL`, a `SHUT` or a `REOPEN` too.
+### Cancel or amend a project
+Both drop a project's pending moves, including tonight's. Someone whose moves aren't replaced keeps the desk and needs that they have just before them. Other lines keep their nights and numbers.
 
-**Spare desks.** A desk is unused if it's empty, no other project's pending move uses it, and this project assigns nobody to it. If an unused desk suits one of a cycle's members, the cycle borrows such a desk. Otherwise it may borrow one that another project empties, and then it depends on that project.
+`CANCEL project` takes effect at once, even inside a transaction, and replies `OK dropped=… kept=…`. It keeps the moves of anyone who's at one of that project's temporary desks, and of anyone who must make way for a kept move. A project with no move left on any sheet is removed, and its name is free again.
 
-A cycle doesn't wait for a later spare, or for another cycle's desk, while a desk that suits one of its members stands idle. That may be a gap, which is a desk that's only empty until a committed project fills it, if the whole cycle ends on an earlier night. It may still lose a gap to another cycle, or wait because it has to lend one of its own desks, since a cycle in a gap lends none.
+`AMEND project` opens a transaction that holds the rest of the project: its movers' final desks, its capacities, and a `START` on the night of its next move. Change what you like, for anyone, and `COMMIT` plans it afresh. Those who are assigned keep their latest needs unless you type new ones. If you unassign someone who's at a temporary desk, they stay there.
 
-**A cycle may be refused though another arrangement of gaps would work.** The server tries one way of handing them out. It may help to reorder the `ASSIGN` lines, or to commit the refused cycle first by itself. A new spare desk that suits one of its members always does.
+### Shut a night
+`SHUT night` says that the movers can't work then, for any project, and `REOPEN night` says that they can. The night is a date, or a day of the week from `mon` to `sun`. What was last said of a date holds over its day of the week. Both take effect at once, and `ROLLBACK` doesn't undo them. Plans pass over shut nights, whatever `CAPACITY` and `START` say.
 
-**Limits.** There's room for 50,000 desks, 200,000 moves and 20,000 projects. A transaction has up to 20,000 assignments and 5,000 exceptions, a session 16 cursors, and a fetch 1,000 rows. A name has up to 64 bytes, a list 16 items of 32 bytes, and a line 4,096 bytes. A capacity is at most a million. At these limits a commit takes about 5 seconds, during which other writes wait. A `CANCEL` takes less, and committing an amendment up to twice as long. Thousands of `DESK` or `LEAVE` requests take a few seconds in all, however many other moves are pending. A very large cycle behind very many pending moves can take about 15 seconds to commit. A project that's contrived to make spares hard to find can take far longer: 10,000 swaps that each borrow from the one before, with 15 needs a person, take 40 seconds. The server uses about 700 MB, or 1.4 GB if everyone has the longest list of needs, and each open preview of a large project adds tens of megabytes. A project's exceptions are saved with it, and take about 50 bytes each. Only memory limits their total.
+## Refusals
+A refusal changes nothing.
 
-**Data from an older build** loads as it is, with its moves. If that build had already forgotten a move to a temporary desk, because it was over a year old, `CANCEL` can't tell that the person is waiting there, so use `AMEND`.
+| Reply | What it means |
+|-|-|
+| `ERR login` | The first line wasn't a valid `LOGIN`, so the server hangs up |
+| `ERR command`, `ERR usage …` | There's no such request, or it takes the arguments that are shown |
+| `ERR bad date` | That argument is malformed or out of range. After `ERR bad line`, for one that's too long, the server hangs up |
+| `ERR unknown desk d9` | There's no such desk, person, project, assignment or cursor |
+| `ERR exists person ann` | That name is in use |
+| `ERR transaction …` | The request needs an open transaction, or needs there to be none |
+| `ERR capacity` | The transaction has no `CAPACITY` |
+| `ERR past 2040-03-01` | The date is too early, and this is the earliest that's allowed |
+| `ERR unsuitable d1 ann` | The desk lacks something that this person needs |
+| `ERR occupied d1 ann` | This person has the desk, or is going to end up there |
+| `ERR conflict d1 ann bob` | Both are assigned to this desk |
+| `ERR cycle ann,bob cy,dee` | These cycles have no usable spare. Add a desk that suits a member of each |
+| `ERR booked d1 2040-03-10` | Pending moves use the desk until this night |
+| `ERR booked 2040-03-10` | `SHUT` would shut this night, which has a pending move |
+| `ERR depends fall,zed` | These projects later move someone whose moves you'd drop, or fill the desk where they'd stay. Cancel them first |
+| `ERR finished spring` | The project has no pending move |
+| `ERR changed spring` | Since `AMEND`, it was amended or canceled, or had a move made. Roll back, and amend it again |
+| `ERR full desks` | One of the limits below has been reached, or the server is out of memory or connections. `ERR full calendar` means that the project would run past the year 9999 |
+| `ERR busy` | The server has too much work, or is stopping |
 
-**Data from before `CANCEL` and `AMEND`** has no capacities, so amending one of its projects needs `CAPACITY` and any exceptions typed again. Once this build has saved a project or a cancellation, going back to the old one takes a backup.
+`ERR unsaved` means that a write couldn't be saved. After `ERR uncertain`, or no reply, it may have been. It's safe to repeat a `CANCEL`, a `SHUT` or a `REOPEN`, or to commit the project again under the same name, which gives `ERR exists` or `ERR changed` if it was saved.
 
-**Data from before `SHUT`** loads with nothing shut. Once this build has saved a `SHUT` or a `REOPEN`, going back takes a backup too.
+## Rare cases
+**A night with a pending move can't be shut.** First cancel the move's project, or amend it with a `CAPACITY` of 0 on that night. If other projects depend on it, they have to be canceled first, even for one night. To keep one Saturday's moves and shut the other Saturdays, `REOPEN` its date first.
 
-## What's proved, checked and tested
-**Checked on every change,** and nothing is saved if a check fails (src/safeguards.stet). If the change adds, alters or drops a pending move, all of those are replayed, and each night's are counted. `DESK`, `RETIRE`, `HIRE` and `LEAVE` only need a look at their own desk's or person's moves. Everyone also has to keep the desk that they have this morning, and no pending move may be on a shut night. That's what makes a plan safe, since the planning code isn't proved to book every move, or to put them in an order that works. `PLAN` and `PREVIEW` don't get these checks, so the next two parts don't cover what they show.
+**Only moves make one project depend on another.** So dropping someone's move also undoes another project's assignment of them to the desk where it ended, with its needs. The later request has the last word. If `spring` moves ann to d2, and `fall` has `ASSIGN ann d2 standing`, then `CANCEL spring` is accepted, and she keeps her old desk and needs.
 
-**Proved of the saved data** (src/timeline.stet). An empty office follows these rules, and every change that passes the checks keeps them:
-- From this morning on, before and after every line of every sheet, each employee has exactly one desk, it has all that they need, and nobody shares it. Every move goes to a desk that's already empty.
-- No night from tonight on has more moves than is allowed by any project that has a move on it.
-- A change leaves every remaining employee at the desk that they have this morning, so it takes a move on a sheet to get anyone to another.
+**A spare can tie two projects together.** A cycle borrows an unused desk if one suits it, meaning an empty one that no pending move uses and nobody is assigned to. Otherwise it may borrow one that another project empties, and then it depends on that project.
 
-**Proved of the directory.** Looking up an employee for any morning from today's on gives a suitable desk of their own. They stay there until a move takes them elsewhere, and after their last move they're at their final desk. Looking up a desk gives just the person who's there that morning. Paging and printing those answers, for `WHERE` and the cursors, are only tested.
+**A cycle may be refused though another arrangement would work.** It can borrow a gap, which is a desk that's empty until a committed project fills it, if the whole cycle ends on an earlier night. The server tries only one way of handing gaps out, so it may help to reorder the `ASSIGN` lines, or to commit the refused cycle first by itself.
 
-**Proved of the commands,** with no help from the checks. That a transaction holds just what you typed, such as each `ASSIGN`, `CAPACITY` and `START`, is only tested, and so is the default `START`.
-- The date never goes back before that of the latest change, and no final desk is unsuitable or shared.
-- No move is added to the past. A committed move keeps its night, its line, its person and its desks, though a later project or amendment may change what that person needs on arriving. It's only dropped if it's over a year old, or if it's pending and its person leaves or its own project is canceled or amended.
-- No pending move is ever on a shut night: no project or amendment puts one there, and no `SHUT` is accepted that would leave one there.
-- `SHUT` or `REOPEN` of a date decides just that night. For a day of the week, it decides just the nights on that day whose dates haven't been named. Neither changes a desk, a seat, a move or a project. When they're accepted is only tested, and so is that a date stays named through later requests.
-- `DESK`, `RETIRE`, `HIRE` and `LEAVE` keep all the rules of the saved data. As long as it can be saved, `RETIRE` is accepted just for a desk that nobody has or is going to use, `HIRE` just for a new person at such a desk that suits them, and `LEAVE` just for an employee. When `DESK` is accepted is only tested.
-- A new project gives everyone in it the final desk and needs that were staged, and changes nobody else's. It adds moves only for those who change desks, none before `START`, and saves each with that night's `CAPACITY`. That holds when it's committed: canceling or amending another project may later undo an assignment that needed no move of its own.
-- An amendment gives everyone in it the final desk that was staged. It changes their final needs only if new ones were staged for them, and then to those. Anyone else whose moves it drops stays where those began, and the rest end where they would have. The project's pending moves are then all for people in the amendment, none before its `START`, and each saved with that night's `CAPACITY`.
-- `CANCEL` keeps all the rules of the saved data, and changes no line but to drop its project's pending ones. Each person keeps all of their pending moves in it, or loses them all and stays where those began. That nobody stays in the way of a kept move is checked on every call. That no more moves are kept than need be is only tested.
-- `CANCEL` keeps the moves of anyone who's at one of the project's temporary desks, however long they've been there. The move that took them there isn't forgotten while they stay and the project is listed.
+**An amendment that changes nothing may be refused, or come out later.** It's planned afresh, and a newer project may have turned its spare into a gap. A cycle in a gap can't lend one of its own desks to another cycle. `PLAN` shows what would happen, and `ROLLBACK` keeps the old plan.
 
-**Proved of planning:**
-- A plan counts every committed move that's pending. On each night that it uses, its moves and those together are within its own capacity and theirs.
-- Once the earliest night for a move has been chosen, the move gets the first night from then on that's open and has room. Choosing that night is only tested.
-- Every move is in exactly one chain or cycle. After one of a cycle's members steps aside, each of its moves fills the desk that the one before it emptied. The borrowed desk is chosen to suit that member, though for a gap that's only checked.
-- `ERR cycle` names whole cycles of the project. None of their members, with their new needs, could use a desk that's empty after the committed moves, or one that the project's other moves would empty. That leaves out gaps, and the desks of cycles that have no such spare either. Whether a gap would do is only tested.
+[NOTES.md](NOTES.md) has the finer rules.
 
-**What the proofs assume.** They don't rule out a panic, and they trust the storage library. Those about the saved data, the directory and the commands also assume that the library's indexes give back a line's night and number unchanged, which is tested (src/sheet_keys.stet). Nothing checks the rules again when the data is loaded.
+## Running the server
+`PLANNERS` is a list of `name:token` pairs, separated by commas. Make each real token from 16 random bytes. There's no TLS, so use a tunnel on a network that you don't trust. `--zone` says when the date turns, and is UTC by default. The server exits with 2 for a bad setting, and with 3 if another server is using its data.
 
-**Also only tested:**
-- That a project that can be done is accepted, that a refusal leaves out no stuck cycle, and that it changes nothing.
-- Which spare is chosen, including that an unused desk comes first, and that no cycle waits while a suitable desk is idle.
-- The words `temporary` and `final`, and a project's counts and dates.
-- Which people, desks and terms an amendment begins with, when `changed` and `finished` are given, and which projects `depends` names.
-- That shut nights change a plan just as capacities of 0 would.
-- The protocol, the cursors, and working out today's date.
-- That old data loads, and that a confirmed project, cancellation, amendment, `SHUT` or `REOPEN` survives a crash.
+**The server trusts its clock.** One write while the clock is far ahead counts every move until that date as made, and no project can start before it. The only way back is a backup.
 
-src/model.tests compares random small offices, with cancellations, amendments and shut nights, against an independent model. It judges their refusals by an exhaustive search, and by trying each stuck cycle in every gap. src/planner.tests looks for needless waits, and for unused desks that were passed over, in random offices. src/state.tests breaks each check on purpose, src/scenes/ covers races and disk faults, and the scripts in test/ and slow/ run the built server at its largest sizes.
+**Data from an older build** loads with its moves and nothing shut, but once this build has written to it, going back may take a backup. Projects from before there was an `AMEND` need their capacities typed again when they're amended. If an old build forgot a year-old move to a temporary desk, `CANCEL` can't tell that the person is waiting there, so use `AMEND`.
+
+### Limits
+| What | The most that it can have |
+|-|-|
+| The office | 50,000 desks, 200,000 moves and 20,000 projects |
+| The calendar | 5,000 dates from tonight on that `SHUT` or `REOPEN` has named, and six shut days a week |
+| A transaction | 20,000 assignments, 5,000 exceptions, and a capacity of a million |
+| A session | 16 cursors, and 1,000 rows in a fetch |
+| A request | 4,096 bytes, with 64 in a name, and 16 items of 32 bytes in a list |
+
+At these limits a commit takes about 5 seconds, during which other writes wait. A `CANCEL` takes less, and an amendment up to twice as long. Thousands of `DESK` or `LEAVE` requests take a few seconds in all.
+
+A very large cycle behind very many pending moves can take about 15 seconds to commit. A contrived project can take longer: 10,000 swaps that each borrow from the one before, with 15 needs a person, take 40 seconds.
+
+A full office uses about 700 MB, or 1.4 GB with the longest lists of needs. Each open preview of a large project adds tens of megabytes. Each saved exception adds about 50 bytes, and only memory limits their total.
+
+## What's proved, and what's only tested
+**Checked on every change.** The planner isn't proved to book every move in an order that works. So before a change to the pending moves is saved, they're all replayed, unless it's of a kind that's proved not to need that. `PLAN` and `PREVIEW` skip these checks. It's proved that all data which passes them follows these rules:
+- From this morning on, after every line of every sheet, each employee has exactly one desk, it has all that they need, and nobody shares it. Every move goes to a desk that's already empty.
+- No night from tonight on has more moves than any of its projects allows.
+- Nobody changes desks without a move on a sheet.
+- Looking up a person or a desk for any morning from today's on gives what the sheets say.
+
+**Proved of the requests:**
+- When it's committed, a project or an amendment gives everyone in it the final desk that was staged, and changes their final needs only to ones that were staged. It books moves for nobody else, and none before its `START`. Each is saved with that night's `CAPACITY`, which is what the check above goes by.
+- No pending move is ever on a shut night. `SHUT` and `REOPEN` decide just the nights that they name, and change no move.
+- No move is added to the past. A committed move keeps its night, line, person and desks. It's only dropped if it's over a year old, or if it's pending and its person leaves or its own project is canceled or amended.
+- `CANCEL` keeps the moves of anyone at one of its project's temporary desks, however long they've been there. Anyone else keeps all of their pending moves in it, or none. That nobody stays in the way of a kept move is checked on every call.
+- `RETIRE`, `HIRE` and `LEAVE` are accepted in just the cases above, as long as they can be saved.
+- `ERR cycle` names only whole cycles whose members can use no desk that's empty after the committed moves, or that the project's other moves would empty. That leaves out gaps, and the desks of other such cycles.
+
+The proofs don't rule out a panic. They trust the storage library, and nothing checks the rules again when the data is loaded.
+
+**Only tested:**
+- A project that can be done is accepted, including one that needs a gap. A refusal names every stuck cycle, and changes nothing.
+- The right spare is chosen, and no move waits longer than it should.
+- A transaction holds just what you typed, with the right default `START`, and an amendment begins with the right people and terms.
+- `CANCEL` keeps no more moves than it has to, and the other refusals are given when they should be.
+- Requests are read, and replies, counts and listings are printed, as described here. Today's date is worked out correctly.
+- Old data loads, and a confirmed change survives a crash.
+
+The tests compare random small offices with an independent model, run the real server under races and disk faults, and try the largest sizes. To run the proofs and the tests, use `stet prove --thorough` and `stet test --thorough --scripts`.
 
 ## The code
 - **main**, **talk**, **protocol** and **session** start the server, read requests and carry them out.
-- **directory**, **closures**, **projects** and **cursors** are the four groups of commands. **revisions** drops a project's moves, to cancel or amend it. **state** has the stored tables.
-- **planner** makes the bookings. It uses **chains** to find chains and cycles, **loans** and **gaps** to find spare desks in a **catalog**, **turns** to settle when each cycle begins, and **calendar** to find nights.
-- **seating** is the floor on which **safeguards** replays the moves. **timeline** and **sheet_keys** define the terms for claims, and src/proofs/ has the lemmas.
+- **directory**, **closures** and **cursors** each serve a group of requests. **drafts** stages a project, **projects** commits it, and **revisions** drops its moves to cancel or amend it. **state** has the stored tables.
+- **planning** hands a draft to **planner**, which finds **chains** and cycles, and books them on a **calendar**. **spares** gives the order in which a cycle chooses its spare, using **loans**, **gaps**, **turns** and a **catalog** of desks.
+- **safeguards** replays the moves on a floor from **seating**. **timeline** and **sheet_keys** define the terms for claims, and src/proofs/ has the lemmas.
+- Tests are beside their modules. src/model.tests has the model, src/scenes/ runs the real main on a simulated machine, and the scripts in test/ and slow/ run the built server.
